@@ -1,0 +1,87 @@
+// What one shift does to the ice, and where its meltwater runs. Depths are in centimeters.
+import ./grid { Cell, Layer, Plot }
+import ./weather { Weather }
+
+pub const digging_depth = 14
+
+// A stream cuts a centimeter of ice for each this much of its flow, up to `deepest_cut`.
+const flow_per_cut = 40
+const deepest_cut = 5
+
+// Water only turns aside for a square that's lower by more than this.
+const turning_drop = 2
+
+// `surface` is the height of what the water ran over, and `flow` is how much crossed each square.
+pub data Thaw { ice: Layer, surface: Layer, flow: Layer }
+
+pub fn is_covered(cell: Cell, blankets: [Plot]) -> Bool { blankets.any(plot => plot.covers(cell)) }
+
+pub fn Thaw.new(
+  ground: Layer,
+  ice: Layer,
+  weather: Weather,
+  blankets: [Plot],
+  diggers: [Plot],
+) -> Thaw {
+  // Covered ice survives, whatever the sun, the streams and the diggers do.
+  claim every cell: Cell {
+    if is_covered(cell, blankets) { result.ice.at(cell) == ice.at(cell) }
+  }
+
+  // Ice never grows back, so nothing that has been freed is frozen in again.
+  claim every cell: Cell { result.ice.at(cell) <= ice.at(cell) }
+
+  melted = lowered(ice, Layer.filled(weather.degrees), blankets)
+  digging = Layer.from(cell => digging_depth * diggers.count(plot => plot.covers(cell)))
+  dug = lowered(melted, digging, blankets)
+  surface = Layer.from(cell => ground.at(cell) + dug.at(cell))
+  flow =
+    run_downhill(Layer.from(cell => ice.at(cell) - melted.at(cell) + weather.sky.rainfall), surface)
+  cutting = Layer.from(cell => min(flow.at(cell) / flow_per_cut, deepest_cut))
+  Thaw { ice: lowered(dug, cutting, blankets), surface, flow }
+}
+
+fn lowered(ice: Layer, loss: Layer, blankets: [Plot]) -> Layer {
+  claim every cell: Cell {
+    if is_covered(cell, blankets) { result.at(cell) == ice.at(cell) }
+  }
+
+  claim every cell: Cell { result.at(cell) <= ice.at(cell) }
+
+  Layer.from(cell => {
+    depth = ice.at(cell)
+    if is_covered(cell, blankets) { depth } else { depth - max(0, min(loss.at(cell), depth)) }
+  })
+}
+
+// Adds each square's water to all the squares that it crosses on its way to the river.
+fn run_downhill(take water: Layer, surface: Layer) -> Layer {
+  var flow = water
+  for cell in grid.cells {
+    if outlet(cell, surface) is some(below) { flow.add(below, flow.at(cell)) }
+  }
+
+  flow
+}
+
+// Water leaves a square for the lowest of the three below it. From the last row it enters the
+// river.
+pub fn outlet(cell: Cell, surface: Layer) -> Cell? {
+  claim (result is none) == (cell.row == grid.rows - 1)
+  claim if result is some(next) {
+    next.row == cell.row + 1 and (next.column - cell.column).abs() <= 1
+  }
+
+  // It never climbs a pedestal when there's a way round.
+  claim every other: Cell {
+    if result is some(next) and other.row == next.row and (other.column - cell.column).abs() <= 1 {
+      surface.at(next) <= surface.at(other) + turning_drop
+    }
+  }
+
+  ahead = try cell.step(0, 1)
+  left = cell.step(-1, 1) else ahead
+  right = cell.step(1, 1) else ahead
+  aside = if surface.at(left) <= surface.at(right) { left } else { right }
+  if surface.at(aside) + turning_drop < surface.at(ahead) { aside } else { ahead }
+}
