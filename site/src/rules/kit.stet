@@ -1,0 +1,19 @@
+// The blankets and the diggers that the field leader moves about the slope.
+import ./grid { Plot }
+
+pub type Tool = blanket | digger
+
+pub table Piece | label: Str  | tool: Tool {
+  blanket_a     | "Blanket A" | :blanket
+  blanket_b     | "Blanket B" | :blanket
+  blanket_c     | "Blanket C" | :blanket
+  ingrid        | "Ingrid"    | :digger
+  tomas         | "Tomas"     | :digger
+}
+
+// A piece that has no plot is in camp.
+pub data Kit { plots: Map<Piece, Plot> = Map() }
+
+pub fn Kit.plots_of(self, tool: Tool) -> List<Plot> {
+  Piece.all.filter(piece => piece.tool == tool).filter_map(piece => @plots.get(piece))
+}

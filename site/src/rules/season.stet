@@ -1,0 +1,161 @@
+// A week on one snow patch, and the moves that the field leader can make in it.
+import ./find { Find, follows }
+import ./grid { Layer, Plot }
+import ./kit { Kit, Piece }
+import ./thaw { Thaw }
+import ./weather { Weather, shift_count }
+
+// The number of rows that a stream can carry an object in one shift.
+const longest_wash = 3
+
+// Running water does one point of harm for each this much of its flow.
+const flow_per_harm = 12
+
+// A find is named by its position in the season's list.
+pub type Move = place(Piece, Plot) | recall(Piece) | photograph(Int) | lift(Int) | end_shift
+
+pub type Refusal = week_over | gone | hidden | frozen_in | photographed | moved | no_time
+
+pub type Season {
+  pub readonly ground: Layer,
+  pub readonly ice: Layer,
+  pub readonly finds: List<Find>,
+  pub readonly kit: Kit = Kit {},
+  pub readonly shift: Int = 0,
+  pub readonly hours: Int,
+}
+  claim 0 <= @shift <= shift_count and @hours >= 0
+  // When the week is over, every object has been buried, saved or lost.
+  claim if @shift == shift_count {
+    every found in @finds { found.fate is not none }
+  }
+  // No object is added or dropped, and none has its fate settled twice.
+  claim every method { all_follow(old @finds, @finds) }
+
+spec fn all_follow(was: [Find], now: [Find]) -> Bool {
+  now.size == was.size and every i in 0..was.size { follows(was[i], now[i]) }
+}
+
+pub fn Season.new(take ground: Layer, take ice: Layer, take finds: List<Find>) -> Season {
+  Season { ground, ice, finds, hours: weather.week[0].hours }
+}
+
+pub fn Season.is_over(self) -> Bool { @shift == shift_count }
+
+pub fn Season.photo_refusal(self, index: Int) -> Refusal? {
+  found = @finds.get(index) else return :gone
+  if found.fate is not none { return :gone }
+  if found.photo is not none { return :photographed }
+  if found.has_moved() { return :moved }
+  if found.exposed_count(@ice) == 0 { return :hidden }
+  if @hours == 0 { :no_time } else { none }
+}
+
+pub fn Season.lift_refusal(self, index: Int) -> Refusal? {
+  found = @finds.get(index) else return :gone
+  if found.fate is not none { return :gone }
+  if not found.is_free(@ice) { return :frozen_in }
+  if @hours == 0 { :no_time } else { none }
+}
+
+// This is the only way for other modules to change a season.
+pub fn Season.play(edit self, move: Move) {
+  claim if fails { identical(self, old self) }
+
+  // An object is saved only by lifting it, and only if no ice lay over any part of it.
+  claim every i, was in old @finds {
+    if @finds[i].fate == :saved and was.fate != :saved {
+      move == :lift(i) and every part in was.parts { (old @ice).at(part.cell) <= part.level }
+    }
+  }
+
+  // A free object can always be lifted while there's an hour to do it in.
+  claim every i, was in old @finds {
+    if move == :lift(i) and was.fate is none and was.is_free(old @ice) and old @hours > 0 {
+      @finds[i].fate == :saved
+    }
+  }
+
+  // A photograph shows where the object lay when it was taken, and nothing else alters it.
+  claim every i, was in old @finds {
+    @finds[i].photo == was.photo
+      or (move == :photograph(i) and @finds[i].photo == some(was.place()))
+  }
+
+  // A part that's still under ice after a move is just as it was before.
+  claim every i, was in old @finds { spares_frozen_parts(was, @finds[i], @ice) }
+
+  if @is_over() { fail Refusal.week_over }
+  match move {
+    :place(piece, plot) => @kit.plots[piece] = plot
+    :recall(piece) => _ = @kit.plots.swap_remove(piece)
+    :photograph(index) => @photograph(index)
+    :lift(index) => @lift(index)
+    :end_shift => @end_shift()
+  }
+}
+
+spec fn spares_frozen_parts(was: Find, now: Find, ice: Layer) -> Bool {
+  now.parts.size == was.parts.size and every i, part in was.parts {
+    if ice.at(part.cell) > part.level { now.parts[i] == part }
+  }
+}
+
+fn Season.photograph(edit self, index: Int) {
+  if @photo_refusal(index) is some(refusal) { fail refusal }
+  @finds[index].photograph()
+  @hours -= 1
+}
+
+fn Season.lift(edit self, index: Int) {
+  if @lift_refusal(index) is some(refusal) { fail refusal }
+  @finds[index].lift(@ice)
+  @hours -= 1
+}
+
+// What this shift will do to the ice, if the kit stays where it is.
+pub fn Season.coming_thaw(self) -> Thaw {
+  require not @is_over()
+
+  Thaw(@ground, @ice, weather.week[@shift], @kit.plots_of(:blanket), @kit.plots_of(:digger))
+}
+
+fn Season.end_shift(edit self) {
+  proved require not @is_over()
+
+  melt = @coming_thaw()
+  harm = harm_from(weather.week[@shift], melt.flow, @kit.plots_of(:blanket))
+  is_last = @shift + 1 == shift_count
+  @finds = @finds.map(found => after_shift(found, melt, harm, is_last))
+  @ice = melt.ice
+  @shift += 1
+  @hours = if is_last { 0 } else { weather.week[@shift].hours }
+}
+
+// A blanket keeps off the light, but not the water that runs under it.
+fn harm_from(today: Weather, flow: Layer, blankets: [Plot]) -> Layer {
+  Layer.from(cell => {
+    light = if thaw.is_covered(cell, blankets) { 0 } else { today.degrees * today.sky.glare }
+    light + flow.at(cell) / flow_per_harm
+  })
+}
+
+fn after_shift(was: Find, melt: Thaw, harm: Layer, is_last: Bool) -> Find {
+  claim follows(was, result) and spares_frozen_parts(was, result, melt.ice)
+  claim result.photo == was.photo and (result.fate == :saved) == (was.fate == :saved)
+  claim if is_last { result.fate is not none }
+
+  var found = was
+  found.decay(melt.ice, harm)
+  for _ in 0..longest_wash { drift(edit found, melt) }
+  if is_last { found.overwinter(melt.ice) }
+  found
+}
+
+// An object goes the way of the strongest stream that crosses it, if that's enough to move it.
+fn drift(edit found: Find, melt: Thaw) {
+  wettest = found.place().max_by(cell => melt.flow.at(cell)) else return
+  if melt.flow.at(wettest) < found.kind.material.heft { return }
+  next = thaw.outlet(wettest, melt.surface) else wettest
+  found.wash_down(next.column - wettest.column, melt.ice)
+}
