@@ -1,0 +1,80 @@
+// How the finds are arranged and scored once the week is over.
+import ./catalog { Owner }
+import ./find { Find }
+
+// Each pair of objects that's proved to belong together earns this much.
+pub const points_per_link = 40
+
+pub data Group { key owner: Owner, finds: List<Find> }
+
+fn is_evidence(found: Find, owner: Owner) -> Bool {
+  found.kind.owner == owner and found.fate == :saved and found.is_recorded()
+}
+
+// The belongings of one person that can be proved to go together. It takes at least two.
+fn proved_for(owner: Owner, finds: [Find]) -> List<Find> {
+  // Finds are grouped only if they were photographed in their original places.
+  claim every found in result {
+    finds.has(found)
+      and found.kind.owner == owner
+      and found.fate == :saved
+      and found.photo == some(found.origin)
+  }
+
+  // No group that the photographs prove is left out.
+  spec proved = finds.filter(
+    found => found.kind.owner == owner
+      and found.fate == :saved
+      and found.photo == some(found.origin)
+  )
+  claim if proved.size >= 2 { result == proved } else { result.is_empty() }
+
+  evidence = finds.filter(found => is_evidence(found, owner))
+  if evidence.size >= 2 { evidence } else { [] }
+}
+
+pub fn groups(finds: [Find]) -> List<Group> {
+  claim every group in result {
+    group.finds.size >= 2 and every found in group.finds {
+      found.kind.owner == group.owner and found.fate == :saved and found.photo == some(found.origin)
+    }
+  }
+
+  Owner.all
+    .map(owner => Group { owner, finds: proved_for(owner, finds) })
+    .filter(group => not group.finds.is_empty())
+}
+
+// These were saved, but nothing ties them to another find.
+pub fn strays(finds: [Find]) -> List<Find> {
+  saved(finds).filter(found => not proved_for(found.kind.owner, finds).has(found))
+}
+
+pub fn saved(finds: [Find]) -> List<Find> { finds.filter(found => found.fate == :saved) }
+
+pub fn buried(finds: [Find]) -> List<Find> { finds.filter(found => found.fate == :buried) }
+
+pub fn lost(finds: [Find]) -> List<Find> { finds.filter(found => found.fate is some(:lost(_))) }
+
+// Each object is in exactly one of the three lists.
+pub proof fn lists_everything_once(finds: [Find]) {
+  require every found in finds { found.fate is not none }
+  claim is_permutation(saved(finds) + buried(finds) + lost(finds), finds)
+}
+
+pub fn points_for(found: Find) -> Int { (found.kind.worth * found.condition()).ceil_div(100) }
+
+pub fn Group.points(self) -> Int { points_per_link * @finds.size * (@finds.size - 1) / 2 }
+
+pub fn score(finds: [Find]) -> Int {
+  saved(finds).sum(points_for) + groups(finds).sum(group => group.points())
+}
+
+pub table verdict(points: Int) -> Str {
+  0          => "An empty case"
+  1..=299    => "A drawer in the storeroom"
+  300..=599  => "A corner of the village museum"
+  600..=849  => "The pride of the county museum"
+  850..=1049 => "A room at the national museum"
+  else       => "The find of the century"
+}
