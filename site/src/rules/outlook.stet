@@ -1,0 +1,88 @@
+// What the field leader can tell about a find, and what the coming shift will do to it.
+import ./find { Find, Loss }
+import ./grid { Cell, Plot }
+import ./kit { Piece, Tool }
+import ./season { Move, Season }
+import ./thaw
+
+// A find shows as a dark shape through this many centimeters of ice.
+pub const clear_depth = 16
+
+pub type Stage = unseen | shadow | emerging | free | settled
+
+pub fn stage(week: Season, found: Find) -> Stage {
+  if found.fate is not none { return :settled }
+  if found.is_free(week.ice) { return :free }
+  if found.exposed_count(week.ice) > 0 { return :emerging }
+  if found.parts.any(part => part.cover(week.ice) <= clear_depth) { :shadow } else { :unseen }
+}
+
+pub fn is_in_sight(week: Season, found: Find) -> Bool {
+  stage(week, found) is :shadow | :emerging | :free
+}
+
+// The forecast is the shift itself, played on a copy, so the two can't disagree.
+pub fn forecast(week: Season) -> Season {
+  var later = week
+  _ = later.play(:end_shift) catch _ { return week }
+  later
+}
+
+pub type Threat = decay(Int) | wash | loss(Loss)
+
+pub fn threat(now: Find, later: Find) -> Threat? {
+  if now.fate is not none { return none }
+  if later.fate is some(:lost(loss)) { return :loss(loss) }
+  if later.place() != now.place() { return :wash }
+  damage = now.condition() - later.condition()
+  if damage > 0 { :decay(damage) } else { none }
+}
+
+// The move that sends a spare blanket or digger to where it does this find the most good.
+pub fn send(week: Season, tool: Tool, found: Find) -> Move? {
+  :place(try spare(week, tool), try best_plot(week, tool, found))
+}
+
+// A piece is spare if it's in camp, or else if it's doing nothing for any find in sight.
+pub fn spare(week: Season, tool: Tool) -> Piece? {
+  pieces = Piece.all.filter(piece => piece.tool == tool)
+  if pieces.first_where(piece => not week.kit.plots.has(piece)) is some(piece) { return piece }
+  pieces.first_where(piece => tended_by(week, piece) is none)
+}
+
+// The first find in sight that this piece is shading or digging out.
+pub fn tended_by(week: Season, piece: Piece) -> Int? {
+  plot = try week.kit.plots.get(piece)
+  week.finds.find_where(
+    found => is_in_sight(week, found)
+      and needy_cells(week, piece.tool, found).any(cell => plot.covers(cell))
+  )
+}
+
+fn needy_cells(week: Season, tool: Tool, found: Find) -> List<Cell> {
+  found.parts
+    .filter(part => tool == :blanket or not part.is_exposed(week.ice))
+    .map(part => part.cell)
+}
+
+// Returns none if another piece of this sort could do nothing more for the find.
+pub fn best_plot(week: Season, tool: Tool, found: Find) -> Plot? {
+  plots = grid.cells
+    .map(cell => Plot.nearest(cell.column, cell.row))
+    .filter(plot => found.parts.any(part => plot.covers(part.cell)))
+  best = try plots.max_by(plot => benefit(week, tool, found, plot))
+  if benefit(week, tool, found, best) > 0 { best } else { none }
+}
+
+fn benefit(week: Season, tool: Tool, found: Find, plot: Plot) -> Int {
+  (blankets, diggers) = (week.kit.plots_of(:blanket), week.kit.plots_of(:digger))
+  open =
+    found.parts.filter(part => plot.covers(part.cell) and not thaw.is_covered(part.cell, blankets))
+  open.sum(part => match tool {
+    :blanket => if part.is_exposed(week.ice) { 3 } else { 1 }
+    :digger => max(
+      0,
+      part.cover(week.ice) - thaw.digging_depth * diggers.count(pit => pit.covers(part.cell)),
+    )
+  })
+}
