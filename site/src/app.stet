@@ -1,20 +1,25 @@
-import browser
-import ./rules/patch
-import ./scene/land
-import ./scene/relief { Relief }
-
-fn paint(canvas: HTMLCanvasElement) {
-  pen = canvas.get_context("2d") else return
-  land.draw_mountainside(pen)
-  land.draw_ice(pen, Relief(patch.lay_out(11).ice))
-}
+// A game about rescuing ancient belongings from a melting snow patch.
+import ./game
+import ./rules/weather
+import ./views/calendar { Calendar }
+import ./views/slope { Slope }
 
 view Page() {
-  <canvas
-    width="1000"
-    height="740"
-    role="img"
-    aria-label="The snow patch"
-    on.mount={paint(element)}
-  ></canvas>
+  <div class="game dark">
+    <Field/>
+  </div>
+}
+
+view Field() {
+  <main class="field">
+    <header>
+      <h1>"What the Ice Lets Go"</h1>
+      <Calendar/>
+    </header>
+    <div class="stage"><Slope/></div>
+    <aside>
+      <h2>{weather.shift_name(min(game.week.shift, weather.shift_count - 1))}</h2>
+      <button class="primary" on.click={game.end_shift()}>"End the shift"</button>
+    </aside>
+  </main>
 }

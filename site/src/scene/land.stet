@@ -101,7 +101,7 @@ pub fn draw_ice(pen: Pen, relief: Relief) {
       pen.stroke(shape)
     }
 
-    draw_sheet(pen, shape, min(1.0, depth / 130.0))
+    draw_sheet(pen, shape, min(1.0, depth / 130.0).pow(0.6))
   }
 }
 
