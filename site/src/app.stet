@@ -19,7 +19,7 @@ view Field() {
     <div class="stage"><Slope/></div>
     <aside>
       <h2>{weather.shift_name(min(game.week.shift, weather.shift_count - 1))}</h2>
-      <button class="primary" on.click={game.end_shift()}>"End the shift"</button>
+      <button id="end-shift" class="primary" on.click={game.end_shift()}>"End the shift"</button>
     </aside>
   </main>
 }

@@ -5,6 +5,7 @@ import ../rules/season { Season }
 import ../rules/thaw { Thaw }
 import ../rules/weather
 import ./camera { ease, mix }
+import ./finds
 import ./land
 import ./paint { Pen }
 import ./relief { Relief }
@@ -39,6 +40,10 @@ pub fn Scene.draw(edit self, frame: Frame) {
   @pen.draw_image(@terrain.canvas, 0, 0, camera.width, camera.height)
   if frame.melt is some(melt) { water.draw_streams(@pen, melt, ice, frame.seconds) }
   water.draw_ripples(@pen, frame.seconds)
+  for i, was in frame.before.finds {
+    finds.draw_find(@pen, was, frame.after.finds[i], ice, frame.progress)
+  }
+
   if weather.week[shift].sky == :rain { sky.draw_rain(@pen, frame.seconds) }
 }
 

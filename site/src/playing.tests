@@ -1,0 +1,29 @@
+// Steps that the page tests share. They play the first patch, where on Monday morning:
+// - the left sandal is in column 14, rows 6 and 7, under 0 and 12 cm of ice
+// - the red mitten is in column 4, rows 1 and 2, under 48 and 0 cm
+// - the sled runner is in row 2, columns 10 to 13, under 0, 20, 40 and 61 cm
+// - the arrow and the staff show as dark shapes, 6 and 13 cm down
+import test_tabs { BrowserTab, TestColor, css, open_tab, wait }
+
+pub fn open_game() -> BrowserTab {
+  tab = open_tab("/")
+  tab.set_frame_rate(1)
+  tab
+}
+
+pub fn end_shifts(tab: BrowserTab, count: Int) {
+  for _ in 0..count {
+    tab.click(css("#end-shift"))
+    wait(1500ms)
+  }
+}
+
+// The tests give positions in the picture's own units, in which it's 1000 wide.
+pub fn scale(tab: BrowserTab) -> F64 { tab.bounding_box(css("#slope")).width / 1000.0 }
+
+pub fn color(tab: BrowserTab, x: F64, y: F64) -> TestColor {
+  wait(1s)
+  tab.color_at(css("#slope"), x * scale(tab), y * scale(tab))
+}
+
+pub fn is_red(seen: TestColor) -> Bool { Int(seen.r) > Int(seen.b) + 50 }
