@@ -1,4 +1,4 @@
-import test_tabs
+import test_tabs { css }
 import ./playing { color, end_shifts, is_red, open_game }
 
 with test_tabs
@@ -23,4 +23,50 @@ test "the mitten's exposed end is drawn red, and its frozen end as a shadow" {
   expect is_red(color(tab, 320.0, 216.0))
   frozen = color(tab, 322.0, 182.0)
   expect frozen.r < frozen.b < 235
+}
+
+test "the notebook lists what's in sight, and its forecast comes true" {
+  tab = open_game()
+  expect tab.texts(css(".find .name"))
+    == ["Left sandal", "Red mitten", "Sled runner", "Dark shape", "Dark shape"]
+
+  // Four degrees under cloud cost hide 3%, wool 4% and wood 2%.
+  expect tab.texts(css(".threat")) == ["Will lose 3%", "Will lose 4%", "Will lose 2%"]
+  tab.click(css(".name", text: "Red mitten"))
+  expect tab.texts(css(".parts span")) == ["48 cm", "100%"]
+  end_shifts(tab, 1)
+  expect tab.texts(css(".parts span")) == ["44 cm", "96%"]
+  expect tab.is_visible("Wool · 96% sound")
+  end_shifts(tab, 1)
+  expect tab.has_text(css(".news"), "The arrow appeared.")
+}
+
+test "a photograph takes an hour, and a second one isn't taken" {
+  tab = open_game()
+  expect tab.is_visible("1 of 2 parts free, not photographed.")
+  tab.double_click("Photograph")
+  expect tab.is_visible("1 of 2 parts free, photographed in place.")
+  expect tab.is_visible("You already have its photograph.")
+  expect tab.texts(css(".hours")) == ["2 hours to photograph or lift"]
+  expect tab.count(css(".pips .spent")) == 1
+}
+
+test "a find that's half frozen in won't be lifted, and the page says why" {
+  tab = open_game()
+  tab.click("Lift")
+  expect tab.is_visible("It can't be lifted until all of it is free of the ice.")
+  expect tab.texts(css(".hours")) == ["3 hours to photograph or lift"]
+}
+
+test "lifting without a photograph asks first" {
+  tab = open_game()
+  end_shifts(tab, 3)
+  tab.click("Lift")
+  tab.click("Cancel")
+  expect tab.texts(css(".tally")) == ["0 saved · 0 lost"]
+  tab.click("Lift")
+  tab.click("Lift it anyway")
+  expect tab.texts(css(".tally")) == ["1 saved · 0 lost"]
+  expect tab.is_visible("Saved, not photographed.")
+  expect not tab.texts(css(".find .name")).has("Left sandal")
 }

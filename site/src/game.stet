@@ -1,6 +1,10 @@
 // The game in progress. Only the moves are kept, and the week is worked out from them.
+import widgets/dialog
+import widgets/toasts
+import ./rules/outlook
 import ./rules/patch
 import ./rules/season { Move, Season }
+import ./words
 
 const first_patch = 11
 
@@ -8,12 +12,19 @@ const first_patch = 11
 pub const shift_time = 1400ms
 
 var moves: List<Move> = []
+var picked: Int? = none
+pub var news: List<Text> = []
 
 // While a shift plays out, this is the week as it was before.
 pub var before: Season? = none
 
 live start = patch.lay_out(first_patch)
 pub live week = replay(@start, @moves)
+pub live forecast = outlook.forecast(@week)
+pub live in_sight = outlook.in_sight(@week)
+
+// The find that the notebook is open at.
+pub live selected: Int? = if @picked is some(index) { index } else { @in_sight.first() }
 
 fn replay(from: Season, played: [Move]) -> Season {
   var now = from
@@ -24,12 +35,43 @@ fn replay(from: Season, played: [Move]) -> Season {
   now
 }
 
+pub fn select(index: Int) { @picked = index }
+
+// Makes a move, or else says why it can't be made.
+pub fn play(move: Move) {
+  var trial = copy @week
+  trial.play(move) catch reason { return toasts.show(words.refusal(reason)) }
+
+  // The notebook stays open at a find that's lifted, so that a second click can't lift another.
+  @picked = @selected
+  @before = none
+  @moves.push(move)
+}
+
+pub action lift(index: Int) {
+  skip if running
+
+  if @week.lift_refusal(index) is none and @week.photo_refusal(index) is none {
+    is_sure = await dialog.confirm(
+      "Lift it without a photograph?",
+      detail: "You'll save an hour, but you can never prove what it belonged with.",
+      accept: "Lift it anyway",
+    )
+    if not is_sure { return }
+  }
+
+  play(:lift(index))
+}
+
 pub action end_shift() {
   skip if running
 
   if @week.is_over() { return }
-  @before = @week
-  @moves.push(:end_shift)
+  was = copy @week
+  play(:end_shift)
+  @news = words.news(was, @week)
+  @before = was
+  if @picked is some(index) and not @in_sight.has(index) { @picked = none }
   await sleep(shift_time)
   @before = none
 }

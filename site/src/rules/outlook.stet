@@ -21,6 +21,10 @@ pub fn is_in_sight(week: Season, found: Find) -> Bool {
   stage(week, found) is :shadow | :emerging | :free
 }
 
+pub fn in_sight(week: Season) -> List<Int> {
+  List.filled_by(week.finds.size, i => i).filter(i => is_in_sight(week, week.finds[i]))
+}
+
 // The forecast is the shift itself, played on a copy, so the two can't disagree.
 pub fn forecast(week: Season) -> Season {
   var later = week

@@ -42,7 +42,7 @@ pub fn draw_find(pen: Pen, was: Find, now: Find, ice: Layer, progress: F64) {
   })
 }
 
-fn draw_in_ice(pen: Pen, found: Find, ice: Layer) {
+pub fn draw_in_ice(pen: Pen, found: Find, ice: Layer) {
   if found.parts.all(part => part.cover(ice) > clear_depth) { return }
   for index, part in found.parts {
     if part.is_exposed(ice) {

@@ -1,0 +1,35 @@
+/* The stage is as wide as it can be with all of the picture in the window. */
+.field {
+  display: grid;
+  grid-template-columns: minmax(0, max(32rem, calc((100dvh - 146px) * 1000 / 740))) 340px;
+  justify-content: center;
+  gap: 8px 16px;
+  padding: 12px 16px 8px;
+}
+header { grid-column: 1 / -1; display: flex; align-items: center; justify-content: space-between; gap: 8px 20px }
+h1 { font-size: 1.9rem; font-weight: 500; white-space: nowrap }
+
+.stage { padding-bottom: 4px }
+.news { min-height: 3em; margin-top: 8px }
+
+aside { display: flex; flex-direction: column; gap: 10px; contain: size; min-height: 36rem }
+footer { display: flex; gap: 6px }
+footer button { min-height: 2.8rem }
+#end-shift { flex: 1; font-size: 1.05rem; font-weight: 600 }
+.waiting { opacity: .5 }
+
+.heading { display: grid; grid-template-columns: 1fr auto auto; align-items: center }
+h2 { grid-column: span 2; font: 500 1.45rem var(--font-heading); white-space: nowrap }
+.heading p { font-size: .88rem; color: var(--muted-foreground) }
+.hours { grid-column: span 2; text-align: end }
+.pips { display: flex; justify-content: end; gap: 5px }
+.pips i { width: 14px; height: 14px; border: 2px solid var(--gold); border-radius: 50%; background: var(--gold); transition: background .3s }
+.pips .spent { background: transparent; opacity: .5 }
+
+@media (max-width: 860px) {
+  .field { grid-template-columns: minmax(0, 1fr); padding: 8px 8px 0 }
+  header { flex-wrap: wrap }
+  h1 { font-size: 1.5rem }
+  aside { contain: none; min-height: 0 }
+  footer { position: sticky; bottom: 0; padding-block: 8px; background: var(--night) }
+}

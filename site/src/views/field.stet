@@ -1,0 +1,49 @@
+// The screen on which the week is played.
+import ../game
+import ../rules/museum
+import ../rules/weather
+import ./calendar { Calendar }
+import ./notebook { Notebook }
+import ./slope { Slope }
+
+live shift = min(game.week.shift, weather.shift_count - 1)
+
+pub view Field() {
+  <main class="field">
+    <header>
+      <h1>"What the Ice Lets Go"</h1>
+      <Calendar/>
+    </header>
+    <div class="stage">
+      <Slope/>
+      <p class="news" role="status">{game.news.join(" ")}</p>
+    </div>
+    <aside>
+      <ShiftHeading/>
+      <Notebook/>
+      <footer>
+        <button
+          id="end-shift"
+          class="primary"
+          class.waiting={game.end_shift.running}
+          on.click={game.end_shift()}
+        >
+          if @shift == weather.shift_count - 1 { "End the week" } else { "End the shift" }
+        </button>
+      </footer>
+    </aside>
+  </main>
+}
+
+view ShiftHeading() {
+  <div class="heading">
+    <h2>{weather.shift_name(@shift)}</h2>
+    <span class="pips" aria-hidden="true">
+      for hour in 0..weather.week[@shift].hours { <i class.spent={hour >= game.week.hours}></i> }
+    </span>
+    <p class="tally">
+      "{museum.saved(game.week.finds).size} saved · {museum.lost(game.week.finds).size} lost"
+    </p>
+    <p class="hours">"{game.week.hours.with_noun("hour", "hours")} to photograph or lift"</p>
+  </div>
+}

@@ -1,0 +1,71 @@
+// What the field notebook says about the finds and the week.
+import ./rules/find { Find, Loss }
+import ./rules/outlook { Threat, stage }
+import ./rules/season { Refusal, Season }
+
+// A find has no name until some of it has come out of the ice.
+pub fn name(week: Season, found: Find) -> Str {
+  if stage(week, found) is :unseen | :shadow { "Dark shape" } else { found.kind.label }
+}
+
+pub fn state(week: Season, found: Find) -> Text {
+  if found.fate is some(:lost(loss)) { return "Lost: it {how_lost(loss)}" }
+  match stage(week, found) {
+    :unseen | :shadow => "Still under the ice"
+    :emerging => "{found.exposed_count(week.ice)} of {found.parts.size} parts free"
+    :free => "Free to lift"
+    :settled => if found.fate == :saved { "Saved" } else { "Buried" }
+  }
+}
+
+pub fn record(found: Find) -> Str {
+  if found.is_recorded() { return "photographed in place" }
+  if found.has_moved() { "washed out of place" } else { "not photographed" }
+}
+
+pub table how_lost(loss: Loss) -> Str {
+  :rotted     => "rotted away"
+  :swept_away => "was swept into the river"
+  :left_out   => "was left loose in the storm"
+}
+
+pub fn warning(threat: Threat) -> Text {
+  match threat {
+    :decay(damage) => "Will lose {damage}%"
+    :wash => "Will wash downhill"
+    :loss(:rotted) => "Will rot away"
+    :loss(:swept_away) => "Will be swept away"
+    :loss(:left_out) => "Will blow away"
+  }
+}
+
+pub table refusal(reason: Refusal) -> Str {
+  :week_over    => "The week is over."
+  :gone         => "That's no longer on the slope."
+  :hidden       => "There's nothing to photograph until part of it is out of the ice."
+  :frozen_in    => "It can't be lifted until all of it is free of the ice."
+  :photographed => "You already have its photograph."
+  :moved        => "It has washed out of place, so a photograph would prove nothing."
+  :no_time      => "You have no hours left in this shift."
+}
+
+// What happened to the finds in one shift, with the losses first.
+pub fn news(before: Season, after: Season) -> List<Text> {
+  var losses = List<Text>(), others = List<Text>()
+  for i, was in before.finds {
+    now = after.finds[i]
+    subject = "The {now.kind.label.lower_ascii()}"
+    if was.fate is not none { continue }
+    if now.fate is some(:lost(loss)) {
+      losses.push("{subject} {how_lost(loss)}.")
+    } else if now.place() != was.place() {
+      others.push("{subject} washed downhill.")
+    } else if now.is_free(after.ice) and not was.is_free(before.ice) {
+      others.push("{subject} came free.")
+    } else if now.exposed_count(after.ice) > 0 and was.exposed_count(before.ice) == 0 {
+      others.push("{subject} appeared.")
+    }
+  }
+
+  losses + others
+}
