@@ -17,5 +17,4 @@ body { background: var(--night) }
 h1, h2, h3, p { margin: 0 }
 
 .toasts { --toasts-inset: auto auto 4.5rem 1.5rem }
-#slope { display: block; width: 100%; height: auto; aspect-ratio: 1000 / 740; border-radius: 12px }
 .portrait { display: block; max-width: 100%; height: auto }

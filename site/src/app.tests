@@ -70,3 +70,39 @@ test "lifting without a photograph asks first" {
   expect tab.is_visible("Saved, not photographed.")
   expect not tab.texts(css(".find .name")).has("Left sandal")
 }
+
+test "a find is dug out, photographed and lifted, and a second click lifts nothing else" {
+  tab = open_game()
+  tab.click("Dig")
+  tab.click("Photograph")
+  end_shifts(tab, 1)
+  expect tab.has_text(css(".news"), "The left sandal came free.")
+  tab.double_click("Lift")
+  expect tab.is_visible("Saved, photographed in place.")
+  expect tab.texts(css(".hours")) == ["1 hour to photograph or lift"]
+}
+
+test "a blanket is drawn over the mitten to stop its decay, and a second stops its thaw" {
+  tab = open_game()
+  bare = color(tab, 255.0, 250.0)
+  expect bare.r < bare.b
+  tab.click(css(".name", text: "Red mitten"))
+  tab.click("Shade")
+  gold = color(tab, 255.0, 250.0)
+  expect gold.r > gold.b
+  expect tab.texts(css(".threat")) == ["Will lose 3%", "Will lose 2%"]
+  tab.click("Shade")
+  tab.click("Dig")
+  expect tab.is_visible("Its frozen parts are under a blanket, or will be dug out in this shift.")
+  end_shifts(tab, 1)
+  expect tab.texts(css(".parts span")) == ["48 cm", "100%"]
+}
+
+test "there are only two diggers to send" {
+  tab = open_game()
+  tab.click(css(".name", text: "Sled runner"))
+  for _ in 0..3 { tab.click("Dig") }
+  expect tab.is_visible("Every digger is busy. Drag over the one that you can spare.")
+  end_shifts(tab, 1)
+  expect tab.texts(css(".parts span")) == ["98%", "16 cm", "8 cm", "29 cm"]
+}

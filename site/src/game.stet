@@ -1,6 +1,7 @@
 // The game in progress. Only the moves are kept, and the week is worked out from them.
 import widgets/dialog
 import widgets/toasts
+import ./rules/kit { Tool }
 import ./rules/outlook
 import ./rules/patch
 import ./rules/season { Move, Season }
@@ -20,7 +21,6 @@ pub var before: Season? = none
 
 live start = patch.lay_out(first_patch)
 pub live week = replay(@start, @moves)
-pub live forecast = outlook.forecast(@week)
 pub live in_sight = outlook.in_sight(@week)
 
 // The find that the notebook is open at.
@@ -37,6 +37,9 @@ fn replay(from: Season, played: [Move]) -> Season {
 
 pub fn select(index: Int) { @picked = index }
 
+// Cuts short the shift that's playing out, since the player has moved on.
+pub fn skip_ahead() { @before = none }
+
 // Makes a move, or else says why it can't be made.
 pub fn play(move: Move) {
   var trial = copy @week
@@ -44,8 +47,17 @@ pub fn play(move: Move) {
 
   // The notebook stays open at a find that's lifted, so that a second click can't lift another.
   @picked = @selected
-  @before = none
+  skip_ahead()
   @moves.push(move)
+}
+
+// Sends a spare blanket or digger to a find, or else says why none will go.
+pub fn send(tool: Tool, index: Int) {
+  if outlook.send(@week, tool, @week.finds[index]) is some(move) {
+    play(move)
+  } else {
+    toasts.show(words.why_not_sent(@week, tool, @week.finds[index]))
+  }
 }
 
 pub action lift(index: Int) {

@@ -1,5 +1,6 @@
 // What the field notebook says about the finds and the week.
 import ./rules/find { Find, Loss }
+import ./rules/kit { Piece, Tool }
 import ./rules/outlook { Threat, stage }
 import ./rules/season { Refusal, Season }
 
@@ -47,6 +48,22 @@ pub table refusal(reason: Refusal) -> Str {
   :photographed => "You already have its photograph."
   :moved        => "It has washed out of place, so a photograph would prove nothing."
   :no_time      => "You have no hours left in this shift."
+}
+
+pub fn duty(week: Season, piece: Piece) -> Text {
+  if not week.kit.plots.has(piece) { return "in camp" }
+  if outlook.tended_by(week, piece) is some(index) { "on find {index + 1}" } else { "on no find" }
+}
+
+pub fn why_not_sent(week: Season, tool: Tool, found: Find) -> Text {
+  if found.fate is not none { return refusal(:gone) }
+  if outlook.best_plot(week, tool, found) is not none {
+    return "Every {tool.name} is busy. Drag over the one that you can spare."
+  }
+
+  if tool == :blanket { return "All of it is shaded already." }
+  if found.is_free(week.ice) { return "It's already free of the ice." }
+  "Its frozen parts are under a blanket, or will be dug out in this shift."
 }
 
 // What happened to the finds in one shift, with the losses first.

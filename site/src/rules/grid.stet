@@ -31,8 +31,15 @@ pub fn Plot.nearest(column: Int, row: Int) -> Plot {
   Plot { column: column.clamp(0, columns - 2), row: row.clamp(0, rows - 2) }
 }
 
+pub const plots: List<Plot> =
+  cells.filter(cell => cell.step(1, 1) is not none).map(cell => Plot.nearest(cell.column, cell.row))
+
 pub fn Plot.covers(self, cell: Cell) -> Bool {
   @column <= cell.column <= @column + 1 and @row <= cell.row <= @row + 1
+}
+
+pub fn Plot.cells(self) -> List<Cell> {
+  List.filled_by(4, i => Cell { column: @column + i % 2, row: @row + i / 2 })
 }
 
 // A number for each square, such as the depth of its ice.

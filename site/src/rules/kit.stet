@@ -11,6 +11,8 @@ pub table Piece | label: Str  | tool: Tool {
   tomas         | "Tomas"     | :digger
 }
 
+pub fn Piece.short_label(self) -> Str { @label.strip_prefix("Blanket ") else @label }
+
 // A piece that has no plot is in camp.
 pub data Kit { plots: Map<Piece, Plot> = Map() }
 

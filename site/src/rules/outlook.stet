@@ -1,6 +1,6 @@
 // What the field leader can tell about a find, and what the coming shift will do to it.
-import ./find { Find, Loss }
-import ./grid { Cell, Plot }
+import ./find { Find, Loss, Part }
+import ./grid { Cell, Layer, Plot }
 import ./kit { Piece, Tool }
 import ./season { Move, Season }
 import ./thaw
@@ -44,6 +44,7 @@ pub fn threat(now: Find, later: Find) -> Threat? {
 
 // The move that sends a spare blanket or digger to where it does this find the most good.
 pub fn send(week: Season, tool: Tool, found: Find) -> Move? {
+  if not is_in_sight(week, found) { return none }
   :place(try spare(week, tool), try best_plot(week, tool, found))
 }
 
@@ -71,22 +72,28 @@ fn needy_cells(week: Season, tool: Tool, found: Find) -> List<Cell> {
 
 // Returns none if another piece of this sort could do nothing more for the find.
 pub fn best_plot(week: Season, tool: Tool, found: Find) -> Plot? {
-  plots = grid.cells
-    .map(cell => Plot.nearest(cell.column, cell.row))
-    .filter(plot => found.parts.any(part => plot.covers(part.cell)))
+  plots = grid.plots.filter(plot => found.parts.any(part => plot.covers(part.cell)))
   best = try plots.max_by(plot => benefit(week, tool, found, plot))
   if benefit(week, tool, found, best) > 0 { best } else { none }
 }
 
 fn benefit(week: Season, tool: Tool, found: Find, plot: Plot) -> Int {
   (blankets, diggers) = (week.kit.plots_of(:blanket), week.kit.plots_of(:digger))
-  open =
+  parts =
     found.parts.filter(part => plot.covers(part.cell) and not thaw.is_covered(part.cell, blankets))
-  open.sum(part => match tool {
-    :blanket => if part.is_exposed(week.ice) { 3 } else { 1 }
-    :digger => max(
-      0,
-      part.cover(week.ice) - thaw.digging_depth * diggers.count(pit => pit.covers(part.cell)),
-    )
-  })
+  match tool {
+    :blanket => shading_benefit(parts, week.ice)
+    :digger => parts.sum(part => ice_to_dig(part, week.ice, diggers))
+  }
+}
+
+// It's best to shade the exposed parts, and leave the frozen ones to thaw.
+fn shading_benefit(parts: [Part], ice: Layer) -> Int {
+  exposed = parts.count(part => part.is_exposed(ice))
+  frozen = parts.size - exposed
+  if exposed > 0 { 10 * exposed - frozen } else { frozen }
+}
+
+fn ice_to_dig(part: Part, ice: Layer, diggers: [Plot]) -> Int {
+  max(0, part.cover(ice) - thaw.digging_depth * diggers.count(plot => plot.covers(part.cell)))
 }

@@ -21,10 +21,10 @@ test "the forecast warns of decay, of washing and of loss" {
   expect threats == [none, some(:decay(10)), some(:wash), some(:loss(:swept_away))]
 }
 
-test "a blanket goes to the exposed end, and a digger to the deepest" {
+test "a blanket goes to the exposed end alone, and a digger to the deepest" {
   staff = lying(:staff, 4, 0, [0, 10, 20, 30])
   week = on_level_ice([staff])
-  expect send(week, :blanket, staff) == :place(:blanket_a, Plot { column: 4, row: 0 })
+  expect send(week, :blanket, staff) == :place(:blanket_a, Plot { column: 3, row: 0 })
   expect send(week, :digger, staff) == :place(:ingrid, Plot { column: 6, row: 0 })
 }
 

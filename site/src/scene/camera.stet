@@ -1,5 +1,5 @@
 // Where things on the slope appear in the picture. The slope is seen from across the river.
-import ../rules/grid { Cell, Layer }
+import ../rules/grid { Cell, Layer, Plot }
 
 pub const width = 1000.0
 pub const height = 740.0
@@ -13,6 +13,8 @@ pub const lift = 0.44
 pub data Point { x: F64, y: F64 }
 
 pub fn Point.distance(self, other: Point) -> F64 { (@x - other.x).hypot(@y - other.y) }
+
+pub fn Point.bearing(self, other: Point) -> F64 { (other.y - @y).atan2(other.x - @x) }
 
 pub fn Point.toward(self, other: Point, share: F64) -> Point {
   Point { x: mix(@x, other.x, share), y: mix(@y, other.y, share) }
@@ -37,4 +39,9 @@ pub fn project(column: F64, row: F64, depth: F64) -> Point {
 
 pub fn cell_center(cell: Cell, ice: Layer) -> Point {
   project(F64(cell.column) + 0.5, F64(cell.row) + 0.5, F64(ice.at(cell)))
+}
+
+pub fn plot_center(plot: Plot, ice: Layer) -> Point {
+  depth = F64(plot.cells().sum(cell => ice.at(cell))) / 4.0
+  project(F64(plot.column + 1), F64(plot.row + 1), depth)
 }

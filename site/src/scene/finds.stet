@@ -35,7 +35,7 @@ pub fn draw_find(pen: Pen, was: Find, now: Find, ice: Layer, progress: F64) {
   (head, tail) = (from.head.toward(to.head, share), from.tail.toward(to.tail, share))
   at(pen, head.toward(tail, 0.5), () => {
     if now.fate is not none { pen.global_alpha = 1.0 - share * share }
-    pen.rotate((tail.y - head.y).atan2(tail.x - head.x))
+    pen.rotate(head.bearing(tail))
     stretch = head.distance(tail) / (part_length * F64(was.parts.size - 1))
     pen.scale(stretch.clamp(0.75, 1.25), 0.95)
     draw_in_ice(pen, if share > 0.0 { now } else { was }, ice)

@@ -110,7 +110,7 @@ fn draw_sheet(pen: Pen, shape: Path2D, freshness: F64) {
   thickness = sheet_depth * camera.lift
   pen.fill_style = "#1d4e7a14"
   at(pen, Point { x: 5.0, y: thickness + 3.0 }, () => pen.fill(shape))
-  pen.fill_style = "hsl(201 {mix(38.0, 58.0, freshness)}% {mix(56.0, 81.0, freshness)}%)"
+  pen.fill_style = "hsl(203 {mix(40.0, 60.0, freshness)}% {mix(50.0, 77.0, freshness)}%)"
   at(pen, Point { x: 0.0, y: thickness }, () => pen.fill(shape))
   pen.fill_style = "hsl(198 {mix(34.0, 66.0, freshness)}% {mix(76.0, 97.0, freshness)}%)"
   pen.fill(shape)

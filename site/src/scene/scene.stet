@@ -1,11 +1,14 @@
 // Puts the whole picture together, a frame at a time.
 import browser
 import ../rules/grid { Layer }
+import ../rules/kit { Piece }
 import ../rules/season { Season }
 import ../rules/thaw { Thaw }
 import ../rules/weather
 import ./camera { ease, mix }
 import ./finds
+import ./flags
+import ./gear
 import ./land
 import ./paint { Pen }
 import ./relief { Relief }
@@ -16,6 +19,8 @@ import ./water
 pub data Frame {
   before: read Season,
   after: read Season,
+  forecast: read Season,
+  selected: Int?,
   progress: F64,
   melt: read Thaw?,
   seconds: F64,
@@ -44,7 +49,23 @@ pub fn Scene.draw(edit self, frame: Frame) {
     finds.draw_find(@pen, was, frame.after.finds[i], ice, frame.progress)
   }
 
+  draw_kit(@pen, frame, ice)
   if weather.week[shift].sky == :rain { sky.draw_rain(@pen, frame.seconds) }
+  if frame.progress == 1.0 {
+    flags.draw_flags(@pen, frame.after, frame.forecast, frame.selected)
+  }
+}
+
+fn draw_kit(pen: Pen, frame: Frame, ice: Layer) {
+  (pace, reach) = if frame.progress < 1.0 { (18.0, 0.8) } else { (2.0, 0.15) }
+  for piece in Piece.all {
+    plot = frame.before.kit.plots.get(piece) else continue
+    swing = (frame.seconds * pace + F64(Int(piece)) * 2.0).sin() * reach
+    match piece.tool {
+      :blanket => gear.draw_blanket(pen, piece, plot, ice, frame.seconds)
+      :digger => gear.draw_digger(pen, piece, plot, ice, swing)
+    }
+  }
 }
 
 fn ice_in(frame: Frame) -> Layer {

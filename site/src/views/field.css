@@ -10,7 +10,8 @@ header { grid-column: 1 / -1; display: flex; align-items: center; justify-conten
 h1 { font-size: 1.9rem; font-weight: 500; white-space: nowrap }
 
 .stage { padding-bottom: 4px }
-.news { min-height: 3em; margin-top: 8px }
+.notice { display: flex; flex-wrap: wrap; align-items: center; align-content: start; gap: 0 10px; min-height: 3em; margin-top: 8px }
+.advice { color: var(--gold) }
 
 aside { display: flex; flex-direction: column; gap: 10px; contain: size; min-height: 36rem }
 footer { display: flex; gap: 6px }

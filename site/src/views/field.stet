@@ -1,12 +1,19 @@
 // The screen on which the week is played.
 import ../game
+import ../hand
 import ../rules/museum
 import ../rules/weather
 import ./calendar { Calendar }
 import ./notebook { Notebook }
 import ./slope { Slope }
+import ./tray { Tray }
 
 live shift = min(game.week.shift, weather.shift_count - 1)
+
+fn end_shift() {
+  hand.let_go()
+  game.end_shift()
+}
 
 pub view Field() {
   <main class="field">
@@ -16,23 +23,37 @@ pub view Field() {
     </header>
     <div class="stage">
       <Slope/>
-      <p class="news" role="status">{game.news.join(" ")}</p>
+      <Notice/>
     </div>
     <aside>
       <ShiftHeading/>
+      <Tray/>
       <Notebook/>
       <footer>
         <button
           id="end-shift"
           class="primary"
           class.waiting={game.end_shift.running}
-          on.click={game.end_shift()}
+          on.click={end_shift()}
         >
           if @shift == weather.shift_count - 1 { "End the week" } else { "End the shift" }
         </button>
       </footer>
     </aside>
   </main>
+}
+
+view Notice() {
+  <div class="notice" role="status">
+    if hand.held is some(piece) {
+      <p class="advice">
+        "Choose a place for {piece.label}. The streams and flags show what will happen."
+      </p>
+      <button class="small" on.click={hand.send_to_camp()}>"Back to camp"</button>
+    } else {
+      <p class="news">{game.news.join(" ")}</p>
+    }
+  </div>
 }
 
 view ShiftHeading() {

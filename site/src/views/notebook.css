@@ -39,7 +39,7 @@ h3 { font: 600 1.25rem var(--font-heading) }
 
 .finds { flex: 1; min-height: 4rem; margin: 0; padding: 0; list-style: none; overflow-y: auto; outline: none }
 .finds li { margin: 0 }
-.find { display: flex; align-items: center; gap: 7px; width: 100%; padding: 4px 8px; border-radius: 7px; white-space: nowrap; outline-offset: -2px }
+.find { display: flex; align-items: center; justify-content: start; gap: 7px; width: 100%; padding: 4px 8px; border-radius: 7px; white-space: nowrap; outline-offset: -2px }
 .find:hover { background: var(--panel) }
 .find[aria-pressed="true"] { background: #24394c }
 .find [role="img"] { display: flex; color: var(--muted-foreground) }

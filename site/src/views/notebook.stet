@@ -1,6 +1,7 @@
 // The field notebook, which has a page for the selected find and a list of all those in sight.
 import icons { Icon }
 import ../game
+import ../hand
 import ../rules/find { Find }
 import ../rules/outlook
 import ../words
@@ -31,6 +32,18 @@ view FindPage(index: Int) {
     <Specimen found={@found}/>
     <p class="state">"{words.state(game.week, @found)}, {words.record(@found)}."</p>
     <div class="jobs">
+      <button
+        class.unready={outlook.send(game.week, :blanket, @found) is none}
+        on.click={game.send(:blanket, index)}
+      >
+        <Icon name={icons.umbrella}/>"Shade"
+      </button>
+      <button
+        class.unready={outlook.send(game.week, :digger, @found) is none}
+        on.click={game.send(:digger, index)}
+      >
+        <Icon name={icons.pickaxe}/>"Dig"
+      </button>
       <button
         class.unready={game.week.photo_refusal(index) is not none}
         on.click={game.play(:photograph(index))}
@@ -74,7 +87,7 @@ view FindRow(index: Int) {
       <span role="img" aria-label="photographed"><Icon name={icons.camera}/></span>
     }
     if @stage == :free { <span class="ready">"free"</span> }
-    if outlook.threat(@found, game.forecast.finds[index]) is some(threat) {
+    if outlook.threat(@found, hand.forecast.finds[index]) is some(threat) {
       <span class="threat" class.grave={threat is not :decay(_)}>{words.warning(threat)}</span>
     }
   </button>

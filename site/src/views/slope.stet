@@ -1,10 +1,13 @@
 // The canvas that shows the slope.
 import browser
 import ../game
+import ../hand
 import ../rules/thaw { Thaw }
+import ../scene/camera { Point }
+import ../scene/picking
 import ../scene/scene { Frame, Scene }
 
-live shown = game.before else game.week
+live shown = game.before else hand.planned
 live melt: Thaw? = if @shown.is_over() { none } else { @shown.coming_thaw() }
 
 fn animate(canvas: HTMLCanvasElement) {
@@ -18,6 +21,8 @@ fn animate(canvas: HTMLCanvasElement) {
     picture.draw(Frame {
       before: @shown,
       after: game.week,
+      forecast: hand.forecast,
+      selected: game.selected,
       progress: if is_still {
         1.0
       } else {
@@ -29,13 +34,35 @@ fn animate(canvas: HTMLCanvasElement) {
   }
 }
 
+fn point_of(x: F64, y: F64, shown_width: F64) -> Point {
+  Point { x: x * camera.width / shown_width, y: y * camera.width / shown_width }
+}
+
 pub view Slope() {
+  var pointer = Point { x: 0.0, y: 0.0 }
+
   <canvas
     id="slope"
     width="1000"
     height="740"
     role="img"
     aria-label="The snow patch"
+    class.over-find={picking.find_at(@pointer, game.week) is not none}
+    class.over-piece={picking.piece_at(@pointer, game.week) is not none}
+    class.holding={hand.held is not none}
+    on.pointerdown={
+      if event.button == 0 {
+        hand.start_press(event.id, point_of(event.x, event.y, event.width))
+      }
+    }
+    on.pointermove={
+      @pointer = point_of(event.x, event.y, event.width)
+      hand.follow(event.id, @pointer)
+    }
+    on.pointerup={hand.end_press(event.id, point_of(event.x, event.y, event.width))}
+    on.pointerleave={hand.leave_slope()}
+    on.pointercancel={hand.let_go()}
+    on.contextmenu={hand.let_go()}
     on.mount={await animate(element)}
   ></canvas>
 }

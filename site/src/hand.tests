@@ -1,0 +1,59 @@
+import test_tabs { BrowserTab, css }
+import ./playing { end_shifts, open_game, point }
+
+with test_tabs
+
+fn duty_of_first_blanket(tab: BrowserTab) -> Text { tab.texts(css(".duty"))[0] }
+
+fn click_slope(tab: BrowserTab, x: F64, y: F64) {
+  point(tab, x, y)
+  tab.pointer_down()
+  tab.pointer_up()
+}
+
+// Leaves the first blanket on the mitten, with the pointer dragging it over the sled runner.
+fn start_dragging() -> BrowserTab {
+  tab = open_game()
+  tab.click("Move Blanket A")
+  click_slope(tab, 300.0, 200.0)
+  tab.pointer_down()
+  point(tab, 650.0, 200.0)
+  tab
+}
+
+test "a held blanket shows what it would do, but does nothing until it's put down" {
+  tab = open_game()
+  tab.click("Move Blanket A")
+  point(tab, 300.0, 200.0)
+  expect tab.texts(css(".threat")) == ["Will lose 3%", "Will lose 2%"]
+  end_shifts(tab, 1)
+  expect duty_of_first_blanket(tab) == "in camp"
+  click_slope(tab, 320.0, 216.0)
+  expect tab.is_visible("2. Red mitten") and tab.is_visible("Wool · 96% sound")
+}
+
+test "a blanket is dragged from one find to another" {
+  tab = start_dragging()
+  tab.pointer_up()
+  point(tab, 500.0, 500.0)
+  expect duty_of_first_blanket(tab) == "on find 3"
+  expect tab.texts(css(".threat")) == ["Will lose 3%", "Will lose 4%"]
+}
+
+test "a blanket that's dragged off the picture goes back to camp" {
+  tab = start_dragging()
+  point(tab, 650.0, -30.0)
+  tab.pointer_up()
+  expect duty_of_first_blanket(tab) == "in camp"
+}
+
+test "a finger places a digger, and a button calls her back" {
+  tab = open_game()
+  tab.tap("Move Ingrid")
+  tab.finger_down(css("#slope"), 300.0 * playing.scale(tab), 200.0 * playing.scale(tab))
+  tab.finger_up()
+  expect tab.texts(css(".duty"))[3] == "on find 2"
+  tab.tap("Move Ingrid")
+  tab.tap("Back to camp")
+  expect tab.texts(css(".duty"))[3] == "in camp"
+}

@@ -1,0 +1,30 @@
+// What's under the pointer.
+import ../rules/grid { Layer, Plot }
+import ../rules/kit { Piece }
+import ../rules/outlook
+import ../rules/season { Season }
+import ./camera { Point }
+
+// Returns none if the point is outside the picture.
+pub fn plot_at(point: Point, ice: Layer) -> Plot? {
+  if not (0.0 <= point.x <= camera.width and 0.0 <= point.y <= camera.height) { return none }
+  grid.plots.min_by(plot => camera.plot_center(plot, ice).distance(point))
+}
+
+// Diggers come last, and are drawn over the blankets.
+pub fn piece_at(point: Point, week: Season) -> Piece? {
+  Piece.all.last_where(piece => {
+    center = camera.plot_center(week.kit.plots.get(piece) else return false, week.ice)
+    (point.x - center.x).abs() <= 52.0 and (point.y - center.y).abs() <= 44.0
+  })
+}
+
+pub fn find_at(point: Point, week: Season) -> Int? {
+  nearest = try outlook.in_sight(week).min_by(index => gap(point, week, index))
+  if gap(point, week, nearest) <= 44.0 { nearest } else { none }
+}
+
+fn gap(point: Point, week: Season, index: Int) -> F64 {
+  gaps = week.finds[index].place().map(cell => camera.cell_center(cell, week.ice).distance(point))
+  gaps.min() else F64.infinity()
+}
