@@ -12,6 +12,7 @@ const first_patch = 11
 // How long the end of a shift takes to play out on the screen.
 pub const shift_time = 1400ms
 
+pub var patch_number = first_patch
 var moves: List<Move> = []
 var picked: Int? = none
 pub var news: List<Text> = []
@@ -19,7 +20,7 @@ pub var news: List<Text> = []
 // While a shift plays out, this is the week as it was before.
 pub var before: Season? = none
 
-live start = patch.lay_out(first_patch)
+live start = patch.lay_out(@patch_number)
 pub live week = replay(@start, @moves)
 pub live in_sight = outlook.in_sight(@week)
 
@@ -33,6 +34,15 @@ fn replay(from: Season, played: [Move]) -> Season {
   }
 
   now
+}
+
+pub fn begin(number: Int) {
+  end_shift.stop()
+  @patch_number = number
+  @moves = []
+  @picked = none
+  @news = []
+  @before = none
 }
 
 pub fn select(index: Int) { @picked = index }

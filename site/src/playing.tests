@@ -31,3 +31,22 @@ pub fn is_red(seen: TestColor) -> Bool { Int(seen.r) > Int(seen.b) + 50 }
 pub fn point(tab: BrowserTab, x: F64, y: F64) {
   tab.point_at(css("#slope"), x * scale(tab), y * scale(tab))
 }
+
+pub fn select(tab: BrowserTab, number: Int) { tab.click(css(".find .tag", text: "{number}")) }
+
+// Puts both diggers on a find until it's free, and then lifts it.
+pub fn rescue(tab: BrowserTab, number: Int, photographs: Bool = true) {
+  select(tab, number)
+  while not tab.has_text(css(".state"), "Free to lift") {
+    for _ in 0..2 { tab.click("Dig") }
+    end_shifts(tab, 1)
+  }
+
+  if photographs { tab.click("Photograph") }
+  tab.click("Lift")
+  if tab.is_visible("Lift it anyway") { tab.click("Lift it anyway") }
+}
+
+pub fn finish_week(tab: BrowserTab) {
+  while tab.is_visible(css("#end-shift")) { end_shifts(tab, 1) }
+}

@@ -51,6 +51,7 @@ pub fn Scene.draw(edit self, frame: Frame) {
 
   draw_kit(@pen, frame, ice)
   if weather.week[shift].sky == :rain { sky.draw_rain(@pen, frame.seconds) }
+  if frame.after.is_over() { sky.draw_snowstorm(@pen, frame.progress, frame.seconds) }
   if frame.progress == 1.0 {
     flags.draw_flags(@pen, frame.after, frame.forecast, frame.selected)
   }

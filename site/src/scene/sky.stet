@@ -43,11 +43,23 @@ pub fn draw_rain(pen: Pen, seconds: F64) {
   set_stroke(pen, "#6f93b588", 1.2)
   pen.begin_path()
   for i in 0..140 {
-    y = (F64(i * i * 37) + seconds * 620.0).floor_mod(camera.height)
+    y = (F64(i * i * 31) + seconds * 620.0).floor_mod(camera.height)
     x = (F64(i * 379) - y * 0.2).floor_mod(camera.width)
     pen.move_to(x, y)
     pen.line_to(x - 3.2, y + 16.0)
   }
 
   pen.stroke()
+}
+
+// The first snow of the winter closes in as the last shift ends.
+pub fn draw_snowstorm(pen: Pen, progress: F64, seconds: F64) {
+  pen.fill_style = "rgb(214 226 238 / {progress * progress * 0.85})"
+  pen.fill_rect(0, 0, camera.width, camera.height)
+  for i in 0..(progress * 400.0).to_int_clamped() {
+    size = 1.5 + F64(i % 3)
+    x = (F64(i * 379) + seconds * 120.0 * size).floor_mod(camera.width)
+    y = (F64(i * i * 31) + seconds * 70.0 * size).floor_mod(camera.height)
+    oval(pen, "#fff", x, y, size, size)
+  }
 }

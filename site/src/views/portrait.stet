@@ -5,7 +5,7 @@ import ../rules/grid { Layer }
 import ../scene/finds
 import ../scene/objects
 
-const sharpness = 4
+const sharpness = 2
 
 // With `ice`, the parts that are still frozen in are drawn as shadows.
 pub view Portrait(found: Find, ice: Layer? = none) {
