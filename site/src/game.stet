@@ -1,45 +1,50 @@
 // The game in progress. Only the moves are kept, and the week is worked out from them.
+import storage
 import widgets/dialog
 import widgets/toasts
+import ./rules/journal { Journal, PatchNumber }
+import ./rules/museum
 import ./rules/kit { Tool }
 import ./rules/outlook
 import ./rules/patch
 import ./rules/season { Move, Season }
 import ./words
 
-const first_patch = 11
-
 // How long the end of a shift takes to play out on the screen.
 pub const shift_time = 1400ms
 
-pub var patch_number = first_patch
-var moves: List<Move> = []
+// The game is played on `log`, and copied to `saved`, so that it goes on even if saving fails.
+live saved = storage.slot("journal", Journal {}, on.outside_change: follow_other_tab())
+pub var log = @saved.value
+
 var picked: Int? = none
 pub var news: List<Text> = []
 
 // While a shift plays out, this is the week as it was before.
 pub var before: Season? = none
 
+live patch_number = @log.patch
 live start = patch.lay_out(@patch_number)
-pub live week = replay(@start, @moves)
+pub live week = journal.replay(@start, @log.moves)
 pub live in_sight = outlook.in_sight(@week)
 
 // The find that the notebook is open at.
 pub live selected: Int? = if @picked is some(index) { index } else { @in_sight.first() }
 
-fn replay(from: Season, played: [Move]) -> Season {
-  var now = from
-  for move in played {
-    _ = now.play(move) catch _ { break }
-  }
-
-  now
+pub fn begin(number: PatchNumber) {
+  @log = Journal { patch: number, best_scores: @log.best_scores }
+  @saved.set(@log)
+  clear_notebook()
 }
 
-pub fn begin(number: Int) {
+fn follow_other_tab() {
+  @log = @saved.value
+  clear_notebook()
+}
+
+fn clear_notebook() {
   end_shift.stop()
-  @patch_number = number
-  @moves = []
+  lift.stop()
   @picked = none
   @news = []
   @before = none
@@ -58,7 +63,14 @@ pub fn play(move: Move) {
   // The notebook stays open at a find that's lifted, so that a second click can't lift another.
   @picked = @selected
   skip_ahead()
-  @moves.push(move)
+  @log.moves.push(move)
+  if @week.is_over() { @log.record_score(museum.score(@week.finds)) }
+  @saved.set(@log)
+}
+
+pub fn undo() {
+  @log.undo()
+  @saved.set(@log)
 }
 
 // Sends a spare blanket or digger to a find, or else says why none will go.

@@ -1,5 +1,6 @@
 // The slope is surveyed as a grid of squares. Row 0 is at the top, and the river runs below the
 // last row.
+import json { Json }
 
 pub const columns = 16
 pub const rows = 12
@@ -26,6 +27,7 @@ pub fn Cell.step(self, across: Int, down: Int) -> Cell? {
 
 // A blanket or a digger takes up two squares by two. This is the top left one.
 pub data Plot { column: Column, row: Row } where column < columns - 1 and row < rows - 1
+pub Plot is Json
 
 pub fn Plot.nearest(column: Int, row: Int) -> Plot {
   Plot { column: column.clamp(0, columns - 2), row: row.clamp(0, rows - 2) }

@@ -1,4 +1,5 @@
 // The blankets and the diggers that the field leader moves about the slope.
+import json { Json }
 import ./grid { Plot }
 
 pub type Tool = blanket | digger
@@ -10,6 +11,8 @@ pub table Piece | label: Str  | tool: Tool {
   ingrid        | "Ingrid"    | :digger
   tomas         | "Tomas"     | :digger
 }
+
+pub Piece is Json
 
 pub fn Piece.short_label(self) -> Str { @label.strip_prefix("Blanket ") else @label }
 

@@ -1,4 +1,5 @@
 // A week on one snow patch, and the moves that the field leader can make in it.
+import json { Json }
 import ./find { Find, follows }
 import ./grid { Layer, Plot }
 import ./kit { Kit, Piece }
@@ -13,6 +14,7 @@ const flow_per_harm = 12
 
 // A find is named by its position in the season's list.
 pub type Move = place(Piece, Plot) | recall(Piece) | photograph(Int) | lift(Int) | end_shift
+pub Move is Json
 
 pub type Refusal = week_over | gone | hidden | frozen_in | photographed | moved | no_time
 

@@ -1,4 +1,5 @@
 // The screen on which the week is played.
+import icons { Icon }
 import ../game
 import ../hand
 import ../rules/museum
@@ -13,6 +14,11 @@ live shift = min(game.week.shift, weather.shift_count - 1)
 fn end_shift() {
   hand.let_go()
   game.end_shift()
+}
+
+fn undo() {
+  hand.let_go()
+  game.undo()
 }
 
 pub view Field() {
@@ -30,6 +36,9 @@ pub view Field() {
       <Tray/>
       <Notebook/>
       <footer>
+        <button disabled={not game.log.can_undo()} on.click={undo()}>
+          <Icon name={icons.undo_2}/>"Undo"
+        </button>
         <button
           id="end-shift"
           class="primary"

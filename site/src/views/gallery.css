@@ -6,6 +6,7 @@ hgroup { flex: 1 1 22rem }
 h1 { font-size: 2.1rem; font-weight: 500; outline: none }
 .eyebrow { font-size: .75rem; letter-spacing: .14em; text-transform: uppercase; color: var(--gold) }
 .total { color: var(--muted-foreground) }
+.best { display: block }
 .score { font: 500 2.6rem/1 var(--font-heading); color: var(--gold) }
 ul { margin: 0; padding: 0; list-style: none }
 li { margin: 0 }

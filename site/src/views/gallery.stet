@@ -29,16 +29,20 @@ pub view Gallery() {
   <main class="gallery">
     <header>
       <hgroup>
-        <p class="eyebrow">"What the Ice Lets Go · Snow patch {game.patch_number}"</p>
+        <p class="eyebrow">"What the Ice Lets Go · Snow patch {game.log.patch}"</p>
         <h1 tabindex="-1" autofocus>{museum.verdict(@score)}</h1>
         <p class="tally">
           "{museum.saved(@finds).size} saved · {museum.lost(@finds).size} lost · {museum.buried(@finds).size} buried"
         </p>
       </hgroup>
-      <p class="total"><b class="score">"{@score}"</b>" points"</p>
+      <p class="total">
+        <b class="score">"{@score}"</b>
+        " points"
+        <small class="best">"Your best here: {game.log.best_score()}"</small>
+      </p>
       <div class="row">
-        <button on.click={game.begin(game.patch_number)}>"Try this patch again"</button>
-        <button class="primary" on.click={game.begin(game.patch_number + 1)}>
+        <button on.click={game.begin(game.log.patch)}>"Try this patch again"</button>
+        <button class="primary" on.click={game.begin(game.log.next_patch())}>
           "Go to a new patch"
         </button>
       </div>

@@ -37,4 +37,6 @@ test "the case groups what was photographed together, and adds up the points" {
   expect tab.texts(css(".tally")) == ["7 saved · 7 lost · 1 buried"]
   expect tab.has_text(css("[aria-label=Lost]"), "The tow rope rotted away.")
   expect tab.is_visible("The knife waits for another summer.")
+  tab.reload()
+  expect tab.texts(css(".best")) == ["Your best here: 314"]
 }

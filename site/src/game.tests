@@ -1,0 +1,52 @@
+import test_tabs { css }
+import ./playing { end_shifts, open_game }
+
+with test_tabs
+
+test "Undo takes back the moves of this shift, but not of the one before" {
+  tab = open_game()
+  expect tab.is_disabled("Undo")
+  tab.click("Dig")
+  tab.click("Photograph")
+  tab.click("Undo")
+  expect tab.texts(css(".hours")) == ["3 hours to photograph or lift"]
+  expect tab.texts(css(".duty"))[3] == "on find 1"
+  end_shifts(tab, 1)
+  expect tab.is_disabled("Undo")
+}
+
+test "a reload carries on with the same week" {
+  tab = open_game()
+  tab.click("Dig")
+  tab.click("Photograph")
+  end_shifts(tab, 1)
+  tab.reload()
+  expect tab.is_visible("Monday afternoon")
+    and tab.is_visible("Free to lift, photographed in place.")
+}
+
+test "two tabs share one week, and a find can't be lifted in both" {
+  (first, second) = (open_game(), open_game())
+  first.click("Dig")
+  end_shifts(second, 1)
+  first.click("Lift")
+  expect first.is_visible("Lift it anyway")
+  second.click("Photograph")
+  second.click("Lift")
+  expect not first.is_visible("Lift it anyway")
+  expect first.texts(css(".tally")) == ["1 saved · 0 lost"]
+}
+
+test "the game can be played when nothing can be saved" {
+  tab = open_game()
+  tab.set_storage_full(true)
+  tab.click("Photograph")
+  expect tab.texts(css(".hours")) == ["2 hours to photograph or lift"]
+}
+
+test "an edited save can't lift a find that's frozen in" {
+  tab = open_game()
+  tab.store(:local, "journal", `{"moves":[{"lift":0},{"lift":99},{"photograph":0}]}`)
+  expect tab.is_visible("1 of 2 parts free, photographed in place.")
+  expect tab.texts(css(".tally")) == ["0 saved · 0 lost"]
+}

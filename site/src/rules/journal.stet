@@ -1,0 +1,50 @@
+// What's kept between visits: the moves of the current week, and the best score on each patch.
+import json { Json }
+import ./season { Move, Season }
+
+const last_patch = 9999
+
+// This patch opens with a sandal, a mitten and a sled runner in sight.
+pub const first_patch = 11
+
+pub type PatchNumber = Int where 1 <= it <= last_patch, "Choose a patch from 1 to 9999."
+
+pub data Journal {
+  patch: PatchNumber = first_patch,
+  moves: List<Move> = [],
+  best_scores: Map<Int, Int> = Map(),
+}
+
+pub Journal is Json
+
+// Saved moves go through the rules again, so an edited save can't make an impossible week.
+pub fn replay(start: Season, moves: [Move]) -> Season {
+  var week = start
+  for move in moves {
+    _ = week.play(move) catch _ { continue }
+  }
+
+  week
+}
+
+// A shift that has ended can't be taken back.
+pub fn Journal.can_undo(self) -> Bool { @moves.last() is some(move) and move != :end_shift }
+
+pub fn Journal.undo(edit self) {
+  if @can_undo() { _ = @moves.pop() }
+}
+
+pub fn Journal.best_score(self) -> Int { @best_scores.get(@patch) else 0 }
+
+pub fn Journal.record_score(edit self, score: Int) {
+  @best_scores[@patch] = max(score, @best_score())
+}
+
+pub fn Journal.next_patch(self) -> PatchNumber { @patch % last_patch + 1 }
+
+test "a worse week doesn't replace a patch's best score" {
+  var log = Journal {}
+  for score in [300, 500, 400] { log.record_score(score) }
+  expect log.best_score() == 500
+  expect Journal { ..log, patch: log.next_patch() }.best_score() == 0
+}
