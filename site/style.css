@@ -16,5 +16,6 @@ body { background: var(--night) }
 .game { min-height: 100dvh; background: none }
 h1, h2, h3, p { margin: 0 }
 
+dialog, .toast { background: var(--panel) }
 .toasts { --toasts-inset: auto auto 4.5rem 1.5rem }
 .portrait { display: block; max-width: 100%; height: auto }

@@ -28,7 +28,7 @@ live start = patch.lay_out(@patch_number)
 pub live week = journal.replay(@start, @log.moves)
 pub live in_sight = outlook.in_sight(@week)
 
-// The find that the notebook is open at.
+// The find that the notebook is open at, which is the first in sight until one is picked.
 pub live selected: Int? = if @picked is some(index) { index } else { @in_sight.first() }
 
 pub fn begin(number: PatchNumber) {
@@ -51,6 +51,11 @@ fn clear_notebook() {
 }
 
 pub fn select(index: Int) { @picked = index }
+
+pub fn select_next() {
+  current = @selected else -1
+  @picked = @in_sight.first_where(index => index > current)
+}
 
 // Cuts short the shift that's playing out, since the player has moved on.
 pub fn skip_ahead() { @before = none }

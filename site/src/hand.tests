@@ -57,3 +57,21 @@ test "a finger places a digger, and a button calls her back" {
   tab.tap("Back to camp")
   expect tab.texts(css(".duty"))[3] == "in camp"
 }
+
+test "Escape in the middle of a drag leaves the blanket where it was" {
+  tab = start_dragging()
+  expect duty_of_first_blanket(tab) == "on find 3"
+  tab.press("escape")
+  tab.pointer_up()
+  expect duty_of_first_blanket(tab) == "on find 2"
+}
+
+test "the keys carry a blanket from the middle of the slope to the mitten" {
+  tab = open_game()
+  tab.click("Move Blanket A")
+  for key in ["up", "up", "up", "up", "left", "left", "left", "enter"] { tab.press(key) }
+  expect duty_of_first_blanket(tab) == "on find 2"
+  expect tab.attribute("Move Blanket A", "aria-pressed") == "false"
+  for key in ["1", "backspace"] { tab.press(key) }
+  expect duty_of_first_blanket(tab) == "in camp"
+}

@@ -9,8 +9,12 @@
 header { grid-column: 1 / -1; display: flex; align-items: center; justify-content: space-between; gap: 8px 20px }
 h1 { font-size: 1.9rem; font-weight: 500; white-space: nowrap }
 
+.help { margin-inline-start: auto }
+
 .stage { padding-bottom: 4px }
-.notice { display: flex; flex-wrap: wrap; align-items: center; align-content: start; gap: 0 10px; min-height: 3em; margin-top: 8px }
+.notice { min-height: 3em; margin-top: 8px }
+.notice p { display: inline; margin-inline-end: .5em }
+.notice p:empty { display: none }
 .advice { color: var(--gold) }
 
 aside { display: flex; flex-direction: column; gap: 10px; contain: size; min-height: 36rem }

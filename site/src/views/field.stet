@@ -1,30 +1,28 @@
 // The screen on which the week is played.
 import icons { Icon }
+import ../advice
+import ../commands
 import ../game
 import ../hand
 import ../rules/museum
 import ../rules/weather
 import ./calendar { Calendar }
+import ./guide { Guide }
 import ./notebook { Notebook }
 import ./slope { Slope }
 import ./tray { Tray }
 
 live shift = min(game.week.shift, weather.shift_count - 1)
 
-fn end_shift() {
-  hand.let_go()
-  game.end_shift()
-}
-
-fn undo() {
-  hand.let_go()
-  game.undo()
-}
-
 pub view Field() {
+  var shows_guide = false
+
   <main class="field">
     <header>
       <h1>"What the Ice Lets Go"</h1>
+      <button class="help ghost" on.click={@shows_guide = true}>
+        <Icon name={icons.book_open}/>"How to play"
+      </button>
       <Calendar/>
     </header>
     <div class="stage">
@@ -36,19 +34,20 @@ pub view Field() {
       <Tray/>
       <Notebook/>
       <footer>
-        <button disabled={not game.log.can_undo()} on.click={undo()}>
+        <button disabled={not game.log.can_undo()} on.click={commands.run(:undo)}>
           <Icon name={icons.undo_2}/>"Undo"
         </button>
         <button
           id="end-shift"
           class="primary"
           class.waiting={game.end_shift.running}
-          on.click={end_shift()}
+          on.click={commands.run(:end_shift)}
         >
           if @shift == weather.shift_count - 1 { "End the week" } else { "End the shift" }
         </button>
       </footer>
     </aside>
+    if @shows_guide { <Guide on.close={@shows_guide = false}/> }
   </main>
 }
 
@@ -61,6 +60,7 @@ view Notice() {
       <button class="small" on.click={hand.send_to_camp()}>"Back to camp"</button>
     } else {
       <p class="news">{game.news.join(" ")}</p>
+      if advice.for_now(game.week) is some(tip) { <p class="advice">{tip}</p> }
     }
   </div>
 }

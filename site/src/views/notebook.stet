@@ -1,5 +1,6 @@
 // The field notebook, which has a page for the selected find and a list of all those in sight.
 import icons { Icon }
+import ../commands
 import ../game
 import ../hand
 import ../rules/find { Find }
@@ -34,23 +35,26 @@ view FindPage(index: Int) {
     <div class="jobs">
       <button
         class.unready={outlook.send(game.week, :blanket, @found) is none}
-        on.click={game.send(:blanket, index)}
+        on.click={commands.run(:shade)}
       >
         <Icon name={icons.umbrella}/>"Shade"
       </button>
       <button
         class.unready={outlook.send(game.week, :digger, @found) is none}
-        on.click={game.send(:digger, index)}
+        on.click={commands.run(:dig)}
       >
         <Icon name={icons.pickaxe}/>"Dig"
       </button>
       <button
         class.unready={game.week.photo_refusal(index) is not none}
-        on.click={game.play(:photograph(index))}
+        on.click={commands.run(:photograph)}
       >
         <Icon name={icons.camera}/>"Photograph"
       </button>
-      <button class.unready={game.week.lift_refusal(index) is not none} on.click={game.lift(index)}>
+      <button
+        class.unready={game.week.lift_refusal(index) is not none}
+        on.click={commands.run(:lift)}
+      >
         <Icon name={icons.hand}/>"Lift"
       </button>
     </div>

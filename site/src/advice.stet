@@ -1,0 +1,36 @@
+// A line of coaching, which walks a new player through their first rescue.
+import ./rules/museum
+import ./rules/outlook
+import ./rules/season { Season }
+import ./rules/weather
+
+pub fn for_now(week: Season) -> Text? {
+  if week.shift == weather.shift_count - 1 {
+    return "A storm comes tonight. Whatever is left lying loose will be lost."
+  }
+
+  if week.shift == 0 { return first_morning(week) }
+  if week.hours > 0 and museum.saved(week.finds).is_empty() {
+    if week.finds.first_where(found => outlook.stage(week, found) == :free) is some(found) {
+      return "Select the {found.kind.label.lower_ascii()} and lift it, before the sun or a stream takes it."
+    }
+  }
+
+  if week.shift == 3 {
+    return "Ice under a blanket stands up and turns the streams aside. Drag one about, and watch where the water goes."
+  }
+
+  none
+}
+
+fn first_morning(week: Season) -> Text {
+  if week.kit.plots_of(:digger).is_empty() {
+    "You have one warm week to save what you can. The {week.finds[0].kind.label.lower_ascii()} is nearly out, so press Dig to free the rest of it."
+  } else if not week.finds.any(found => found.is_recorded()) {
+    "Photograph a find where it lies. That's the only way to prove what belonged together."
+  } else if week.kit.plots_of(:blanket).is_empty() {
+    "Whatever sticks out of the ice is decaying. Select another find, and press Shade."
+  } else {
+    "The flags show what this shift will cost each find. End the shift when you're ready."
+  }
+}

@@ -1,0 +1,53 @@
+import test_tabs { css, wait }
+import ../playing { open_game }
+
+with test_tabs
+
+test "following the advice, by the keys alone, saves the first find" {
+  tab = open_game()
+  steps = [
+    ("press Dig", "d"),
+    ("Photograph a find", "p"),
+    ("Select another find", "n"),
+    ("press Shade", "s"),
+    ("End the shift", "e"),
+  ]
+  for (tip, key) in steps {
+    expect tab.has_text(css(".advice"), tip)
+    tab.press(key)
+  }
+
+  wait(2s)
+  expect tab.has_text(css(".advice"), "Select the left sandal and lift it")
+
+  // The crossbar now shows as a sixth find, so it's five steps from the second round to the first.
+  expect tab.count(css(".find")) == 6
+  for key in ["n", "n", "n", "n", "n", "l"] { tab.press(key) }
+  expect tab.is_visible("1. Left sandal") and tab.is_visible("Saved, photographed in place.")
+}
+
+test "another patch needs a valid number, and asks before it ends the week" {
+  tab = open_game()
+  tab.click("Dig")
+  tab.click("How to play")
+  for wrong in ["", "0", "10000"] {
+    tab.type(css("input"), wrong)
+    expect tab.is_disabled("Start a new week")
+  }
+
+  tab.type(css("input"), "4")
+  tab.click("Start a new week")
+  tab.click("Cancel")
+  expect tab.texts(css(".page h3")) == ["1. Left sandal"]
+  tab.click("Start a new week")
+  tab.click("Give it up")
+  expect tab.texts(css(".page h3")) == ["1. Red mitten"] and tab.count(css("dialog")) == 0
+}
+
+test "the game's keys do nothing while the guide is open" {
+  tab = open_game()
+  tab.click("How to play")
+  tab.press("e")
+  tab.press("escape")
+  expect tab.is_visible("Monday morning")
+}
