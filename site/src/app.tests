@@ -106,3 +106,11 @@ test "there are only two diggers to send" {
   end_shifts(tab, 1)
   expect tab.texts(css(".parts span")) == ["98%", "16 cm", "8 cm", "29 cm"]
 }
+
+test "the notebook guesses at a find's owner, but gives nothing away about a dark shape" {
+  tab = open_game()
+  expect tab.texts(css(".hunch")) == ["A traveler's?"]
+  playing.select(tab, 4)
+  expect tab.count(css(".hunch")) == 0 and tab.count(css(".facts")) == 0
+  expect tab.texts(css(".parts span")) == ["45 cm", "25 cm", "6 cm"]
+}

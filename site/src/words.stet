@@ -1,4 +1,5 @@
 // What the field notebook says about the finds and the week.
+import ./rules/catalog { Owner }
 import ./rules/find { Find, Loss }
 import ./rules/kit { Piece, Tool }
 import ./rules/outlook { Threat, stage }
@@ -22,6 +23,15 @@ pub fn state(week: Season, found: Find) -> Text {
 pub fn record(found: Find) -> Str {
   if found.is_recorded() { return "photographed in place" }
   if found.has_moved() { "washed out of place" } else { "not photographed" }
+}
+
+// A guess at the owner helps the player to choose what to photograph. It proves nothing.
+pub table hunch(owner: Owner) -> Str {
+  :traveler => "A traveler's?"
+  :child => "A child's?"
+  :hauler => "From a sled?"
+  :hunter => "A hunter's?"
+  :dairymaid => "A dairymaid's?"
 }
 
 pub table how_lost(loss: Loss) -> Str {

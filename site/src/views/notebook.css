@@ -16,6 +16,7 @@ h3 { font: 600 1.25rem var(--font-heading) }
 .photographed { border-color: #fff; border-radius: 1px; box-shadow: 0 1px 5px #0005; rotate: -1deg; animation: flash .6s }
 @keyframes flash { from { filter: brightness(2.4) } }
 
+.hunch { position: absolute; inset: 0 auto auto 4px; font: italic .88rem var(--font-heading); color: #3c5a72 }
 .parts { display: flex; font-size: .8rem; font-weight: 600; text-align: center }
 .parts span { width: var(--part) }
 .frozen { color: #27608c }
