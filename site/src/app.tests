@@ -114,3 +114,33 @@ test "the notebook guesses at a find's owner, but gives nothing away about a dar
   expect tab.count(css(".hunch")) == 0 and tab.count(css(".facts")) == 0
   expect tab.texts(css(".parts span")) == ["45 cm", "25 cm", "6 cm"]
 }
+
+test "the ladle is flagged before the stream takes it, and then leaves its place" {
+  set_time_limit(120s)
+  tab = open_game()
+  end_shifts(tab, 7)
+
+  // The sun alone has cost the unshaded mitten 90% by now, so this shift finishes it.
+  expect tab.texts(css(".grave")) == ["Will rot away", "Will be swept away", "Will wash downhill"]
+  expect is_red(color(tab, 545.0, 326.0))
+  end_shifts(tab, 1)
+  expect tab.has_text(css(".news"), "The walking staff was swept into the river.")
+  expect tab.has_text(css(".news"), "The ladle washed downhill.")
+  expect not is_red(color(tab, 545.0, 326.0))
+  playing.select(tab, 10)
+  tab.click("Photograph")
+  expect tab.is_visible("Free to lift, washed out of place.")
+  expect tab.is_visible("It has washed out of place, so a photograph would prove nothing.")
+  expect tab.texts(css(".tally")) == ["0 saved · 2 lost"]
+}
+
+test "the page fits a phone" {
+  tab = open_game()
+  tab.resize(360, 740)
+  expect not tab.overflows_horizontally(css("html"))
+}
+
+test "random clicks and keys don't break the page" {
+  set_time_limit(120s)
+  open_game().run_random_steps(60)
+}
