@@ -27,10 +27,10 @@ pub fn record(found: Find) -> Str {
 
 // A guess at the owner helps the player to choose what to photograph. It proves nothing.
 pub table hunch(owner: Owner) -> Str {
-  :traveler => "A traveler's?"
-  :child => "A child's?"
-  :hauler => "From a sled?"
-  :hunter => "A hunter's?"
+  :traveler  => "A traveler's?"
+  :child     => "A child's?"
+  :hauler    => "From a sled?"
+  :hunter    => "A hunter's?"
   :dairymaid => "A dairymaid's?"
 }
 

@@ -1,7 +1,7 @@
 // A week on one snow patch, and the moves that the field leader can make in it.
 import json { Json }
 import ./find { Find, follows }
-import ./grid { Layer, Plot }
+import ./grid { Cell, Layer, Plot }
 import ./kit { Kit, Piece }
 import ./thaw { Thaw }
 import ./weather { Weather, shift_count }
@@ -73,19 +73,24 @@ pub fn Season.play(edit self, move: Move) {
 
   // A free object can always be lifted while there's an hour to do it in.
   claim every i, was in old @finds {
-    if move == :lift(i) and was.fate is none and was.is_free(old @ice) and old @hours > 0 {
-      @finds[i].fate == :saved
+    if move == :lift(i) and was.fate is none and old @hours > 0 {
+      @finds[i].fate == :saved or any part in was.parts { (old @ice).at(part.cell) > part.level }
     }
   }
 
   // A photograph shows where the object lay when it was taken, and nothing else alters it.
   claim every i, was in old @finds {
     @finds[i].photo == was.photo
-      or (move == :photograph(i) and @finds[i].photo == some(was.place()))
+      or (move == :photograph(i) and @finds[i].photo == some(was.parts.map(part => part.cell)))
   }
 
   // A part that's still under ice after a move is just as it was before.
   claim every i, was in old @finds { spares_frozen_parts(was, @finds[i], @ice) }
+
+  // Covered ice survives every move.
+  claim every cell: Cell {
+    if thaw.is_covered(cell, (old @kit).plots_of(:blanket)) { @ice.at(cell) == (old @ice).at(cell) }
+  }
 
   if @is_over() { fail Refusal.week_over }
   match move {

@@ -67,7 +67,9 @@ view Specimen(found: Find) {
 
   <div class="specimen" class.photographed={found.is_recorded()}>
     <Portrait found={found} ice={if @is_lying { game.week.ice } else { none }}/>
-    if found.exposed_count(game.week.ice) > 0 { <i class="hunch">{words.hunch(found.kind.owner)}</i> }
+    if found.exposed_count(game.week.ice) > 0 {
+      <i class="hunch">{words.hunch(found.kind.owner)}</i>
+    }
     <div class="parts">
       for i, part in found.parts key i {
         if part.is_exposed(game.week.ice) {
