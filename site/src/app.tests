@@ -1,5 +1,5 @@
 import test_tabs { css }
-import ./playing { color, end_shifts, is_red, open_game }
+import ./playing { color, end_shifts, is_red, is_stream, open_game }
 
 with test_tabs
 
@@ -123,6 +123,7 @@ test "the ladle is flagged before the stream takes it, and then leaves its place
   // The sun alone has cost the unshaded mitten 90% by now, so this shift finishes it.
   expect tab.texts(css(".grave")) == ["Will rot away", "Will be swept away", "Will wash downhill"]
   expect is_red(color(tab, 545.0, 326.0))
+  expect [529.0, 535.0].any(y => is_stream(color(tab, 655.0, y)))
   end_shifts(tab, 1)
   expect tab.has_text(css(".news"), "The walking staff was swept into the river.")
   expect tab.has_text(css(".news"), "The ladle washed downhill.")
@@ -132,6 +133,13 @@ test "the ladle is flagged before the stream takes it, and then leaves its place
   expect tab.is_visible("Free to lift, washed out of place.")
   expect tab.is_visible("It has washed out of place, so a photograph would prove nothing.")
   expect tab.texts(css(".tally")) == ["0 saved · 2 lost"]
+}
+
+test "the calendar marks the shift, and gives its weather" {
+  tab = open_game()
+  end_shifts(tab, 1)
+  expect tab.texts(css(".shift")).join(" ") == "4° 7° 5° 9° 6° 11° 8° 14° 7° 9° 9° 15° 7° 3°"
+  expect tab.attribute(css(".shift.now"), "aria-label") == "Monday afternoon: Sun, 7 degrees"
 }
 
 test "the page fits a phone" {

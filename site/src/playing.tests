@@ -28,6 +28,8 @@ pub fn color(tab: BrowserTab, x: F64, y: F64) -> TestColor {
 
 pub fn is_red(seen: TestColor) -> Bool { Int(seen.r) > Int(seen.b) + 50 }
 
+pub fn is_stream(seen: TestColor) -> Bool { Int(seen.b) > Int(seen.r) + 120 }
+
 pub fn point(tab: BrowserTab, x: F64, y: F64) {
   tab.point_at(css("#slope"), x * scale(tab), y * scale(tab))
 }

@@ -33,10 +33,15 @@ test "the case groups what was photographed together, and adds up the points" {
     == ["Sled runner · 74% · +37", "Arrow · 65% · +26", "Sled crossbar · 69% · +28"]
   expect tab.texts(css(".strays small"))
     == ["photographed, but alone", "photographed, but alone", "not photographed"]
+  expect tab.texts(css(".bonus"))
+    == ["Proved to belong together: +40", "Proved to belong together: +40"]
   expect tab.texts(css(".score")) == ["{49 + 24 + 43 + 27 + 37 + 26 + 28 + 2 * 40}"]
   expect tab.texts(css(".tally")) == ["7 saved · 7 lost · 1 buried"]
   expect tab.has_text(css("[aria-label=Lost]"), "The tow rope rotted away.")
   expect tab.is_visible("The knife waits for another summer.")
   tab.reload()
   expect tab.texts(css(".best")) == ["Your best here: 314"]
+  tab.click("Try this patch again")
+  expect tab.is_visible("Monday morning") and tab.is_visible("1. Left sandal")
+  expect (tab.stored(:local, "journal") else "").contains("[[11,314]]")
 }
