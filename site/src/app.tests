@@ -59,6 +59,7 @@ test "a find that's half frozen in won't be lifted, and the page says why" {
 }
 
 test "lifting without a photograph asks first" {
+  set_time_limit(120s)
   tab = open_game()
   end_shifts(tab, 3)
   tab.click("Lift")

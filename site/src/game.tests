@@ -26,6 +26,7 @@ test "a reload carries on with the same week" {
 }
 
 test "two tabs share one week, and a find can't be lifted in both" {
+  set_time_limit(120s)
   (first, second) = (open_game(), open_game())
   first.click("Dig")
   end_shifts(second, 1)

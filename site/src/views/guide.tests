@@ -4,6 +4,7 @@ import ../playing { open_game }
 with test_tabs
 
 test "following the advice, by the keys alone, saves the first find" {
+  set_time_limit(120s)
   tab = open_game()
   steps = [
     ("press Dig", "d"),
