@@ -50,6 +50,17 @@ and figures. Tests read only a few pixels of the canvas, and the rest was checke
 - Within a shift the ice melts first, so a part can come out, decay and be washed along in one shift.
 - When the week ends, what the ice still holds is buried, and what lies loose is lost.
 
+## Saved weeks
+
+A saved week is a patch's number and its moves, which are replayed at each visit. So a change to the
+layout, the weather, the catalog or the rules would change weeks that players have already saved.
+rules/journal.tests fails when that happens. It has fingerprints of all 9,999 layouts and of every
+shift of a hundred weeks, and it replays a save from the first version.
+
+A save doesn't say which rules it was played under, since there has only been one set. If you mean to
+change them, first give `Journal` a version, and either keep the old rules for old saves or tell the
+player that their week has to start again. Only then record new fingerprints.
+
 ## The code
 
 Everything is in site/src.

@@ -1,5 +1,6 @@
 import test_tabs { css }
 import ./playing { end_shifts, open_game }
+import ./rules/samples
 
 with test_tabs
 
@@ -50,4 +51,13 @@ test "an edited save can't lift a find that's frozen in" {
   tab.store(:local, "journal", `{"moves":[{"lift":0},{"lift":99},{"photograph":0}]}`)
   expect tab.is_visible("1 of 2 parts free, photographed in place.")
   expect tab.texts(css(".tally")) == ["0 saved · 0 lost"]
+}
+
+test "a week that the first version saved opens on the same museum case" {
+  tab = open_game()
+  tab.store(:local, "journal", samples.old_save.utf8_lossy())
+  tab.reload()
+  expect tab.texts(css(".tally")) == ["7 saved · 7 lost · 1 buried"]
+  expect tab.texts(css(".group h2")) == ["The traveler, about AD 300", "The child, about AD 850"]
+  expect tab.texts(css(".score")) == ["322"] and tab.texts(css(".best")) == ["Your best here: 322"]
 }

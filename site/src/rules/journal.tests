@@ -1,0 +1,90 @@
+// A saved week is only a patch's number and a list of moves. So any change to the layout, the
+// weather, the catalog, the melting or the refusals turns it into a different week.
+//
+// The figures here record what the first version did. If one no longer matches, players' saves have
+// changed their meaning, so don't just paste in the new one. See "Saved weeks" in README.md.
+import fnv
+import ./find { Fate }
+import ./grid
+import ./museum
+import ./patch
+import ./samples { aimless_week, old_save }
+
+table code(fate: Fate?) -> Int {
+  none                     => 0
+  some(:saved)             => 1
+  some(:buried)            => 2
+  some(:lost(:rotted))     => 3
+  some(:lost(:swept_away)) => 4
+  some(:lost(:left_out))   => 5
+}
+
+// This takes in what a player could notice, and not how a season happens to store it.
+fn fingerprint(week: Season, earlier: u32) -> u32 {
+  var figures: List<Int> = [week.shift, week.hours, museum.score(week.finds)]
+  for cell in grid.cells { figures.extend([week.ground.at(cell), week.ice.at(cell)]) }
+  for found in week.finds {
+    figures.extend([Int(found.kind), code(found.fate), Int(found.is_recorded())])
+    for part in found.parts {
+      figures.extend([part.cell.column, part.cell.row, part.level, part.condition])
+    }
+  }
+
+  var bytes = List<u8>()
+  for figure in figures { bytes.put_le16(u16(figure)) }
+  fnv.hash_32(bytes, earlier: earlier)
+}
+
+// There's one for each 1,111 patches.
+const layouts: List<u32> = [
+  2195505343, 2482343759, 718792323,
+  3215864563, 3866826260, 274888547,
+  3054573060, 3507654378, 407552298,
+]
+
+fn fingerprint_of_layouts(block: Int) -> u32 {
+  var seen: u32 = 0
+  for i in 1..=1111 { seen = fingerprint(patch.lay_out(block * 1111 + i), seen) }
+  seen
+}
+
+test "all 9,999 patches are laid out as they were for the weeks that players have saved" {
+  set_time_limit(120s)
+  block = each(0..9)
+  expect fingerprint_of_layouts(block) == layouts[block]
+}
+
+test "a hundred saved weeks play out as they did, shift by shift" {
+  set_time_limit(120s)
+  var seen: u32 = 0, fates = Set<Int>()
+  for number in 99..=9999 by 100 {
+    var week = patch.lay_out(number)
+    for move in aimless_week(number) {
+      week = replay(week, [move])
+      if move == :end_shift { seen = fingerprint(week, seen) }
+    }
+
+    for found in week.finds { fates.add(code(found.fate)) }
+  }
+
+  expect fates == Set.of([1, 2, 3, 4, 5])
+  expect seen == 91425754
+}
+
+test "a week that the first version saved is read back, and no move of it is refused" {
+  log = json.decode<Journal>(old_save)
+  var week = patch.lay_out(log.patch)
+  for move in log.moves { week.play(move) }
+  expect week == replay(patch.lay_out(log.patch), log.moves)
+  expect museum.saved(week.finds).map(found => "{found.kind.name} {found.condition()}") == [
+    "left_sandal 97",
+    "red_mitten 71",
+    "runner 74",
+    "arrow 65",
+    "crossbar 69",
+    "toy_horse 69",
+    "right_sandal 48",
+  ]
+  expect museum.buried(week.finds).map(found => found.kind) == [:knife]
+  expect museum.score(week.finds) == 322 and log.best_score() == 322
+}
