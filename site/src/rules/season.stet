@@ -3,6 +3,7 @@ import json { Json }
 import ./find { Find, follows }
 import ./grid { Cell, Layer, Plot }
 import ./kit { Kit, Piece }
+import ./laws
 import ./thaw { Thaw }
 import ./weather { Weather, shift_count }
 
@@ -39,6 +40,9 @@ spec fn all_follow(was: [Find], now: [Find]) -> Bool {
 }
 
 pub fn Season.new(take ground: Layer, take ice: Layer, take finds: List<Find>) -> Season {
+  claim result.ground == ground and result.ice == ice and result.finds == finds
+  claim result.shift == 0 and result.hours == weather.week[0].hours and result.kit.plots.size == 0
+
   Season { ground, ice, finds, hours: weather.week[0].hours }
 }
 
@@ -62,7 +66,41 @@ pub fn Season.lift_refusal(self, index: Int) -> Refusal? {
 
 // This is the only way for other modules to change a season.
 pub fn Season.play(edit self, move: Move) {
+  // A move is refused only if the rules forbid it, and then nothing changes.
+  claim succeeds == laws.is_allowed(old self, move)
   claim if fails { identical(self, old self) }
+
+  // A photograph or a lift takes one hour, the kit moves for free, and each shift has its own
+  // hours.
+  claim if succeeds {
+    @hours == match move {
+      :photograph(_) | :lift(_) => old @hours - 1
+      :place(_, _) | :recall(_) => old @hours
+      :end_shift => if @shift == shift_count { 0 } else { weather.week[@shift].hours }
+    }
+  }
+
+  // Time passes and ice melts only when a shift is ended, and the ground never changes.
+  claim @shift == old @shift + Int(succeeds and move == :end_shift)
+  claim @ground == old @ground and (move == :end_shift or @ice == old @ice)
+
+  // A piece goes where it's sent, and the others stay where they are.
+  claim every piece: Piece {
+    @kit.plots.get(piece) == match move {
+      :place(sent, plot) if succeeds and sent == piece => some(plot)
+      :recall(sent) if succeeds and sent == piece => none
+      else => (old @kit).plots.get(piece)
+    }
+  }
+
+  // Within a shift, all that can happen to an object is its own photograph or lift.
+  claim every i, was in old @finds {
+    if succeeds and move != :end_shift {
+      @finds[i].parts == was.parts
+        and @finds[i].photo == (if move == :photograph(i) { some(was.origin) } else { was.photo })
+        and @finds[i].fate == (if move == :lift(i) { some(:saved) } else { was.fate })
+    }
+  }
 
   // An object is saved only by lifting it, and only if no ice lay over any part of it.
   claim every i, was in old @finds {
