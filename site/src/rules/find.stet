@@ -24,6 +24,8 @@ pub type Find {
   pub readonly photo: List<Cell>? = none,
   pub readonly fate: Fate? = none,
 }
+  // With no parts it would count as free, however deep the ice.
+  claim @parts.size > 0
   claim every method { follows(old self, self) }
 
 // An object keeps its identity and its origin, and once it has a fate, nothing about it changes.
@@ -32,6 +34,8 @@ pub spec fn follows(was: Find, now: Find) -> Bool {
 }
 
 pub fn Find.new(kind: Kind, parts: [Part]) -> Find {
+  require parts.size > 0
+  claim result.kind == kind and result.parts == parts
   claim result.origin == parts.map(part => part.cell)
   claim result.photo is none and result.fate is none
 

@@ -17,6 +17,21 @@ pub spec fn is_loose(found: Find, ice: Layer) -> Bool {
 
 pub spec fn squares_of(found: Find) -> [Cell] { found.parts.map(part => part.cell) }
 
+pub spec fn is_untouched(found: Find) -> Bool {
+  found.fate is none
+    and found.photo is none
+    and squares_of(found) == found.origin
+    and every part in found.parts { part.condition == 100 }
+}
+
+// What's wholly under ice hasn't been lost or photographed. What's partly under ice hasn't been
+// saved or moved. And each part that's under ice is in perfect condition.
+pub spec fn is_kept_safe(found: Find, ice: Layer) -> Bool {
+  (shows(found, ice) or (found.fate is not some(:lost(_)) and found.photo is none))
+    and (is_loose(found, ice) or (found.fate != :saved and squares_of(found) == found.origin))
+    and every part in found.parts { is_bare(part, ice) or part.condition == 100 }
+}
+
 pub spec fn is_allowed(week: Season, move: Move) -> Bool {
   week.shift < shift_count and match move {
     :photograph(i) => can_attend_to(week, i)
@@ -30,4 +45,25 @@ pub spec fn is_allowed(week: Season, move: Move) -> Bool {
 
 spec fn can_attend_to(week: Season, index: Int) -> Bool {
   week.hours > 0 and 0 <= index < week.finds.size and week.finds[index].fate is none
+}
+
+// How an object that was on the slope may stand once a shift has left the ice as `ice`. No two
+// fates fit the same object, apart from a loose one in the last row, which depends on the stream.
+pub spec fn has_due_fate(found: Find, ice: Layer, is_last: Bool) -> Bool {
+  is_rotten = any part in found.parts { part.condition == 0 }
+  match found.fate {
+    none => not is_rotten and not is_last
+    some(:saved) => false
+    some(:buried) => not is_rotten and is_last and not is_loose(found, ice)
+    some(:lost(:left_out)) => not is_rotten and is_last and is_loose(found, ice)
+    some(:lost(:rotted)) => is_rotten
+    some(:lost(:swept_away)) => not is_rotten
+      and is_loose(found, ice)
+      and any part in found.parts { part.cell.row == grid.rows - 1 }
+  }
+}
+
+pub spec fn is_no_sounder(was: Find, now: Find) -> Bool {
+  now.parts.size == was.parts.size
+    and every i, part in was.parts { now.parts[i].condition <= part.condition }
 }

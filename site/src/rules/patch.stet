@@ -3,6 +3,7 @@ import random { Rng }
 import ./catalog { Kind, Owner }
 import ./find { Find, Part }
 import ./grid { Cell, Layer }
+import ./laws
 import ./season { Season }
 
 const deepest_ice = 128.0
@@ -22,16 +23,24 @@ const stopping_places: List<Cell> = [
 data Bed { kind: Kind, cells: List<Cell> }
 
 pub fn lay_out(number: Int) -> Season {
+  // Each of the fifteen objects is there once, and nothing has happened to it yet.
+  claim is_permutation(result.finds.map(found => found.kind), Kind.all)
+  claim result.shift == 0 and every found in result.finds { laws.is_untouched(found) }
+
   var rng = random.new(number)
   ground = rolling(edit rng, height: 10.0)
   drifts = rolling(edit rng, height: 16.0)
   ice = shape_ice(edit rng, drifts)
   var beds = scatter(edit rng, ice)
+  spec scattered = beds
 
   // Things tend to come out first where the ice is thin.
   beds.sort_by(bed => bed.cells.sum(cell => ice.at(cell)) / bed.cells.size / 45)
+  proof permutation_map(beds, scattered, bed => bed.kind)
   var finds = List<Find>()
   for i, bed in beds {
+    invariant finds.map(found => found.kind) == beds[..i].map(done => done.kind)
+
     // The first lies nearly flat, so that one shift of digging frees it.
     tilt = if i == 0 { 12 } else { 38 + rng.below(26) }
     finds.push(bury(bed, ice, covers[i], tilt, edit rng))
@@ -63,6 +72,8 @@ fn shape_ice(edit rng: Rng, drifts: Layer) -> Layer {
 }
 
 fn scatter(edit rng: Rng, ice: Layer) -> List<Bed> {
+  claim is_permutation(result.map(bed => bed.kind), Kind.all)
+
   var places = copy stopping_places
   var kinds: List<Kind> = copy Kind.all
   rng.shuffle(edit places)
@@ -104,6 +115,8 @@ fn distance(a: Cell, b: Cell) -> Int { (a.column - b.column).abs() + (a.row - b.
 
 // Every find lies at a tilt, so one end is in the sun while the other is still frozen in.
 fn bury(bed: Bed, ice: Layer, cover: Int, tilt: Int, edit rng: Rng) -> Find {
+  claim result.kind == bed.kind and laws.is_untouched(result)
+
   last = bed.cells.size - 1
   top = if rng.chance(0.5) { 0 } else { last }
   Find(bed.kind, List.filled_by(bed.cells.size, i => {

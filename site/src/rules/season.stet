@@ -32,6 +32,12 @@ pub type Season {
   claim if @shift == shift_count {
     every found in @finds { found.fate is not none }
   }
+  // Nothing is buried in midweek.
+  claim every found in @finds {
+    if found.fate == :buried { @shift == shift_count }
+  }
+  // Whatever has been played, the ice has kept safe what it still holds.
+  claim every found in @finds { laws.is_kept_safe(found, @ice) }
   // No object is added or dropped, and none has its fate settled twice.
   claim every method { all_follow(old @finds, @finds) }
 
@@ -40,6 +46,7 @@ spec fn all_follow(was: [Find], now: [Find]) -> Bool {
 }
 
 pub fn Season.new(take ground: Layer, take ice: Layer, take finds: List<Find>) -> Season {
+  proved require every found in finds { laws.is_untouched(found) }
   claim result.ground == ground and result.ice == ice and result.finds == finds
   claim result.shift == 0 and result.hours == weather.week[0].hours and result.kit.plots.size == 0
 
@@ -125,6 +132,17 @@ pub fn Season.play(edit self, move: Move) {
   // A part that's still under ice after a move is just as it was before.
   claim every i, was in old @finds { spares_frozen_parts(was, @finds[i], @ice) }
 
+  // An object is buried or lost only at the end of a shift, and only for the reason that's given.
+  claim every i, was in old @finds {
+    if succeeds and move == :end_shift and was.fate is none {
+      laws.has_due_fate(@finds[i], @ice, @shift == shift_count)
+    }
+  }
+
+  // No move adds ice, or mends a part.
+  claim every cell: Cell { @ice.at(cell) <= (old @ice).at(cell) }
+  claim every i, was in old @finds { laws.is_no_sounder(was, @finds[i]) }
+
   // Covered ice survives every move.
   claim every cell: Cell {
     if thaw.is_covered(cell, (old @kit).plots_of(:blanket)) { @ice.at(cell) == (old @ice).at(cell) }
@@ -171,6 +189,7 @@ fn Season.end_shift(edit self) {
   melt = @coming_thaw()
   harm = harm_from(weather.week[@shift], melt.flow, @kit.plots_of(:blanket))
   is_last = @shift + 1 == shift_count
+  prove every found in @finds { laws.is_kept_safe(found, melt.ice) }
   @finds = @finds.map(found => after_shift(found, melt, harm, is_last))
   @ice = melt.ice
   @shift += 1
@@ -189,10 +208,18 @@ fn after_shift(was: Find, melt: Thaw, harm: Layer, is_last: Bool) -> Find {
   claim follows(was, result) and spares_frozen_parts(was, result, melt.ice)
   claim result.photo == was.photo and (result.fate == :saved) == (was.fate == :saved)
   claim if is_last { result.fate is not none }
+  claim if was.fate is none { laws.has_due_fate(result, melt.ice, is_last) }
+  claim laws.is_no_sounder(was, result)
+  claim if laws.is_kept_safe(was, melt.ice) { laws.is_kept_safe(result, melt.ice) }
 
   var found = was
   found.decay(melt.ice, harm)
-  for _ in 0..longest_wash { drift(edit found, melt) }
+  for _ in 0..longest_wash {
+    invariant if was.fate is none { laws.has_due_fate(found, melt.ice, false) }
+
+    drift(edit found, melt)
+  }
+
   if is_last { found.overwinter(melt.ice) }
   found
 }
