@@ -12,6 +12,11 @@ pub data Cell { column: Column, row: Row }
 
 pub const cells: List<Cell> = List.filled_by(cell_count, index => cell_at(index))
 
+pub proof fn cells_are_in_reading_order() {
+  claim cells.size == columns * rows
+  claim every i, cell in cells { cell.row * columns + cell.column == i }
+}
+
 fn cell_at(index: Int) -> Cell {
   require 0 <= index < cell_count
 
@@ -37,6 +42,8 @@ pub const plots: List<Plot> =
   cells.filter(cell => cell.step(1, 1) is not none).map(cell => Plot.nearest(cell.column, cell.row))
 
 pub fn Plot.covers(self, cell: Cell) -> Bool {
+  claim result == (cell.column - @column is 0 | 1 and cell.row - @row is 0 | 1)
+
   @column <= cell.column <= @column + 1 and @row <= cell.row <= @row + 1
 }
 
@@ -48,6 +55,8 @@ pub fn Plot.cells(self) -> List<Cell> {
 pub type Layer { values: List<Int> } where values.size == cell_count
 
 pub fn Layer.from(value_at: fn(Cell) -> Int) -> Layer {
+  claim every cell: Cell { result.at(cell) == value_at(cell) }
+
   Layer { values: List.filled_by(cell_count, index => value_at(cell_at(index))) }
 }
 
@@ -55,4 +64,10 @@ pub fn Layer.filled(value: Int) -> Layer { Layer { values: List.filled(cell_coun
 
 pub fn Layer.at(self, cell: Cell) -> Int { @values[cell.index()] }
 
-pub fn Layer.add(edit self, cell: Cell, amount: Int) { @values[cell.index()] += amount }
+pub fn Layer.add(edit self, cell: Cell, amount: Int) {
+  claim every other: Cell {
+    @at(other) == (old self).at(other) + (if other == cell { amount } else { 0 })
+  }
+
+  @values[cell.index()] += amount
+}

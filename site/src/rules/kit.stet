@@ -20,5 +20,9 @@ pub fn Piece.short_label(self) -> Str { @label.strip_prefix("Blanket ") else @la
 pub data Kit { plots: Map<Piece, Plot> = Map() }
 
 pub fn Kit.plots_of(self, tool: Tool) -> List<Plot> {
+  claim every plot: Plot {
+    result.has(plot) == any piece: Piece { piece.tool == tool and @plots.get(piece) == plot }
+  }
+
   Piece.all.filter(piece => piece.tool == tool).filter_map(piece => @plots.get(piece))
 }

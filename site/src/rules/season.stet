@@ -179,6 +179,14 @@ fn Season.lift(edit self, index: Int) {
 // What this shift will do to the ice, if the kit stays where it is.
 pub fn Season.coming_thaw(self) -> Thaw {
   require not @is_over()
+  claim thaw.is_due(
+    result,
+    @ground,
+    @ice,
+    weather.week[@shift],
+    @kit.plots_of(:blanket),
+    @kit.plots_of(:digger),
+  )
 
   Thaw(@ground, @ice, weather.week[@shift], @kit.plots_of(:blanket), @kit.plots_of(:digger))
 }

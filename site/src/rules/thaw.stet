@@ -31,6 +31,8 @@ pub fn Thaw.new(
   // Ice never grows back, so nothing that has been freed is frozen in again.
   claim every cell: Cell { result.ice.at(cell) <= ice.at(cell) }
 
+  claim is_due(result, ground, ice, weather, blankets, diggers)
+
   melted = lowered(ice, Layer.filled(weather.degrees), blankets)
   digging = Layer.from(cell => digging_depth * diggers.count(plot => plot.covers(cell)))
   dug = lowered(melted, digging, blankets)
@@ -39,6 +41,26 @@ pub fn Thaw.new(
     run_downhill(Layer.from(cell => ice.at(cell) - melted.at(cell) + weather.sky.rainfall), surface)
   cutting = Layer.from(cell => min(flow.at(cell) / flow_per_cut, deepest_cut))
   Thaw { ice: lowered(dug, cutting, blankets), surface, flow }
+}
+
+// The water runs over the ground and whatever ice the warmth and the diggers have left. The flow
+// across a square is its own meltwater and rain, and all that drains into it.
+pub spec fn is_due(
+  melt: Thaw,
+  ground: Layer,
+  ice: Layer,
+  weather: Weather,
+  blankets: [Plot],
+  diggers: [Plot],
+) -> Bool {
+  every cell: Cell {
+    unshaded = if any plot in blankets { plot.covers(cell) } { 0 } else { max(0, ice.at(cell)) }
+    melted = min(unshaded, weather.degrees)
+    dug = min(unshaded - melted, digging_depth * diggers.count(plot => plot.covers(cell)))
+    melt.surface.at(cell) == ground.at(cell) + ice.at(cell) - melted - dug
+      and melt.flow.at(cell)
+        == melted + weather.sky.rainfall + inflow(cell, melt.flow, melt.surface)
+  }
 }
 
 fn lowered(ice: Layer, loss: Layer, blankets: [Plot]) -> Layer {
@@ -56,8 +78,17 @@ fn lowered(ice: Layer, loss: Layer, blankets: [Plot]) -> Layer {
 
 // Adds each square's water to all the squares that it crosses on its way to the river.
 fn run_downhill(take water: Layer, surface: Layer) -> Layer {
+  claim every cell: Cell {
+    result.at(cell) == (old water).at(cell) + inflow(cell, result, surface)
+  }
+
   var flow = water
-  for cell in grid.cells {
+  for done, cell in grid.cells {
+    invariant every other: Cell {
+      flow.at(other) == (old water).at(other) + inflow_of_first(done, other, flow, surface)
+    }
+
+    prove cell.row * grid.columns + cell.column == done by { grid.cells_are_in_reading_order() }
     if outlet(cell, surface) is some(below) { flow.add(below, flow.at(cell)) }
   }
 
@@ -84,4 +115,24 @@ pub fn outlet(cell: Cell, surface: Layer) -> Cell? {
   right = cell.step(1, 1) else ahead
   aside = if surface.at(left) <= surface.at(right) { left } else { right }
   if surface.at(aside) + turning_drop < surface.at(ahead) { aside } else { ahead }
+}
+
+// All the water that drains into a square, from the three above it.
+pub spec fn inflow(cell: Cell, flow: Layer, surface: Layer) -> Int {
+  drained(-1, cell, flow, surface)
+    + drained(0, cell, flow, surface)
+    + drained(1, cell, flow, surface)
+}
+
+spec fn drained(across: Int, cell: Cell, flow: Layer, surface: Layer) -> Int {
+  if cell.row == 0 or not (0 <= cell.column + across < grid.columns) { return 0 }
+  above = Cell { column: cell.column + across, row: cell.row - 1 }
+  if outlet(above, surface) == cell { flow.at(above) } else { 0 }
+}
+
+spec fn inflow_of_first(count: Int, cell: Cell, flow: Layer, surface: Layer) -> Int {
+  above = (cell.row - 1) * grid.columns + cell.column
+  (if above - 1 < count { drained(-1, cell, flow, surface) } else { 0 })
+    + (if above < count { drained(0, cell, flow, surface) } else { 0 })
+    + (if above + 1 < count { drained(1, cell, flow, surface) } else { 0 })
 }
