@@ -2,6 +2,8 @@
 import ./grid { Cell, Layer, Plot }
 import ./weather { Weather }
 
+part proofs/thaw
+
 pub const digging_depth = 14
 
 // A stream cuts a centimeter of ice for each this much of its flow, up to `deepest_cut`.
@@ -33,12 +35,17 @@ pub fn Thaw.new(
 
   claim is_due(result, ground, ice, weather, blankets, diggers)
 
+  // All the meltwater and rain reaches the river, and no more than that.
+  claim total_from(last_row_start, result.flow)
+    == grid.cells.sum(cell => runoff(cell, ice, weather, blankets))
+
   melted = lowered(ice, Layer.filled(weather.degrees), blankets)
   digging = Layer.from(cell => digging_depth * diggers.count(plot => plot.covers(cell)))
   dug = lowered(melted, digging, blankets)
   surface = Layer.from(cell => ground.at(cell) + dug.at(cell))
-  flow =
-    run_downhill(Layer.from(cell => ice.at(cell) - melted.at(cell) + weather.sky.rainfall), surface)
+  water = Layer.from(cell => ice.at(cell) - melted.at(cell) + weather.sky.rainfall)
+  proof sum_same(grid.cells, cell => water.at(cell), cell => runoff(cell, ice, weather, blankets))
+  flow = run_downhill(water, surface)
   cutting = Layer.from(cell => min(flow.at(cell) / flow_per_cut, deepest_cut))
   Thaw { ice: lowered(dug, cutting, blankets), surface, flow }
 }
@@ -54,13 +61,20 @@ pub spec fn is_due(
   diggers: [Plot],
 ) -> Bool {
   every cell: Cell {
-    unshaded = if any plot in blankets { plot.covers(cell) } { 0 } else { max(0, ice.at(cell)) }
-    melted = min(unshaded, weather.degrees)
-    dug = min(unshaded - melted, digging_depth * diggers.count(plot => plot.covers(cell)))
-    melt.surface.at(cell) == ground.at(cell) + ice.at(cell) - melted - dug
+    wear = weather.degrees + digging_depth * diggers.count(plot => plot.covers(cell))
+    melt.surface.at(cell)
+        == ground.at(cell) + ice.at(cell) - min(unshaded(cell, ice, blankets), wear)
       and melt.flow.at(cell)
-        == melted + weather.sky.rainfall + inflow(cell, melt.flow, melt.surface)
+        == runoff(cell, ice, weather, blankets) + inflow(cell, melt.flow, melt.surface)
   }
+}
+
+spec fn unshaded(cell: Cell, ice: Layer, blankets: [Plot]) -> Int {
+  if any plot in blankets { plot.covers(cell) } { 0 } else { max(0, ice.at(cell)) }
+}
+
+spec fn runoff(cell: Cell, ice: Layer, weather: Weather, blankets: [Plot]) -> Int {
+  min(unshaded(cell, ice, blankets), weather.degrees) + weather.sky.rainfall
 }
 
 fn lowered(ice: Layer, loss: Layer, blankets: [Plot]) -> Layer {
@@ -82,14 +96,22 @@ fn run_downhill(take water: Layer, surface: Layer) -> Layer {
     result.at(cell) == (old water).at(cell) + inflow(cell, result, surface)
   }
 
+  claim total_from(last_row_start, result) == total_from(0, old water)
+
   var flow = water
   for done, cell in grid.cells {
     invariant every other: Cell {
       flow.at(other) == (old water).at(other) + inflow_of_first(done, other, flow, surface)
     }
 
+    invariant total_from(min(done, last_row_start), flow) == total_from(0, old water)
+
     prove cell.row * grid.columns + cell.column == done by { grid.cells_are_in_reading_order() }
-    if outlet(cell, surface) is some(below) { flow.add(below, flow.at(cell)) }
+    if outlet(cell, surface) is some(below) {
+      spec before = flow
+      flow.add(below, flow.at(cell))
+      proof draining_loses_nothing(done, below, before, flow)
+    }
   }
 
   flow
@@ -130,9 +152,11 @@ spec fn drained(across: Int, cell: Cell, flow: Layer, surface: Layer) -> Int {
   if outlet(above, surface) == cell { flow.at(above) } else { 0 }
 }
 
-spec fn inflow_of_first(count: Int, cell: Cell, flow: Layer, surface: Layer) -> Int {
-  above = (cell.row - 1) * grid.columns + cell.column
-  (if above - 1 < count { drained(-1, cell, flow, surface) } else { 0 })
-    + (if above < count { drained(0, cell, flow, surface) } else { 0 })
-    + (if above + 1 < count { drained(1, cell, flow, surface) } else { 0 })
+const last_row_start = (grid.rows - 1) * grid.columns
+
+// Adds up the squares in reading order, from this one to the last.
+spec fn total_from(first: Int, layer: Layer) -> Int {
+  require 0 <= first <= grid.cells.size
+
+  grid.cells[first..].sum(cell => layer.at(cell))
 }
