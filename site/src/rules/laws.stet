@@ -2,7 +2,9 @@
 // code's own helpers, such as `is_free`, so that one slip can't change both a rule and its check.
 import ./find { Find, Part }
 import ./grid { Cell, Layer }
+import ./kit { Piece }
 import ./season { Move, Season }
+import ./thaw { Thaw }
 import ./weather { shift_count }
 
 pub spec fn is_bare(part: Part, ice: Layer) -> Bool { ice.at(part.cell) <= part.level }
@@ -66,4 +68,68 @@ pub spec fn has_due_fate(found: Find, ice: Layer, is_last: Bool) -> Bool {
 pub spec fn is_no_sounder(was: Find, now: Find) -> Bool {
   now.parts.size == was.parts.size
     and every i, part in was.parts { now.parts[i].condition <= part.condition }
+}
+
+// Light harms what no blanket covers, and running water harms whatever it crosses.
+pub spec fn harshness(cell: Cell, week: Season, flow: Layer) -> Int {
+  require week.shift < shift_count
+
+  today = weather.week[week.shift]
+  light = if is_shaded(cell, week) { 0 } else { today.degrees * today.sky.glare }
+  light + flow.at(cell) / 12
+}
+
+pub spec fn is_shaded(cell: Cell, week: Season) -> Bool {
+  any piece: Piece {
+    piece.tool == :blanket and week.kit.plots.get(piece) is some(plot) and plot.covers(cell)
+  }
+}
+
+// Each bare part has lost what its square's harm costs its material, and the others nothing.
+pub spec fn is_worn(was: Find, now: Find, ice: Layer, harm: fn(Cell) -> Int) -> Bool {
+  now.parts.size == was.parts.size and every i, part in was.parts {
+    damage = if is_bare(part, ice) {
+      max(0, harm(part.cell) * was.kind.material.frailty / 4)
+    } else {
+      0
+    }
+
+    now.parts[i].condition == max(0, part.condition - damage)
+  }
+}
+
+// A loose object that hasn't rotted goes up to three rows with the water, and any other stays put.
+pub spec fn is_carried(was: Find, now: Find, melt: Thaw) -> Bool {
+  floats = is_loose(was, melt.ice) and now.fate != :lost(:rotted)
+  whereabouts(now) == course(was, melt, if floats { 3 } else { 0 })
+}
+
+pub spec fn is_in_a_strong_stream(found: Find, flow: Layer) -> Bool {
+  any part in found.parts { flow.at(part.cell) >= found.kind.material.heft }
+}
+
+// In these three, none stands for the river.
+pub spec fn whereabouts(found: Find) -> [Cell]? {
+  if found.fate == :lost(:swept_away) { none } else { squares_of(found) }
+}
+
+pub spec fn course(found: Find, melt: Thaw, steps: Int) -> [Cell]? {
+  claim if result is some(squares) { squares.size == found.parts.size }
+
+  if steps <= 0 { return squares_of(found) }
+  downstream(try course(found, melt, steps - 1), found.kind.material.heft, melt)
+}
+
+// It follows the strongest stream that crosses it, but goes straight down if the edge is in the
+// way.
+pub spec fn downstream(squares: [Cell], heft: Int, melt: Thaw) -> [Cell]? {
+  wettest = squares.max_by(cell => melt.flow.at(cell)) else return squares
+  if melt.flow.at(wettest) < heft { return squares }
+  if any cell in squares { cell.row == grid.rows - 1 } { return none }
+  across = (thaw.outlet(wettest, melt.surface) else wettest).column - wettest.column
+  has_room = every cell in squares { 0 <= cell.column + across < grid.columns }
+  squares.map(cell => Cell {
+    column: cell.column + (if has_room { across } else { 0 }),
+    row: cell.row + 1,
+  })
 }

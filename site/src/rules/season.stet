@@ -139,6 +139,24 @@ pub fn Season.play(edit self, move: Move) {
     }
   }
 
+  // A shift leaves the ice of `coming_thaw`, whose flow is what harms and moves the finds.
+  claim if succeeds and move == :end_shift {
+    melt = (old self).coming_thaw()
+    @ice == melt.ice and every i, was in old @finds {
+      if was.fate is none {
+        laws.is_worn(was, @finds[i], @ice, cell => laws.harshness(cell, old self, melt.flow))
+          and laws.is_carried(was, @finds[i], melt)
+      }
+    }
+  }
+
+  // Nothing is moved or swept away unless a stream that's strong enough has crossed it.
+  claim every i, was in old @finds {
+    if laws.whereabouts(@finds[i]) != laws.whereabouts(was) {
+      succeeds and laws.is_in_a_strong_stream(was, (old self).coming_thaw().flow)
+    }
+  }
+
   // No move adds ice, or mends a part.
   claim every cell: Cell { @ice.at(cell) <= (old @ice).at(cell) }
   claim every i, was in old @finds { laws.is_no_sounder(was, @finds[i]) }
@@ -217,12 +235,23 @@ fn after_shift(was: Find, melt: Thaw, harm: Layer, is_last: Bool) -> Find {
   claim result.photo == was.photo and (result.fate == :saved) == (was.fate == :saved)
   claim if is_last { result.fate is not none }
   claim if was.fate is none { laws.has_due_fate(result, melt.ice, is_last) }
+  claim if was.fate is none { laws.is_worn(was, result, melt.ice, cell => harm.at(cell)) }
+  claim if was.fate is none { laws.is_carried(was, result, melt) }
+  claim laws.whereabouts(result) == laws.whereabouts(was)
+    or laws.is_in_a_strong_stream(was, melt.flow)
   claim laws.is_no_sounder(was, result)
   claim if laws.is_kept_safe(was, melt.ice) { laws.is_kept_safe(result, melt.ice) }
 
   var found = was
   found.decay(melt.ice, harm)
-  for _ in 0..longest_wash {
+  spec floats = laws.is_loose(was, melt.ice) and found.fate is none
+  for done in 0..longest_wash {
+    invariant floats
+      == (laws.is_loose(found, melt.ice) and was.fate is none and found.fate != :lost(:rotted))
+    invariant if was.fate is none {
+      laws.whereabouts(found) == laws.course(was, melt, if floats { done } else { 0 })
+    }
+
     invariant if was.fate is none { laws.has_due_fate(found, melt.ice, false) }
 
     drift(edit found, melt)
@@ -234,6 +263,14 @@ fn after_shift(was: Find, melt: Thaw, harm: Layer, is_last: Bool) -> Find {
 
 // An object goes the way of the strongest stream that crosses it, if that's enough to move it.
 fn drift(edit found: Find, melt: Thaw) {
+  claim if old found.fate is none and laws.is_loose(old found, melt.ice) {
+    laws.whereabouts(found)
+        == laws.downstream(laws.squares_of(old found), found.kind.material.heft, melt)
+      and laws.is_loose(found, melt.ice)
+  } else {
+    found == old found
+  }
+
   wettest = found.place().max_by(cell => melt.flow.at(cell)) else return
   if melt.flow.at(wettest) < found.kind.material.heft { return }
   next = thaw.outlet(wettest, melt.surface) else wettest

@@ -51,7 +51,8 @@ pub fn Thaw.new(
 }
 
 // The water runs over the ground and whatever ice the warmth and the diggers have left. The flow
-// across a square is its own meltwater and rain, and all that drains into it.
+// across a square is its own meltwater and rain, and all that drains into it. It may then cut the
+// ice a little deeper.
 pub spec fn is_due(
   melt: Thaw,
   ground: Layer,
@@ -62,10 +63,11 @@ pub spec fn is_due(
 ) -> Bool {
   every cell: Cell {
     wear = weather.degrees + digging_depth * diggers.count(plot => plot.covers(cell))
-    melt.surface.at(cell)
-        == ground.at(cell) + ice.at(cell) - min(unshaded(cell, ice, blankets), wear)
-      and melt.flow.at(cell)
-        == runoff(cell, ice, weather, blankets) + inflow(cell, melt.flow, melt.surface)
+    left = ice.at(cell) - min(unshaded(cell, ice, blankets), wear)
+    water = runoff(cell, ice, weather, blankets) + inflow(cell, melt.flow, melt.surface)
+    melt.surface.at(cell) == ground.at(cell) + left
+      and melt.flow.at(cell) == water
+      and left - deepest_cut <= melt.ice.at(cell) <= left
   }
 }
 
@@ -140,7 +142,7 @@ pub fn outlet(cell: Cell, surface: Layer) -> Cell? {
 }
 
 // All the water that drains into a square, from the three above it.
-pub spec fn inflow(cell: Cell, flow: Layer, surface: Layer) -> Int {
+spec fn inflow(cell: Cell, flow: Layer, surface: Layer) -> Int {
   drained(-1, cell, flow, surface)
     + drained(0, cell, flow, surface)
     + drained(1, cell, flow, surface)
