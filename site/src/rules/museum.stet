@@ -11,6 +11,14 @@ fn is_evidence(found: Find, owner: Owner) -> Bool {
   found.kind.owner == owner and found.fate == :saved and found.is_recorded()
 }
 
+spec fn documented(owner: Owner, finds: [Find]) -> [Find] {
+  finds.filter(
+    found => found.kind.owner == owner
+      and found.fate == :saved
+      and found.photo == some(found.origin)
+  )
+}
+
 // The belongings of one person that can be proved to go together. It takes at least two.
 fn proved_for(owner: Owner, finds: [Find]) -> List<Find> {
   // Finds are grouped only if they were photographed in their original places.
@@ -22,11 +30,7 @@ fn proved_for(owner: Owner, finds: [Find]) -> List<Find> {
   }
 
   // No group that the photographs prove is left out.
-  spec proved = finds.filter(
-    found => found.kind.owner == owner
-      and found.fate == :saved
-      and found.photo == some(found.origin)
-  )
+  spec proved = documented(owner, finds)
   claim if proved.size >= 2 { result == proved } else { result.is_empty() }
 
   evidence = finds.filter(found => is_evidence(found, owner))
@@ -39,6 +43,14 @@ pub fn groups(finds: [Find]) -> List<Group> {
       found.kind.owner == group.owner and found.fate == :saved and found.photo == some(found.origin)
     }
   }
+
+  // An owner has one group if the photographs prove it, and otherwise none.
+  claim every owner: Owner {
+    result.count(group => group.owner == owner) == Int(documented(owner, finds).size >= 2)
+  }
+
+  // A group has all of the week's finds that belong in it, and nothing else.
+  claim every group in result { group.finds == documented(group.owner, finds) }
 
   Owner.all
     .map(owner => Group { owner, finds: proved_for(owner, finds) })
@@ -60,6 +72,35 @@ pub fn lost(finds: [Find]) -> List<Find> { finds.filter(found => found.fate is s
 pub proof fn lists_everything_once(finds: [Find]) {
   require every found in finds { found.fate is not none }
   claim is_permutation(saved(finds) + buried(finds) + lost(finds), finds)
+  claim every found in saved(finds) { found.fate == :saved }
+  claim every found in buried(finds) { found.fate == :buried }
+  claim every found in lost(finds) { found.fate is some(:lost(_)) }
+}
+
+// Between its groups and its strays, the case has each saved object exactly once, and no other.
+pub proof fn shows_each_saved_object_once(finds: [Find], found: Find) {
+  claim groups(finds).sum(group => group.finds.count_of(found)) + strays(finds).count_of(found)
+    == (if found.fate == :saved { finds.count_of(found) } else { 0 })
+
+  own = proved_for(found.kind.owner, finds)
+  copies = if found.fate == :saved { finds.count_of(found) } else { 0 }
+  prove own.count_of(found) == (if own.has(found) { copies } else { 0 })
+  prove strays(finds).count_of(found) == (if own.has(found) { 0 } else { copies })
+  prove every group in groups(finds) {
+    group.finds.count_of(found)
+      == (if group.owner == found.kind.owner { own.count_of(found) } else { 0 })
+  }
+
+  only_its_owner_counts(groups(finds), found, own.count_of(found))
+}
+
+proof fn only_its_owner_counts(bays: [Group], found: Find, copies: Int) {
+  require every group in bays {
+    group.finds.count_of(found) == (if group.owner == found.kind.owner { copies } else { 0 })
+  }
+
+  claim bays.sum(group => group.finds.count_of(found))
+    == copies * bays.count(group => group.owner == found.kind.owner)
 }
 
 pub fn points_for(found: Find) -> Int { (found.kind.worth * found.condition()).ceil_div(100) }
