@@ -1,6 +1,7 @@
 // What's kept between visits: the moves of the current week, and the best score on each patch.
 import json { Json }
 import ./season { Move, Season }
+import ./weather { shift_count }
 
 const last_patch = 9999
 
@@ -19,6 +20,9 @@ pub Journal is Json
 
 // Saved moves go through the rules again, so an edited save can't make an impossible week.
 pub fn replay(start: Season, moves: [Move]) -> Season {
+  claim result.shift == min(start.shift + moves.count(move => move == :end_shift), shift_count)
+  claim season.all_follow(start.finds, result.finds)
+
   var week = start
   for move in moves {
     _ = week.play(move) catch _ { continue }
@@ -31,12 +35,24 @@ pub fn replay(start: Season, moves: [Move]) -> Season {
 pub fn Journal.can_undo(self) -> Bool { @moves.last() is some(move) and move != :end_shift }
 
 pub fn Journal.undo(edit self) {
+  spec moves = old @moves
+  claim @moves
+    == if moves.is_empty() or moves.last() == :end_shift { moves } else { moves[..moves.size - 1] }
+  claim identical(self, Journal { ..old self, moves: @moves })
+
   if @can_undo() { _ = @moves.pop() }
 }
 
 pub fn Journal.best_score(self) -> Int { @best_scores.get(@patch) else 0 }
 
 pub fn Journal.record_score(edit self, score: Int) {
+  claim @best_scores.get(@patch) == max(score, (old @best_scores).get(@patch) else 0)
+  claim every other: Int {
+    other == @patch or @best_scores.get(other) == (old @best_scores).get(other)
+  }
+
+  claim @patch == old @patch and @moves == old @moves
+
   @best_scores[@patch] = max(score, @best_score())
 }
 

@@ -41,7 +41,7 @@ pub type Season {
   // No object is added or dropped, and none has its fate settled twice.
   claim every method { all_follow(old @finds, @finds) }
 
-spec fn all_follow(was: [Find], now: [Find]) -> Bool {
+pub spec fn all_follow(was: [Find], now: [Find]) -> Bool {
   now.size == was.size and every i in 0..was.size { follows(was[i], now[i]) }
 }
 
