@@ -1,5 +1,5 @@
 import test_tabs { css }
-import ./playing { end_shifts, open_game }
+import ./playing { end_shifts, open_after, open_game, rescue }
 import ./rules/samples
 
 with test_tabs
@@ -60,4 +60,53 @@ test "a week that the first version saved opens on the same museum case" {
   expect tab.texts(css(".tally")) == ["7 saved · 7 lost · 1 buried"]
   expect tab.texts(css(".group h2")) == ["The traveler, about AD 300", "The child, about AD 850"]
   expect tab.texts(css(".score")) == ["322"] and tab.texts(css(".best")) == ["Your best here: 322"]
+}
+
+test "Undo skips a move that was refused, and what it took back stays so after a reload" {
+  tab = open_game()
+  tab.click("Photograph")
+  tab.click("Lift")
+  expect tab.texts(css(".hours")) == ["2 hours to photograph or lift"]
+  tab.click("Undo")
+  tab.reload()
+  expect tab.texts(css(".hours")) == ["3 hours to photograph or lift"] and tab.is_disabled("Undo")
+}
+
+test "a lift that's undone puts the find back, so that it's only ever saved once" {
+  tab = open_game()
+  rescue(tab, 1)
+  tab.click("Undo")
+  expect tab.texts(css(".tally")) == ["0 saved · 0 lost"]
+  expect tab.is_visible("Free to lift, photographed in place.")
+  tab.click("Lift")
+  expect tab.texts(css(".tally")) == ["1 saved · 0 lost"]
+}
+
+test "a week that's given up leaves no moves, no news and no score behind" {
+  tab = open_game()
+  rescue(tab, 1)
+  expect tab.texts(css(".news")) == ["The left sandal came free."]
+  for button in ["How to play", "Start a new week", "Give it up"] { tab.click(button) }
+  expect not tab.screen().contains("came free")
+  expect tab.stored(:local, "journal") == `{"patch":11,"moves":[],"best_scores":[]}`
+}
+
+test "the last shift warns of the storm, and a poor week leaves the best score standing" {
+  tab = open_after(13, best_score: 500)
+  expect tab.has_text(css(".advice"), "A storm comes tonight.")
+  tab.click("End the week")
+  test_tabs.wait(2s)
+  expect tab.texts(css(".score")) == ["0"] and tab.texts(css(".best")) == ["Your best here: 500"]
+}
+
+test "a save that can't be read gives a fresh week on the first patch" {
+  damaged = each(
+    `{"patch":4,"moves":["end_sh`,
+    `{"patch":10000,"moves":["end_shift"]}`,
+    `{"patch":4,"moves":["end_shift",{"place":["tomas",{"column":15,"row":11}]}]}`,
+  )
+  tab = open_game()
+  tab.store(:local, "journal", damaged)
+  tab.reload()
+  expect tab.is_visible("Monday morning") and tab.is_visible("1. Left sandal")
 }

@@ -3,11 +3,23 @@
 // - the red mitten is in column 4, rows 1 and 2, under 48 and 0 cm
 // - the sled runner is in row 2, columns 10 to 13, under 0, 20, 40 and 61 cm
 // - the arrow and the staff show as dark shapes, 6 and 13 cm down
+import json
 import test_tabs { BrowserTab, TestColor, css, open_tab, wait }
+import ./rules/journal { Journal }
+import ./rules/season { Move }
 
 pub fn open_game() -> BrowserTab {
   tab = open_tab("/")
   tab.set_frame_rate(1)
+  tab
+}
+
+// Opens a saved week in which this many shifts have gone by with nothing done.
+pub fn open_after(shifts: Int, best_score: Int = 0) -> BrowserTab {
+  var log = Journal { moves: List.filled(shifts, Move.end_shift) }
+  log.record_score(best_score)
+  tab = open_game()
+  tab.store(:local, "journal", json.encode(log))
   tab
 }
 

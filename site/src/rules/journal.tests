@@ -88,3 +88,7 @@ test "a week that the first version saved is read back, and no move of it is ref
   expect museum.buried(week.finds).map(found => found.kind) == [:knife]
   expect museum.score(week.finds) == 322 and log.best_score() == 322
 }
+
+test "the patch after the last is the first" {
+  expect [1, 9998, 9999].map(number => Journal { patch: number }.next_patch()) == [2, 9999, 1]
+}
