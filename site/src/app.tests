@@ -1,5 +1,5 @@
 import test_tabs { css }
-import ./playing { color, end_shifts, is_red, is_stream, open_game }
+import ./playing { color, end_shifts, is_red, is_stream, open_after, open_game }
 
 with test_tabs
 
@@ -70,6 +70,23 @@ test "lifting without a photograph asks first" {
   expect tab.texts(css(".tally")) == ["1 saved · 0 lost"]
   expect tab.is_visible("Saved, not photographed.")
   expect not tab.texts(css(".find .name")).has("Left sandal")
+}
+
+test "the game's keys do nothing while it's asking whether to lift" {
+  tab = open_after(3)
+  tab.click("Lift")
+  for key in ["e", "p", "n"] { tab.press(key) }
+  tab.click("Lift it anyway")
+  expect tab.is_visible("Tuesday afternoon") and tab.is_visible("Saved, not photographed.")
+}
+
+test "a find that has washed out of place is lifted with no question, and the notebook moves on" {
+  tab = open_after(8)
+  playing.select(tab, 10)
+  tab.click("Lift")
+  expect tab.is_visible("10. Ladle") and tab.is_visible("Saved, washed out of place.")
+  end_shifts(tab, 1)
+  expect not tab.is_visible("10. Ladle") and tab.count(css(".page h3")) == 1
 }
 
 test "a find is dug out, photographed and lifted, and a second click lifts nothing else" {

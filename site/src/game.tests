@@ -110,3 +110,14 @@ test "a save that can't be read gives a fresh week on the first patch" {
   tab.reload()
   expect tab.is_visible("Monday morning") and tab.is_visible("1. Left sandal")
 }
+
+test "a new week doesn't wait for the old one's shift to play out" {
+  tab = open_game()
+  for button in ["End the shift", "How to play", "Start a new week", "Give it up"] {
+    tab.click(button)
+  }
+
+  expect tab.is_visible("Monday morning")
+  tab.click("End the shift")
+  expect tab.is_visible("Monday afternoon")
+}

@@ -52,3 +52,14 @@ test "a case with anything in it isn't called empty" {
   expect verdict(score([])) == "An empty case"
   expect verdict(score([lifted(:band, :no_photo, harm: 99)])) == "A drawer in the storeroom"
 }
+
+test verdict {
+  299  => "A drawer in the storeroom"
+  300  => "A corner of the village museum"
+  599  => "A corner of the village museum"
+  600  => "The pride of the county museum"
+  849  => "The pride of the county museum"
+  850  => "A room at the national museum"
+  1049 => "A room at the national museum"
+  1050 => "The find of the century"
+}

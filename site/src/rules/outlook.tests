@@ -42,3 +42,9 @@ test "nobody is sent to dig out what's already free" {
   rope = lying(:rope, 9, 0, [0, 0])
   expect send(on_level_ice([rope]), :digger, rope) is none
 }
+
+test "no piece is sent to a find that can't be seen, or that has been lifted" {
+  var week = on_level_ice([lying(:rope, 0, 0, [17, 40]), lying(:ladle, 4, 0, [0, 0])])
+  week.play(:lift(1))
+  expect send(week, each(Tool.blanket, :digger), week.finds[each(0, 1)]) is none
+}

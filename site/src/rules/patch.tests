@@ -49,8 +49,7 @@ fn urgency(now: Find, later: Find) -> Int {
   }
 }
 
-test "every patch holds each object once, apart from the others and frozen in" (number: u16) {
-  set_time_limit(120s)
+fn expect_a_fair_start(number: Int) {
   week = lay_out(number)
   squares = week.finds.flat_map(found => found.place())
   expect Kind.all.all(kind => week.finds.count(found => found.kind == kind) == 1)
@@ -58,6 +57,17 @@ test "every patch holds each object once, apart from the others and frozen in" (
   expect Set.of(squares).size == squares.size
   expect not week.finds.any(found => found.is_free(week.ice))
   expect week.finds.count(found => found.exposed_count(week.ice) > 0) == 3
+}
+
+test "every patch holds each object once, apart from the others and frozen in" (number: u16) {
+  set_time_limit(120s)
+  expect_a_fair_start(number)
+}
+
+test "each of the 9,999 patches that a player can choose has a fair start" {
+  set_time_limit(120s)
+  block = each(0..9)
+  for i in 1..=1111 { expect_a_fair_start(block * 1111 + i) }
 }
 
 test "a patch depends only on its number" {
