@@ -82,15 +82,8 @@ pub proof fn shows_each_saved_object_once(finds: [Find], found: Find) {
   claim groups(finds).sum(group => group.finds.count_of(found)) + strays(finds).count_of(found)
     == (if found.fate == :saved { finds.count_of(found) } else { 0 })
 
+  // It can only be in its own owner's group, and it's a stray just when it isn't there.
   own = proved_for(found.kind.owner, finds)
-  copies = if found.fate == :saved { finds.count_of(found) } else { 0 }
-  prove own.count_of(found) == (if own.has(found) { copies } else { 0 })
-  prove strays(finds).count_of(found) == (if own.has(found) { 0 } else { copies })
-  prove every group in groups(finds) {
-    group.finds.count_of(found)
-      == (if group.owner == found.kind.owner { own.count_of(found) } else { 0 })
-  }
-
   only_its_owner_counts(groups(finds), found, own.count_of(found))
 }
 

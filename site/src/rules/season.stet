@@ -215,7 +215,11 @@ fn Season.end_shift(edit self) {
   melt = @coming_thaw()
   harm = harm_from(weather.week[@shift], melt.flow, @kit.plots_of(:blanket))
   is_last = @shift + 1 == shift_count
+
+  // These put the season's facts in the terms that `after_shift` uses.
   prove every found in @finds { laws.is_kept_safe(found, melt.ice) }
+  prove every cell: Cell { harm.at(cell) == laws.harshness(cell, self, melt.flow) }
+
   @finds = @finds.map(found => after_shift(found, melt, harm, is_last))
   @ice = melt.ice
   @shift += 1

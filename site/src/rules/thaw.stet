@@ -108,7 +108,7 @@ fn run_downhill(take water: Layer, surface: Layer) -> Layer {
 
     invariant total_from(min(done, last_row_start), flow) == total_from(0, old water)
 
-    prove cell.row * grid.columns + cell.column == done by { grid.cells_are_in_reading_order() }
+    prove cell.row * grid.columns + cell.column == done
     if outlet(cell, surface) is some(below) {
       spec before = flow
       flow.add(below, flow.at(cell))

@@ -21,7 +21,6 @@ proof fn draining_loses_nothing(from: Int, below: Cell, before: Layer, after: La
   grid.cells_are_in_reading_order()
   rest = grid.cells[from + 1..]
   at = below.row * grid.columns + below.column - from - 1
-  prove rest[at] == below
   sum_differs_at(rest, at, cell => after.at(cell), cell => before.at(cell))
   prove total_from(from, before) == before.at(grid.cells[from]) + total_from(from + 1, before)
 }
