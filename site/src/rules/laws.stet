@@ -1,5 +1,6 @@
-// The terms in which `Season.play` makes its claims. None of this runs. It's written without the
-// code's own helpers, such as `is_free`, so that one slip can't change both a rule and its check.
+// The terms in which season.stet makes its claims. None of this runs. It avoids the code's helpers,
+// such as `is_free`, so that one slip can't change both a rule and its check. Those that it does
+// call, `Plot.covers` and `thaw.outlet`, have claims of their own.
 import ./find { Find, Part }
 import ./grid { Cell, Layer }
 import ./kit { Piece }

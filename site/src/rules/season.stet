@@ -161,6 +161,11 @@ pub fn Season.play(edit self, move: Move) {
   claim every cell: Cell { @ice.at(cell) <= (old @ice).at(cell) }
   claim every i, was in old @finds { laws.is_no_sounder(was, @finds[i]) }
 
+  // What has come free stays free, wherever it's washed to.
+  claim every i, was in old @finds {
+    if laws.is_loose(was, old @ice) { laws.is_loose(@finds[i], @ice) }
+  }
+
   // Covered ice survives every move.
   claim every cell: Cell {
     if thaw.is_covered(cell, (old @kit).plots_of(:blanket)) { @ice.at(cell) == (old @ice).at(cell) }
@@ -244,6 +249,7 @@ fn after_shift(was: Find, melt: Thaw, harm: Layer, is_last: Bool) -> Find {
   claim laws.whereabouts(result) == laws.whereabouts(was)
     or laws.is_in_a_strong_stream(was, melt.flow)
   claim laws.is_no_sounder(was, result)
+  claim if laws.is_loose(was, melt.ice) { laws.is_loose(result, melt.ice) }
   claim if laws.is_kept_safe(was, melt.ice) { laws.is_kept_safe(result, melt.ice) }
 
   var found = was

@@ -16,7 +16,11 @@ const turning_drop = 2
 // `surface` is the height of what the water ran over, and `flow` is how much crossed each square.
 pub data Thaw { ice: Layer, surface: Layer, flow: Layer }
 
-pub fn is_covered(cell: Cell, blankets: [Plot]) -> Bool { blankets.any(plot => plot.covers(cell)) }
+pub fn is_covered(cell: Cell, blankets: [Plot]) -> Bool {
+  claim result == any plot in blankets { plot.covers(cell) }
+
+  blankets.any(plot => plot.covers(cell))
+}
 
 pub fn Thaw.new(
   ground: Layer,
