@@ -35,6 +35,11 @@ pub spec fn is_kept_safe(found: Find, ice: Layer) -> Bool {
     and every part in found.parts { is_bare(part, ice) or part.condition == 100 }
 }
 
+pub proof fn stays_safe_as_ice_melts(found: Find, before: Layer, after: Layer) {
+  require is_kept_safe(found, before) and every cell: Cell { after.at(cell) <= before.at(cell) }
+  claim is_kept_safe(found, after)
+}
+
 pub spec fn is_allowed(week: Season, move: Move) -> Bool {
   week.shift < shift_count and match move {
     :photograph(i) => can_attend_to(week, i)

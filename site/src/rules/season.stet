@@ -222,7 +222,11 @@ fn Season.end_shift(edit self) {
   is_last = @shift + 1 == shift_count
 
   // These put the season's facts in the terms that `after_shift` uses.
-  prove every found in @finds { laws.is_kept_safe(found, melt.ice) }
+  prove every cell: Cell { melt.ice.at(cell) <= @ice.at(cell) }
+  prove every found in @finds { laws.is_kept_safe(found, melt.ice) } by {
+    laws.stays_safe_as_ice_melts(found, @ice, melt.ice)
+  }
+
   prove every cell: Cell { harm.at(cell) == laws.harshness(cell, self, melt.flow) }
 
   @finds = @finds.map(found => after_shift(found, melt, harm, is_last))

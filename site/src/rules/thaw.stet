@@ -72,6 +72,7 @@ pub spec fn is_due(
     melt.surface.at(cell) == ground.at(cell) + left
       and melt.flow.at(cell) == water
       and left - deepest_cut <= melt.ice.at(cell) <= left
+      and (if left >= 0 { melt.ice.at(cell) >= 0 })
   }
 }
 
