@@ -4,6 +4,7 @@
 // The figures here record what the first version did. If one no longer matches, players' saves have
 // changed their meaning, so don't just paste in the new one. See "Saved weeks" in README.md.
 import fnv
+import ./catalog { Kind, Material }
 import ./find { Fate }
 import ./grid
 import ./museum
@@ -69,6 +70,16 @@ test "a hundred saved weeks play out as they did, shift by shift" {
 
   expect fates == Set.of([1, 2, 3, 4, 5])
   expect seen == 91425754
+}
+
+// The hundred weeks can miss a small change to a figure that seldom matters, such as iron's heft.
+test "the materials and the objects are as they were" {
+  expect Material.all.map(material => "{material.name} {material.frailty} {material.heft}")
+    == ["wool 4 70", "hide 3 90", "wood 2 120", "iron 1 220"]
+  rows = Kind.all.map(
+    kind => "{kind.name} {kind.owner.name} {kind.material.name} {kind.length} {kind.worth}"
+  )
+  expect fnv.hash_32(rows.join(",")) == 526200423
 }
 
 test "a week that the first version saved is read back, and no move of it is refused" {
