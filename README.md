@@ -23,23 +23,50 @@ It's written in Stet, whose pages are experimental. It has only been tried in Ch
 These are proved for every patch and every sequence of moves.
 
 - **An object can be lifted only when all of it is free of ice.** Nothing is saved in any other way,
-  and a free object that's still on the slope can always be lifted while you have an hour left.
-- **Only exposed parts decay.** A part that's still under ice after a move is exactly as it was.
-- **Finds are grouped only if they were photographed in their original places.** A photograph records
-  where the object lay at that moment, and its original place never changes. A group has two or more
-  saved objects, all with one owner.
-- **Each object ends up buried, saved or lost, exactly once.** None is added or dropped, a fate never
-  changes, and all have one when the week ends. Each is then in just one of those three lists.
-- **Covered ice survives,** and melting never adds ice.
+  and a free object that's still on the slope can always be lifted while you have an hour left. What
+  has come free stays free.
+- **A find can be photographed once,** while some of it shows and it's still on the slope in its
+  original place. If you have an hour left, that photograph is never refused.
+- **A photograph or a lift takes one hour.** The kit goes where it's sent, for nothing. A move that's
+  refused changes nothing, and nothing melts, decays or washes until the shift is ended.
+- **Only exposed parts decay.** A part that's under ice is in perfect condition. An exposed one loses
+  just what the light and the flow on its square cost its material, and a blanket keeps off the light.
+  No part's condition ever rises.
+- **Each object ends up buried, saved or lost, exactly once.** A patch starts with each of the fifteen
+  once. None is added or dropped, no move changes a fate, and all have one when the week ends.
+  - It's buried only when the week ends, and only if the ice still holds some of it.
+  - It's lost only if a part has decayed to 0%, if a stream takes it off the last row, or if it lies
+    loose when the week ends. Nothing that's wholly under ice is ever lost.
+- **Finds are grouped only if they were photographed in their original places.** An owner who has two
+  or more such finds saved has exactly one group, with all of those in it and nothing else. Other
+  owners have none. The groups and the strays together have each saved object exactly once, and each
+  other object is in the list for its own fate.
+- **Covered ice survives,** and no move adds ice. Other ice loses a centimeter for each degree, what
+  the diggers take, and at most 5 cm more to a stream.
 - **Water leaves a square for the lowest of the three below it,** to within 2 cm, which is how a
-  pedestal diverts it.
+  pedestal diverts it. A square's flow is its own meltwater and rain, and all that drains into it. All
+  of it reaches the river.
+- **That same flow moves the finds.** A loose one goes up to three rows with the strongest stream that
+  crosses it, for as long as that's strong enough for its material. Nothing else moves one.
+- **Undo drops just the last move, and never the end of a shift.** Recording a score never lowers a
+  patch's best. A save's moves go through the same rules, even if someone has edited them.
 
-The proofs don't rule out a panic, and they say nothing about what's drawn.
+### Where the proofs stop
 
-These are only tested: how fast ice melts and exposed parts decay, that all the meltwater reaches the
-river, when a stream moves a find, which fate a find that's left behind gets, the layout of a patch,
-the score, that the case shows each saved object once, saving and Undo, and the page's controls, words
-and figures. Tests read only a few pixels of the canvas, and the rest was checked by eye.
+- They don't rule out a panic. That a patch has room for each find, and that a find has at least one
+  part, are checked as it's laid out. A test lays out all 9,999.
+- They say nothing about what's drawn or written on the page, which move a button makes, or what
+  reaches the browser's storage. So the museum's lists are proved, and showing them is only tested.
+- They take the weather, the hours, the catalog, the diggers' depth and the 2 cm and 5 cm above from
+  the code's own tables and constants. Only tests would notice a wrong figure there.
+- They're about moves, and Undo isn't one. It replays the week without its last move, so it can take
+  back a lift within the same shift.
+
+These are only tested too: how deep a stream cuts, which way water goes between squares that are
+within 2 cm, that two diggers on one plot both count, where a patch puts its ice and its finds, the
+reason that's given for a refusal, the score, the warnings, where Shade and Dig send a piece, and that
+a saved week is replayed in full and keeps its meaning. Tests read only a few pixels of the canvas, and
+the rest was checked by eye.
 
 ## Where the brief was silent
 
@@ -54,8 +81,9 @@ and figures. Tests read only a few pixels of the canvas, and the rest was checke
 
 A saved week is a patch's number and its moves, which are replayed at each visit. So a change to the
 layout, the weather, the catalog or the rules would change weeks that players have already saved.
-rules/journal.tests fails when that happens. It has fingerprints of all 9,999 layouts and of every
-shift of a hundred weeks, and it replays a save from the first version.
+rules/journal.tests watches for that. It has fingerprints of all 9,999 layouts, the catalog and every
+shift of a hundred weeks, and it replays a save from the first version. It would miss a change to the
+rules that shows in none of those weeks.
 
 A save doesn't say which rules it was played under, since there has only been one set. If you mean to
 change them, first give `Journal` a version, and either keep the old rules for old saves or tell the
@@ -63,9 +91,10 @@ player that their week has to start again. Only then record new fingerprints.
 
 ## The code
 
-Everything is in site/src.
+Everything is in site/src, apart from proofs/found, where `stet prove` keeps its longer searches.
 
-- rules/ has the rules and their claims, with no vars or views. Start at season.stet.
+- rules/ has the rules and their claims, with no vars or views. Start at `Season.play` in season.stet.
+  laws.stet restates the rules for its claims. Keep that apart from the code, however alike they look.
 - scene/ draws the canvas, and views/ has the markup around it.
 - game.stet keeps the moves and works the week out from them. hand.stet has the piece that's being
   moved, and commands.stet joins the buttons and keys to both.
