@@ -121,3 +121,16 @@ test "a new week doesn't wait for the old one's shift to play out" {
   tab.click("End the shift")
   expect tab.is_visible("Monday afternoon")
 }
+
+test "a tab that slept through another's week doesn't erase that week or its best score" {
+  newer = `{"patch":4,"moves":["end_shift"],"best_scores":[[11,500]]}`
+  tab = open_game()
+  tab.store(:local, "journal", newer, is_heard: false)
+  tab.click("Photograph")
+  expect tab.stored(:local, "journal") == newer
+  expect tab.is_visible("Monday afternoon") and tab.is_visible("1. Red mitten")
+  expect tab.is_visible("The game has moved on in another tab. This is where it stands now.")
+  tab.click("Photograph")
+  tab.reload()
+  expect tab.texts(css(".hours")) == ["1 hour to photograph or lift"]
+}
