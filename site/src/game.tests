@@ -134,3 +134,28 @@ test "a tab that slept through another's week doesn't erase that week or its bes
   tab.reload()
   expect tab.texts(css(".hours")) == ["1 hour to photograph or lift"]
 }
+
+data Attempt { shifts: Int = 0, keys: List<Text> = [], buttons: List<Text> = [] }
+
+const ways_to_save: List<Attempt> = [
+  Attempt { keys: ["1", "up", "enter"] },
+  Attempt { shifts: 3, buttons: ["Lift", "Lift it anyway"] },
+  Attempt { buttons: ["How to play", "Start a new week"] },
+  Attempt { shifts: 3, buttons: ["How to play", "Start a new week", "Give it up"] },
+  Attempt { shifts: 13, buttons: ["End the week"] },
+  Attempt { shifts: 14, buttons: ["Try this patch again"] },
+  Attempt { shifts: 14, buttons: ["Go to a new patch"] },
+] + ["s", "d", "p", "u", "e"].map(key => Attempt { keys: [key] })
+
+test "whatever a tab does next, it leaves alone a save that it hasn't shown" {
+  set_time_limit(120s)
+  attempt = ways_to_save[each(0..ways_to_save.size)]
+  newer = `{"patch":4,"moves":["end_shift",{"photograph":0}],"best_scores":[[11,500]]}`
+  tab = open_after(attempt.shifts)
+  tab.store(:local, "journal", newer, is_heard: false)
+  for key in attempt.keys { tab.press(key) }
+  for button in attempt.buttons { tab.click(button) }
+  expect tab.stored(:local, "journal") == newer
+  expect tab.is_visible("Monday afternoon") and tab.is_visible("1. Red mitten")
+  expect tab.texts(css(".news")).join("") == "" and tab.count(css(".waiting")) == 0
+}
