@@ -32,9 +32,23 @@ pub live in_sight = outlook.in_sight(@week)
 pub live selected: Int? = if @picked is some(index) { index } else { @in_sight.first() }
 
 pub fn begin(number: PatchNumber) {
-  @log = Journal { patch: number, best_scores: @log.best_scores }
+  if keep(Journal { patch: number, best_scores: @log.best_scores }) { clear_notebook() }
+}
+
+// Every change to the journal comes through here. A tab that the browser has frozen doesn't hear
+// what the others save, so it looks first. If it's behind, it catches up and returns false.
+fn keep(take changed: Journal) -> ignorable Bool {
+  known = copy @saved.value
+  @saved.read_again()
+  if @saved.value != known {
+    follow_other_tab()
+    toasts.show("The game has moved on in another tab. This is where it stands now.")
+    return false
+  }
+
+  @log = changed
   @saved.set(@log)
-  clear_notebook()
+  true
 }
 
 fn follow_other_tab() {
@@ -60,22 +74,27 @@ pub fn select_next() {
 // Cuts short the shift that's playing out, since the player has moved on.
 pub fn skip_ahead() { @before = none }
 
-// Makes a move, or else says why it can't be made.
-pub fn play(move: Move) {
+// Makes a move, or else says why it can't be made and returns false.
+pub fn play(move: Move) -> ignorable Bool {
   var trial = copy @week
-  trial.play(move) catch reason { return toasts.show(words.refusal(reason)) }
+  trial.play(move) catch reason {
+    toasts.show(words.refusal(reason))
+    return false
+  }
 
   // The notebook stays open at a find that's lifted, so that a second click can't lift another.
   @picked = @selected
   skip_ahead()
-  @log.moves.push(move)
-  if @week.is_over() { @log.record_score(museum.score(@week.finds)) }
-  @saved.set(@log)
+  var changed = copy @log
+  changed.moves.push(move)
+  if trial.is_over() { changed.record_score(museum.score(trial.finds)) }
+  keep(changed)
 }
 
 pub fn undo() {
-  @log.undo()
-  @saved.set(@log)
+  var changed = copy @log
+  changed.undo()
+  keep(changed)
 }
 
 // Sends a spare blanket or digger to a find, or else says why none will go.
@@ -107,7 +126,7 @@ pub action end_shift() {
 
   if @week.is_over() { return }
   was = copy @week
-  play(:end_shift)
+  if not play(:end_shift) { return }
   @news = words.news(was, @week)
   @before = was
   if @picked is some(index) and not @in_sight.has(index) { @picked = none }

@@ -44,6 +44,13 @@ test "the game can be played when nothing can be saved" {
   tab.set_storage_full(true)
   tab.click("Photograph")
   expect tab.texts(css(".hours")) == ["2 hours to photograph or lift"]
+
+  // A save that failed mustn't be taken for another tab's work, and is made up for later.
+  for key in ["n", "p"] { tab.press(key) }
+  tab.set_storage_full(false)
+  for key in ["n", "p"] { tab.press(key) }
+  tab.reload()
+  expect tab.texts(css(".hours")) == ["0 hours to photograph or lift"]
 }
 
 test "an edited save can't lift a find that's frozen in" {
