@@ -75,3 +75,12 @@ test "the keys carry a blanket from the middle of the slope to the mitten" {
   for key in ["1", "backspace"] { tab.press(key) }
   expect duty_of_first_blanket(tab) == "in camp"
 }
+
+test "a mitten that's shown safe under a held blanket survives the shift" {
+  tab = playing.open_after(7)
+  expect tab.is_visible("Will rot away")
+  for key in ["1", "up", "up", "up", "up", "left", "left", "left"] { tab.press(key) }
+  expect not tab.is_visible("Will rot away")
+  tab.press("e")
+  expect tab.is_visible("Friday morning") and tab.texts(css(".find .name")).has("Red mitten")
+}
