@@ -1,5 +1,10 @@
-import test_tabs { BrowserTab, css }
-import ./playing { end_shifts, open_game, point }
+import json
+import random
+import test_tabs { BrowserTab, css, wait }
+import ./playing { end_shifts, open_after, open_game, point }
+import ./rules/journal { Journal }
+import ./rules/patch
+import ./words
 
 with test_tabs
 
@@ -77,10 +82,40 @@ test "the keys carry a blanket from the middle of the slope to the mitten" {
 }
 
 test "a mitten that's shown safe under a held blanket survives the shift" {
-  tab = playing.open_after(7)
+  tab = open_after(7)
   expect tab.is_visible("Will rot away")
   for key in ["1", "up", "up", "up", "up", "left", "left", "left"] { tab.press(key) }
   expect not tab.is_visible("Will rot away")
   tab.press("e")
   expect tab.is_visible("Friday morning") and tab.texts(css(".find .name")).has("Red mitten")
+}
+
+// What the last shift really did to the finds in sight, in the words of the notebook's warnings.
+fn outcomes(tab: BrowserTab) -> List<Text> {
+  log = json.decode<Journal>(tab.stored(:local, "journal") else panic("nothing was saved"))
+  start = patch.lay_out(log.patch)
+  was = journal.replay(start, log.moves[..log.moves.size - 1])
+  now = journal.replay(start, log.moves)
+  outlook.in_sight(was)
+    .filter_map(i => outlook.threat(was.finds[i], now.finds[i]))
+    .map(words.warning)
+}
+
+test "a shift does what its warnings said, whatever the player was in the middle of" {
+  set_time_limit(120s)
+  var rng = random.new(each(1..=3))
+  keys = ["up", "down", "left", "right", "enter", "escape", "backspace", "n", "s", "d", "u"]
+  tab = open_game()
+  for _ in 0..14 {
+    tab.press("{1 + rng.below(5)}")
+    if rng.chance(0.7) {
+      point(tab, 200.0 + rng.float() * 600.0, 150.0 + rng.float() * 400.0)
+    }
+
+    for _ in 0..rng.below(3) { tab.press(keys[rng.below(keys.size)]) }
+    warnings = tab.texts(css(".threat"))
+    tab.press("e")
+    expect outcomes(tab) == warnings
+    wait(1500ms)
+  }
 }
