@@ -48,7 +48,10 @@ var listener = shortcuts.Listener()
 pub fn press(key: KeyEvent) {
   if game.week.is_over() { return }
   available = if hand.held is none { anytime } else { while_holding + anytime }
-  if @listener.press(key, available) is some(order) { run(order) }
+  order = @listener.press(key, available) else return
+
+  // A key that's held down may go on looking about, but mustn't go on playing.
+  if not key.repeat or order is :next_find | :nudge(_, _) { run(order) }
 }
 
 pub fn run(order: Order) {
