@@ -38,3 +38,11 @@ test "an arrow or N that's held down keeps going" {
 
   expect tab.texts(css(".duty"))[0] == "on find 2" and tab.is_visible("3. Sled runner")
 }
+
+test "Enter on Back to camp sends the piece to camp, as a click does" {
+  tab = open_game()
+  for key in ["s", "1"] { tab.press(key) }
+  expect tab.texts(css(".duty"))[0] == "on find 1"
+  tab.press_in("Back to camp", "enter")
+  expect tab.texts(css(".duty"))[0] == "in camp"
+}
