@@ -119,3 +119,15 @@ test "a shift does what its warnings said, whatever the player was in the middle
     wait(1500ms)
   }
 }
+
+test "a finger that's on the slope as the week ends doesn't deaden the next week's" {
+  tab = open_after(13)
+  tab.tap("End the week")
+  tab.finger_down(css("#slope"), 100.0, 100.0)
+  wait(2s)
+  tab.finger_up()
+  tab.tap("Try this patch again")
+  tab.finger_down(css("#slope"), 320.0 * playing.scale(tab), 216.0 * playing.scale(tab))
+  tab.finger_up()
+  expect tab.is_visible("2. Red mitten")
+}
