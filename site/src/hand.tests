@@ -131,3 +131,24 @@ test "a finger that's on the slope as the week ends doesn't deaden the next week
   tab.finger_up()
   expect tab.is_visible("2. Red mitten")
 }
+
+type Restart = from_museum | from_guide | in_other_tab
+
+test "a new week starts with empty hands, however it's begun" {
+  set_time_limit(120s)
+  (restart, is_pressing) = (Restart.all[each(0..Restart.all.size)], each(false, true))
+  tab = open_after(13)
+  if restart == :from_museum { tab.press("e") }
+  if is_pressing { tab.finger_down(css("#slope"), 100.0, 100.0) } else { tab.click("Move Ingrid") }
+  wait(2s)
+  match restart {
+    :from_museum => tab.click("Try this patch again")
+    :from_guide => for button in ["How to play", "Start a new week", "Give it up"] {
+      tab.click(button)
+    }
+    :in_other_tab => tab.store(:local, "journal", json.encode(Journal {}))
+  }
+
+  click_slope(tab, 320.0, 216.0)
+  expect tab.texts(css(".duty")).all(duty => duty == "in camp") and tab.is_visible("2. Red mitten")
+}
