@@ -2,6 +2,7 @@
 import storage
 import widgets/dialog
 import widgets/toasts
+import ./hand
 import ./rules/journal { Journal, PatchNumber }
 import ./rules/museum
 import ./rules/kit { Tool }
@@ -32,7 +33,7 @@ pub live in_sight = outlook.in_sight(@week)
 pub live selected: Int? = if @picked is some(index) { index } else { @in_sight.first() }
 
 pub fn begin(number: PatchNumber) {
-  if keep(Journal { patch: number, best_scores: @log.best_scores }) { clear_notebook() }
+  if keep(Journal { patch: number, best_scores: @log.best_scores }) { drop_unfinished_work() }
 }
 
 // Every change to the journal comes through here. A tab that the browser has frozen doesn't hear
@@ -53,12 +54,14 @@ fn keep(take changed: Journal) -> ignorable Bool {
 
 fn follow_other_tab() {
   @log = @saved.value
-  clear_notebook()
+  drop_unfinished_work()
 }
 
-fn clear_notebook() {
+// Nothing that was under way in one week carries over to another.
+fn drop_unfinished_work() {
   end_shift.stop()
   lift.stop()
+  hand.let_go()
   @picked = none
   @news = []
   @before = none

@@ -3,7 +3,6 @@ import widgets/dialog
 import widgets/shortcuts
 import ../commands
 import ../game
-import ../hand
 import ../rules/journal { PatchNumber }
 import ../rules/museum
 import ../rules/thaw
@@ -68,7 +67,6 @@ view PatchChooser(on.begin) {
       if not is_sure { return }
     }
 
-    hand.let_go()
     game.begin(chosen)
     await on.begin()
   }
