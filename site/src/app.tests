@@ -125,6 +125,15 @@ test "there are only two diggers to send" {
   expect tab.texts(css(".parts span")) == ["98%", "16 cm", "8 cm", "29 cm"]
 }
 
+test "a digger who can do nothing under a blanket is free to be sent" {
+  tab = open_game()
+  playing.select(tab, 2)
+  for button in ["Dig", "Dig", "Shade", "Shade"] { tab.click(button) }
+  playing.select(tab, 3)
+  tab.click("Dig")
+  expect tab.texts(css(".duty"))[3..] == ["on find 3", "on no find"]
+}
+
 test "the notebook guesses at a find's owner, but gives nothing away about a dark shape" {
   tab = open_game()
   expect tab.texts(css(".hunch")) == ["A traveler's?"]
