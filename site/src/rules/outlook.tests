@@ -48,3 +48,17 @@ test "no piece is sent to a find that can't be seen, or that has been lifted" {
   week.play(:lift(1))
   expect send(week, each(Tool.blanket, :digger), week.finds[each(0, 1)]) is none
 }
+
+test "a digger is on a find just when she takes some ice off it" {
+  set_time_limit(120s)
+  var week = on_level_ice([lying(:staff, 2, 0, [0, 0, 40, 60])])
+  for piece in [Piece.blanket_a, :blanket_b] {
+    week.play(:place(piece, Plot { column: each(2..=6), row: 0 }))
+  }
+
+  undug = week.coming_thaw().surface
+  week.play(:place(:ingrid, Plot { column: each(1..=6), row: each(0, 1) }))
+  dug = week.coming_thaw().surface
+  is_helping = week.finds[0].place()[2..].any(cell => dug.at(cell) < undug.at(cell))
+  expect (tended_by(week, :ingrid) == 0) == is_helping
+}
