@@ -64,9 +64,12 @@ pub fn tended_by(week: Season, piece: Piece) -> Int? {
   )
 }
 
+// A digger can do nothing for a part that's already out, or that's under a blanket.
 fn needy_cells(week: Season, tool: Tool, found: Find) -> List<Cell> {
+  if tool == :blanket { return found.place() }
+  blankets = week.kit.plots_of(:blanket)
   found.parts
-    .filter(part => tool == :blanket or not part.is_exposed(week.ice))
+    .filter(part => not part.is_exposed(week.ice) and not thaw.is_covered(part.cell, blankets))
     .map(part => part.cell)
 }
 
