@@ -7,3 +7,35 @@ test "the advice doesn't ask for a find to be dug into the river" {
   expect outlook.forecast(dug).finds[0].fate == :lost(:swept_away)
   expect (for_now(week) else "").starts_with("Photograph a find")
 }
+
+fn tip(week: Season) -> Text { for_now(week) else panic("the first morning has no advice") }
+
+// The player may pick either of the other two finds that show, to shade.
+fn follow_advice(start: Season, shaded: Int) {
+  var week = start
+  digs = tip(week).contains("press Dig")
+  if digs {
+    week.play(outlook.send(week, :digger, week.finds[0]) else panic("no digger will go"))
+  }
+
+  expect tip(week).starts_with("Photograph a find")
+  week.play(:photograph(0))
+  expect tip(week).contains("press Shade")
+  week.play(outlook.send(week, :blanket, week.finds[shaded]) else panic("no blanket will go"))
+  last_word = tip(week)
+  week.play(:end_shift)
+  if week.finds.first_where(found => found.has_moved() or found.fate is not none) is some(found) {
+    expect last_word.starts_with("A stream will take the {found.kind.label.lower_ascii()}.")
+  } else {
+    expect last_word.contains("End the shift")
+  }
+}
+
+test "on every patch, the first morning's advice costs no find without saying so" {
+  set_time_limit(120s)
+  block = each(0..9)
+  for i in 1..=1111 {
+    start = patch.lay_out(block * 1111 + i)
+    for shaded in [1, 2] { follow_advice(start, shaded) }
+  }
+}
