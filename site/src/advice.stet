@@ -1,4 +1,6 @@
 // A line of coaching, which walks a new player through their first rescue.
+import ./rules/catalog { Kind }
+import ./rules/journal
 import ./rules/museum
 import ./rules/outlook
 import ./rules/season { Season }
@@ -24,7 +26,9 @@ pub fn for_now(week: Season) -> Text? {
 }
 
 fn first_morning(week: Season) -> Text {
-  if week.kit.plots_of(:digger).is_empty() {
+  if first_to_wash_away(week) is some(kind) {
+    "A stream will take the {kind.label.lower_ascii()}. Move a blanket or a digger, and watch its flag."
+  } else if week.kit.plots_of(:digger).is_empty() and is_safe_to_dig(week) {
     "You have one warm week to save what you can. The {week.finds[0].kind.label.lower_ascii()} is nearly out, so press Dig to free the rest of it."
   } else if not week.finds.any(found => found.is_recorded()) {
     "Photograph a find where it lies. That's the only way to prove what belonged together."
@@ -33,4 +37,21 @@ fn first_morning(week: Season) -> Text {
   } else {
     "The flags show what this shift will cost each find. End the shift when you're ready."
   }
+}
+
+// On some patches the pit would draw in a stream, which takes the first find as it comes free.
+fn is_safe_to_dig(week: Season) -> Bool {
+  digging = outlook.send(week, :digger, week.finds[0]) else return false
+  first_to_wash_away(journal.replay(week, [digging])) is none
+}
+
+fn first_to_wash_away(week: Season) -> Kind? {
+  later = outlook.forecast(week)
+  for i, found in week.finds {
+    if outlook.threat(found, later.finds[i]) is some(:wash | :loss(:swept_away)) {
+      return found.kind
+    }
+  }
+
+  none
 }

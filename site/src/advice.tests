@@ -5,23 +5,29 @@ test "the advice doesn't ask for a find to be dug into the river" {
   var dug = copy week
   dug.play(outlook.send(week, :digger, week.finds[0]) else panic("no digger will go"))
   expect outlook.forecast(dug).finds[0].fate == :lost(:swept_away)
-  expect (for_now(week) else "").starts_with("Photograph a find")
+  expect tip(week).starts_with("Photograph a find")
 }
 
 fn tip(week: Season) -> Text { for_now(week) else panic("the first morning has no advice") }
 
+fn dig_if_advised(edit week: Season) {
+  if not tip(week).contains("press Dig") { return }
+  week.play(outlook.send(week, :digger, week.finds[0]) else panic("no digger will go"))
+  later = outlook.forecast(week)
+  expect later.lift_refusal(0) is none and not later.finds[0].has_moved()
+}
+
 // The player may pick either of the other two finds that show, to shade.
 fn follow_advice(start: Season, shaded: Int) {
   var week = start
-  digs = tip(week).contains("press Dig")
-  if digs {
-    week.play(outlook.send(week, :digger, week.finds[0]) else panic("no digger will go"))
-  }
-
+  dig_if_advised(edit week)
   expect tip(week).starts_with("Photograph a find")
   week.play(:photograph(0))
   expect tip(week).contains("press Shade")
   week.play(outlook.send(week, :blanket, week.finds[shaded]) else panic("no blanket will go"))
+
+  // The blanket may have made it safe to dig.
+  dig_if_advised(edit week)
   last_word = tip(week)
   week.play(:end_shift)
   if week.finds.first_where(found => found.has_moved() or found.fate is not none) is some(found) {
