@@ -1,4 +1,4 @@
-import test_tabs { css }
+import test_tabs { css, wait }
 import ./playing { color, end_shifts, is_red, is_stream, open_after, open_game }
 
 with test_tabs
@@ -160,6 +160,16 @@ test "the ladle is flagged before the stream takes it, and then leaves its place
   expect tab.is_visible("Free to lift, washed out of place.")
   expect tab.is_visible("It has washed out of place, so a photograph would prove nothing.")
   expect tab.texts(css(".tally")) == ["0 saved · 2 lost"]
+}
+
+test "the ladle is drawn clear of the ice as the stream takes it" {
+  tab = open_after(7)
+  tab.set_frame_rate(10)
+  wait(1s)
+  tab.press("e")
+  wait(900ms)
+  handle = tab.color_at(css("#slope"), 561.0 * playing.scale(tab), 395.0 * playing.scale(tab))
+  expect is_red(handle)
 }
 
 test "the calendar marks the shift, and gives its weather" {
