@@ -30,7 +30,7 @@ pub fn destination(later: Find, ice: Layer) -> Pose {
 // Draws a find `progress` of the way through a shift, in which it may slide or fade away.
 pub fn draw_find(pen: Pen, was: Find, now: Find, ice: Layer, progress: F64) {
   if was.fate is not none { return }
-  share = ease(progress * 2.0 - 1.0)
+  share = slid(progress)
   (from, to) = (pose(was, ice), destination(now, ice))
   (head, tail) = (from.head.toward(to.head, share), from.tail.toward(to.tail, share))
   at(pen, head.toward(tail, 0.5), () => {
@@ -38,14 +38,23 @@ pub fn draw_find(pen: Pen, was: Find, now: Find, ice: Layer, progress: F64) {
     pen.rotate(head.bearing(tail))
     stretch = head.distance(tail) / (part_length * F64(was.parts.size - 1))
     pen.scale(stretch.clamp(0.75, 1.25), 0.95)
-    draw_in_ice(pen, if share > 0.0 { now } else { was }, ice)
+    draw_in_ice(pen, if share > 0.0 { now } else { was }, covers_midway(was, now, ice, progress))
   })
 }
 
-pub fn draw_in_ice(pen: Pen, found: Find, ice: Layer) {
-  if found.parts.all(part => part.cover(ice) > clear_depth) { return }
-  for index, part in found.parts {
-    if part.is_exposed(ice) {
+// The ice melts first, so a find only moves in the second half of a shift.
+fn slid(progress: F64) -> F64 { ease(progress * 2.0 - 1.0) }
+
+// The depth of ice to draw over each part, while a shift plays out.
+fn covers_midway(was: Find, now: Find, ice: Layer, progress: F64) -> List<Int> {
+  shown = if slid(progress) > 0.0 { now } else { was }
+  shown.parts.map(part => part.cover(ice))
+}
+
+pub fn draw_in_ice(pen: Pen, found: Find, covers: [Int]) {
+  if covers.all(cover => cover > clear_depth) { return }
+  for index, cover in covers {
+    if cover == 0 {
       at(
         pen,
         Point { x: 0.0, y: 3.0 },
@@ -53,13 +62,13 @@ pub fn draw_in_ice(pen: Pen, found: Find, ice: Layer) {
       )
       objects.draw_part(pen, found, index)
     } else {
-      darkness = mix(0.42, 0.17, min(1.0, F64(part.cover(ice)) / 45.0))
+      darkness = mix(0.42, 0.17, min(1.0, F64(cover) / 45.0))
       objects.draw_silhouette(pen, found, index, "rgb(38 84 122 / {darkness})")
     }
   }
 
   for index in 1..found.parts.size {
-    if found.parts[index - 1].is_exposed(ice) != found.parts[index].is_exposed(ice) {
+    if (covers[index - 1] == 0) != (covers[index] == 0) {
       draw_ice_lip(pen, part_x(found, index) - part_length / 2.0)
     }
   }

@@ -29,7 +29,7 @@ fn paint(canvas: HTMLCanvasElement, found: Find, ice: Layer?) {
   pen.translate(canvas.width / 2, canvas.height / 2)
   pen.scale(sharpness, sharpness)
   if ice is some(layer) {
-    finds.draw_in_ice(pen, found, layer)
+    finds.draw_in_ice(pen, found, found.parts.map(part => part.cover(layer)))
   } else {
     objects.draw_whole(pen, found)
   }
