@@ -47,8 +47,8 @@ fn slid(progress: F64) -> F64 { ease(progress * 2.0 - 1.0) }
 
 // The depth of ice to draw over each part, while a shift plays out.
 fn covers_midway(was: Find, now: Find, ice: Layer, progress: F64) -> List<Int> {
-  shown = if slid(progress) > 0.0 { now } else { was }
-  shown.parts.map(part => part.cover(ice))
+  is_washed = now.place() != was.place() or now.fate == :lost(:swept_away)
+  was.parts.map(part => if is_washed and slid(progress) > 0.0 { 0 } else { part.cover(ice) })
 }
 
 pub fn draw_in_ice(pen: Pen, found: Find, covers: [Int]) {
