@@ -58,7 +58,13 @@ view Notice() {
         "Choose a place for {piece.label}. The streams and flags show what will happen."
       </p>
       // Anywhere else, Enter puts the piece down.
-      <button class="small" on.click={hand.send_to_camp()} on.keydown.enter={event.stop_propagation()}>"Back to camp"</button>
+      <button
+        class="small"
+        on.click={hand.send_to_camp()}
+        on.keydown.enter={event.stop_propagation()}
+      >
+        "Back to camp"
+      </button>
     } else {
       <p class="news">{game.news.join(" ")}</p>
       if advice.for_now(game.week) is some(tip) { <p class="advice">{tip}</p> }
