@@ -1,6 +1,6 @@
 // The blankets and the diggers that the field leader moves about the slope.
 import json { Json }
-import ./grid { Plot }
+import ./grid { Cell, Plot }
 
 pub type Tool = blanket | digger
 
@@ -22,6 +22,13 @@ pub data Kit { plots: Map<Piece, Plot> = Map() }
 pub fn Kit.plots_of(self, tool: Tool) -> List<Plot> {
   claim every plot: Plot {
     result.has(plot) == any piece: Piece { piece.tool == tool and @plots.get(piece) == plot }
+  }
+
+  // Each piece counts once, even if it shares its plot with another.
+  claim every cell: Cell {
+    result.count(plot => plot.covers(cell)) == Piece.all.count(
+      piece => piece.tool == tool and @plots.get(piece) is some(plot) and plot.covers(cell)
+    )
   }
 
   Piece.all.filter(piece => piece.tool == tool).filter_map(piece => @plots.get(piece))

@@ -96,11 +96,28 @@ proof fn only_its_owner_counts(bays: [Group], found: Find, copies: Int) {
     == copies * bays.count(group => group.owner == found.kind.owner)
 }
 
-pub fn points_for(found: Find) -> Int { (found.kind.worth * found.condition()).ceil_div(100) }
+pub fn points_for(found: Find) -> Int {
+  // It earns its worst part's share of its worth, rounded up.
+  claim every part in found.parts { (result - 1) * 100 < found.kind.worth * part.condition }
+  claim any part in found.parts { result * 100 >= found.kind.worth * part.condition }
 
-pub fn Group.points(self) -> Int { points_per_link * @finds.size * (@finds.size - 1) / 2 }
+  (found.kind.worth * found.condition()).ceil_div(100)
+}
+
+pub fn Group.points(self) -> Int {
+  // Two finds make one pair, and three make three.
+  claim if @finds.size == 2 { result == points_per_link }
+  claim if @finds.size == 3 { result == 3 * points_per_link }
+
+  points_per_link * @finds.size * (@finds.size - 1) / 2
+}
 
 pub fn score(finds: [Find]) -> Int {
+  // Only what was saved earns points, and each proved group earns its bonus once.
+  claim result
+    == finds.sum(found => if found.fate == :saved { points_for(found) } else { 0 })
+      + groups(finds).sum(group => group.points())
+
   saved(finds).sum(points_for) + groups(finds).sum(group => group.points())
 }
 

@@ -55,8 +55,8 @@ pub fn Thaw.new(
 }
 
 // The water runs over the ground and whatever ice the warmth and the diggers have left. The flow
-// across a square is its own meltwater and rain, and all that drains into it. It may then cut the
-// ice a little deeper.
+// across a square is its own meltwater and rain, and all that drains into it. The stronger it is,
+// the deeper it then cuts the ice.
 pub spec fn is_due(
   melt: Thaw,
   ground: Layer,
@@ -69,9 +69,11 @@ pub spec fn is_due(
     wear = weather.degrees + digging_depth * diggers.count(plot => plot.covers(cell))
     left = ice.at(cell) - min(unshaded(cell, ice, blankets), wear)
     water = runoff(cell, ice, weather, blankets) + inflow(cell, melt.flow, melt.surface)
+    cut = max(0, min(water / flow_per_cut, deepest_cut))
     melt.surface.at(cell) == ground.at(cell) + left
       and melt.flow.at(cell) == water
       and left - deepest_cut <= melt.ice.at(cell) <= left
+      and melt.ice.at(cell) == ice.at(cell) - min(unshaded(cell, ice, blankets), wear + cut)
       and (if left >= 0 { melt.ice.at(cell) >= 0 })
   }
 }
