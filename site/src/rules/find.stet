@@ -53,7 +53,9 @@ pub fn Find.exposed_count(self, ice: Layer) -> Int { @parts.count(part => part.i
 pub fn Find.is_free(self, ice: Layer) -> Bool { @parts.all(part => part.is_exposed(ice)) }
 
 // An object is only as sound as its worst part.
-pub fn Find.condition(self) -> Condition { @parts.map(part => part.condition).min() else 100 }
+pub fn Find.condition(self) -> Condition {
+  @parts.map(part => part.condition).min() else panic("a find has no parts")
+}
 
 pub fn Find.photograph(edit self) {
   claim if @fate is none {

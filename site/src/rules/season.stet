@@ -285,7 +285,7 @@ fn drift(edit found: Find, melt: Thaw) {
     found == old found
   }
 
-  wettest = found.place().max_by(cell => melt.flow.at(cell)) else return
+  wettest = found.place().max_by(cell => melt.flow.at(cell)) else panic("a find has no parts")
   if melt.flow.at(wettest) < found.kind.material.heft { return }
   next = thaw.outlet(wettest, melt.surface) else wettest
   found.wash_down(next.column - wettest.column, melt.ice)

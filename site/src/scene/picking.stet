@@ -26,5 +26,5 @@ pub fn find_at(point: Point, week: Season) -> Int? {
 
 fn gap(point: Point, week: Season, index: Int) -> F64 {
   gaps = week.finds[index].place().map(cell => camera.cell_center(cell, week.ice).distance(point))
-  gaps.min() else F64.infinity()
+  gaps.min() else panic("a find has no parts")
 }
