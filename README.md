@@ -18,6 +18,21 @@ are kept in the browser.
 
 It's written in Stet, whose pages are experimental. It has only been tried in Chromium.
 
+## Questions for the owner
+
+- **May Undo take back a lift?** It can, within the shift, so a find can be shown as saved and later
+  be lost. It still ends the week with one fate. The alternative is to make a lift final.
+- **Should a pedestal or another find stop a washed find?** Neither does. A find follows the stream
+  under its wettest part, so its other end can ride up onto a pedestal, and two finds can share a
+  square. Stopping it would change saved weeks.
+- **May Shade and Dig take a piece that's only steering water?** They do once camp is empty, since any
+  piece that's on no find counts as spare. The alternative is to leave alone what was placed by hand.
+- **May Shade cover ice that's being dug for a neighboring find?** It may, which stops the digging
+  there. The alternative is to prefer another plot.
+- **Should a save that can't be read be rescued?** The game starts afresh, with no best scores and no
+  message, and the old text is kept in the browser as "journal.unread". The alternative is to say so,
+  and keep what can be read. That would go with giving saves a version (see "Saved weeks").
+
 ## The rules, and what's proved
 
 These are proved for every patch and every sequence of moves.
@@ -42,12 +57,14 @@ These are proved for every patch and every sequence of moves.
   owners have none. The groups and the strays together have each saved object exactly once, and each
   other object is in the list for its own fate.
 - **Covered ice survives,** and no move adds ice. Other ice loses a centimeter for each degree, what
-  the diggers take, and at most 5 cm more to a stream.
+  each digger on it takes, and up to 5 cm more in step with the flow that crosses it.
 - **Water leaves a square for the lowest of the three below it,** to within 2 cm, which is how a
   pedestal diverts it. A square's flow is its own meltwater and rain, and all that drains into it. All
   of it reaches the river.
 - **That same flow moves the finds.** A loose one goes up to three rows with the strongest stream that
   crosses it, for as long as that's strong enough for its material. Nothing else moves one.
+- **Only what's saved scores.** A find earns its worst part's share of its worth, rounded up. A group
+  of two earns one bonus, and a group of three earns three.
 - **Undo drops just the last move, and never the end of a shift.** Recording a score never lowers a
   patch's best. A save's moves go through the same rules, even if someone has edited them.
 
@@ -57,16 +74,17 @@ These are proved for every patch and every sequence of moves.
   part, are checked as it's laid out. A test lays out all 9,999.
 - They say nothing about what's drawn or written on the page, which move a button makes, or what
   reaches the browser's storage. So the museum's lists are proved, and showing them is only tested.
-- They take the weather, the hours, the catalog, the diggers' depth and the 2 cm and 5 cm above from
-  the code's own tables and constants. Only tests would notice a wrong figure there.
+- They take the weather, the hours, the catalog, the diggers' depth, the rate at which a stream cuts,
+  the bonus and the 2 cm and 5 cm above from the code's own tables and constants. Only tests would
+  notice a wrong figure there.
 - They're about moves, and Undo isn't one. It replays the week without its last move, so it can take
   back a lift within the same shift.
 
-These are only tested too: how deep a stream cuts, which way water goes between squares that are
-within 2 cm, that two diggers on one plot both count, where a patch puts its ice and its finds, the
-reason that's given for a refusal, the score, the warnings, where Shade and Dig send a piece, and that
-a saved week is replayed in full and keeps its meaning. Tests read only a few pixels of the canvas, and
-the rest was checked by eye.
+These are only tested too: which way water goes between squares that are within 2 cm, where a patch
+puts its ice and its finds, the reason that's given for a refusal, the warnings, the advice, where
+Shade and Dig send a piece, that a new week or another tab keeps the best scores, and that a saved week
+is replayed in full and keeps its meaning. Tests read only a few pixels of the canvas, and the rest was
+checked by eye.
 
 ## Where the brief was silent
 
@@ -76,6 +94,11 @@ the rest was checked by eye.
   later, and then saved.
 - Within a shift the ice melts first, so a part can come out, decay and be washed along in one shift.
 - When the week ends, what the ice still holds is buried, and what lies loose is lost.
+- Ending a shift puts a held piece down where it's shown, so the shift does what the flags said.
+- A key that's held down acts once, apart from N and the arrows.
+- The first morning's advice leaves out Dig if a stream would then take the find.
+- Tabs share one game. A tab that has missed another's moves catches up when you next act, says so, and
+  drops that action. Two tabs that save within a few milliseconds can still lose one's change.
 
 ## Saved weeks
 
