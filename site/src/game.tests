@@ -146,6 +146,7 @@ data Attempt { shifts: Int = 0, keys: List<Text> = [], buttons: List<Text> = [] 
 
 const ways_to_save: List<Attempt> = [
   Attempt { keys: ["1", "up", "enter"] },
+  Attempt { keys: ["1", "up", "e"] },
   Attempt { shifts: 3, buttons: ["Lift", "Lift it anyway"] },
   Attempt { buttons: ["How to play", "Start a new week"] },
   Attempt { shifts: 3, buttons: ["How to play", "Start a new week", "Give it up"] },
