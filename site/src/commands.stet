@@ -67,11 +67,8 @@ pub fn run(order: Order) {
     :photograph => if game.selected is some(index) { game.play(:photograph(index)) }
     :lift => if game.selected is some(index) { game.lift(index) }
     :undo => game.undo()
-    :end_shift => {
-      // The streams and flags count a held piece as placed, so the shift has to as well.
-      hand.put_down()
-      game.end_shift()
-    }
+    // The streams and flags count a held piece as placed, so the shift has to as well.
+    :end_shift => if hand.put_down() { game.end_shift() }
   }
 
   // A piece that was only being tried out goes back to where it was.

@@ -39,12 +39,15 @@ pub fn let_go() {
   @press = none
 }
 
-pub fn put_down() {
+// Returns false if that needed a move, and the move wasn't made.
+pub fn put_down() -> ignorable Bool {
+  var is_placed = true
   if @held is some(piece) and @aim is some(plot) and game.week.kit.plots.get(piece) != plot {
-    game.play(:place(piece, plot))
+    is_placed = game.play(:place(piece, plot))
   }
 
   let_go()
+  is_placed
 }
 
 pub fn send_to_camp() {
