@@ -24,12 +24,12 @@ pub fn Kit.plots_of(self, tool: Tool) -> List<Plot> {
     result.has(plot) == any piece: Piece { piece.tool == tool and @plots.get(piece) == plot }
   }
 
-  // Each piece counts once, even if it shares its plot with another.
-  claim every cell: Cell {
-    result.count(plot => plot.covers(cell)) == Piece.all.count(
-      piece => piece.tool == tool and @plots.get(piece) is some(plot) and plot.covers(cell)
-    )
-  }
-
   Piece.all.filter(piece => piece.tool == tool).filter_map(piece => @plots.get(piece))
+}
+
+// Each piece counts once, even if it shares its plot with another.
+pub proof fn counts_each_piece_once(gear: Kit, tool: Tool, cell: Cell) {
+  claim gear.plots_of(tool).count(plot => plot.covers(cell)) == Piece.all.count(
+    piece => piece.tool == tool and gear.plots.get(piece) is some(plot) and plot.covers(cell)
+  )
 }
