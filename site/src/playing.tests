@@ -5,8 +5,9 @@
 // - the arrow and the staff show as dark shapes, 6 and 13 cm down
 import json
 import test_tabs { BrowserTab, TestColor, css, open_tab, wait }
-import ./rules/journal { Journal }
-import ./rules/season { Move }
+import ./rules/journal { Journal, PatchNumber }
+import ./rules/patch
+import ./rules/season { Move, Season }
 
 pub fn open_game() -> BrowserTab {
   tab = open_tab("/")
@@ -21,6 +22,22 @@ pub fn open_after(shifts: Int, best_score: Int = 0) -> BrowserTab {
   tab = open_game()
   tab.store(:local, "journal", json.encode(log))
   tab
+}
+
+// Opens a saved week in which these moves have been made.
+pub fn open_patch(number: PatchNumber, moves: List<Move> = []) -> BrowserTab {
+  tab = open_game()
+  tab.store(:local, "journal", json.encode(Journal { patch: number, moves }))
+  tab
+}
+
+pub fn saved_journal(tab: BrowserTab) -> Journal {
+  json.decode<Journal>(tab.stored(:local, "journal") else panic("nothing was saved"))
+}
+
+pub fn saved_week(tab: BrowserTab) -> Season {
+  log = saved_journal(tab)
+  journal.replay(patch.lay_out(log.patch), log.moves)
 }
 
 pub fn end_shifts(tab: BrowserTab, count: Int) {
@@ -47,6 +64,11 @@ pub fn point(tab: BrowserTab, x: F64, y: F64) {
 }
 
 pub fn select(tab: BrowserTab, number: Int) { tab.click(css(".find .tag", text: "{number}")) }
+
+pub fn shade(tab: BrowserTab, number: Int) {
+  select(tab, number)
+  tab.click("Shade")
+}
 
 // Puts both diggers on a find until it's free, and then lifts it.
 pub fn rescue(tab: BrowserTab, number: Int, photographs: Bool = true) {

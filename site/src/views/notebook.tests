@@ -1,0 +1,38 @@
+import test_tabs { css }
+import ../playing { end_shifts, open_patch, saved_week, select, shade }
+import ../rules/grid { Plot }
+
+with test_tabs
+
+test "Shade leaves the blanket that keeps the mitten out of the river" {
+  tab = open_patch(7, moves: [:end_shift])
+  expect tab.texts(css(".threat"))[0] == "Will be swept away"
+  for key in ["1", "up", "left", "left", "down", "down", "enter"] { tab.press(key) }
+  expect saved_week(tab).kit.plots.get(:blanket_a) == Plot { column: 5, row: 7 }
+  for number in [2, 3] { shade(tab, number) }
+  placed = saved_week(tab).kit
+  shade(tab, 4)
+  expect tab.texts(css(".threat"))[0] == "Will lose 14%"
+  expect saved_week(tab).kit == placed
+  expect tab.is_visible("Every blanket is busy. Drag over the one that you can spare.")
+  expect tab.texts(css(".duty"))[..3] == ["guards find 1", "on find 2", "on find 3"]
+  end_shifts(tab, 1)
+  select(tab, 1)
+  expect tab.is_visible("Free to lift, not photographed.") and tab.is_visible("Wool · 81% sound")
+}
+
+test "a blanket that guards a find can still be moved by hand" {
+  tab = open_patch(7, moves: [:end_shift, :place(:blanket_a, Plot { column: 5, row: 7 })])
+  expect tab.texts(css(".duty"))[0] == "guards find 1"
+  for button in ["Move Blanket A", "Back to camp"] { tab.click(button) }
+  expect tab.texts(css(".duty"))[0] == "in camp"
+  expect tab.texts(css(".threat"))[0] == "Will be swept away"
+}
+
+test "Shade takes a blanket that does nothing, once camp is empty" {
+  tab = open_patch(11, moves: [:place(:blanket_a, Plot { column: 0, row: 0 })])
+  for number in [1, 2] { shade(tab, number) }
+  expect tab.texts(css(".duty"))[0] == "on no find"
+  shade(tab, 3)
+  expect saved_week(tab).kit.plots.get(:blanket_a) == Plot { column: 9, row: 1 }
+}
