@@ -1,7 +1,9 @@
 // What the field leader can tell about a find, and what the coming shift will do to it.
 import ./find { Find, Loss, Part }
 import ./grid { Cell, Layer, Plot }
+import ./journal
 import ./kit { Piece, Tool }
+import ./laws
 import ./season { Move, Season }
 import ./thaw
 
@@ -44,8 +46,23 @@ pub fn threat(now: Find, later: Find) -> Threat? {
 
 // The move that sends a spare blanket or digger to where it does this find the most good.
 pub fn send(week: Season, tool: Tool, found: Find) -> Move? {
+  // It never takes a piece that's on a find in sight, or that one of them would miss.
+  claim if result is some(move) {
+    move is :place(piece, _) and piece.tool == tool and not is_busy(week, piece)
+  }
+
   if not is_in_sight(week, found) { return none }
   :place(try spare(week, tool), try best_plot(week, tool, found))
+}
+
+spec fn is_busy(week: Season, piece: Piece) -> Bool {
+  later = forecast(week)
+  otherwise = forecast(journal.replay(week, [:recall(piece)]))
+  week.kit.plots.has(piece) and any i, found in week.finds {
+    is_in_sight(week, found)
+      and (laws.is_on(piece, found, week)
+        or laws.is_worse(found, otherwise.finds[i], later.finds[i]))
+  }
 }
 
 // A piece is spare if it's in camp, or else if it's doing nothing for any find in sight.

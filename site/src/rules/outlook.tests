@@ -1,3 +1,5 @@
+import random
+import ./patch
 import ./samples { lying, on_level_ice }
 
 test "a find goes from unseen to a shadow, and then emerges and comes free" {
@@ -61,4 +63,60 @@ test "a digger is on a find just when she takes some ice off it" {
   dug = week.coming_thaw().surface
   is_helping = week.finds[0].place()[2..].any(cell => dug.at(cell) < undug.at(cell))
   expect (tended_by(week, :ingrid) == 0) == is_helping
+}
+
+// Each shift of a week in which all of the kit is strewn about near the finds, every shift anew.
+fn strewn_shifts(number: Int) -> List<Season> {
+  var rng = random.new(number), week = patch.lay_out(number), shifts = List<Season>()
+  while not week.is_over() {
+    for piece in Piece.all {
+      near = week.finds[rng.below(week.finds.size)].parts[0].cell
+      plot = Plot.nearest(near.column + rng.below(4) - 2, near.row + rng.below(4) - 3)
+      week.play(:place(piece, plot))
+    }
+
+    shifts.push(week)
+    week.play(:end_shift)
+  }
+
+  shifts
+}
+
+// Plays the shift with and without the piece, and lists the finds in sight that would miss it.
+fn finds_that_need(week: Season, piece: Piece) -> List<Int> {
+  var kept = week, recalled = week
+  recalled.play(:recall(piece))
+  recalled.play(:end_shift)
+  kept.play(:end_shift)
+  in_sight(week).filter(i => {
+    if kept.finds[i].fate is some(:lost(_)) { return false }
+    if recalled.finds[i].fate is some(:lost(_)) { return true }
+    kept.finds[i].place() == week.finds[i].place()
+      and recalled.finds[i].place() != week.finds[i].place()
+  })
+}
+
+test "Shade and Dig take the first piece that's on no find, and that no find would miss" {
+  set_time_limit(120s)
+  var passed_over = Set<Piece>()
+  for number in 1..=100 {
+    for week in strewn_shifts(number) {
+      for tool in Tool.all {
+        idle = Piece.all.filter(piece => piece.tool == tool and tended_by(week, piece) is none)
+        needed = idle.filter(piece => not finds_that_need(week, piece).is_empty())
+        index = in_sight(week).first_where(i => best_plot(week, tool, week.finds[i]) is not none)
+          else continue
+        taken: Piece? = if send(week, tool, week.finds[index]) is some(:place(piece, _)) {
+          piece
+        } else {
+          none
+        }
+
+        expect taken == idle.first_where(piece => not needed.has(piece))
+        for piece in needed { passed_over.add(piece) }
+      }
+    }
+  }
+
+  expect passed_over == Set.of(Piece.all)
 }
