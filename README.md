@@ -25,8 +25,6 @@ It's written in Stet, whose pages are experimental. It has only been tried in Ch
 - **Should a pedestal or another find stop a washed find?** Neither does. A find follows the stream
   under its wettest part, so its other end can ride up onto a pedestal, and two finds can share a
   square. Stopping it would change saved weeks.
-- **May Shade and Dig take a piece that's only steering water?** They do once camp is empty, since any
-  piece that's on no find counts as spare. The alternative is to leave alone what was placed by hand.
 - **May Shade cover ice that's being dug for a neighboring find?** It may, which stops the digging
   there. The alternative is to prefer another plot.
 - **Should a save that can't be read be rescued?** The game starts afresh, with no best scores and no
@@ -63,6 +61,9 @@ These are proved for every patch and every sequence of moves.
   of it reaches the river.
 - **That same flow moves the finds.** A loose one goes up to three rows with the strongest stream that
   crosses it, for as long as that's strong enough for its material. Nothing else moves one.
+- **Shade and Dig never take a piece that's on a find in sight, or guards one,** and no other piece
+  counts as busy (see "Shade and Dig"). That's judged by two forecasts, with the piece and without it.
+  That those are what the shift would really do is only tested.
 - **Only what's saved scores.** A find earns its worst part's share of its worth, rounded up. A group
   of two earns one bonus, and a group of three earns three.
 - **Undo drops just the last move, and never the end of a shift.** Recording a score never lowers a
@@ -85,6 +86,18 @@ puts its ice and its finds, the reason that's given for a refusal, the warnings,
 Shade and Dig send a piece, that a new week or another tab keeps the best scores, and that a saved week
 is replayed in full and keeps its meaning. Tests read only a few pixels of the canvas, and the rest was
 checked by eye.
+
+## Shade and Dig
+
+They send a piece from camp, or else the first that isn't busy. A piece is busy, however it got there,
+if it's on a find in sight or guards one. You can still move it by hand.
+
+- A blanket is *on* a find if it covers any part of it. A digger has to be on a frozen part that no
+  blanket covers.
+- A piece *guards* a find in sight if, with that piece alone sent to camp, the coming shift would end
+  worse for that find. Lost is worse than washed downhill, which is worse than staying put. Decay counts
+  only if the find would rot away. If the piece is on no find, it reads "guards find 1", with the lowest
+  number that it guards.
 
 ## Where the brief was silent
 

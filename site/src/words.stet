@@ -62,7 +62,9 @@ pub table refusal(reason: Refusal) -> Str {
 
 pub fn duty(week: Season, piece: Piece) -> Text {
   if not week.kit.plots.has(piece) { return "in camp" }
-  if outlook.tended_by(week, piece) is some(index) { "on find {index + 1}" } else { "on no find" }
+  if outlook.tended_by(week, piece) is some(index) { return "on find {index + 1}" }
+  if outlook.guarded_by(week, piece) is some(index) { return "guards find {index + 1}" }
+  "on no find"
 }
 
 pub fn why_not_sent(week: Season, tool: Tool, found: Find) -> Text {

@@ -3,7 +3,7 @@
 // Those that it does call, `Plot.covers` and `thaw.outlet`, have claims of their own.
 import ./find { Find, Part }
 import ./grid { Cell, Layer }
-import ./kit { Piece }
+import ./kit { Piece, Tool }
 import ./season { Move, Season }
 import ./thaw { Thaw }
 import ./weather { shift_count }
@@ -140,20 +140,19 @@ pub spec fn downstream(squares: [Cell], heft: Int, melt: Thaw) -> [Cell]? {
   })
 }
 
-// A blanket is on a find if it covers any part of it. A digger has to be on a part that's frozen
-// in, and that no blanket covers.
 pub spec fn is_on(piece: Piece, found: Find, week: Season) -> Bool {
-  week.kit.plots.get(piece) is some(plot) and any part in found.parts {
-    plot.covers(part.cell)
-      and (piece.tool == :blanket or not (is_bare(part, week.ice) or is_shaded(part.cell, week)))
-  }
+  week.kit.plots.get(piece) is some(plot)
+    and any part in found.parts { plot.covers(part.cell) and can_help(piece.tool, part, week) }
+}
+
+pub spec fn can_help(tool: Tool, part: Part, week: Season) -> Bool {
+  tool == :blanket or not (is_bare(part, week.ice) or is_shaded(part.cell, week))
 }
 
 // Whether a shift that leaves the object as `one` is worse than a shift that leaves it as `other`.
 // Lost is worse than washed downhill, which is worse than staying put.
 pub spec fn is_worse(was: Find, one: Find, other: Find) -> Bool {
-  other.fate is not some(:lost(_)) and (
-    one.fate is some(:lost(_))
-      or (squares_of(one) != squares_of(was) and squares_of(other) == squares_of(was))
-  )
+  other.fate is not some(:lost(_))
+    and (one.fate is some(:lost(_))
+      or (squares_of(one) != squares_of(was) and squares_of(other) == squares_of(was)))
 }

@@ -56,24 +56,61 @@ pub fn send(week: Season, tool: Tool, found: Find) -> Move? {
 }
 
 spec fn is_busy(week: Season, piece: Piece) -> Bool {
-  later = forecast(week)
-  otherwise = forecast(journal.replay(week, [:recall(piece)]))
-  week.kit.plots.has(piece) and any i, found in week.finds {
-    is_in_sight(week, found)
-      and (laws.is_on(piece, found, week)
-        or laws.is_worse(found, otherwise.finds[i], later.finds[i]))
-  }
+  week.kit.plots.has(piece)
+    and (is_on_a_find(week, piece) or any i in 0..week.finds.size { guards(week, piece, i) })
 }
 
-// A piece is spare if it's in camp, or else if it's doing nothing for any find in sight.
+spec fn is_on_a_find(week: Season, piece: Piece) -> Bool {
+  any found in week.finds { is_in_sight(week, found) and laws.is_on(piece, found, week) }
+}
+
+spec fn guards(week: Season, piece: Piece, index: Int) -> Bool {
+  later = forecast(week)
+  otherwise = forecast(journal.replay(week, [:recall(piece)]))
+  week.finds.get(index) is some(found)
+    and is_in_sight(week, found)
+    and laws.is_worse(found, otherwise.finds[index], later.finds[index])
+}
+
+// A piece is spare if it's in camp, or else if it's on no find in sight and guards none.
 pub fn spare(week: Season, tool: Tool) -> Piece? {
+  claim match result {
+    some(piece) => piece.tool == tool and not is_busy(week, piece)
+    none => every piece: Piece { piece.tool != tool or is_busy(week, piece) }
+  }
+
   pieces = Piece.all.filter(piece => piece.tool == tool)
   if pieces.first_where(piece => not week.kit.plots.has(piece)) is some(piece) { return piece }
-  pieces.first_where(piece => tended_by(week, piece) is none)
+  pieces.first_where(piece => tended_by(week, piece) is none and guarded_by(week, piece) is none)
+}
+
+// The first find in sight for which the shift would end worse if this piece alone went to camp.
+pub fn guarded_by(week: Season, piece: Piece) -> Int? {
+  claim if result is some(index) { guards(week, piece, index) }
+  claim every i in 0..(result else week.finds.size) { not guards(week, piece, i) }
+
+  later = forecast(week)
+  otherwise = forecast(journal.replay(week, [:recall(piece)]))
+  for i, found in week.finds {
+    if not is_in_sight(week, found) { continue }
+    if gravity(threat(found, otherwise.finds[i])) > gravity(threat(found, later.finds[i])) {
+      return i
+    }
+  }
+
+  none
+}
+
+table gravity(danger: Threat?) -> Int {
+  none or some(:decay(_)) => 0
+  some(:wash)             => 1
+  some(:loss(_))          => 2
 }
 
 // The first find in sight that this piece is shading or digging out.
 pub fn tended_by(week: Season, piece: Piece) -> Int? {
+  claim (result is not none) == is_on_a_find(week, piece)
+
   plot = try week.kit.plots.get(piece)
   week.finds.find_where(
     found => is_in_sight(week, found)
@@ -83,6 +120,11 @@ pub fn tended_by(week: Season, piece: Piece) -> Int? {
 
 // A digger can do nothing for a part that's already out, or that's under a blanket.
 fn needy_cells(week: Season, tool: Tool, found: Find) -> List<Cell> {
+  claim every cell: Cell {
+    result.has(cell)
+      == any part in found.parts { part.cell == cell and laws.can_help(tool, part, week) }
+  }
+
   if tool == :blanket { return found.place() }
   blankets = week.kit.plots_of(:blanket)
   found.parts

@@ -120,3 +120,19 @@ test "Shade and Dig take the first piece that's on no find, and that no find wou
 
   expect passed_over == Set.of(Piece.all)
 }
+
+test "a piece is said to guard the first of the finds that would miss it" {
+  set_time_limit(120s)
+  var most = 0
+  for number in 1..=200 {
+    for week in strewn_shifts(number) {
+      for piece in Piece.all {
+        needy = finds_that_need(week, piece)
+        expect guarded_by(week, piece) == needy.min()
+        most = max(most, needy.size)
+      }
+    }
+  }
+
+  expect most > 1
+}
