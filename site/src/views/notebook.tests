@@ -36,3 +36,16 @@ test "Shade takes a blanket that does nothing, once camp is empty" {
   shade(tab, 3)
   expect saved_week(tab).kit.plots.get(:blanket_a) == Plot { column: 9, row: 1 }
 }
+
+test "Shade keeps off a neighbor's digging when another plot does as well" {
+  tab = open_patch(118)
+  tab.click("Dig")
+  shade(tab, 2)
+  expect saved_week(tab).kit.plots.get(:ingrid) == Plot { column: 1, row: 5 }
+  expect saved_week(tab).kit.plots.get(:blanket_a) == Plot { column: 1, row: 7 }
+  expect tab.count(css(".toast")) == 0 and tab.texts(css(".duty"))[3] == "on find 1"
+  end_shifts(tab, 1)
+  expect tab.is_visible("2. Walking staff") and tab.is_visible("Wood · 100% sound")
+  select(tab, 1)
+  expect tab.is_visible("Free to lift, not photographed.") and tab.is_visible("Hide · 97% sound")
+}
