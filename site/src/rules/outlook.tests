@@ -136,3 +136,56 @@ test "a piece is said to guard the first of the finds that would miss it" {
 
   expect most > 1
 }
+
+fn is_under(tool: Tool, part: Part, week: Season) -> Bool {
+  week.kit.plots.any((piece, plot) => piece.tool == tool and plot.cells().has(part.cell))
+}
+
+fn unshaded_parts(week: Season, index: Int, are_frozen: Bool) -> List<Part> {
+  week.finds[index].parts.filter(
+    part => not is_under(:blanket, part, week)
+      and (week.ice.at(part.cell) > part.level) == are_frozen
+  )
+}
+
+// The other finds in sight whose digging a blanket on this plot would stop.
+fn spoiled_digs(week: Season, index: Int, plot: Plot) -> List<Int> {
+  in_sight(week).filter(
+    i => i != index
+      and unshaded_parts(week, i, true)
+        .any(part => plot.covers(part.cell) and is_under(:digger, part, week))
+  )
+}
+
+// The plots that cover the most of a find's unshaded exposed parts, or else of its frozen ones.
+fn fullest_plots(week: Season, index: Int) -> List<Plot> {
+  exposed = unshaded_parts(week, index, false)
+  wanted = if exposed.is_empty() { unshaded_parts(week, index, true) } else { exposed }
+  for count in reverse 1..=wanted.size {
+    plots = grid.plots.filter(plot => wanted.count(part => plot.covers(part.cell)) == count)
+    if not plots.is_empty() { return plots }
+  }
+
+  []
+}
+
+test "Shade covers as much as it can, and stops a neighbor's digging only if it has to" {
+  set_time_limit(120s)
+  var avoided = 0, forced = 0
+  for number in 1..=100 {
+    for week in strewn_shifts(number) {
+      for index in in_sight(week) {
+        fullest = fullest_plots(week, index)
+        harmless = fullest.filter(plot => spoiled_digs(week, index, plot).is_empty())
+        choices = if harmless.is_empty() { fullest } else { harmless }
+        frozen = unshaded_parts(week, index, true)
+        expect best_plot(week, :blanket, week.finds[index])
+          == choices.min_by(plot => frozen.count(part => plot.covers(part.cell)))
+        if harmless.size == fullest.size { continue }
+        if harmless.is_empty() { forced += 1 } else { avoided += 1 }
+      }
+    }
+  }
+
+  expect avoided > 20 and forced > 0
+}
