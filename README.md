@@ -25,8 +25,6 @@ It's written in Stet, whose pages are experimental. It has only been tried in Ch
 - **Should a pedestal or another find stop a washed find?** Neither does. A find follows the stream
   under its wettest part, so its other end can ride up onto a pedestal, and two finds can share a
   square. Stopping it would change saved weeks.
-- **May Shade cover ice that's being dug for a neighboring find?** It may, which stops the digging
-  there. The alternative is to prefer another plot.
 - **Should a save that can't be read be rescued?** The game starts afresh, with no best scores and no
   message, and the old text is kept in the browser as "journal.unread". The alternative is to say so,
   and keep what can be read. That would go with giving saves a version (see "Saved weeks").
@@ -98,6 +96,11 @@ if it's on a find in sight or guards one. You can still move it by hand.
   worse for that find. Lost is worse than washed downhill, which is worse than staying put. Decay counts
   only if the find would rot away. If the piece is on no find, it reads "guards find 1", with the lowest
   number that it guards.
+- Shade chooses among the plots that cover the most of the find's unshaded exposed parts, or of its
+  unshaded frozen parts if it has none of those. It prefers one that stops no digging on a frozen part
+  of another find in sight, then one over fewer of this find's unshaded frozen parts, and then the first
+  in reading order. If they all stop some, the blanket still goes, and a message gives the lowest number
+  whose digging it stops. Stopping the digging on the shaded find itself gets no message.
 
 ## Where the brief was silent
 

@@ -103,7 +103,8 @@ pub fn undo() {
 // Sends a spare blanket or digger to a find, or else says why none will go.
 pub fn send(tool: Tool, index: Int) {
   if outlook.send(@week, tool, @week.finds[index]) is some(move) {
-    play(move)
+    drawback = words.drawback(@week, @week.finds[index], move)
+    if play(move) and drawback is some(warning) { toasts.show(warning) }
   } else {
     toasts.show(words.why_not_sent(@week, tool, @week.finds[index]))
   }

@@ -3,7 +3,7 @@ import ./rules/catalog { Owner }
 import ./rules/find { Find, Loss }
 import ./rules/kit { Piece, Tool }
 import ./rules/outlook { Threat, stage }
-import ./rules/season { Refusal, Season }
+import ./rules/season { Move, Refusal, Season }
 
 // A find has no name until some of it has come out of the ice.
 pub fn name(week: Season, found: Find) -> Str {
@@ -76,6 +76,14 @@ pub fn why_not_sent(week: Season, tool: Tool, found: Find) -> Text {
   if tool == :blanket { return "All of it is shaded already." }
   if found.is_free(week.ice) { return "It's already free of the ice." }
   "Its frozen parts are under a blanket, or will be dug out in this shift."
+}
+
+// What it costs another find when Shade or Dig makes this move for `found`.
+pub fn drawback(week: Season, found: Find, move: Move) -> Text? {
+  :place(piece, plot) = move else return none
+  if piece.tool != :blanket { return none }
+  index = try outlook.stopped_dig(week, found, plot)
+  "That stops digging on find {index + 1}."
 }
 
 // What happened to the finds in one shift, with the losses first.

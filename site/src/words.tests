@@ -1,3 +1,4 @@
+import ./rules/grid { Plot }
 import ./rules/samples { end_shifts, lying, on_level_ice }
 
 fn news_of_next_shift(edit week: Season) -> List<Text> {
@@ -31,4 +32,25 @@ test "the last shift threatens what's loose, but not what's frozen in or already
   later = outlook.forecast(week)
   warnings = [0, 1, 2].map(i => outlook.threat(week.finds[i], later.finds[i]).map(warning) else "")
   expect warnings == ["Will blow away", "", ""]
+}
+
+test "Shade says so when the only plot that covers a find stops its neighbor's digging" {
+  var week = on_level_ice([lying(:rope, 4, 1, [10, 10]), lying(:ladle, 4, 0, [0, 0])])
+  week.play(:place(:ingrid, Plot { column: 4, row: 1 }))
+  move = Move.place(:blanket_a, Plot { column: 4, row: 0 })
+  expect outlook.send(week, :blanket, week.finds[1]) == move
+  expect drawback(week, week.finds[1], move) == "That stops digging on find 1."
+  expect drawback(week, week.finds[1], :place(:tomas, Plot { column: 4, row: 0 })) is none
+}
+
+test "Shade names the first find whose digging it stops, but never one that's out of sight" {
+  (cover, number) = each((16, 2), (17, 3))
+  var week = on_level_ice([
+    lying(:ladle, 4, 0, [5, 5]),
+    lying(:rope, 5, 1, [cover, 40]),
+    lying(:knife, 3, 1, [10, 10]),
+  ])
+  week.play(:place(:ingrid, Plot { column: 4, row: 0 }))
+  move = outlook.send(week, :blanket, week.finds[0]) else panic("no blanket will go")
+  expect drawback(week, week.finds[0], move) == "That stops digging on find {number}."
 }

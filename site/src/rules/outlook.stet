@@ -134,26 +134,51 @@ fn needy_cells(week: Season, tool: Tool, found: Find) -> List<Cell> {
 
 // Returns none if another piece of this sort could do nothing more for the find.
 pub fn best_plot(week: Season, tool: Tool, found: Find) -> Plot? {
-  plots = grid.plots.filter(plot => found.parts.any(part => plot.covers(part.cell)))
-  best = try plots.max_by(plot => benefit(week, tool, found, plot))
-  if benefit(week, tool, found, best) > 0 { best } else { none }
-}
-
-fn benefit(week: Season, tool: Tool, found: Find, plot: Plot) -> Int {
-  (blankets, diggers) = (week.kit.plots_of(:blanket), week.kit.plots_of(:digger))
-  parts =
-    found.parts.filter(part => plot.covers(part.cell) and not thaw.is_covered(part.cell, blankets))
+  blankets = week.kit.plots_of(:blanket)
+  unshaded = found.parts.filter(part => not thaw.is_covered(part.cell, blankets))
   match tool {
-    :blanket => shading_benefit(parts, week.ice)
-    :digger => parts.sum(part => ice_to_dig(part, week.ice, diggers))
+    :blanket => plot_to_shade(week, found, unshaded)
+    :digger => plot_to_dig(week, unshaded)
   }
 }
 
-// It's best to shade the exposed parts, and leave the frozen ones to thaw.
-fn shading_benefit(parts: [Part], ice: Layer) -> Int {
-  exposed = parts.count(part => part.is_exposed(ice))
-  frozen = parts.size - exposed
-  if exposed > 0 { 10 * exposed - frozen } else { frozen }
+// It's best to shade the exposed parts, then to keep off a neighbor's digging, and then to leave
+// the frozen parts to thaw.
+fn plot_to_shade(week: Season, found: Find, unshaded: [Part]) -> Plot? {
+  exposed = unshaded.filter(part => part.is_exposed(week.ice))
+  frozen = unshaded.filter(part => not part.is_exposed(week.ice))
+  wanted = if exposed.is_empty() { frozen } else { exposed }
+  plots_over(wanted).max_by(
+    plot => (
+      wanted.count(part => plot.covers(part.cell)),
+      stopped_dig(week, found, plot) is none,
+      -frozen.count(part => plot.covers(part.cell)),
+    )
+  )
+}
+
+// The first find in sight, other than `shaded`, whose digging a blanket on this plot would stop.
+pub fn stopped_dig(week: Season, shaded: Find, plot: Plot) -> Int? {
+  dug = week.kit.plots_of(:digger).flat_map(pit => pit.cells()).filter(cell => plot.covers(cell))
+  week.finds.find_where(
+    found => dug.any(cell => needy_cells(week, :digger, found).has(cell))
+      and found != shaded
+      and is_in_sight(week, found)
+  )
+}
+
+fn plot_to_dig(week: Season, unshaded: [Part]) -> Plot? {
+  diggers = week.kit.plots_of(:digger)
+  wanted = unshaded.filter(part => ice_to_dig(part, week.ice, diggers) > 0)
+  plots_over(wanted).max_by(
+    plot => wanted
+      .filter(part => plot.covers(part.cell))
+      .sum(part => ice_to_dig(part, week.ice, diggers))
+  )
+}
+
+fn plots_over(parts: [Part]) -> List<Plot> {
+  grid.plots.filter(plot => parts.any(part => plot.covers(part.cell)))
 }
 
 fn ice_to_dig(part: Part, ice: Layer, diggers: [Plot]) -> Int {

@@ -181,6 +181,10 @@ test "Shade covers as much as it can, and stops a neighbor's digging only if it 
         frozen = unshaded_parts(week, index, true)
         expect best_plot(week, :blanket, week.finds[index])
           == choices.min_by(plot => frozen.count(part => plot.covers(part.cell)))
+        for plot in fullest {
+          expect stopped_dig(week, week.finds[index], plot) == spoiled_digs(week, index, plot).min()
+        }
+
         if harmless.size == fullest.size { continue }
         if harmless.is_empty() { forced += 1 } else { avoided += 1 }
       }

@@ -49,3 +49,12 @@ test "Shade keeps off a neighbor's digging when another plot does as well" {
   select(tab, 1)
   expect tab.is_visible("Free to lift, not photographed.") and tab.is_visible("Hide · 97% sound")
 }
+
+test "a blanket that has to stop a neighbor's digging still goes, and the page says so" {
+  tab = open_patch(35, moves: List.filled(9, :end_shift))
+  select(tab, 12)
+  tab.click("Dig")
+  shade(tab, 11)
+  expect tab.is_visible("That stops digging on find 12.")
+  expect tab.texts(css(".duty"))[0] == "on find 11"
+}
