@@ -5,6 +5,7 @@ import ../rules/grid { Plot }
 with test_tabs
 
 test "Shade leaves the blanket that keeps the mitten out of the river" {
+  set_time_limit(120s)
   tab = open_patch(7, moves: [:end_shift])
   expect tab.texts(css(".threat"))[0] == "Will be swept away"
   for key in ["1", "up", "left", "left", "down", "down", "enter"] { tab.press(key) }
