@@ -1,4 +1,4 @@
-import test_tabs { css }
+import test_tabs { BrowserTab, css }
 import ./playing { end_shifts, open_after, open_game, rescue }
 import ./rules/samples
 
@@ -116,6 +116,45 @@ test "a save that can't be read gives a fresh week on the first patch" {
   tab.store(:local, "journal", damaged)
   tab.reload()
   expect tab.is_visible("Monday morning") and tab.is_visible("1. Left sandal")
+}
+
+const scores_kept =
+  "Your saved week couldn't be read, so this is a new one. Your best scores are kept."
+
+const scores_lost = "Neither your saved week nor your best scores could be read, so both are lost."
+
+fn open_with(saved_text: Str?) -> BrowserTab {
+  tab = test_tabs.open_blank_tab()
+  tab.store(:local, "journal", saved_text)
+  tab.visit("/")
+  tab.set_frame_rate(1)
+  tab
+}
+
+test "a damaged week is reported, and its best scores are kept" {
+  set_time_limit(120s)
+  damaged = `{"patch":4,"moves":["end_shift",{"place":["tomas",{"column":15,"row":11}]}],"best_scores":[[11,900],[4,700]]}`
+  tab = open_with(damaged)
+  expect tab.is_visible("Monday morning") and tab.is_visible("1. Left sandal")
+  expect tab.is_visible(scores_kept)
+  tab.click("Photograph")
+  tab.reload()
+  expect tab.count(css(".damage")) == 0
+  expect tab.stored(:local, "journal.unread") == damaged
+  playing.finish_week(tab)
+  expect tab.texts(css(".best")) == ["Your best here: 900"]
+  expect playing.saved_journal(tab).best_scores.get(4) == 700
+}
+
+test "a save that's cut short is reported, with its best scores as lost" {
+  tab = open_with(`{"patch":4,"moves":["end_sh`)
+  expect tab.is_visible("Monday morning") and tab.is_visible("1. Left sandal")
+  expect tab.texts(css(".damage")) == [scores_lost]
+}
+
+test "a first visit has no word of a damaged save" {
+  tab = open_with(none)
+  expect tab.is_visible("Monday morning") and tab.count(css(".damage")) == 0
 }
 
 test "a new week doesn't wait for the old one's shift to play out" {
