@@ -157,6 +157,39 @@ test "a first visit has no word of a damaged save" {
   expect tab.is_visible("Monday morning") and tab.count(css(".damage")) == 0
 }
 
+const damaged_weeks: List<Text> = [
+  `"patch":10000,"moves":["end_shift"]`,
+  `"patch":4,"moves":["end_shift","fly"]`,
+  `"patch":"4","moves":7`,
+]
+
+type Arrival = before_opening | heard | unheard
+
+test "sound best scores outlast a damaged week, whenever the page comes upon it" {
+  set_time_limit(120s)
+  damaged = `{"best_scores":[[11,900],[4,700]],` + damaged_weeks[each(0..damaged_weeks.size)] + "}"
+  arrival = Arrival.all[each(0..Arrival.all.size)]
+  earlier: Str? = if arrival == :before_opening {
+    damaged
+  } else {
+    each(none, some(`{"pa`), some(`{"patch":7}`))
+  }
+
+  tab = open_with(earlier)
+  if arrival != :before_opening {
+    tab.store(:local, "journal", damaged, is_heard: arrival == :heard)
+  }
+
+  // A tab that's behind drops this move, and catches up.
+  if arrival == :unheard { tab.press("p") }
+  expect tab.texts(css(".damage")) == [scores_kept]
+  tab.press("p")
+  expect tab.count(css(".damage")) == 0
+  expect tab.stored(:local, "journal")
+    == `{"patch":11,"moves":[{"photograph":0}],"best_scores":[[11,900],[4,700]]}`
+  expect tab.stored(:local, "journal.unread") == damaged
+}
+
 test "a new week doesn't wait for the old one's shift to play out" {
   tab = open_game()
   for button in ["End the shift", "How to play", "Start a new week", "Give it up"] {
