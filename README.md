@@ -25,9 +25,6 @@ It's written in Stet, whose pages are experimental. It has only been tried in Ch
 - **Should a pedestal or another find stop a washed find?** Neither does. A find follows the stream
   under its wettest part, so its other end can ride up onto a pedestal, and two finds can share a
   square. Stopping it would change saved weeks.
-- **Should a save that can't be read be rescued?** The game starts afresh, with no best scores and no
-  message, and the old text is kept in the browser as "journal.unread". The alternative is to say so,
-  and keep what can be read. That would go with giving saves a version (see "Saved weeks").
 
 ## The rules, and what's proved
 
@@ -127,6 +124,11 @@ rules that shows in none of those weeks.
 A save doesn't say which rules it was played under, since there has only been one set. If you mean to
 change them, first give `Journal` a version, and either keep the old rules for old saves or tell the
 player that their week has to start again. Only then record new fingerprints.
+
+If a save can't be read, the week starts afresh on patch 11, and the page says so under the slope until
+it next saves. The old text is then kept in the browser as "journal.unread". The best scores are kept if
+the text is whole JSON and their list is sound: pairs of whole numbers, with no patch twice. If the text
+is cut short, or the list is missing or has even one bad entry, they're all lost, and the page says so.
 
 ## The code
 

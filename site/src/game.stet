@@ -3,7 +3,7 @@ import storage
 import widgets/dialog
 import widgets/toasts
 import ./hand
-import ./rules/journal { Journal, PatchNumber }
+import ./rules/journal { Journal, PatchNumber, Reading }
 import ./rules/museum
 import ./rules/kit { Tool }
 import ./rules/outlook
@@ -14,9 +14,15 @@ import ./words
 // How long the end of a shift takes to play out on the screen.
 pub const shift_time = 1400ms
 
+const save_key = "journal"
+
 // The game is played on `log`, and copied to `saved`, so that it goes on even if saving fails.
-live saved = storage.slot("journal", Journal {}, on.outside_change: follow_other_tab())
-pub var log = @saved.value
+// `known` is what the browser held when this tab last looked.
+live saved = storage.slot(save_key, Journal {})
+live other_tabs = storage.watch(save_key, on.outside_change: catch_up())
+var known = read_save()
+pub var log = @known.log
+pub live damage = @known.damage
 
 var picked: Int? = none
 pub var news: List<Text> = []
@@ -39,22 +45,28 @@ pub fn begin(number: PatchNumber) {
 // Every change to the journal comes through here. A tab that the browser has frozen doesn't hear
 // what the others save, so it looks first. If it's behind, it catches up and returns false.
 fn keep(take changed: Journal) -> ignorable Bool {
-  known = copy @saved.value
-  @saved.read_again()
-  if @saved.value != known {
-    follow_other_tab()
+  if catch_up() {
     toasts.show("The game has moved on in another tab. This is where it stands now.")
     return false
   }
 
   @log = changed
   @saved.set(@log)
+  @known = read_save()
   true
 }
 
-fn follow_other_tab() {
-  @log = @saved.value
+// The slot reads all of a save or none of it, so this goes to the text.
+fn read_save() -> Reading { journal.read_save(Storage.get(:local, save_key)) }
+
+// Takes up whatever has been saved elsewhere, and returns false if nothing has.
+fn catch_up() -> ignorable Bool {
+  latest = read_save()
+  if latest == @known { return false }
+  @known = latest
+  @log = @known.log
   drop_unfinished_work()
+  true
 }
 
 // Nothing that was under way in one week carries over to another.

@@ -190,6 +190,23 @@ test "sound best scores outlast a damaged week, whenever the page comes upon it"
   expect tab.stored(:local, "journal.unread") == damaged
 }
 
+test "rescued best scores outlast a save that fails, and go on to a new week in every tab" {
+  set_time_limit(120s)
+  damaged = `{"patch":0,"best_scores":[[11,900]]}`
+  (tab, other) = (open_with(damaged), open_game())
+  tab.set_storage_full(true)
+  for key in ["p", "n", "p"] { tab.press(key) }
+  expect tab.texts(css(".hours")) == ["1 hour to photograph or lift"]
+  expect other.texts(css(".damage")) == [scores_kept]
+  tab.set_storage_full(false)
+  for button in ["How to play", "Start a new week", "Give it up"] { tab.click(button) }
+  expect tab.count(css(".damage")) == 0 and other.count(css(".damage")) == 0
+  other.press("e")
+  expect tab.stored(:local, "journal")
+    == `{"patch":11,"moves":["end_shift"],"best_scores":[[11,900]]}`
+  expect tab.stored(:local, "journal.unread") == damaged
+}
+
 test "a new week doesn't wait for the old one's shift to play out" {
   tab = open_game()
   for button in ["End the shift", "How to play", "Start a new week", "Give it up"] {
@@ -212,6 +229,15 @@ test "a tab that slept through another's week doesn't erase that week or its bes
   tab.click("Photograph")
   tab.reload()
   expect tab.texts(css(".hours")) == ["1 hour to photograph or lift"]
+}
+
+test "a tab that has caught up can save the very week that it had before" {
+  tab = open_game()
+  tab.click("Photograph")
+  own = tab.stored(:local, "journal")
+  tab.store(:local, "journal", `{"moves":[{"photograph":0},{"photograph":1}]}`, is_heard: false)
+  for _ in 0..2 { tab.press("u") }
+  expect tab.stored(:local, "journal") == own
 }
 
 data Attempt { shifts: Int = 0, keys: List<Text> = [], buttons: List<Text> = [] }

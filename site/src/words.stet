@@ -1,6 +1,7 @@
 // What the field notebook says about the finds and the week.
 import ./rules/catalog { Owner }
 import ./rules/find { Find, Loss }
+import ./rules/journal { Damage }
 import ./rules/kit { Piece, Tool }
 import ./rules/outlook { Threat, stage }
 import ./rules/season { Move, Refusal, Season }
@@ -58,6 +59,11 @@ pub table refusal(reason: Refusal) -> Str {
   :photographed => "You already have its photograph."
   :moved        => "It has washed out of place, so a photograph would prove nothing."
   :no_time      => "You have no hours left in this shift."
+}
+
+pub table damage_report(damage: Damage) -> Str {
+  :week => "Your saved week couldn't be read, so this is a new one. Your best scores are kept."
+  :week_and_scores => "Neither your saved week nor your best scores could be read, so both are lost."
 }
 
 pub fn duty(week: Season, piece: Piece) -> Text {

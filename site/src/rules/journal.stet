@@ -18,6 +18,23 @@ pub data Journal {
 
 pub Journal is Json
 
+// How much of a save couldn't be read.
+pub type Damage = week | week_and_scores
+
+pub data Reading { log: Journal = Journal {}, damage: Damage? = none }
+
+// The part of a Journal that's worth having without the rest.
+data Scores { best_scores: Map<Int, Int> }
+Scores is Json
+
+// Makes what it can of the browser's text, which is none on a first visit.
+pub fn read_save(saved_text: Str?) -> Reading {
+  text = saved_text else return Reading {}
+  if json.try_decode<Journal>(text) is some(log) { return Reading { log } }
+  scores = json.try_decode<Scores>(text) else return Reading { damage: :week_and_scores }
+  Reading { log: Journal { best_scores: scores.best_scores }, damage: :week }
+}
+
 // Saved moves go through the rules again, so an edited save can't make an impossible week.
 pub fn replay(start: Season, moves: [Move]) -> Season {
   claim result.shift == min(start.shift + moves.count(move => move == :end_shift), shift_count)

@@ -103,3 +103,46 @@ test "a week that the first version saved is read back, and no move of it is ref
 test "the patch after the last is the first" {
   expect [1, 9998, 9999].map(number => Journal { patch: number }.next_patch()) == [2, 9999, 1]
 }
+
+test "a sound save is read back whole" (log: Journal) {
+  expect read_save(json.encode(log)) == Reading { log }
+}
+
+test "whatever stands in place of the week, the best scores are kept" (
+  number: json.Sample,
+  moves: json.Sample,
+  best_scores: Map<Int, Int>,
+) {
+  text = json.fill(
+    `{"patch": ?, "moves": ?, "best_scores": ?}`,
+    number.tree(),
+    moves.tree(),
+    best_scores,
+  )
+  reading = read_save(text)
+  expect reading.log.best_scores == best_scores
+  if json.try_decode<Journal>(text) is none {
+    expect reading == Reading { log: Journal { best_scores }, damage: :week }
+  }
+}
+
+test "nothing is guessed from a save that's cut short, even after its best scores" {
+  text = each(
+    `{"patch":4,"moves":["end_shift"],"best_scores":[[11,900],[4,700]]}`,
+    `{"best_scores":[[11,900],[4,700]],"patch":4,"moves":["end_shift"]}`,
+  )
+  for size in 0..text.size {
+    expect read_save(text.first_bytes(size)) == Reading { damage: :week_and_scores }
+  }
+}
+
+test "nothing is guessed from a list of best scores that's missing or unsound" {
+  text = each(
+    `{"patch":0}`,
+    `{"patch":0,"best_scores":null}`,
+    `{"patch":0,"best_scores":[[11,900],[4]]}`,
+    `{"patch":0,"best_scores":[[11,900],[11,700]]}`,
+    `{"patch":4,"best_scores":[[11,900],[4,"700"]]}`,
+  )
+  expect read_save(text) == Reading { damage: :week_and_scores }
+}

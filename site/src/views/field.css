@@ -15,6 +15,7 @@ h1 { font-size: 1.9rem; font-weight: 500; white-space: nowrap }
 .notice { min-height: 3em; margin-top: 8px }
 .notice p { display: inline; margin-inline-end: .5em }
 .notice p:empty { display: none }
+.damage { color: var(--alarm) }
 .advice { color: var(--gold) }
 
 aside { display: flex; flex-direction: column; gap: 10px; contain: size; min-height: 36rem }

@@ -11,6 +11,7 @@ import ./guide { Guide }
 import ./notebook { Notebook }
 import ./slope { Slope }
 import ./tray { Tray }
+import ../words
 
 live shift = min(game.week.shift, weather.shift_count - 1)
 
@@ -66,6 +67,7 @@ view Notice() {
         "Back to camp"
       </button>
     } else {
+      if game.damage is some(damage) { <p class="damage">{words.damage_report(damage)}</p> }
       <p class="news">{game.news.join(" ")}</p>
       if advice.for_now(game.week) is some(tip) { <p class="advice">{tip}</p> }
     }
