@@ -23,3 +23,23 @@ test "a phone's first screen has the slope, the advice and every order in full v
   expect tab.has_text(css(".advice"), "press Dig")
   expect_in_full_view(tab, 390.0, 800.0)
 }
+
+test "on a phone they stay in full view all week, whatever the page has to say" {
+  set_time_limit(120s)
+  tab = test_tabs.open_blank_tab()
+  if each(false, true) { tab.add_touch_screen() }
+  tab.resize(390, 800)
+  tab.store(:local, "journal", `{"patch":0,"best_scores":[]}`)
+  tab.visit("/")
+  tab.set_frame_rate(1)
+  for _ in 0..14 {
+    expect_in_full_view(tab, 390.0, 800.0)
+
+    // A second photograph is refused, in a toast.
+    for _ in 0..2 { tab.press("p") }
+    orders = tab.bounding_box(css(".jobs"))
+    expect not tab.bounding_boxes(css(".toast")).any(toast => toast.overlaps(orders))
+    tab.press("e")
+    test_tabs.wait(1500ms)
+  }
+}
