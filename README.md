@@ -110,6 +110,8 @@ if it's on a find in sight or guards one. You can still move it by hand.
 - Ending a shift puts a held piece down where it's shown, so the shift does what the flags said.
 - A key that's held down acts once, apart from N and the arrows.
 - The first morning's advice leaves out Dig if a stream would then take the find.
+- On a phone, Shade, Dig, Photograph and Lift come above the find's picture, and toasts come at the top.
+  At 390 by 800 all four are in view with the whole slope, under up to five lines of news and advice.
 - Tabs share one game. A tab that has missed another's moves catches up when you next act, says so, and
   drops that action. Two tabs that save within a few milliseconds can still lose one's change.
 

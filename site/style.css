@@ -19,3 +19,8 @@ h1, h2, h3, p { margin: 0 }
 dialog, .toast { background: var(--panel) }
 .toasts { --toasts-inset: auto auto 4.5rem 1.5rem }
 .portrait { display: block; max-width: 100%; height: auto }
+
+/* On a phone the orders are near the bottom, where a toast would cover them. */
+@media (max-width: 860px) {
+  .toasts { --toasts-inset: 8px auto auto 8px }
+}

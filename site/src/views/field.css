@@ -36,6 +36,7 @@ h2 { grid-column: span 2; font: 500 1.45rem var(--font-heading); white-space: no
   .field { grid-template-columns: minmax(0, 1fr); padding: 8px 8px 0 }
   header { flex-wrap: wrap }
   h1 { font-size: 1.5rem }
+  .notice { font-size: .88rem }
   aside { contain: none; min-height: 0 }
   footer { position: sticky; bottom: 0; padding-block: 8px; background: var(--night) }
 }

@@ -1,5 +1,6 @@
 import test_tabs { BrowserTab, css }
-import ../playing { open_game }
+import ../playing { open_game, open_patch }
+import ../rules/grid { Plot }
 
 with test_tabs
 
@@ -24,7 +25,7 @@ test "a phone's first screen has the slope, the advice and every order in full v
   expect_in_full_view(tab, 390.0, 800.0)
 }
 
-test "on a phone they stay in full view all week, whatever the page has to say" {
+test "on a phone they stay in full view through a week of news, advice and toasts" {
   set_time_limit(120s)
   tab = test_tabs.open_blank_tab()
   if each(false, true) { tab.add_touch_screen() }
@@ -42,4 +43,24 @@ test "on a phone they stay in full view all week, whatever the page has to say" 
     tab.press("e")
     test_tabs.wait(1500ms)
   }
+}
+
+test "the orders wrap on a narrow phone" {
+  tab = open_game()
+  tab.resize(320, 640)
+  expect not tab.overflows_horizontally(css(".page"))
+}
+
+test "the duty of a blanket that guards a find isn't cut off, and doesn't move the orders" {
+  tab = open_patch(7, moves: [:end_shift, :place(:blanket_a, Plot { column: 5, row: 7 })])
+  tab.resize(each(390, 1280), 800)
+  label = css(".duty", text: "guards find 1")
+  (duty, button) = (tab.bounding_box(label), tab.bounding_box("Move Blanket A"))
+  expect button.x <= duty.x and duty.x + duty.width <= button.x + button.width
+  expect button.y <= duty.y and duty.y + duty.height <= button.y + button.height
+  expect not tab.overflows_horizontally(label)
+  expect button.y + button.height <= tab.bounding_box(css("footer")).y
+  orders = tab.bounding_box(css(".jobs"))
+  tab.click("Undo")
+  expect (tab.bounding_box(css(".jobs")).y - orders.y).abs() < 1.0
 }

@@ -52,3 +52,9 @@ h3 { font: 600 1.25rem var(--font-heading) }
 .ready { font-size: .8rem; color: var(--safe) }
 .threat { margin-inline-start: auto; font-size: .8rem; color: var(--gold) }
 .grave { color: var(--alarm); font-weight: 700 }
+
+/* On a phone the orders come before the picture, so that they share the screen with the slope. */
+@media (max-width: 860px) {
+  .jobs { grid-row: 2; display: flex; flex-wrap: wrap }
+  .jobs button { flex: auto; gap: 4px; padding-inline: 4px; font-size: .88rem }
+}

@@ -4,6 +4,8 @@ button:hover { background: #24394c }
 button[aria-pressed="true"] { background: #24394c; box-shadow: inset 0 0 0 2px }
 b { display: flex; align-items: center; gap: 4px; font-size: .85rem }
 .foil { width: 16px; height: 12px; border-radius: 2px; background: linear-gradient(130deg, #d9a441, #fff3c4, #c48a2c) }
-.duty { font-size: .72rem; color: var(--muted-foreground) }
+
+/* There's always room for two lines, so that a new duty doesn't move the buttons below. */
+.duty { min-height: 2em; align-content: center; line-height: 1; text-align: center; text-wrap: balance; font-size: .72rem; color: var(--muted-foreground) }
 .piece-ingrid { color: #ff9b84 }
 .piece-tomas { color: #62d4bd }
