@@ -18,14 +18,6 @@ are kept in the browser.
 
 It's written in Stet, whose pages are experimental. It has only been tried in Chromium.
 
-## Questions for the owner
-
-- **May Undo take back a lift?** It can, within the shift, so a find can be shown as saved and later
-  be lost. It still ends the week with one fate. The alternative is to make a lift final.
-- **Should a pedestal or another find stop a washed find?** Neither does. A find follows the stream
-  under its wettest part, so its other end can ride up onto a pedestal, and two finds can share a
-  square. Stopping it would change saved weeks.
-
 ## The rules, and what's proved
 
 These are proved for every patch and every sequence of moves.
@@ -78,9 +70,10 @@ These are proved for every patch and every sequence of moves.
 
 These are only tested too: which way water goes between squares that are within 2 cm, where a patch
 puts its ice and its finds, the reason that's given for a refusal, the warnings, the advice, where
-Shade and Dig send a piece, that a new week or another tab keeps the best scores, and that a saved week
-is replayed in full and keeps its meaning. Tests read only a few pixels of the canvas, and the rest was
-checked by eye.
+Shade and Dig send a piece, which spare one goes and that one does, whose digging a blanket stops, that a
+new week, another tab or a damaged week keeps the best scores, that a saved week is replayed in full and
+keeps its meaning, and the layout on a phone. Tests read only a few pixels of the canvas, and the rest
+was checked by eye.
 
 ## Shade and Dig
 
@@ -106,6 +99,9 @@ if it's on a find in sight or guards one. You can still move it by hand.
 - A find can be photographed once any part of it shows. That still counts if it's washed downhill
   later, and then saved.
 - Within a shift the ice melts first, so a part can come out, decay and be washed along in one shift.
+- Neither a pedestal nor another find stops a washed find. It follows the stream under its wettest part,
+  so its other end can ride up onto a pedestal, and two finds can share a square.
+- Undo may take back a lift within its shift. The find still ends the week with one fate.
 - When the week ends, what the ice still holds is buried, and what lies loose is lost.
 - Ending a shift puts a held piece down where it's shown, so the shift does what the flags said.
 - A key that's held down acts once, apart from N and the arrows.
@@ -123,9 +119,9 @@ rules/journal.tests watches for that. It has fingerprints of all 9,999 layouts, 
 shift of a hundred weeks, and it replays a save from the first version. It would miss a change to the
 rules that shows in none of those weeks.
 
-A save doesn't say which rules it was played under, since there has only been one set. If you mean to
-change them, first give `Journal` a version, and either keep the old rules for old saves or tell the
-player that their week has to start again. Only then record new fingerprints.
+Saves need no rules version while there's one set of rules. If the rules ever change, old saves must keep
+their meaning. So first give `Journal` a version, and keep the old rules and their fingerprints for old
+saves. Shade and Dig are saved as the placing that they chose, so how they choose is free to change.
 
 If a save can't be read, the week starts afresh on patch 11, and the page says so under the slope until
 it next saves. The old text is then kept in the browser as "journal.unread". The best scores are kept if
