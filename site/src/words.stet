@@ -62,7 +62,7 @@ pub table refusal(reason: Refusal) -> Str {
 }
 
 pub table damage_report(damage: Damage) -> Str {
-  :week => "Your saved week couldn't be read, so this is a new one. Your best scores are kept."
+  :week            => "Your saved week couldn't be read, so this is a new one. Your best scores are kept."
   :week_and_scores => "Neither your saved week nor your best scores could be read, so both are lost."
 }
 
