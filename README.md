@@ -75,6 +75,26 @@ new week, another tab or a damaged week keeps the best scores, that a saved week
 keeps its meaning, and the layout on a phone. Tests read only a few pixels of the canvas, and the rest
 was checked by eye.
 
+## Expeditions
+
+An expedition is three summers on one patch, with the week's layout and rules, apart from these.
+
+- **A summer** has six shifts, from Monday morning to Wednesday afternoon. Mornings have 2 hours and
+  afternoons 1. Bright, gray and wet summers follow in that order, going round, and the first is bright,
+  gray or wet as the patch's number divided by 3 leaves 0, 1 or 2.
+- **Late summer** is a seventh shift in the first two summers, with sun at 22° and no hours. The diggers
+  go to camp as it begins, and can't be placed. The blankets stay out, and can still be moved.
+- **A storm** ends each Wednesday afternoon and each late summer, and whatever then lies loose is lost.
+  The flags and the advice warn of it, and it counts for guarding.
+- **Winter** follows late summer. The finds and the ice stay as they are, and all the kit goes to camp.
+  The winter page names no find that has never shown a part. The only move is "Return next summer",
+  which can't be undone.
+- **The case** comes after the third Wednesday afternoon, and only then is anything buried. Each exhibit
+  says which summer it was lifted in, and a group may span summers. Each patch has a best expedition,
+  apart from its best week, and only a finished expedition sets it.
+- **There's one game at a time,** so "How to play" asks before it gives one up. "Try this patch again" and
+  "Go to a new patch" keep the kind of game, and each case also offers the other kind on its patch.
+
 ## Shade and Dig
 
 They send a piece from camp, or else the first that isn't busy. A piece is busy, however it got there,
@@ -91,6 +111,8 @@ if it's on a find in sight or guards one. You can still move it by hand.
   of another find in sight, then one over fewer of this find's unshaded frozen parts, and then the first
   in reading order. If they all stop some, the blanket still goes, and a message gives the lowest number
   whose digging it stops. Stopping the digging on the shaded find itself gets no message.
+- In an expedition's storms, if some plots over any of the find's unshaded parts would keep it from being
+  lost, Shade chooses only among those, by the same preferences. It doesn't in a week's last shift.
 
 ## Where the brief was silent
 
@@ -123,10 +145,12 @@ Saves need no rules version while there's one set of rules. If the rules ever ch
 their meaning. So first give `Journal` a version, and keep the old rules and their fingerprints for old
 saves. Shade and Dig are saved as the placing that they chose, so how they choose is free to change.
 
-If a save can't be read, the week starts afresh on patch 11, and the page says so under the slope until
-it next saves. The old text is then kept in the browser as "journal.unread". The best scores are kept if
-the text is whole JSON and their list is sound: pairs of whole numbers, with no patch twice. If the text
-is cut short, or the list is missing or has even one bad entry, they're all lost, and the page says so.
+If a save can't be read, a new week starts on patch 11, and the page says so under the slope until
+it next saves. The old text is then kept in the browser as "journal.unread". Weeks and expeditions
+each have a list of best scores, which is kept if the text is whole JSON and that list is sound: pairs of
+whole numbers, with no patch twice. If the text is cut short, or a list is missing or has even one bad
+entry, all of that list is lost, and the page says which. A save from before expeditions had no list for
+them to lose.
 
 ## The code
 
