@@ -1,4 +1,4 @@
-// The week has a morning and an afternoon shift on each day, and its weather is known in advance.
+// Each day has a morning and an afternoon shift, and all the weather is known in advance.
 
 // `rainfall` is the water that falls on each square, and `glare` scales the harm that daylight
 // does.
@@ -22,6 +22,34 @@ pub const week: List<Weather> = [
 ]
 
 pub const shift_count = 14
+
+// The summers of an expedition follow in this order, going round.
+pub table Summer | label: Str {
+  bright | "Bright"
+  gray | "Gray"
+  wet | "Wet"
+}
+
+// There's a sky and a temperature for each shift from Monday morning to Wednesday afternoon.
+table skies(summer: Summer) -> List<(Sky, Size)> {
+  :bright => [(:sun, 3), (:sun, 6), (:sun, 4), (:sun, 7), (:sun, 4), (:sun, 6)]
+  :gray => [(:cloud, 2), (:cloud, 4), (:cloud, 3), (:sun, 5), (:cloud, 2), (:cloud, 4)]
+  :wet => [(:cloud, 3), (:rain, 5), (:rain, 4), (:rain, 6), (:cloud, 3), (:sun, 5)]
+}
+
+// The number of shifts for which the crew is there each summer.
+pub const crew_shifts = 6
+
+const late_summer = Weather { sky: :sun, degrees: 22, hours: 0 }
+
+// `shift` counts from this summer's Monday morning.
+pub fn Summer.weather(self, shift: Int) -> Weather {
+  require 0 <= shift <= crew_shifts
+
+  if shift == crew_shifts { return late_summer }
+  (sky, degrees) = skies(self)[shift]
+  Weather { sky, degrees, hours: if shift % 2 == 0 { 2 } else { 1 } }
+}
 
 pub const days: List<Text> = [
   "Monday", "Tuesday", "Wednesday", "Thursday", "Friday", "Saturday", "Sunday",
