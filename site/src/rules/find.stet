@@ -121,7 +121,13 @@ fn Part.carried(self, across: Int, ice: Layer) -> Part {
   Part { ..self, cell, level: ice.at(cell) }
 }
 
-// The first snow buries what the ice still holds, and its gale scatters whatever lies loose.
+// A storm scatters whatever lies loose, and leaves what the ice still holds.
+pub fn Find.face_storm(edit self, ice: Layer) {
+  if @fate is none and @is_free(ice) { @fate = :lost(:left_out) }
+}
+
+// When the game ends, the first snow buries what the ice still holds, and its gale scatters
+// whatever lies loose.
 pub fn Find.overwinter(edit self, ice: Layer) {
   claim @fate is not none and (@fate == :saved) == (old @fate == :saved)
   claim @parts == old @parts

@@ -1,7 +1,7 @@
 // What's kept between visits: the moves of the current week, and the best score on each patch.
 import json { Json }
+import ./laws
 import ./season { Move, Season }
-import ./weather { shift_count }
 
 const last_patch = 9999
 
@@ -35,9 +35,13 @@ pub fn read_save(saved_text: Str?) -> Reading {
   Reading { log: Journal { best_scores: scores.best_scores }, damage: :week }
 }
 
-// Saved moves go through the rules again, so an edited save can't make an impossible week.
+// Saved moves go through the rules again, so an edited save can't make an impossible game.
 pub fn replay(start: Season, moves: [Move]) -> Season {
-  claim result.shift == min(start.shift + moves.count(move => move == :end_shift), shift_count)
+  // An expedition can fall short of this, since no shift ends in winter.
+  spec ended =
+    min(start.shift + moves.count(move => move == :end_shift), laws.length(start.schedule))
+  claim result.shift <= ended and (start.schedule != :week or result.shift == ended)
+  claim result.schedule == start.schedule
   claim season.all_follow(start.finds, result.finds)
 
   var week = start
@@ -48,13 +52,20 @@ pub fn replay(start: Season, moves: [Move]) -> Season {
   week
 }
 
-// A shift that has ended can't be taken back.
-pub fn Journal.can_undo(self) -> Bool { @moves.last() is some(move) and move != :end_shift }
+// Neither a shift nor a winter that has ended can be taken back.
+pub fn Journal.can_undo(self) -> Bool {
+  @moves.last() is some(move) and move is not :end_shift | :return_next_summer
+}
 
 pub fn Journal.undo(edit self) {
   spec moves = old @moves
   claim @moves
-    == if moves.is_empty() or moves.last() == :end_shift { moves } else { moves[..moves.size - 1] }
+    == if moves.last() is none | some(:end_shift | :return_next_summer) {
+      moves
+    } else {
+      moves[..moves.size - 1]
+    }
+
   claim identical(self, Journal { ..old self, moves: @moves })
 
   if @can_undo() { _ = @moves.pop() }

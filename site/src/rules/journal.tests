@@ -146,3 +146,9 @@ test "nothing is guessed from a list of best scores that's missing or unsound" {
   )
   expect read_save(text) == Reading { damage: :week_and_scores }
 }
+
+test "Undo doesn't take the crew back into winter" {
+  var log = Journal { moves: [:end_shift, :return_next_summer, :photograph(0)] }
+  for _ in 0..2 { log.undo() }
+  expect log.moves == [:end_shift, :return_next_summer] and not log.can_undo()
+}

@@ -27,6 +27,8 @@ pub fn Kit.plots_of(self, tool: Tool) -> List<Plot> {
   Piece.all.filter(piece => piece.tool == tool).filter_map(piece => @plots.get(piece))
 }
 
+pub fn Kit.recall_diggers(edit self) { @plots.retain((piece, _) => piece.tool != :digger) }
+
 // Each piece counts once, even if it shares its plot with another.
 pub proof fn counts_each_piece_once(gear: Kit, tool: Tool, cell: Cell) {
   claim gear.plots_of(tool).count(plot => plot.covers(cell)) == Piece.all.count(

@@ -4,9 +4,9 @@
 import ./find { Find, Part }
 import ./grid { Cell, Layer }
 import ./kit { Piece, Tool }
+import ./schedule { Ending, Schedule }
 import ./season { Move, Season }
 import ./thaw { Thaw }
-import ./weather { shift_count }
 
 pub spec fn is_bare(part: Part, ice: Layer) -> Bool { ice.at(part.cell) <= part.level }
 
@@ -40,14 +40,36 @@ pub proof fn stays_safe_as_ice_melts(found: Find, before: Layer, after: Layer) {
   claim is_kept_safe(found, after)
 }
 
+// An expedition's summers are shifts 0 to 6, 7 to 13 and 14 to 19.
+pub spec fn length(schedule: Schedule) -> Int {
+  if schedule == :week { 14 } else { 20 }
+}
+
+pub spec fn is_late_summer(schedule: Schedule, shift: Int) -> Bool {
+  schedule != :week and shift is 6 | 13
+}
+
+pub spec fn ending(schedule: Schedule, shift: Int) -> Ending {
+  if shift == length(schedule) - 1 { return :last }
+  if schedule != :week and shift is 5 | 6 | 12 | 13 { :storm } else { :calm }
+}
+
+// Whether a piece goes to camp as this shift ends.
+pub spec fn is_taken_in(piece: Piece, schedule: Schedule, shift: Int) -> Bool {
+  is_late_summer(schedule, shift) or (piece.tool == :digger and is_late_summer(schedule, shift + 1))
+}
+
 pub spec fn is_allowed(week: Season, move: Move) -> Bool {
-  week.shift < shift_count and match move {
+  if week.is_winter { return move == :return_next_summer }
+  week.shift < length(week.schedule) and match move {
     :photograph(i) => can_attend_to(week, i)
       and week.finds[i].photo is none
       and squares_of(week.finds[i]) == week.finds[i].origin
       and shows(week.finds[i], week.ice)
     :lift(i) => can_attend_to(week, i) and is_loose(week.finds[i], week.ice)
-    :place(_, _) | :recall(_) | :end_shift => true
+    :place(piece, _) => piece.tool == :blanket or not is_late_summer(week.schedule, week.shift)
+    :recall(_) | :end_shift => true
+    :return_next_summer => false
   }
 }
 
@@ -57,13 +79,13 @@ spec fn can_attend_to(week: Season, index: Int) -> Bool {
 
 // How an object that was on the slope may stand once a shift has left the ice as `ice`. No two
 // fates fit the same object, apart from a loose one in the last row, which depends on the stream.
-pub spec fn has_due_fate(found: Find, ice: Layer, is_last: Bool) -> Bool {
+pub spec fn has_due_fate(found: Find, ice: Layer, end: Ending) -> Bool {
   is_rotten = any part in found.parts { part.condition == 0 }
   match found.fate {
-    none => not is_rotten and not is_last
+    none => not is_rotten and (end == :calm or (end == :storm and not is_loose(found, ice)))
     some(:saved) => false
-    some(:buried) => not is_rotten and is_last and not is_loose(found, ice)
-    some(:lost(:left_out)) => not is_rotten and is_last and is_loose(found, ice)
+    some(:buried) => not is_rotten and end == :last and not is_loose(found, ice)
+    some(:lost(:left_out)) => not is_rotten and end != :calm and is_loose(found, ice)
     some(:lost(:rotted)) => is_rotten
     some(:lost(:swept_away)) => not is_rotten
       and is_loose(found, ice)
@@ -78,9 +100,9 @@ pub spec fn is_no_sounder(was: Find, now: Find) -> Bool {
 
 // Light harms what no blanket covers, and running water harms whatever it crosses.
 pub spec fn harshness(cell: Cell, week: Season, flow: Layer) -> Int {
-  require week.shift < shift_count
+  require week.shift < length(week.schedule)
 
-  today = weather.week[week.shift]
+  today = week.schedule.weather(week.shift)
   light = if is_shaded(cell, week) { 0 } else { today.degrees * today.sky.glare }
   light + flow.at(cell) / 12
 }

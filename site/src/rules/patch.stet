@@ -4,6 +4,7 @@ import ./catalog { Kind, Owner }
 import ./find { Find, Part }
 import ./grid { Cell, Layer }
 import ./laws
+import ./schedule { GameKind }
 import ./season { Season }
 
 const deepest_ice = 128.0
@@ -22,7 +23,7 @@ const stopping_places: List<Cell> = [
 
 data Bed { kind: Kind, cells: List<Cell> }
 
-pub fn lay_out(number: Int) -> Season {
+pub fn lay_out(number: Int, game: GameKind = :week) -> Season {
   // Each of the fifteen objects is there once, and nothing has happened to it yet.
   claim is_permutation(result.finds.map(found => found.kind), Kind.all)
   claim result.shift == 0 and every found in result.finds { laws.is_untouched(found) }
@@ -46,7 +47,7 @@ pub fn lay_out(number: Int) -> Season {
     finds.push(bury(bed, ice, covers[i], tilt, edit rng))
   }
 
-  Season(ground, ice, finds)
+  Season(ground, ice, finds, schedule: schedule.for_patch(number, game))
 }
 
 // Gentle swells that run down the slope, between which the water gathers.

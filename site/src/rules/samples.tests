@@ -4,6 +4,7 @@ import ./catalog { Kind }
 import ./find { Find, Part }
 import ./grid { Cell, Layer, Plot }
 import ./kit { Piece }
+import ./schedule { Schedule }
 import ./season { Move, Season }
 
 const depth = 200
@@ -16,7 +17,9 @@ pub fn lying(kind: Kind, column: Int, row: Int, covers: [Int]) -> Find {
   }))
 }
 
-pub fn on_level_ice(finds: [Find]) -> Season { Season(Layer.filled(0), Layer.filled(depth), finds) }
+pub fn on_level_ice(finds: [Find], schedule: Schedule = :week) -> Season {
+  Season(Layer.filled(0), Layer.filled(depth), finds, schedule: schedule)
+}
 
 pub fn end_shifts(edit week: Season, count: Int) {
   for _ in 0..count { week.play(:end_shift) }
@@ -41,6 +44,27 @@ pub fn aimless_week(seed: Int) -> List<Move> {
   }
 
   moves
+}
+
+// An expedition of aimless moves. The crew returns at random, so some of them fall in winter.
+pub fn aimless_expedition(seed: Int) -> List<Move> {
+  var rng = random.new(seed), moves = List<Move>()
+  for move in aimless_week(seed) + aimless_week(seed + 1) + aimless_week(seed + 2) {
+    if rng.chance(0.2) { moves.push(:return_next_summer) }
+    moves.push(move)
+  }
+
+  moves
+}
+
+// The moves of an expedition in which this many shifts go by with nothing done. They stop in
+// winter if the last of them is a late summer.
+pub fn idle_expedition(shifts: Int) -> List<Move> {
+  List.filled_by(shifts, shift => shift).flat_map(shift => if shift is 7 | 14 {
+    [Move.return_next_summer, :end_shift]
+  } else {
+    [Move.end_shift]
+  })
 }
 
 // A whole week on the first patch, as the first version of the page saved it.

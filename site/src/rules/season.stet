@@ -1,11 +1,12 @@
-// A week on one snow patch, and the moves that the field leader can make in it.
+// A week or an expedition on one snow patch, and the moves that the field leader can make in it.
 import json { Json }
 import ./find { Find, follows }
 import ./grid { Cell, Layer, Plot }
-import ./kit { Kit, Piece }
+import ./kit { Kit, Piece, Tool }
 import ./laws
+import ./schedule { Ending, Schedule }
 import ./thaw { Thaw }
-import ./weather { Weather, shift_count }
+import ./weather { Weather }
 
 // The number of rows that a stream can carry an object in one shift.
 const longest_wash = 3
@@ -14,27 +15,56 @@ const longest_wash = 3
 const flow_per_harm = 12
 
 // A find is named by its position in the season's list.
-pub type Move = place(Piece, Plot) | recall(Piece) | photograph(Int) | lift(Int) | end_shift
+pub type Move =
+  | place(Piece, Plot)
+  | recall(Piece)
+  | photograph(Int)
+  | lift(Int)
+  | end_shift
+  | return_next_summer
+
 pub Move is Json
 
-pub type Refusal = week_over | gone | hidden | frozen_in | photographed | moved | no_time
+pub type Refusal =
+  | week_over
+  | expedition_over
+  | winter
+  | not_winter
+  | diggers_gone
+  | gone
+  | hidden
+  | frozen_in
+  | photographed
+  | moved
+  | no_time
 
+// `shift` is the number of shifts that have ended, so in winter it's next summer's first.
 pub type Season {
+  pub readonly schedule: Schedule,
   pub readonly ground: Layer,
   pub readonly ice: Layer,
   pub readonly finds: List<Find>,
   pub readonly kit: Kit = Kit {},
   pub readonly shift: Int = 0,
   pub readonly hours: Int,
+  pub readonly is_winter: Bool = false,
 }
-  claim 0 <= @shift <= shift_count and @hours >= 0
-  // When the week is over, every object has been buried, saved or lost.
-  claim if @shift == shift_count {
+  claim 0 <= @shift <= laws.length(@schedule) and @hours >= 0
+  // When the game is over, every object has been buried, saved or lost.
+  claim if @shift == laws.length(@schedule) {
     every found in @finds { found.fate is not none }
   }
-  // Nothing is buried in midweek.
+  // Nothing is buried before the end, in midweek or in an expedition's winters.
   claim every found in @finds {
-    if found.fate == :buried { @shift == shift_count }
+    if found.fate == :buried { @shift == laws.length(@schedule) }
+  }
+  // Late summer has no hours, and no digger is on the slope.
+  claim if laws.is_late_summer(@schedule, @shift) {
+    @hours == 0 and every piece: Piece { piece.tool == :blanket or not @kit.plots.has(piece) }
+  }
+  // Winter comes only after late summer, and finds all the kit in camp.
+  claim if @is_winter {
+    laws.is_late_summer(@schedule, @shift - 1) and @hours == 0 and @kit.plots.size == 0
   }
   // Whatever has been played, the ice has kept safe what it still holds.
   claim every found in @finds { laws.is_kept_safe(found, @ice) }
@@ -45,15 +75,30 @@ pub spec fn all_follow(was: [Find], now: [Find]) -> Bool {
   now.size == was.size and every i in 0..was.size { follows(was[i], now[i]) }
 }
 
-pub fn Season.new(take ground: Layer, take ice: Layer, take finds: List<Find>) -> Season {
+pub fn Season.new(
+  take ground: Layer,
+  take ice: Layer,
+  take finds: List<Find>,
+  schedule: Schedule = :week,
+) -> Season {
   proved require every found in finds { laws.is_untouched(found) }
   claim result.ground == ground and result.ice == ice and result.finds == finds
-  claim result.shift == 0 and result.hours == weather.week[0].hours and result.kit.plots.size == 0
+  claim result.shift == 0
+    and result.hours == schedule.weather(0).hours
+    and result.kit.plots.size == 0
+  claim result.schedule == schedule and not result.is_winter
 
-  Season { ground, ice, finds, hours: weather.week[0].hours }
+  Season { schedule, ground, ice, finds, hours: schedule.weather(0).hours }
 }
 
-pub fn Season.is_over(self) -> Bool { @shift == shift_count }
+pub fn Season.is_over(self) -> Bool { @shift == @schedule.shift_count() }
+
+pub fn Season.is_under_way(self) -> Bool { not @is_over() and not @is_winter }
+
+// The diggers go home before late summer.
+pub fn Season.has_left(self, tool: Tool) -> Bool {
+  tool == :digger and @schedule.is_late_summer(@shift)
+}
 
 pub fn Season.photo_refusal(self, index: Int) -> Refusal? {
   found = @finds.get(index) else return :gone
@@ -83,19 +128,35 @@ pub fn Season.play(edit self, move: Move) {
     @hours == match move {
       :photograph(_) | :lift(_) => old @hours - 1
       :place(_, _) | :recall(_) => old @hours
-      :end_shift => if @shift == shift_count { 0 } else { weather.week[@shift].hours }
+      :end_shift | :return_next_summer => if @shift == laws.length(@schedule) or @is_winter {
+        0
+      } else {
+        @schedule.weather(@shift).hours
+      }
     }
+  }
+
+  // Winter begins when late summer ends, and lasts until the crew returns.
+  claim @schedule == old @schedule
+  claim if succeeds {
+    @is_winter == (move == :end_shift and laws.is_late_summer(@schedule, old @shift))
+  }
+
+  // Between late summer's end and the next Monday morning, no find and no ice changes.
+  claim if old @is_winter {
+    @finds == old @finds and @ice == old @ice and @shift == old @shift and @kit.plots.size == 0
   }
 
   // Time passes and ice melts only when a shift is ended, and the ground never changes.
   claim @shift == old @shift + Int(succeeds and move == :end_shift)
   claim @ground == old @ground and (move == :end_shift or @ice == old @ice)
 
-  // A piece goes where it's sent, and the others stay where they are.
+  // A piece goes where it's sent, and the others stay where they are until the crew takes them in.
   claim every piece: Piece {
     @kit.plots.get(piece) == match move {
       :place(sent, plot) if succeeds and sent == piece => some(plot)
       :recall(sent) if succeeds and sent == piece => none
+      :end_shift if succeeds and laws.is_taken_in(piece, @schedule, old @shift) => none
       else => (old @kit).plots.get(piece)
     }
   }
@@ -135,7 +196,7 @@ pub fn Season.play(edit self, move: Move) {
   // An object is buried or lost only at the end of a shift, and only for the reason that's given.
   claim every i, was in old @finds {
     if succeeds and move == :end_shift and was.fate is none {
-      laws.has_due_fate(@finds[i], @ice, @shift == shift_count)
+      laws.has_due_fate(@finds[i], @ice, laws.ending(@schedule, old @shift))
     }
   }
 
@@ -171,13 +232,18 @@ pub fn Season.play(edit self, move: Move) {
     if thaw.is_covered(cell, (old @kit).plots_of(:blanket)) { @ice.at(cell) == (old @ice).at(cell) }
   }
 
-  if @is_over() { fail Refusal.week_over }
+  if @is_over() {
+    fail if @schedule == :week { Refusal.week_over } else { Refusal.expedition_over }
+  }
+
+  if @is_winter and move != :return_next_summer { fail Refusal.winter }
   match move {
-    :place(piece, plot) => @kit.plots[piece] = plot
+    :place(piece, plot) => @place(piece, plot)
     :recall(piece) => _ = @kit.plots.swap_remove(piece)
     :photograph(index) => @photograph(index)
     :lift(index) => @lift(index)
     :end_shift => @end_shift()
+    :return_next_summer => @return_next_summer()
   }
 }
 
@@ -185,6 +251,13 @@ spec fn spares_frozen_parts(was: Find, now: Find, ice: Layer) -> Bool {
   now.parts.size == was.parts.size and every i, part in was.parts {
     if ice.at(part.cell) > part.level { now.parts[i] == part }
   }
+}
+
+fn Season.place(edit self, piece: Piece, plot: Plot) {
+  proved require not @is_winter
+
+  if @has_left(piece.tool) { fail Refusal.diggers_gone }
+  @kit.plots[piece] = plot
 }
 
 fn Season.photograph(edit self, index: Int) {
@@ -206,20 +279,20 @@ pub fn Season.coming_thaw(self) -> Thaw {
     result,
     @ground,
     @ice,
-    weather.week[@shift],
+    @schedule.weather(@shift),
     @kit.plots_of(:blanket),
     @kit.plots_of(:digger),
   )
 
-  Thaw(@ground, @ice, weather.week[@shift], @kit.plots_of(:blanket), @kit.plots_of(:digger))
+  Thaw(@ground, @ice, @schedule.weather(@shift), @kit.plots_of(:blanket), @kit.plots_of(:digger))
 }
 
 fn Season.end_shift(edit self) {
   proved require not @is_over()
 
   melt = @coming_thaw()
-  harm = harm_from(weather.week[@shift], melt.flow, @kit.plots_of(:blanket))
-  is_last = @shift + 1 == shift_count
+  harm = harm_from(@schedule.weather(@shift), melt.flow, @kit.plots_of(:blanket))
+  ending = @schedule.ending(@shift)
 
   // These put the season's facts in the terms that `after_shift` uses.
   prove every cell: Cell { melt.ice.at(cell) <= @ice.at(cell) }
@@ -229,10 +302,19 @@ fn Season.end_shift(edit self) {
 
   prove every cell: Cell { harm.at(cell) == laws.harshness(cell, self, melt.flow) }
 
-  @finds = @finds.map(found => after_shift(found, melt, harm, is_last))
+  @finds = @finds.map(found => after_shift(found, melt, harm, ending))
   @ice = melt.ice
+  @is_winter = @schedule.is_late_summer(@shift)
   @shift += 1
-  @hours = if is_last { 0 } else { weather.week[@shift].hours }
+  @hours = if ending == :last or @is_winter { 0 } else { @schedule.weather(@shift).hours }
+  if @schedule.is_late_summer(@shift) { @kit.recall_diggers() }
+  if @is_winter { @kit = Kit {} }
+}
+
+fn Season.return_next_summer(edit self) {
+  if not @is_winter { fail Refusal.not_winter }
+  @is_winter = false
+  @hours = @schedule.weather(@shift).hours
 }
 
 // A blanket keeps off the light, but not the water that runs under it.
@@ -243,11 +325,11 @@ fn harm_from(today: Weather, flow: Layer, blankets: [Plot]) -> Layer {
   })
 }
 
-fn after_shift(was: Find, melt: Thaw, harm: Layer, is_last: Bool) -> Find {
+fn after_shift(was: Find, melt: Thaw, harm: Layer, ending: Ending) -> Find {
   claim follows(was, result) and spares_frozen_parts(was, result, melt.ice)
   claim result.photo == was.photo and (result.fate == :saved) == (was.fate == :saved)
-  claim if is_last { result.fate is not none }
-  claim if was.fate is none { laws.has_due_fate(result, melt.ice, is_last) }
+  claim if ending == :last { result.fate is not none }
+  claim if was.fate is none { laws.has_due_fate(result, melt.ice, ending) }
   claim if was.fate is none { laws.is_worn(was, result, melt.ice, cell => harm.at(cell)) }
   claim if was.fate is none { laws.is_carried(was, result, melt) }
   claim laws.whereabouts(result) == laws.whereabouts(was)
@@ -266,12 +348,17 @@ fn after_shift(was: Find, melt: Thaw, harm: Layer, is_last: Bool) -> Find {
       laws.whereabouts(found) == laws.course(was, melt, if floats { done } else { 0 })
     }
 
-    invariant if was.fate is none { laws.has_due_fate(found, melt.ice, false) }
+    invariant if was.fate is none { laws.has_due_fate(found, melt.ice, :calm) }
 
     drift(edit found, melt)
   }
 
-  if is_last { found.overwinter(melt.ice) }
+  match ending {
+    :calm => {}
+    :storm => found.face_storm(melt.ice)
+    :last => found.overwinter(melt.ice)
+  }
+
   found
 }
 

@@ -1,4 +1,6 @@
-import ./samples { end_shifts, lying, on_level_ice }
+import ./journal
+import ./patch
+import ./samples { aimless_expedition, end_shifts, idle_expedition, lying, on_level_ice }
 
 test "a digger frees a find, which can then be lifted, but only once" {
   var week = on_level_ice([lying(:left_sandal, 4, 0, [0, 18])])
@@ -66,4 +68,70 @@ test "the week ends with a fate for everything, and takes no more moves" {
   expect week.finds.filter_map(found => found.fate)
     == [:saved, :buried, :lost(:rotted), :lost(:left_out), :lost(:swept_away)]
   expect week.play(:end_shift) fails Refusal.week_over
+}
+
+test "Wednesday's storm takes what's loose, and late summer's takes what it thaws" {
+  var trip = on_level_ice(
+    [lying(:knife, 0, 0, [0, 0]), lying(:ladle, 4, 0, [30, 40]), lying(:rope, 8, 0, [30, 43])],
+    schedule: :expedition(:gray),
+  )
+
+  // A gray summer melts 20 cm, and late summer 22 more.
+  end_shifts(edit trip, 5)
+  expect trip.finds.all(found => found.fate is none)
+  trip.play(:end_shift)
+  expect trip.finds.map(found => found.fate) == [some(:lost(:left_out)), none, none]
+  trip.play(:end_shift)
+  expect trip.finds[1].fate == :lost(:left_out) and trip.finds[2].fate is none
+}
+
+test "the diggers go home for late summer, and the blankets stay out until winter" {
+  var trip = on_level_ice([lying(:rope, 8, 0, [0, 150])], schedule: :expedition(:gray))
+  corner = Plot { column: 0, row: 0 }
+  end_shifts(edit trip, 5)
+  for piece in Piece.all { trip.play(:place(piece, corner)) }
+  trip.play(:end_shift)
+  expect trip.kit.plots.keys() == [:blanket_a, :blanket_b, :blanket_c]
+  expect trip.play(:place(each(Piece.ingrid, :tomas), corner)) fails Refusal.diggers_gone
+  expect trip.play(:photograph(0)) fails Refusal.no_time
+  expect trip.play(:return_next_summer) fails Refusal.not_winter
+  trip.play(:place(:blanket_b, Plot { column: 8, row: 0 }))
+  trip.play(:end_shift)
+  expect trip.is_winter and trip.kit.plots.size == 0
+  expect trip.play(
+    each(Move.end_shift, :place(:blanket_a, corner), :photograph(0))
+  ) fails Refusal.winter
+
+  // The pedestal is still there next summer, and the diggers are back.
+  trip.play(:return_next_summer)
+  expect [7, 8].map(column => trip.ice.at(Cell { column, row: 0 })) == [158, 180]
+  trip.play(:place(:ingrid, corner))
+  expect trip.hours == 2
+}
+
+test "an idle expedition on the first patch loses four finds by winter, and buries only the knife" {
+  winter = journal.replay(patch.lay_out(11, :expedition), idle_expedition(7))
+  expect winter.finds.filter(found => found.fate is not none).map(found => found.kind)
+    == [:left_sandal, :red_mitten, :arrow, :staff]
+  var end = journal.replay(patch.lay_out(11, :expedition), idle_expedition(20))
+  expect end.finds.count(found => found.fate is some(:lost(_))) == 14
+  expect end.finds.filter(found => found.fate == :buried).map(found => found.kind) == [:knife]
+  expect end.play(each(Move.end_shift, :return_next_summer)) fails Refusal.expedition_over
+}
+
+test "in any expedition each fate is settled once, and the two winters change nothing" {
+  number = each(1..=30)
+  var trip = patch.lay_out(number, :expedition), winters = 0
+  for move in aimless_expedition(number) {
+    was = copy trip
+    trip = journal.replay(trip, [move])
+    if was.is_winter { expect trip.finds == was.finds and trip.ice == was.ice }
+    if was.is_winter and not trip.is_winter { winters += 1 }
+    for i, found in trip.finds {
+      expect was.finds[i].fate is none or found == was.finds[i]
+      expect found.fate != :buried or trip.is_over()
+    }
+  }
+
+  expect winters == 2 and trip.finds.all(found => found.fate is not none)
 }

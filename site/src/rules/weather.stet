@@ -25,16 +25,16 @@ pub const shift_count = 14
 
 // The summers of an expedition follow in this order, going round.
 pub table Summer | label: Str {
-  bright | "Bright"
-  gray | "Gray"
-  wet | "Wet"
+  bright         | "Bright"
+  gray           | "Gray"
+  wet            | "Wet"
 }
 
 // There's a sky and a temperature for each shift from Monday morning to Wednesday afternoon.
 table skies(summer: Summer) -> List<(Sky, Size)> {
   :bright => [(:sun, 3), (:sun, 6), (:sun, 4), (:sun, 7), (:sun, 4), (:sun, 6)]
-  :gray => [(:cloud, 2), (:cloud, 4), (:cloud, 3), (:sun, 5), (:cloud, 2), (:cloud, 4)]
-  :wet => [(:cloud, 3), (:rain, 5), (:rain, 4), (:rain, 6), (:cloud, 3), (:sun, 5)]
+  :gray   => [(:cloud, 2), (:cloud, 4), (:cloud, 3), (:sun, 5), (:cloud, 2), (:cloud, 4)]
+  :wet    => [(:cloud, 3), (:rain, 5), (:rain, 4), (:rain, 6), (:cloud, 3), (:sun, 5)]
 }
 
 // The number of shifts for which the crew is there each summer.
