@@ -78,6 +78,7 @@ pub fn duty(week: Season, piece: Piece) -> Text {
 }
 
 pub fn why_not_sent(week: Season, tool: Tool, found: Find) -> Text {
+  if week.has_left(tool) { return refusal(:diggers_gone) }
   if found.fate is not none { return refusal(:gone) }
   if outlook.best_plot(week, tool, found) is not none {
     return "Every {tool.name} is busy. Drag over the one that you can spare."

@@ -51,7 +51,7 @@ pub fn send(week: Season, tool: Tool, found: Find) -> Move? {
     move is :place(piece, _) and piece.tool == tool and not is_busy(week, piece)
   }
 
-  if not is_in_sight(week, found) { return none }
+  if not is_in_sight(week, found) or week.has_left(tool) { return none }
   :place(try spare(week, tool), try best_plot(week, tool, found))
 }
 
@@ -142,18 +142,32 @@ pub fn best_plot(week: Season, tool: Tool, found: Find) -> Plot? {
   }
 }
 
-// It's best to shade the exposed parts, then to keep off a neighbor's digging, and then to leave
-// the frozen parts to thaw.
+// It's best to bring the find through a storm, then to shade its exposed parts, then to keep off a
+// neighbor's digging, and then to leave its frozen parts to thaw.
 fn plot_to_shade(week: Season, found: Find, unshaded: [Part]) -> Plot? {
   exposed = unshaded.filter(part => part.is_exposed(week.ice))
   frozen = unshaded.filter(part => not part.is_exposed(week.ice))
   wanted = if exposed.is_empty() { frozen } else { exposed }
-  plots_over(wanted).max_by(
+  havens = storm_havens(week, found, unshaded)
+  choices = if havens.is_empty() { plots_over(wanted) } else { havens }
+  choices.max_by(
     plot => (
       wanted.count(part => plot.covers(part.cell)),
       stopped_dig(week, found, plot) is none,
       -frozen.count(part => plot.covers(part.cell)),
     )
+  )
+}
+
+// The plots over these parts on which the spare blanket would keep the find from being lost in one
+// of an expedition's storms. Each is tried with that very blanket, since moving it turns streams.
+fn storm_havens(week: Season, found: Find, parts: [Part]) -> List<Plot> {
+  if week.schedule == :week or week.schedule.ending(week.shift) == :calm { return [] }
+  piece = spare(week, :blanket) else return []
+  index = week.finds.find(found) else return []
+  plots_over(parts).filter(
+    plot => forecast(journal.replay(week, [:place(piece, plot)])).finds[index].fate
+      is not some(:lost(_))
   )
 }
 

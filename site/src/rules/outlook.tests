@@ -1,6 +1,7 @@
 import random
 import ./patch
-import ./samples { lying, on_level_ice }
+import ./samples { end_shifts, idle_expedition, lying, on_level_ice }
+import ./schedule { GameKind }
 
 test "a find goes from unseen to a shadow, and then emerges and comes free" {
   week = on_level_ice([])
@@ -65,11 +66,13 @@ test "a digger is on a find just when she takes some ice off it" {
   expect (tended_by(week, :ingrid) == 0) == is_helping
 }
 
-// Each shift of a week in which all of the kit is strewn about near the finds, every shift anew.
-fn strewn_shifts(number: Int) -> List<Season> {
-  var rng = random.new(number), week = patch.lay_out(number), shifts = List<Season>()
+// Each shift of a game in which all of the kit is strewn about near the finds, every shift anew.
+fn strewn_shifts(number: Int, game: GameKind = :week) -> List<Season> {
+  var rng = random.new(number), week = patch.lay_out(number, game), shifts = List<Season>()
   while not week.is_over() {
+    if week.is_winter { week.play(:return_next_summer) }
     for piece in Piece.all {
+      if week.has_left(piece.tool) { continue }
       near = week.finds[rng.below(week.finds.size)].parts[0].cell
       plot = Plot.nearest(near.column + rng.below(4) - 2, near.row + rng.below(4) - 3)
       week.play(:place(piece, plot))
@@ -123,9 +126,10 @@ test "Shade and Dig take the first piece that's on no find, and that no find wou
 
 test "a piece is said to guard the first of the finds that would miss it" {
   set_time_limit(120s)
+  game = each(GameKind.week, :expedition)
   var most = 0
   for number in 1..=200 {
-    for week in strewn_shifts(number) {
+    for week in strewn_shifts(number, game) {
       for piece in Piece.all {
         needy = finds_that_need(week, piece)
         expect guarded_by(week, piece) == needy.min()
@@ -192,4 +196,67 @@ test "Shade covers as much as it can, and stops a neighbor's digging only if it 
   }
 
   expect avoided > 20 and forced > 0
+}
+
+test "in late summer Shade keeps the mitten's frozen end from thawing, and Dig sends nobody" {
+  trip = journal.replay(patch.lay_out(11, :expedition), idle_expedition(6))
+  mitten = trip.finds[1]
+  expect send(trip, :blanket, mitten) == :place(:blanket_a, Plot { column: 3, row: 1 })
+  lower = journal.replay(trip, [:place(:blanket_a, Plot { column: 3, row: 2 })])
+  expect forecast(lower).finds[1].fate == :lost(:left_out)
+  expect send(trip, :digger, mitten) is none
+}
+
+test "Shade gives up the exposed end of a long find to bring it through a storm" {
+  var trip = on_level_ice([lying(:staff, 4, 0, [0, 0, 0, 30])], schedule: :expedition(:gray))
+  expect best_plot(trip, :blanket, trip.finds[0]) == Plot { column: 4, row: 0 }
+  end_shifts(edit trip, 6)
+  expect best_plot(trip, :blanket, trip.finds[0]) == Plot { column: 6, row: 0 }
+}
+
+test "Shade takes no notice of the storm that ends a week" {
+  var week = on_level_ice([lying(:knife, 4, 0, [0, 113])])
+  end_shifts(edit week, 13)
+  expect best_plot(week, :blanket, week.finds[0]) == Plot { column: 3, row: 0 }
+  week.play(:place(:blanket_a, Plot { column: 3, row: 0 }))
+  expect forecast(week).finds[0].fate == :lost(:left_out)
+}
+
+fn survives(week: Season, index: Int, move: Move) -> Bool {
+  var trial = week
+  trial.play(move)
+  trial.play(:end_shift)
+  trial.finds[index].fate is none | some(:buried)
+}
+
+// Narrows the plots by each of Shade's preferences in turn.
+fn preferred(week: Season, index: Int, plots: [Plot]) -> Plot? {
+  (exposed, frozen) = (unshaded_parts(week, index, false), unshaded_parts(week, index, true))
+  wanted = if exposed.is_empty() { frozen } else { exposed }
+  most = try plots.map(plot => wanted.count(part => plot.covers(part.cell))).max()
+  fullest = plots.filter(plot => wanted.count(part => plot.covers(part.cell)) == most)
+  harmless = fullest.filter(plot => spoiled_digs(week, index, plot).is_empty())
+  choices = if harmless.is_empty() { fullest } else { harmless }
+  choices.min_by(plot => frozen.count(part => plot.covers(part.cell)))
+}
+
+test "in an expedition's storms, and only then, Shade chooses among the plots that save the find" {
+  set_time_limit(120s)
+  var swayed = Set<Int>(), doomed = 0
+  for number in 1..=150 {
+    for trip in strewn_shifts(number, :expedition) {
+      for index in in_sight(trip) {
+        some(:place(piece, chosen)) = send(trip, :blanket, trip.finds[index]) else continue
+        parts = unshaded_parts(trip, index, false) + unshaded_parts(trip, index, true)
+        over = grid.plots.filter(plot => parts.any(part => plot.covers(part.cell)))
+        is_stormy = trip.shift is 5 | 6 | 12 | 13 | 19
+        saving = over.filter(plot => is_stormy and survives(trip, index, :place(piece, plot)))
+        expect chosen == preferred(trip, index, if saving.is_empty() { over } else { saving })
+        if chosen != preferred(trip, index, over) { swayed.add(trip.shift) }
+        if is_stormy and saving.is_empty() { doomed += 1 }
+      }
+    }
+  }
+
+  expect swayed == Set.of([5, 6, 12, 13, 19]) and doomed > 0
 }
