@@ -39,7 +39,7 @@ pub live in_sight = outlook.in_sight(@week)
 pub live selected: Int? = if @picked is some(index) { index } else { @in_sight.first() }
 
 pub fn begin(number: PatchNumber) {
-  if keep(Journal { patch: number, best_scores: @log.best_scores }) { drop_unfinished_work() }
+  if keep(@log.new_game(number, :week)) { drop_unfinished_work() }
 }
 
 // Every change to the journal comes through here. A tab that the browser has frozen doesn't hear

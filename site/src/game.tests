@@ -95,7 +95,8 @@ test "a week that's given up leaves no moves, no news and no score behind" {
   expect tab.texts(css(".news")) == ["The left sandal came free."]
   for button in ["How to play", "Start a new week", "Give it up"] { tab.click(button) }
   expect not tab.screen().contains("came free")
-  expect tab.stored(:local, "journal") == `{"patch":11,"moves":[],"best_scores":[]}`
+  expect tab.stored(:local, "journal")
+    == `{"patch":11,"kind":"week","moves":[],"best_scores":[],"best_expeditions":[]}`
 }
 
 test "the last shift warns of the storm, and a poor week leaves the best score standing" {
@@ -121,7 +122,7 @@ test "a save that can't be read gives a fresh week on the first patch" {
 const scores_kept =
   "Your saved week couldn't be read, so this is a new one. Your best scores are kept."
 
-const scores_lost = "Neither your saved week nor your best scores could be read, so both are lost."
+const scores_lost = "Neither your saved game nor your best scores could be read, so both are lost."
 
 fn open_with(saved_text: Str?) -> BrowserTab {
   tab = test_tabs.open_blank_tab()
@@ -186,7 +187,7 @@ test "sound best scores outlast a damaged week, whenever the page comes upon it"
   tab.press("p")
   expect tab.count(css(".damage")) == 0
   expect tab.stored(:local, "journal")
-    == `{"patch":11,"moves":[{"photograph":0}],"best_scores":[[11,900],[4,700]]}`
+    == `{"patch":11,"kind":"week","moves":[{"photograph":0}],"best_scores":[[11,900],[4,700]],"best_expeditions":[]}`
   expect tab.stored(:local, "journal.unread") == damaged
 }
 
@@ -203,7 +204,7 @@ test "rescued best scores outlast a save that fails, and go on to a new week in 
   expect tab.count(css(".damage")) == 0 and other.count(css(".damage")) == 0
   other.press("e")
   expect tab.stored(:local, "journal")
-    == `{"patch":11,"moves":["end_shift"],"best_scores":[[11,900]]}`
+    == `{"patch":11,"kind":"week","moves":["end_shift"],"best_scores":[[11,900]],"best_expeditions":[]}`
   expect tab.stored(:local, "journal.unread") == damaged
 }
 

@@ -1,4 +1,4 @@
-// What the field notebook says about the finds and the week.
+// What the field notebook says about the finds and the game.
 import ./rules/catalog { Owner }
 import ./rules/find { Find, Loss }
 import ./rules/journal { Damage }
@@ -65,9 +65,15 @@ pub table refusal(reason: Refusal) -> Str {
   :no_time         => "You have no hours left in this shift."
 }
 
-pub table damage_report(damage: Damage) -> Str {
-  :week            => "Your saved week couldn't be read, so this is a new one. Your best scores are kept."
-  :week_and_scores => "Neither your saved week nor your best scores could be read, so both are lost."
+pub fn damage_report(damage: Damage) -> Text {
+  game = damage.kind.map(kind => kind.name) else "game"
+  fresh = if damage.kind == :week { "a new one" } else { "a new week" }
+  match damage.lost_scores {
+    :neither => "Your saved {game} couldn't be read, so this is {fresh}. Your best scores are kept."
+    :weeks => "Your saved {game} and your best week scores are lost to damage, so this is a new week. Your best expedition scores are kept."
+    :expeditions => "Your saved {game} and your best expedition scores are lost to damage, so this is a new week. Your best week scores are kept."
+    :both => "Neither your saved {game} nor your best scores could be read, so both are lost."
+  }
 }
 
 pub fn duty(week: Season, piece: Piece) -> Text {

@@ -54,3 +54,22 @@ test "Shade names the first find whose digging it stops, but never one that's ou
   move = outlook.send(week, :blanket, week.finds[0]) else panic("no blanket will go")
   expect drawback(week, week.finds[0], move) == "That stops digging on find {number}."
 }
+
+test "a damaged save's report names the game and the scores that were lost" {
+  report = [
+    Damage { kind: :expedition, lost_scores: :neither },
+    Damage { kind: none, lost_scores: :neither },
+    Damage { kind: :expedition, lost_scores: :weeks },
+    Damage { kind: :week, lost_scores: :expeditions },
+    Damage { kind: :expedition, lost_scores: :both },
+    Damage { kind: :week, lost_scores: :both },
+  ].map(damage_report)
+  expect report == [
+    "Your saved expedition couldn't be read, so this is a new week. Your best scores are kept.",
+    "Your saved game couldn't be read, so this is a new week. Your best scores are kept.",
+    "Your saved expedition and your best week scores are lost to damage, so this is a new week. Your best expedition scores are kept.",
+    "Your saved week and your best expedition scores are lost to damage, so this is a new week. Your best week scores are kept.",
+    "Neither your saved expedition nor your best scores could be read, so both are lost.",
+    "Neither your saved week nor your best scores could be read, so both are lost.",
+  ]
+}

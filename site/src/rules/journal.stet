@@ -1,6 +1,7 @@
-// What's kept between visits: the moves of the current week, and the best score on each patch.
+// What's kept between visits: the moves of the current game, and the best scores on each patch.
 import json { Json }
 import ./laws
+import ./schedule { GameKind }
 import ./season { Move, Season }
 
 const last_patch = 9999
@@ -10,29 +11,61 @@ pub const first_patch = 11
 
 pub type PatchNumber = Int where 1 <= it <= last_patch, "Choose a patch from 1 to 9999."
 
+// `best_scores` are those of weeks, and keep the name that they had before there were expeditions.
 pub data Journal {
   patch: PatchNumber = first_patch,
+  kind: GameKind = :week,
   moves: List<Move> = [],
   best_scores: Map<Int, Int> = Map(),
+  best_expeditions: Map<Int, Int> = Map(),
 }
 
 pub Journal is Json
 
-// How much of a save couldn't be read.
-pub type Damage = week | week_and_scores
+// A damaged save always loses its game, whose `kind` is none if even that can't be read.
+pub data Damage { kind: GameKind?, lost_scores: LostScores }
+pub type LostScores = neither | weeks | expeditions | both
 
 pub data Reading { log: Journal = Journal {}, damage: Damage? = none }
 
-// The part of a Journal that's worth having without the rest.
-data Scores { best_scores: Map<Int, Int> }
-Scores is Json
+// The parts of a Journal that are worth having without the rest.
+data WeekScores is Json { best_scores: Map<Int, Int> }
+data ExpeditionScores is Json { best_expeditions: Map<Int, Int> }
+data SavedKind is Json { kind: GameKind }
+
+// A save from before expeditions has neither of these.
+data NewerFields is Json { kind: json.RawJson? = none, best_expeditions: json.RawJson? = none }
 
 // Makes what it can of the browser's text, which is none on a first visit.
 pub fn read_save(saved_text: Str?) -> Reading {
   text = saved_text else return Reading {}
   if json.try_decode<Journal>(text) is some(log) { return Reading { log } }
-  scores = json.try_decode<Scores>(text) else return Reading { damage: :week_and_scores }
-  Reading { log: Journal { best_scores: scores.best_scores }, damage: :week }
+  weeks = json.try_decode<WeekScores>(text)?.best_scores
+  expeditions = json.try_decode<ExpeditionScores>(text)?.best_expeditions
+  damage = if predates_expeditions(text) {
+    Damage { kind: :week, lost_scores: if weeks is none { :both } else { :neither } }
+  } else {
+    Damage {
+      kind: json.try_decode<SavedKind>(text)?.kind,
+      lost_scores: lost_scores(weeks is not none, expeditions is not none),
+    }
+  }
+
+  Reading {
+    log: Journal { best_scores: weeks else Map(), best_expeditions: expeditions else Map() },
+    damage,
+  }
+}
+
+fn predates_expeditions(text: Str) -> Bool {
+  json.try_decode<NewerFields>(text) is some(NewerFields { kind: none, best_expeditions: none })
+}
+
+table lost_scores(has_weeks: Bool, has_expeditions: Bool) -> LostScores {
+  true  | true  => :neither
+  false | true  => :weeks
+  true  | false => :expeditions
+  false | false => :both
 }
 
 // Saved moves go through the rules again, so an edited save can't make an impossible game.
@@ -71,17 +104,45 @@ pub fn Journal.undo(edit self) {
   if @can_undo() { _ = @moves.pop() }
 }
 
-pub fn Journal.best_score(self) -> Int { @best_scores.get(@patch) else 0 }
+pub fn Journal.new_game(self, patch: PatchNumber, kind: GameKind) -> Journal {
+  claim result.patch == patch and result.kind == kind and result.moves.is_empty()
+  claim result.best_scores == @best_scores and result.best_expeditions == @best_expeditions
+
+  Journal { ..self, patch, kind, moves: [] }
+}
+
+// The best score on this patch, in this kind of game.
+pub fn Journal.best_score(self) -> Int {
+  claim result == (best_of(self, @kind, @patch) else 0)
+
+  match @kind {
+    :week => @best_scores.get(@patch) else 0
+    :expedition => @best_expeditions.get(@patch) else 0
+  }
+}
 
 pub fn Journal.record_score(edit self, score: Int) {
-  claim @best_scores.get(@patch) == max(score, (old @best_scores).get(@patch) else 0)
-  claim every other: Int {
-    other == @patch or @best_scores.get(other) == (old @best_scores).get(other)
+  claim best_of(self, @kind, @patch) == max(score, best_of(old self, @kind, @patch) else 0)
+
+  // It touches no other patch's best, and no best of the other kind of game.
+  claim every kind: GameKind {
+    every patch: Int {
+      (kind == @kind and patch == @patch)
+        or best_of(self, kind, patch) == best_of(old self, kind, patch)
+    }
   }
 
-  claim @patch == old @patch and @moves == old @moves
+  claim @patch == old @patch and @kind == old @kind and @moves == old @moves
 
-  @best_scores[@patch] = max(score, @best_score())
+  best = max(score, @best_score())
+  match @kind {
+    :week => @best_scores[@patch] = best
+    :expedition => @best_expeditions[@patch] = best
+  }
+}
+
+spec fn best_of(log: Journal, kind: GameKind, patch: Int) -> Int? {
+  if kind == :week { log.best_scores.get(patch) } else { log.best_expeditions.get(patch) }
 }
 
 pub fn Journal.next_patch(self) -> PatchNumber { @patch % last_patch + 1 }

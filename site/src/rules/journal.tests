@@ -122,7 +122,10 @@ test "whatever stands in place of the week, the best scores are kept" (
   reading = read_save(text)
   expect reading.log.best_scores == best_scores
   if json.try_decode<Journal>(text) is none {
-    expect reading == Reading { log: Journal { best_scores }, damage: :week }
+    expect reading == Reading {
+      log: Journal { best_scores },
+      damage: Damage { kind: :week, lost_scores: :neither },
+    }
   }
 }
 
@@ -130,9 +133,11 @@ test "nothing is guessed from a save that's cut short, even after its best score
   text = each(
     `{"patch":4,"moves":["end_shift"],"best_scores":[[11,900],[4,700]]}`,
     `{"best_scores":[[11,900],[4,700]],"patch":4,"moves":["end_shift"]}`,
+    `{"patch":4,"kind":"expedition","moves":[],"best_scores":[[11,900]],"best_expeditions":[[4,70]]}`,
   )
   for size in 0..text.size {
-    expect read_save(text.first_bytes(size)) == Reading { damage: :week_and_scores }
+    expect read_save(text.first_bytes(size))
+      == Reading { damage: Damage { kind: none, lost_scores: :both } }
   }
 }
 
@@ -144,11 +149,62 @@ test "nothing is guessed from a list of best scores that's missing or unsound" {
     `{"patch":0,"best_scores":[[11,900],[11,700]]}`,
     `{"patch":4,"best_scores":[[11,900],[4,"700"]]}`,
   )
-  expect read_save(text) == Reading { damage: :week_and_scores }
+  expect read_save(text) == Reading { damage: Damage { kind: :week, lost_scores: :both } }
 }
 
 test "Undo doesn't take the crew back into winter" {
   var log = Journal { moves: [:end_shift, :return_next_summer, :photograph(0)] }
   for _ in 0..2 { log.undo() }
   expect log.moves == [:end_shift, :return_next_summer] and not log.can_undo()
+}
+
+test "a save from before expeditions is a week, with its best scores and no damage" {
+  expect read_save(`{"patch":11,"moves":["end_shift"],"best_scores":[[11,900]]}`) == Reading {
+    log: Journal { moves: [:end_shift], best_scores: Map.of([11], patch => (patch, 900)) },
+  }
+}
+
+test "a patch's best week and best expedition are kept apart" {
+  var log = Journal {}
+  log.record_score(900)
+  log = log.new_game(11, :expedition)
+  expect log.best_score() == 0
+  for score in [115, 80] { log.record_score(score) }
+  expect log.best_score() == 115 and log.new_game(11, :week).best_score() == 900
+}
+
+// In place of a sound list, a damaged save might have one of these, or none at all.
+const unsound_lists: List<Text> = [
+  "null",
+  "7",
+  "[[11,900],[4]]",
+  "[[11,900],[11,700]]",
+  `[[4,"70"]]`,
+]
+
+fn member(name: Str, sound: Str, is_sound: Bool, flaw: Int) -> Text {
+  if is_sound { return `,"` + name + `":` + sound }
+  `,"` + name + `":` + (unsound_lists.get(flaw) else return "")
+}
+
+test "each list of best scores is kept just if it's sound, whatever became of the other" {
+  (has_weeks, has_expeditions, lost) = each(
+    (true, true, LostScores.neither),
+    (false, true, LostScores.weeks),
+    (true, false, LostScores.expeditions),
+    (false, false, LostScores.both),
+  )
+  (saved_kind, kind) =
+    each(("week", some(GameKind.week)), ("expedition", some(GameKind.expedition)), ("picnic", none))
+  flaw = each(0..=unsound_lists.size)
+  reading = read_save(
+    json.fill(`{"patch":4,"moves":["fly"],"kind":?}`, saved_kind).replace("}", "")
+      + member("best_scores", "[[11,900]]", has_weeks, flaw)
+      + member("best_expeditions", "[[11,115]]", has_expeditions, flaw)
+      + "}"
+  )
+  var log = Journal {}
+  if has_weeks { log.best_scores[11] = 900 }
+  if has_expeditions { log.best_expeditions[11] = 115 }
+  expect reading == Reading { log, damage: Damage { kind, lost_scores: lost } }
 }
