@@ -4,10 +4,14 @@ import ./rules/journal
 import ./rules/museum
 import ./rules/outlook
 import ./rules/season { Season }
-import ./rules/weather
 
 pub fn for_now(week: Season) -> Text? {
-  if week.shift == weather.shift_count - 1 {
+  if not week.is_under_way() { return none }
+  if week.schedule.is_late_summer(week.shift) {
+    return "The crew has left, and a storm will end this heat. Whatever thaws loose will be lost, so shade it."
+  }
+
+  if week.schedule.ending(week.shift) != :calm {
     return "A storm comes tonight. Whatever is left lying loose will be lost."
   }
 
@@ -29,7 +33,8 @@ fn first_morning(week: Season) -> Text {
   if first_to_wash_away(week) is some(kind) {
     "A stream will take the {kind.label.lower_ascii()}. Move a blanket or a digger, and watch its flag."
   } else if week.kit.plots_of(:digger).is_empty() and is_safe_to_dig(week) {
-    "You have one warm week to save what you can. The {week.finds[0].kind.label.lower_ascii()} is nearly out, so press Dig to free the rest of it."
+    time = if week.schedule == :week { "one warm week" } else { "three short summers" }
+    "You have {time} to save what you can. The {week.finds[0].kind.label.lower_ascii()} is nearly out, so press Dig to free the rest of it."
   } else if not week.finds.any(found => found.is_recorded()) {
     "Photograph a find where it lies. That's the only way to prove what belonged together."
   } else if week.kit.plots_of(:blanket).is_empty() {

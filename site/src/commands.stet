@@ -1,4 +1,4 @@
-// What the buttons and the keys do while a week is being played.
+// What the buttons and the keys do while a shift is being played.
 import widgets/shortcuts { Command }
 import ./game
 import ./hand
@@ -46,7 +46,7 @@ const while_holding: List<Command<Order>> = [
 var listener = shortcuts.Listener()
 
 pub fn press(key: KeyEvent) {
-  if game.week.is_over() { return }
+  if not game.week.is_under_way() { return }
   available = if hand.held is none { anytime } else { while_holding + anytime }
   order = @listener.press(key, available) else return
 

@@ -1,4 +1,4 @@
-// The game in progress. Only the moves are kept, and the week is worked out from them.
+// The game in progress. Only the moves are kept, and the season is worked out from them.
 import storage
 import widgets/dialog
 import widgets/toasts
@@ -8,6 +8,7 @@ import ./rules/museum
 import ./rules/kit { Tool }
 import ./rules/outlook
 import ./rules/patch
+import ./rules/schedule { GameKind }
 import ./rules/season { Move, Season }
 import ./words
 
@@ -31,15 +32,18 @@ pub var news: List<Text> = []
 pub var before: Season? = none
 
 live patch_number = @log.patch
-live start = patch.lay_out(@patch_number)
+live kind = @log.kind
+live start = patch.lay_out(@patch_number, @kind)
+
+// This is the whole game so far, whether that's a week or an expedition.
 pub live week = journal.replay(@start, @log.moves)
 pub live in_sight = outlook.in_sight(@week)
 
 // The find that the notebook is open at, which is the first in sight until one is picked.
 pub live selected: Int? = if @picked is some(index) { index } else { @in_sight.first() }
 
-pub fn begin(number: PatchNumber) {
-  if keep(@log.new_game(number, :week)) { drop_unfinished_work() }
+pub fn begin(number: PatchNumber, kind: GameKind) {
+  if keep(@log.new_game(number, kind)) { drop_unfinished_work() }
 }
 
 // Every change to the journal comes through here. A tab that the browser has frozen doesn't hear
@@ -140,7 +144,7 @@ pub action lift(index: Int) {
 pub action end_shift() {
   skip if running
 
-  if @week.is_over() { return }
+  if not @week.is_under_way() { return }
   was = copy @week
   if not play(:end_shift) { return }
   @news = words.news(was, @week)

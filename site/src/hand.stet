@@ -1,4 +1,5 @@
 // The piece of kit that the player is moving. Nothing is played until it's put down.
+import widgets/toasts
 import ./game
 import ./rules/grid { Plot }
 import ./rules/kit { Piece }
@@ -6,6 +7,7 @@ import ./rules/outlook
 import ./rules/season { Season }
 import ./scene/camera { Point }
 import ./scene/picking
+import ./words
 
 // A press becomes a drag once it has moved this far.
 const drag_distance = 12.0
@@ -27,6 +29,11 @@ fn with_piece(week: Season, piece: Piece?, plot: Plot?) -> Season {
 }
 
 pub fn toggle(piece: Piece) {
+  if game.week.has_left(piece.tool) {
+    toasts.show(words.refusal(:diggers_gone))
+    return let_go()
+  }
+
   if @held == piece { return let_go() }
   game.skip_ahead()
   @held = piece

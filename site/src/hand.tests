@@ -1,9 +1,10 @@
 import json
 import random
 import test_tabs { BrowserTab, css, wait }
-import ./playing { end_shifts, open_after, open_game, point }
+import ./playing { end_shifts, open_after, open_expedition, open_game, point }
 import ./rules/journal { Journal }
 import ./rules/patch
+import ./rules/samples { idle_expedition }
 import ./words
 
 with test_tabs
@@ -151,4 +152,28 @@ test "a new week starts with empty hands, however it's begun" {
 
   click_slope(tab, 320.0, 216.0)
   expect tab.texts(css(".duty")).all(duty => duty == "in camp") and tab.is_visible("2. Red mitten")
+}
+
+type Summons = dig | click | drag | key | enter
+
+test "in late summer no digger can be placed by any means, and the page says why" {
+  set_time_limit(120s)
+  corner = Plot { column: 0, row: 0 }
+  tab = open_expedition(11, moves: idle_expedition(5) + [:place(:ingrid, corner)])
+  expect tab.texts(css(".duty"))[3] == "on no find"
+  end_shifts(tab, 1)
+  saved = tab.stored(:local, "journal")
+  playing.select(tab, 2)
+  match Summons.all[each(0..Summons.all.size)] {
+    :dig => tab.click("Dig")
+    :click => tab.click("Move Tomas")
+    :drag => tab.drag("Move Tomas", css("#slope"))
+    :key => for key in ["5", "up"] { tab.press(key) }
+    :enter => tab.press_in("Move Tomas", "enter")
+  }
+
+  expect tab.count(css(".toast")) == 1 and tab.is_visible("The diggers have gone home.")
+  click_slope(tab, 500.0, 500.0)
+  expect tab.texts(css(".duty")).all(duty => duty == "in camp")
+  expect tab.stored(:local, "journal") == saved
 }

@@ -31,13 +31,20 @@ pub fn open_patch(number: PatchNumber, moves: List<Move> = []) -> BrowserTab {
   tab
 }
 
+// Opens a saved expedition in which these moves have been made.
+pub fn open_expedition(number: PatchNumber, moves: List<Move> = []) -> BrowserTab {
+  tab = open_game()
+  tab.store(:local, "journal", json.encode(Journal { patch: number, kind: :expedition, moves }))
+  tab
+}
+
 pub fn saved_journal(tab: BrowserTab) -> Journal {
   json.decode<Journal>(tab.stored(:local, "journal") else panic("nothing was saved"))
 }
 
 pub fn saved_week(tab: BrowserTab) -> Season {
   log = saved_journal(tab)
-  journal.replay(patch.lay_out(log.patch), log.moves)
+  journal.replay(patch.lay_out(log.patch, log.kind), log.moves)
 }
 
 pub fn end_shifts(tab: BrowserTab, count: Int) {

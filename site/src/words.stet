@@ -76,6 +76,9 @@ pub fn damage_report(damage: Damage) -> Text {
   }
 }
 
+// `year` counts from 0.
+pub fn ordinal(year: Int) -> Str { ["First", "Second", "Third"][year] }
+
 pub fn duty(week: Season, piece: Piece) -> Text {
   if not week.kit.plots.has(piece) { return "in camp" }
   if outlook.tended_by(week, piece) is some(index) { return "on find {index + 1}" }

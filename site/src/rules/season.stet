@@ -95,6 +95,11 @@ pub fn Season.is_over(self) -> Bool { @shift == @schedule.shift_count() }
 
 pub fn Season.is_under_way(self) -> Bool { not @is_over() and not @is_winter }
 
+// The shift that's being played, or else the one that has just brought on winter or the end.
+pub fn Season.latest_shift(self) -> Int {
+  if @is_under_way() { @shift } else { @shift - 1 }
+}
+
 // The diggers go home before late summer.
 pub fn Season.has_left(self, tool: Tool) -> Bool {
   tool == :digger and @schedule.is_late_summer(@shift)

@@ -4,7 +4,6 @@ import ../rules/grid { Layer }
 import ../rules/kit { Piece }
 import ../rules/season { Season }
 import ../rules/thaw { Thaw }
-import ../rules/weather
 import ./camera { ease, mix }
 import ./finds
 import ./flags
@@ -38,10 +37,11 @@ fn new_sheet() -> Pen? { document.create_element("canvas").get_context("2d") }
 pub fn Scene.draw(edit self, frame: Frame) {
   @fit()
   @refresh_terrain(frame)
-  shift = min(frame.before.shift, weather.shift_count - 1)
+  (schedule, shift) = (frame.before.schedule, frame.before.latest_shift())
+  today = schedule.weather(shift)
   ice = ice_in(frame)
 
-  sky.draw_sky(@pen, shift, frame.seconds)
+  sky.draw_sky(@pen, today, schedule.since_monday(shift) % 2 == 0, frame.seconds)
   @pen.draw_image(@terrain.canvas, 0, 0, camera.width, camera.height)
   if frame.melt is some(melt) { water.draw_streams(@pen, melt, ice, frame.seconds) }
   water.draw_ripples(@pen, frame.seconds)
@@ -50,8 +50,8 @@ pub fn Scene.draw(edit self, frame: Frame) {
   }
 
   draw_kit(@pen, frame, ice)
-  if weather.week[shift].sky == :rain { sky.draw_rain(@pen, frame.seconds) }
-  if frame.after.is_over() { sky.draw_snowstorm(@pen, frame.progress, frame.seconds) }
+  if today.sky == :rain { sky.draw_rain(@pen, frame.seconds) }
+  if not frame.after.is_under_way() { sky.draw_snowstorm(@pen, frame.progress, frame.seconds) }
   if frame.progress == 1.0 {
     flags.draw_flags(@pen, frame.after, frame.forecast, frame.selected)
   }

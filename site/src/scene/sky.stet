@@ -10,13 +10,12 @@ table colors(sky: Sky) -> (Str, Str) {
   :rain  => ("#4b5a6c", "#a3aeb8")
 }
 
-pub fn draw_sky(pen: Pen, shift: Int, seconds: F64) {
-  today = weather.week[shift]
+pub fn draw_sky(pen: Pen, today: Weather, is_morning: Bool, seconds: F64) {
   (zenith, horizon) = colors(today.sky)
   fade_down(pen, 0.0, 110.0, zenith, horizon)
   pen.fill_rect(0, 0, camera.width, 160)
   if today.sky != :rain {
-    draw_sun(pen, if shift % 2 == 0 { 350.0 } else { 655.0 }, today)
+    draw_sun(pen, if is_morning { 350.0 } else { 655.0 }, today)
   }
 
   for i in 0..(if today.sky == :sun { 2 } else { 9 }) {
@@ -52,7 +51,7 @@ pub fn draw_rain(pen: Pen, seconds: F64) {
   pen.stroke()
 }
 
-// The first snow of the winter closes in as the last shift ends.
+// The first snow of the winter closes in as the year's last shift ends.
 pub fn draw_snowstorm(pen: Pen, progress: F64, seconds: F64) {
   pen.fill_style = "rgb(214 226 238 / {progress * progress * 0.85})"
   pen.fill_rect(0, 0, camera.width, camera.height)

@@ -1,6 +1,12 @@
-.calendar { display: flex; gap: 6px; margin: 0; padding: 0; list-style: none; flex: 0 1 30rem; min-width: 0 }
+.forecast { display: flex; gap: 12px; flex: 0 1 30rem; min-width: 0 }
+.summer { display: grid; align-content: start; white-space: nowrap; line-height: 1.25 }
+.summer b { font: 500 1.15rem/1.25 var(--font-heading) }
+.summer small { font-size: .8rem; color: var(--muted-foreground) }
+
+.calendar { display: flex; gap: 6px; margin: 0; padding: 0; list-style: none; flex: 1; min-width: 0 }
 li { display: grid; grid-template-columns: 1fr 1fr; gap: 1px; flex: 1; margin: 0 }
-.day { grid-column: span 2; text-align: center; font-size: .7rem; color: var(--muted-foreground) }
+.late { grid-template-columns: 1fr; flex: .6 }
+.day { grid-column: 1 / -1; text-align: center; font-size: .7rem; color: var(--muted-foreground) }
 .today .day { color: var(--gold); font-weight: 700 }
 
 .shift {

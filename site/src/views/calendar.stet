@@ -1,29 +1,48 @@
-// The week's weather, with a bar for the warmth of each shift.
+// The weather of the week or of one summer, with a bar for the warmth of each shift.
 import icons { Icon }
 import ../game
+import ../rules/schedule { summer_count }
 import ../rules/weather
+import ../words
 
-pub view Calendar() {
-  <ol class="calendar" aria-label="The week's weather">
-    for day, name in weather.days key day {
-      <li class.today={game.week.shift / 2 == day}>
-        <Shift shift={day * 2}/>
-        <Shift shift={day * 2 + 1}/>
-        <span class="day" aria-hidden="true">{name.first_bytes(3)}</span>
-      </li>
+live schedule = game.week.schedule
+
+pub view Calendar(year: Int) {
+  live summer = @schedule.summer(year)
+
+  <div class="forecast">
+    if @summer is some(summer) {
+      <p class="summer">
+        <b>"{words.ordinal(year)} summer"</b>
+        <small>"{summer.label} · {year + 1} of {summer_count}"</small>
+      </p>
     }
-  </ol>
+    <ol
+      class="calendar"
+      aria-label={if @summer is none { "The week's weather" } else { "The summer's weather" }}
+    >
+      for day, shifts in @schedule.shifts_of(year).chunks(2) key day {
+        is_late = @schedule.is_late_summer(shifts[0])
+        <li class.today={shifts.has(game.week.shift)} class.late={is_late}>
+          for shift in shifts { <Shift shift={shift}/> }
+          <span class="day" aria-hidden="true">
+            if is_late { "Late" } else { {weather.days[day].first_bytes(3)} }
+          </span>
+        </li>
+      }
+    </ol>
+  </div>
 }
 
 view Shift(shift: Int) {
-  live due = weather.week[shift]
+  live due = @schedule.weather(shift)
 
   <div
     class="shift sky-{@due.sky.name}"
     class.past={shift < game.week.shift}
     class.now={shift == game.week.shift}
     role="img"
-    aria-label="{weather.shift_name(shift)}: {@due.sky.label}, {@due.degrees} degrees"
+    aria-label="{@schedule.shift_name(shift)}: {@due.sky.label}, {@due.degrees} degrees"
   >
     match @due.sky {
       :sun => <Icon name={icons.sun}/>

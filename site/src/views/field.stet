@@ -1,11 +1,10 @@
-// The screen on which the week is played.
+// The screen on which the shifts are played.
 import icons { Icon }
 import ../advice
 import ../commands
 import ../game
 import ../hand
 import ../rules/museum
-import ../rules/weather
 import ./calendar { Calendar }
 import ./guide { Guide }
 import ./notebook { Notebook }
@@ -13,7 +12,8 @@ import ./slope { Slope }
 import ./tray { Tray }
 import ../words
 
-live shift = min(game.week.shift, weather.shift_count - 1)
+live schedule = game.week.schedule
+live shift = game.week.latest_shift()
 
 pub view Field() {
   var shows_guide = false
@@ -24,7 +24,7 @@ pub view Field() {
       <button class="help ghost" on.click={@shows_guide = true}>
         <Icon name={icons.book_open}/>"How to play"
       </button>
-      <Calendar/>
+      <Calendar year={@schedule.year(@shift)}/>
     </header>
     <div class="stage">
       <Slope/>
@@ -44,7 +44,11 @@ pub view Field() {
           class.waiting={game.end_shift.running}
           on.click={commands.run(:end_shift)}
         >
-          if @shift == weather.shift_count - 1 { "End the week" } else { "End the shift" }
+          if @schedule.ending(@shift) == :last {
+            "End the {game.log.kind.name}"
+          } else {
+            "End the shift"
+          }
         </button>
       </footer>
     </aside>
@@ -76,9 +80,11 @@ view Notice() {
 
 view ShiftHeading() {
   <div class="heading">
-    <h2>{weather.shift_name(@shift)}</h2>
+    <h2>{@schedule.shift_name(@shift)}</h2>
     <span class="pips" aria-hidden="true">
-      for hour in 0..weather.week[@shift].hours { <i class.spent={hour >= game.week.hours}></i> }
+      for hour in 0..@schedule.weather(@shift).hours {
+        <i class.spent={hour >= game.week.hours}></i>
+      }
     </span>
     <p class="tally">
       "{museum.saved(game.week.finds).size} saved · {museum.lost(game.week.finds).size} lost"

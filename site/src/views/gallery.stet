@@ -41,8 +41,8 @@ pub view Gallery() {
         <small class="best">"Your best here: {game.log.best_score()}"</small>
       </p>
       <div class="row">
-        <button on.click={game.begin(game.log.patch)}>"Try this patch again"</button>
-        <button class="primary" on.click={game.begin(game.log.next_patch())}>
+        <button on.click={game.begin(game.log.patch, game.log.kind)}>"Try this patch again"</button>
+        <button class="primary" on.click={game.begin(game.log.next_patch(), game.log.kind)}>
           "Go to a new patch"
         </button>
       </div>

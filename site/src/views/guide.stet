@@ -5,6 +5,7 @@ import ../commands
 import ../game
 import ../rules/journal { PatchNumber }
 import ../rules/museum
+import ../rules/schedule { GameKind }
 import ../rules/thaw
 
 pub view Guide(on.close) {
@@ -29,7 +30,7 @@ pub view Guide(on.close) {
 view Rules() {
   <div class="rules">
     <p>
-      "Five people each lost three things on this mountain. You have fourteen shifts to bring them down."
+      "Five people each lost three things on this mountain. A week gives you fourteen shifts to bring them down."
     </p>
     <p>
       <b>"Sun and water "</b>
@@ -51,28 +52,38 @@ view Rules() {
       <b>"The museum "</b>
       "scores each find by its worst part. It adds {museum.points_per_link} for each pair of one person's things that you photographed in their original places, and saved."
     </p>
+    <p>
+      <b>"An expedition "</b>
+      "is three summers on one patch, each of six shifts. After the first two the diggers go home, and only your blankets face a hot late summer. A storm ends each Wednesday afternoon and each late summer, and takes whatever lies loose. What you keep frozen waits for next summer, until the third one ends."
+    </p>
   </div>
 }
 
 view PatchChooser(on.begin) {
   var number: PatchNumber? = game.log.patch
 
-  action begin() {
+  action begin(kind: GameKind) {
     skip if running
 
     chosen = @number else return
     if not game.log.moves.is_empty() {
-      is_sure =
-        await dialog.confirm("Give up this week?", accept: "Give it up", is_destructive: true)
+      is_sure = await dialog.confirm(
+        "Give up this {game.log.kind.name}?",
+        accept: "Give it up",
+        is_destructive: true,
+      )
       if not is_sure { return }
     }
 
-    game.begin(chosen)
+    game.begin(chosen, kind)
     await on.begin()
   }
 
-  <form on.submit={begin()}>
+  <form on.submit={begin(:week)}>
     <label>"Snow patch, from 1 to 9999"<input inputmode="numeric" value={edit @number}/></label>
     <button disabled={@number is none}>"Start a new week"</button>
+    <button type="button" disabled={@number is none} on.click={begin(:expedition)}>
+      "Start an expedition"
+    </button>
   </form>
 }

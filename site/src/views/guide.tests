@@ -52,3 +52,24 @@ test "the game's keys do nothing while the guide is open" {
   tab.press("escape")
   expect tab.is_visible("Monday morning")
 }
+
+test "an expedition starts on the chosen patch, and either kind of game asks before it's given up" {
+  set_time_limit(120s)
+  tab = open_game()
+  for button in ["Dig", "How to play"] { tab.click(button) }
+  expect tab.has_text(css(".rules"), "An expedition is three summers on one patch")
+  tab.type(css("input"), "0")
+  expect tab.is_disabled("Start an expedition")
+  tab.type(css("input"), "4")
+  tab.click("Start an expedition")
+  expect tab.is_visible("Give up this week?")
+  tab.click("Cancel")
+  expect tab.count(css(".summer")) == 0
+  for button in ["Start an expedition", "Give it up"] { tab.click(button) }
+  expect tab.is_visible("First summer") and tab.is_visible("Gray · 1 of 3")
+  expect tab.is_visible("1. Red mitten") and tab.is_visible("2 hours to photograph or lift")
+  for button in ["Photograph", "How to play", "Start a new week"] { tab.click(button) }
+  expect tab.is_visible("Give up this expedition?")
+  tab.click("Give it up")
+  expect tab.count(css(".summer")) == 0 and tab.is_visible("3 hours to photograph or lift")
+}

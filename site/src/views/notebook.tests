@@ -1,6 +1,7 @@
 import test_tabs { css }
-import ../playing { end_shifts, open_patch, saved_week, select, shade }
+import ../playing { end_shifts, open_expedition, open_patch, saved_week, select, shade }
 import ../rules/grid { Plot }
+import ../rules/samples { idle_expedition }
 
 with test_tabs
 
@@ -58,4 +59,16 @@ test "a blanket that has to stop a neighbor's digging still goes, and the page s
   shade(tab, 11)
   expect tab.is_visible("That stops digging on find 12.")
   expect tab.texts(css(".duty"))[0] == "on find 11"
+}
+
+test "the flags and the advice warn of Wednesday's storm, and then of late summer's" {
+  tab = open_expedition(11, moves: idle_expedition(5))
+  expect tab.is_visible("Wednesday afternoon")
+    and tab.has_text(css(".advice"), "A storm comes tonight.")
+  expect tab.has_text(css(".find", showing: "Left sandal"), "Will blow away")
+  end_shifts(tab, 1)
+  expect tab.has_text(css(".news"), "The left sandal was left loose in the storm.")
+  expect tab.is_visible("Late summer")
+    and tab.has_text(css(".advice"), "a storm will end this heat")
+  expect tab.has_text(css(".find", showing: "Red mitten"), "Will blow away")
 }

@@ -8,7 +8,7 @@ import ../scene/picking
 import ../scene/scene { Frame, Scene }
 
 live shown = game.before else hand.planned
-live melt: Thaw? = if @shown.is_over() { none } else { @shown.coming_thaw() }
+live melt: Thaw? = if @shown.is_under_way() { @shown.coming_thaw() } else { none }
 
 fn animate(canvas: HTMLCanvasElement) {
   var picture = Scene.on(canvas) else return

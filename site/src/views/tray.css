@@ -9,3 +9,4 @@ b { display: flex; align-items: center; gap: 4px; font-size: .85rem }
 .duty { min-height: 2em; align-content: center; line-height: 1; text-align: center; text-wrap: balance; font-size: .72rem; color: var(--muted-foreground) }
 .piece-ingrid { color: #ff9b84 }
 .piece-tomas { color: #62d4bd }
+.away b { opacity: .4 }
