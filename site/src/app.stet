@@ -5,10 +5,17 @@ import ./commands
 import ./game
 import ./views/field { Field }
 import ./views/gallery { Gallery }
+import ./views/winter { Winter }
 
 view Page() {
   <div class="game dark" on.keydown={commands.press(event)}>
-    if game.week.is_over() and game.before is none { <Gallery/> } else { <Field/> }
+    if game.week.is_under_way() or game.before is not none {
+      <Field/>
+    } else if game.week.is_winter {
+      <Winter/>
+    } else {
+      <Gallery/>
+    }
     <dialog.ConfirmDialog/>
     <toasts.ToastList/>
   </div>

@@ -73,7 +73,7 @@ fn catch_up() -> ignorable Bool {
   true
 }
 
-// Nothing that was under way in one week carries over to another.
+// Nothing that was under way in one game or summer carries over to another.
 fn drop_unfinished_work() {
   end_shift.stop()
   lift.stop()
@@ -108,6 +108,10 @@ pub fn play(move: Move) -> ignorable Bool {
   changed.moves.push(move)
   if trial.is_over() { changed.record_score(museum.score(trial.finds)) }
   keep(changed)
+}
+
+pub fn return_next_summer() {
+  if play(:return_next_summer) { drop_unfinished_work() }
 }
 
 pub fn undo() {

@@ -3,6 +3,7 @@ import ./rules/catalog { Owner }
 import ./rules/find { Find, Loss }
 import ./rules/journal { Damage }
 import ./rules/kit { Piece, Tool }
+import ./rules/museum
 import ./rules/outlook { Threat, stage }
 import ./rules/season { Move, Refusal, Season }
 
@@ -24,6 +25,11 @@ pub fn state(week: Season, found: Find) -> Text {
 pub fn record(found: Find) -> Str {
   if found.is_recorded() { return "photographed in place" }
   if found.has_moved() { "washed out of place" } else { "not photographed" }
+}
+
+// What a saved find has earned.
+pub fn caption(found: Find) -> Text {
+  "{found.kind.label} · {found.condition()}% · +{museum.points_for(found)}"
 }
 
 // A guess at the owner helps the player to choose what to photograph. It proves nothing.

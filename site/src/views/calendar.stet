@@ -23,7 +23,7 @@ pub view Calendar(year: Int) {
     >
       for day, shifts in @schedule.shifts_of(year).chunks(2) key day {
         is_late = @schedule.is_late_summer(shifts[0])
-        <li class.today={shifts.has(game.week.shift)} class.late={is_late}>
+        <li class.today={not game.week.is_winter and shifts.has(game.week.shift)} class.late={is_late}>
           for shift in shifts { <Shift shift={shift}/> }
           <span class="day" aria-hidden="true">
             if is_late { "Late" } else { {weather.days[day].first_bytes(3)} }
@@ -40,7 +40,7 @@ view Shift(shift: Int) {
   <div
     class="shift sky-{@due.sky.name}"
     class.past={shift < game.week.shift}
-    class.now={shift == game.week.shift}
+    class.now={not game.week.is_winter and shift == game.week.shift}
     role="img"
     aria-label="{@schedule.shift_name(shift)}: {@due.sky.label}, {@due.degrees} degrees"
   >

@@ -100,9 +100,7 @@ view Exhibits(finds: List<Find>, is_grouped: Bool) {
     for found in finds key found.kind {
       <li>
         <Portrait found={found}/>
-        <span class="caption">
-          "{found.kind.label} · {found.condition()}% · +{museum.points_for(found)}"
-        </span>
+        <span class="caption">{words.caption(found)}</span>
         if not is_grouped {
           <small>
             if found.is_recorded() { "photographed, but alone" } else { {words.record(found)} }

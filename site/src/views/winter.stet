@@ -1,0 +1,67 @@
+// The page between two summers of an expedition. It names only what's been saved or lost.
+import icons { Icon }
+import ../game
+import ../rules/find { Find }
+import ../rules/museum
+import ../words
+import ./calendar { Calendar }
+import ./guide { Guide }
+import ./portrait { Portrait }
+
+pub view Winter() {
+  var shows_guide = false
+  live finds = game.week.finds
+  live next_year = game.week.schedule.year(game.week.shift)
+  live year = game.week.schedule.year(game.week.latest_shift())
+
+  <main class="winter">
+    <header>
+      <hgroup>
+        <p class="eyebrow">"What the Ice Lets Go · Snow patch {game.log.patch}"</p>
+        <h1 tabindex="-1" autofocus>"{words.ordinal(@year)} winter"</h1>
+      </hgroup>
+      <button class="ghost" on.click={@shows_guide = true}>
+        <Icon name={icons.book_open}/>"How to play"
+      </button>
+    </header>
+    <aside>
+      <div>
+        <p class="total"><b class="score">"{museum.score(@finds)}"</b>" points so far"</p>
+        <p class="tally">
+          "{museum.saved(@finds).size} saved · {museum.lost(@finds).size} lost · {@finds.count(found => found.fate is none)} still in the ice"
+        </p>
+      </div>
+      <section class="next" aria-label="Next summer">
+        <h2>"Next summer"</h2>
+        <Calendar year={@next_year}/>
+        <button class="primary" on.click={game.return_next_summer()}>"Return next summer"</button>
+      </section>
+      <Settled
+        heading="Saved so far"
+        finds={museum.saved(@finds)}
+        if_none="Nothing has been lifted yet."
+      />
+      <Settled heading="Lost so far" finds={museum.lost(@finds)} if_none="Nothing has been lost."/>
+    </aside>
+    if @shows_guide { <Guide on.close={@shows_guide = false}/> }
+  </main>
+}
+
+view Settled(heading: Str, finds: List<Find>, if_none: Str) {
+  <section aria-label={heading}>
+    <h2>{heading}</h2>
+    if finds.is_empty() { <p class="muted">{if_none}</p> }
+    <ul>
+      for found in finds key found.kind {
+        <li>
+          <span class="picture" class.gone={found.fate != :saved}><Portrait found={found}/></span>
+          if found.fate is some(:lost(loss)) {
+            "The {found.kind.label.lower_ascii()} {words.how_lost(loss)}."
+          } else {
+            {words.caption(found)}
+          }
+        </li>
+      }
+    </ul>
+  </section>
+}
