@@ -9,10 +9,22 @@ import ./relief { Relief }
 const sheet_depth = 7.0
 const sheet_count = 21
 
+// These outlines are the same in summer and in winter.
+pub const far_peaks = "M0 84 L58 52 96 66 168 24 226 68 268 54 340 88 430 62 500 80 590 52 660 82 742 44 790 60 868 18 930 62 1000 46 V160 H0Z"
+
+pub const peak_shadows =
+  "M168 24 L226 68 268 54 340 88 300 130 190 130 176 70Z M868 18 L930 62 1000 46 V150 H900 L876 70Z"
+
+pub const foothills =
+  "M0 118 L70 92 150 106 250 86 380 104 640 100 800 88 890 104 950 90 1000 104 V170 H0Z"
+
+pub const hillside = "M0 150 Q90 112 210 112 T470 100 T760 108 T1000 140 V740 H0Z"
+pub const riverbank = "M0 708 Q120 694 250 704 T500 706 T760 702 T1000 706"
+
 pub fn draw_mountainside(pen: Pen) {
   draw_peaks(pen)
   fade_down(pen, 100.0, 700.0, "#7d7a78", "#57524b")
-  pen.fill(Path2D("M0 150 Q90 112 210 112 T470 100 T760 108 T1000 140 V740 H0Z"))
+  pen.fill(Path2D(hillside))
 
   var rng = random.new(7)
   for _ in 0..70 { draw_moss(pen, edit rng) }
@@ -27,11 +39,7 @@ pub fn draw_mountainside(pen: Pen) {
 
 fn draw_peaks(pen: Pen) {
   fade_down(pen, 20.0, 130.0, "#7f96b5", "#bfd0de")
-  pen.fill(
-    Path2D(
-      "M0 84 L58 52 96 66 168 24 226 68 268 54 340 88 430 62 500 80 590 52 660 82 742 44 790 60 868 18 930 62 1000 46 V160 H0Z"
-    )
-  )
+  pen.fill(Path2D(far_peaks))
   fill(
     pen,
     "#f2f6fa",
@@ -42,16 +50,8 @@ fn draw_peaks(pen: Pen) {
     "#f2f6fa",
     "M742 44 L768 53 748 54 738 61 716 56Z M590 52 L614 62 594 61 584 68 562 61Z",
   )
-  fill(
-    pen,
-    "#3d527322",
-    "M168 24 L226 68 268 54 340 88 300 130 190 130 176 70Z M868 18 L930 62 1000 46 V150 H900 L876 70Z",
-  )
-  fill(
-    pen,
-    "#6f8195",
-    "M0 118 L70 92 150 106 250 86 380 104 640 100 800 88 890 104 950 90 1000 104 V170 H0Z",
-  )
+  fill(pen, "#3d527322", peak_shadows)
+  fill(pen, "#6f8195", foothills)
 }
 
 fn draw_moss(pen: Pen, edit rng: Rng) {
@@ -77,11 +77,10 @@ fn draw_stone(pen: Pen, y: F64, edit rng: Rng) {
 }
 
 fn draw_river(pen: Pen) {
-  bank = "M0 708 Q120 694 250 704 T500 706 T760 702 T1000 706"
-  line(pen, "#3b3834", 10.0, bank)
+  line(pen, "#3b3834", 10.0, riverbank)
   fade_down(pen, 700.0, 740.0, "#58b4c9", "#23708f")
-  pen.fill(Path2D("{bank} V740 H0Z"))
-  line(pen, "#d9f3f7aa", 1.5, bank)
+  pen.fill(Path2D("{riverbank} V740 H0Z"))
+  line(pen, "#d9f3f7aa", 1.5, riverbank)
 }
 
 fn draw_tent(pen: Pen, sunny: Str, shady: Str) {

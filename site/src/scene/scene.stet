@@ -32,7 +32,7 @@ pub fn Scene.on(canvas: HTMLCanvasElement) -> Scene? {
   Scene { pen: try canvas.get_context("2d"), land: try new_sheet(), terrain: try new_sheet() }
 }
 
-fn new_sheet() -> Pen? { document.create_element("canvas").get_context("2d") }
+pub fn new_sheet() -> Pen? { document.create_element("canvas").get_context("2d") }
 
 pub fn Scene.draw(edit self, frame: Frame) {
   @fit()

@@ -23,7 +23,10 @@ pub view Calendar(year: Int) {
     >
       for day, shifts in @schedule.shifts_of(year).chunks(2) key day {
         is_late = @schedule.is_late_summer(shifts[0])
-        <li class.today={not game.week.is_winter and shifts.has(game.week.shift)} class.late={is_late}>
+        <li
+          class.today={not game.week.is_winter and shifts.has(game.week.shift)}
+          class.late={is_late}
+        >
           for shift in shifts { <Shift shift={shift}/> }
           <span class="day" aria-hidden="true">
             if is_late { "Late" } else { {weather.days[day].first_bytes(3)} }

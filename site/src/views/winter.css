@@ -15,6 +15,8 @@ header { grid-column: 1 / -1; display: flex; align-items: center; justify-conten
 h1 { font-size: 1.9rem; font-weight: 500; outline: none }
 h2 { margin-bottom: 4px; font: 600 1.12rem var(--font-heading); color: var(--frost) }
 
+canvas { display: block; width: 100%; aspect-ratio: 1000 / 740; border-radius: 12px }
+
 aside { display: grid; grid-template-columns: minmax(0, 1fr); gap: 16px }
 .total { color: var(--muted-foreground) }
 .score { font: 500 2.6rem/1 var(--font-heading); color: var(--frost) }

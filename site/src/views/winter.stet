@@ -1,12 +1,43 @@
 // The page between two summers of an expedition. It names only what's been saved or lost.
+import browser
 import icons { Icon }
 import ../game
 import ../rules/find { Find }
 import ../rules/museum
+import ../rules/season { Season }
+import ../scene/camera
+import ../scene/scene
+import ../scene/snow
 import ../words
 import ./calendar { Calendar }
 import ./guide { Guide }
 import ./portrait { Portrait }
+
+const sharpness = 1.6
+
+// The slope is slow to draw, so it's kept on a sheet of its own, and only the snow moves.
+fn animate(canvas: HTMLCanvasElement) {
+  pen = canvas.get_context("2d") else return
+  slope = scene.new_sheet() else return
+  for sheet in [pen, slope] {
+    sheet.canvas.width = (camera.width * sharpness).to_int_clamped()
+    sheet.canvas.height = (camera.height * sharpness).to_int_clamped()
+    sheet.scale(sharpness, sharpness)
+  }
+
+  calm = window.match_media("(prefers-reduced-motion: reduce)")
+  var drawn: Season? = none
+  loop {
+    now = await Window.next_frame()
+    if drawn != game.week {
+      snow.draw_winter(slope, game.week)
+      drawn = game.week
+    }
+
+    pen.draw_image(slope.canvas, 0, 0, camera.width, camera.height)
+    snow.draw_snowfall(pen, if calm.matches { 0.0 } else { now / 1000.0 })
+  }
+}
 
 pub view Winter() {
   var shows_guide = false
@@ -24,6 +55,12 @@ pub view Winter() {
         <Icon name={icons.book_open}/>"How to play"
       </button>
     </header>
+    <canvas
+      id="winter-slope"
+      role="img"
+      aria-label="The snow patch on a winter's night"
+      on.mount={await animate(element)}
+    ></canvas>
     <aside>
       <div>
         <p class="total"><b class="score">"{museum.score(@finds)}"</b>" points so far"</p>

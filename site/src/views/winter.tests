@@ -1,4 +1,4 @@
-import test_tabs { BrowserTab, css, wait }
+import test_tabs { BrowserTab, TestColor, css, wait }
 import ../playing { end_shifts, open_expedition, open_game, saved_week, select, shade }
 import ../rules/catalog { Kind }
 import ../rules/grid { Plot }
@@ -111,4 +111,18 @@ test "an expedition can be given up in winter, and sets no best score" {
   for button in ["How to play", "Start an expedition", "Give it up"] { tab.click(button) }
   expect tab.is_visible("First summer") and tab.count(css("dialog")) == 0
   expect playing.saved_journal(tab).best_expeditions.size == 0
+}
+
+fn winter_color(tab: BrowserTab, x: F64, y: F64) -> TestColor {
+  wait(1s)
+  scale = tab.bounding_box(css("#winter-slope")).width / 1000.0
+  tab.color_at(css("#winter-slope"), x * scale, y * scale)
+}
+
+test "in winter the sky is dark, and snow lies where the ground was bare" {
+  set_time_limit(120s)
+  tab = open_expedition(11, moves: idle_expedition(6))
+  expect playing.color(tab, 20.0, 8.0).b > 200 and playing.color(tab, 30.0, 640.0).b < 130
+  end_shifts(tab, 1)
+  expect winter_color(tab, 20.0, 8.0).b < 130 and winter_color(tab, 30.0, 640.0).b > 200
 }
