@@ -5,7 +5,9 @@
 // - the arrow and the staff show as dark shapes, 6 and 13 cm down
 import json
 import test_tabs { BrowserTab, TestColor, css, open_tab, wait }
+import ./rules/grid { Plot }
 import ./rules/journal { Journal, PatchNumber }
+import ./rules/kit { Piece }
 import ./rules/patch
 import ./rules/season { Move, Season }
 
@@ -88,6 +90,20 @@ pub fn rescue(tab: BrowserTab, number: Int, photographs: Bool = true) {
   if photographs { tab.click("Photograph") }
   tab.click("Lift")
   if tab.is_visible("Lift it anyway") { tab.click("Lift it anyway") }
+}
+
+// Carries a piece from camp by the keys. The first arrow brings it to column 7, row 5.
+pub fn carry(tab: BrowserTab, piece: Piece, plot: Plot) {
+  for key in ["{Int(piece) + 1}", "up"] { tab.press(key) }
+  for _ in 0..(plot.column - 7).abs() {
+    tab.press(if plot.column < 7 { "left" } else { "right" })
+  }
+
+  for _ in 0..(plot.row - 5).abs() {
+    tab.press(if plot.row < 5 { "up" } else { "down" })
+  }
+
+  tab.press("enter")
 }
 
 pub fn finish_week(tab: BrowserTab) {

@@ -16,14 +16,16 @@ pub type Loss = rotted | swept_away | left_out
 pub type Fate = buried | saved | lost(Loss)
 
 // `origin` is where it was dropped centuries ago, and `photo` is where it lay when photographed.
-// It has no `fate` while it's still on the slope.
+// It has no `fate` while it's still on the slope. `lifted_in` is the summer, counting from 0.
 pub type Find {
   pub readonly kind: Kind,
   pub readonly parts: List<Part>,
   pub readonly origin: List<Cell>,
   pub readonly photo: List<Cell>? = none,
   pub readonly fate: Fate? = none,
+  pub readonly lifted_in: Int? = none,
 }
+  claim (@lifted_in is not none) == (@fate == :saved)
   // With no parts it would count as free, however deep the ice.
   claim @parts.size > 0
   claim every method { follows(old self, self) }
@@ -67,13 +69,14 @@ pub fn Find.photograph(edit self) {
   if @fate is none { @photo = @place() }
 }
 
-pub fn Find.lift(edit self, ice: Layer) {
+pub fn Find.lift(edit self, ice: Layer, year: Int) {
   // Every caller has to prove that no ice lies over any part of it.
   proved require every part in @parts { ice.at(part.cell) <= part.level }
   proved require @fate is none
-  claim self == Find { ..old self, fate: :saved }
+  claim self == Find { ..old self, fate: :saved, lifted_in: year }
 
   @fate = :saved
+  @lifted_in = year
 }
 
 // `harm` is how harsh the shift was in each square.

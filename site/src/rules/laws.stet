@@ -45,6 +45,10 @@ pub spec fn length(schedule: Schedule) -> Int {
   if schedule == :week { 14 } else { 20 }
 }
 
+pub spec fn year(schedule: Schedule, shift: Int) -> Int {
+  if schedule == :week or shift <= 6 { 0 } else if shift <= 13 { 1 } else { 2 }
+}
+
 pub spec fn is_late_summer(schedule: Schedule, shift: Int) -> Bool {
   schedule != :week and shift is 6 | 13
 }

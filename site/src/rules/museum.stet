@@ -1,4 +1,4 @@
-// How the finds are arranged and scored once the week is over.
+// How the finds are arranged and scored once the game is over.
 import ./catalog { Owner }
 import ./find { Find }
 
@@ -49,7 +49,7 @@ pub fn groups(finds: [Find]) -> List<Group> {
     result.count(group => group.owner == owner) == Int(documented(owner, finds).size >= 2)
   }
 
-  // A group has all of the week's finds that belong in it, and nothing else.
+  // A group has all of the game's finds that belong in it, and nothing else.
   claim every group in result { group.finds == documented(group.owner, finds) }
 
   Owner.all

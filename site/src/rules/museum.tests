@@ -12,7 +12,7 @@ fn lifted(kind: Kind, handling: Handling, harm: Int = 0) -> Find {
   if handling == :washed_then_photo { found.wash_down(0, bare) }
   if handling != :no_photo { found.photograph() }
   if handling == :photo_then_washed { found.wash_down(0, bare) }
-  if found.fate is none and found.is_free(bare) { found.lift(bare) }
+  if found.fate is none and found.is_free(bare) { found.lift(bare, 0) }
   found
 }
 

@@ -182,6 +182,9 @@ pub fn Season.play(edit self, move: Move) {
     }
   }
 
+  // It's marked with the summer in which it was lifted.
+  claim if succeeds and move is :lift(i) { @finds[i].lifted_in == laws.year(@schedule, @shift) }
+
   // A free object can always be lifted while there's an hour to do it in.
   claim every i, was in old @finds {
     if move == :lift(i) and was.fate is none and old @hours > 0 {
@@ -273,7 +276,7 @@ fn Season.photograph(edit self, index: Int) {
 
 fn Season.lift(edit self, index: Int) {
   if @lift_refusal(index) is some(refusal) { fail refusal }
-  @finds[index].lift(@ice)
+  @finds[index].lift(@ice, @schedule.year(@shift))
   @hours -= 1
 }
 

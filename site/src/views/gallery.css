@@ -49,7 +49,8 @@ li { margin: 0 }
 
 .exhibits { --part: 66px; flex: 1; display: flex; flex-wrap: wrap; align-items: center; justify-content: center; gap: 6px 22px }
 .exhibits li { display: grid; justify-items: center }
-.caption { padding: 1px 8px; border-radius: 2px; background: #faf5e8; box-shadow: 0 1px 2px #0005; font-size: .78rem }
+.caption, .lifted { padding: 1px 8px; border-radius: 2px; background: #faf5e8; box-shadow: 0 1px 2px #0005; font-size: .78rem }
+.lifted { font-style: italic }
 .exhibits small { color: #1f2f31; font-style: italic }
 .exhibits :global(canvas) { filter: drop-shadow(0 5px 3px #0007) }
 

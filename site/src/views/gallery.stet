@@ -22,6 +22,8 @@ table story(owner: Owner) -> Str {
   :hauler    => "It broke a day's walk from the nearest roof. Its owner shouldered the load and went on."
 }
 
+live is_expedition = game.log.kind == :expedition
+
 pub view Gallery() {
   live finds = game.week.finds
   live score = museum.score(@finds)
@@ -38,10 +40,19 @@ pub view Gallery() {
       <p class="total">
         <b class="score">"{@score}"</b>
         " points"
-        <small class="best">"Your best here: {game.log.best_score()}"</small>
+        <small class="best">
+          "Your best{if @is_expedition { " expedition" } else { "" }} here: {game.log.best_score()}"
+        </small>
       </p>
       <div class="row">
         <button on.click={game.begin(game.log.patch, game.log.kind)}>"Try this patch again"</button>
+        if @is_expedition {
+          <button on.click={game.begin(game.log.patch, :week)}>"Play a week here"</button>
+        } else {
+          <button on.click={game.begin(game.log.patch, :expedition)}>
+            "Start an expedition here"
+          </button>
+        }
         <button class="primary" on.click={game.begin(game.log.next_patch(), game.log.kind)}>
           "Go to a new patch"
         </button>
@@ -101,6 +112,9 @@ view Exhibits(finds: List<Find>, is_grouped: Bool) {
       <li>
         <Portrait found={found}/>
         <span class="caption">{words.caption(found)}</span>
+        if @is_expedition and found.lifted_in is some(year) {
+          <span class="lifted">"Lifted in the {words.ordinal(year).lower_ascii()} summer"</span>
+        }
         if not is_grouped {
           <small>
             if found.is_recorded() { "photographed, but alone" } else { {words.record(found)} }

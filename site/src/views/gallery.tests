@@ -1,5 +1,8 @@
-import test_tabs { css }
-import ../playing { end_shifts, finish_week, open_game, rescue }
+import test_tabs { BrowserTab, css }
+import ../playing { carry, end_shifts, finish_week, open_expedition, open_game, rescue, select }
+import ../rules/grid { Plot }
+import ../rules/kit { Piece }
+import ../rules/samples { idle_expedition }
 
 with test_tabs
 
@@ -44,4 +47,89 @@ test "the case groups what was photographed together, and adds up the points" {
   tab.click("Try this patch again")
   expect tab.is_visible("Monday morning") and tab.is_visible("1. Left sandal")
   expect (tab.stored(:local, "journal") else "").contains("[[11,314]]")
+}
+
+test "an idle expedition buries only the knife, and the next game is an expedition too" {
+  set_time_limit(120s)
+  (button, first_summer, number) =
+    each(("Try this patch again", "Wet · 1 of 3", 11), ("Go to a new patch", "Bright · 1 of 3", 12))
+  tab = open_expedition(11, moves: idle_expedition(19))
+  expect tab.has_text(css(".advice"), "A storm comes tonight.")
+  tab.click("End the expedition")
+  test_tabs.wait(2s)
+  expect tab.texts(css(".tally")) == ["0 saved · 14 lost · 1 buried"]
+  expect tab.is_visible("The knife waits for another summer.")
+  tab.click(button)
+  expect tab.is_visible(first_summer) and playing.saved_journal(tab).patch == number
+}
+
+test "a week's case names no summer, and offers an expedition on its patch" {
+  tab = open_game()
+  tab.store(:local, "journal", samples.old_save.utf8_lossy())
+  expect tab.count(css(".caption")) == 7 and tab.count(css(".lifted")) == 0
+  tab.click("Start an expedition here")
+  expect tab.is_visible("Wet · 1 of 3") and playing.saved_journal(tab).best_scores.get(11) == 322
+}
+
+fn dig_out(tab: BrowserTab, number: Int, diggers: [Piece], plot: Plot, shifts: Int) {
+  select(tab, number)
+  tab.click("Photograph")
+  for digger in diggers { carry(tab, digger, plot) }
+  end_shifts(tab, shifts)
+  tab.click("Lift")
+  for digger in diggers {
+    for button in ["Move {digger.label}", "Back to camp"] { tab.click(button) }
+  }
+}
+
+// Lifts the left sandal in the first summer, and the right one in the second.
+fn bring_down_both_sandals(tab: BrowserTab) {
+  dig_out(tab, 1, [:ingrid], Plot { column: 13, row: 6 }, 1)
+  end_shifts(tab, 6)
+  expect tab.texts(css("[aria-label='Saved so far'] li")) == ["Left sandal · 97% · +49"]
+  expect tab.has_text(css(".tally"), "1 saved ·") and tab.texts(css(".score")) == ["49"]
+  expect playing.saved_journal(tab).best_expeditions.size == 0
+  tab.click("Return next summer")
+  dig_out(tab, 8, [:ingrid, :tomas], Plot { column: 12, row: 6 }, 2)
+  end_shifts(tab, 5)
+  expect tab.texts(css(".score")) == ["115"]
+  expect tab.texts(css(".bonus")) == ["2 of these are proved to belong together: +40"]
+  expect playing.saved_journal(tab).best_expeditions.size == 0
+  tab.click("Return next summer")
+  end_shifts(tab, 6)
+}
+
+test "a group spans two summers, and its score is kept apart from the best week, even through damage" {
+  set_time_limit(240s)
+  tab = open_game()
+  tab.store(:local, "journal", `{"patch":11,"moves":["end_shift"],"best_scores":[[11,900]]}`)
+  tab.reload()
+  expect tab.is_visible("Monday afternoon") and tab.is_visible("2 hours to photograph or lift")
+  expect tab.count(css(".damage, .summer")) == 0
+  for button in ["How to play", "Start an expedition", "Give it up"] { tab.click(button) }
+  bring_down_both_sandals(tab)
+  expect tab.texts(css(".tally")) == ["2 saved · 12 lost · 1 buried"]
+  expect tab.texts(css(".group h2")) == ["The traveler, about AD 300"]
+  expect tab.texts(css(".bonus")) == ["Proved to belong together: +40"]
+  expect tab.texts(css(".group .caption"))
+    == ["Left sandal · 97% · +49", "Right sandal · 52% · +26"]
+  expect tab.texts(css(".lifted")) == ["Lifted in the first summer", "Lifted in the second summer"]
+  expect tab.texts(css(".score")) == ["115"]
+  expect tab.texts(css(".best")) == ["Your best expedition here: 115"]
+
+  tab.click("Play a week here")
+  end_shifts(tab, 14)
+  expect tab.texts(css(".score")) == ["0"] and tab.texts(css(".best")) == ["Your best here: 900"]
+
+  saved = tab.stored(:local, "journal") else panic("nothing was saved")
+  tab.store(:local, "journal", saved.replace(`["end_shift"`, `["end_sh"`))
+  tab.reload()
+  expect tab.is_visible("Monday morning") and tab.is_visible("1. Left sandal")
+  expect tab.texts(css(".damage"))
+    == ["Your saved week couldn't be read, so this is a new one. Your best scores are kept."]
+  tab.click("Photograph")
+  log = playing.saved_journal(tab)
+  expect log.kind == :week
+    and log.best_scores.get(11) == 900
+    and log.best_expeditions.get(11) == 115
 }

@@ -26,6 +26,7 @@ aside { display: grid; grid-template-columns: minmax(0, 1fr); gap: 16px }
 ul { margin: 0; padding: 0; list-style: none }
 li { display: flex; align-items: center; gap: 10px; margin: 0 }
 .picture { --part: 26px; flex: none; display: grid; place-items: center; width: 104px }
+.bonus { color: var(--gold) }
 .gone { filter: grayscale(.7) brightness(1.4) }
 
 @media (max-width: 860px) {

@@ -100,5 +100,10 @@ view Settled(heading: Str, finds: List<Find>, if_none: Str) {
         </li>
       }
     </ul>
+    for group in museum.groups(finds) {
+      <p class="bonus">
+        "{group.finds.size} of these are proved to belong together: +{group.points()}"
+      </p>
+    }
   </section>
 }

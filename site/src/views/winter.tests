@@ -60,8 +60,7 @@ test "a blanket guards the toy horse from late summer's storm" {
   set_time_limit(120s)
   tab = open_expedition(4, moves: idle_expedition(6))
   expect tab.has_text(css(".find", showing: "Toy horse"), "Will blow away")
-  for key in ["1", "up", "left", "left", "down", "enter"] { tab.press(key) }
-  expect saved_week(tab).kit.plots.get(:blanket_a) == Plot { column: 5, row: 6 }
+  playing.carry(tab, :blanket_a, Plot { column: 5, row: 6 })
   expect tab.texts(css(".duty"))[0] == "guards find 3"
   end_shifts(tab, 1)
   tab.click("Return next summer")
