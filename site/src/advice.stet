@@ -33,8 +33,14 @@ fn first_morning(week: Season) -> Text {
   if first_to_wash_away(week) is some(kind) {
     "A stream will take the {kind.label.lower_ascii()}. Move a blanket or a digger, and watch its flag."
   } else if week.kit.plots_of(:digger).is_empty() and is_safe_to_dig(week) {
-    time = if week.schedule == :week { "one warm week" } else { "three short summers" }
-    "You have {time} to save what you can. The {week.finds[0].kind.label.lower_ascii()} is nearly out, so press Dig to free the rest of it."
+    // An expedition's first morning can be too cool for one digger to free all of a long find.
+    (time, aim) = if week.schedule == :week {
+      ("one warm week", "free")
+    } else {
+      ("three short summers", "start on")
+    }
+
+    "You have {time} to save what you can. The {week.finds[0].kind.label.lower_ascii()} is nearly out, so press Dig to {aim} the rest of it."
   } else if not week.finds.any(found => found.is_recorded()) {
     "Photograph a find where it lies. That's the only way to prove what belonged together."
   } else if week.kit.plots_of(:blanket).is_empty() {

@@ -1,4 +1,5 @@
 import ./rules/patch
+import ./rules/samples { idle_expedition }
 
 test "the advice doesn't ask for a find to be dug into the river" {
   week = patch.lay_out(7)
@@ -12,9 +13,12 @@ fn tip(week: Season) -> Text { for_now(week) else panic("the first morning has n
 
 fn dig_if_advised(edit week: Season) {
   if not tip(week).contains("press Dig") { return }
+  promises_to_free = tip(week).contains("press Dig to free")
+  expect promises_to_free == (week.schedule == :week)
   week.play(outlook.send(week, :digger, week.finds[0]) else panic("no digger will go"))
   later = outlook.forecast(week)
-  expect later.lift_refusal(0) is none and not later.finds[0].has_moved()
+  expect later.finds[0].fate is none and not later.finds[0].has_moved()
+  if promises_to_free { expect later.lift_refusal(0) is none }
 }
 
 // The player may pick either of the other two finds that show, to shade.
@@ -44,4 +48,22 @@ test "on every patch, the first morning's advice costs no find without saying so
     start = patch.lay_out(block * 1111 + i)
     for shaded in [1, 2] { follow_advice(start, shaded) }
   }
+}
+
+test "an expedition's first advice costs no find without saying so, in each sort of summer" {
+  set_time_limit(120s)
+  for number in 1..=900 {
+    start = patch.lay_out(number, :expedition)
+    for shaded in [1, 2] { follow_advice(start, shaded) }
+  }
+}
+
+test "the advice warns of each of an expedition's five storms, and of no other" {
+  var trip = patch.lay_out(each(1, 2, 3), :expedition), warned = List<Int>()
+  for move in idle_expedition(20) {
+    if for_now(trip) is some(advice) and advice.contains("storm") { warned.push(trip.shift) }
+    trip.play(move)
+  }
+
+  expect warned == [5, 6, 12, 13, 19]
 }
