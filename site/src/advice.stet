@@ -8,7 +8,7 @@ import ./rules/season { Season }
 pub fn for_now(week: Season) -> Text? {
   if not week.is_under_way() { return none }
   if week.schedule.is_late_summer(week.shift) {
-    return "The crew has left, and a storm will end this heat. Whatever thaws loose will be lost, so shade it."
+    return "A storm will take whatever thaws loose, so use Shade."
   }
 
   if week.schedule.ending(week.shift) != :calm {

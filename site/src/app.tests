@@ -214,3 +214,8 @@ test "random clicks and keys don't break the page" {
   set_time_limit(120s)
   open_game().run_random_steps(60)
 }
+
+test "random clicks and keys don't break an expedition, on either side of a winter" {
+  set_time_limit(120s)
+  playing.open_expedition(11, moves: samples.idle_expedition(each(5, 7))).run_random_steps(40)
+}

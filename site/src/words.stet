@@ -114,12 +114,14 @@ pub fn drawback(week: Season, found: Find, move: Move) -> Text? {
 
 // What happened to the finds in one shift, with the losses first.
 pub fn news(before: Season, after: Season) -> List<Text> {
-  var losses = List<Text>(), others = List<Text>()
+  var losses = List<Text>(), others = List<Text>(), scattered = List<Text>()
   for i, was in before.finds {
     now = after.finds[i]
     subject = "The {now.kind.label.lower_ascii()}"
     if was.fate is not none { continue }
-    if now.fate is some(:lost(loss)) {
+    if now.fate == :lost(:left_out) and after.schedule != :week {
+      scattered.push(now.kind.label.lower_ascii())
+    } else if now.fate is some(:lost(loss)) {
       losses.push("{subject} {how_lost(loss)}.")
     } else if now.place() != was.place() {
       others.push("{subject} washed downhill.")
@@ -130,5 +132,12 @@ pub fn news(before: Season, after: Season) -> List<Text> {
     }
   }
 
-  losses + others
+  storm_report(scattered) + losses + others
+}
+
+// An expedition goes on after a storm, so all that it took shares a sentence, to fit a phone.
+fn storm_report(names: [Text]) -> List<Text> {
+  last = names.last() else return []
+  if names.size == 1 { return ["The {last} {how_lost(:left_out)}."] }
+  ["The {names[..names.size - 1].join(", the ")} and the {last} were left loose in the storm."]
 }

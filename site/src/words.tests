@@ -73,3 +73,19 @@ test "a damaged save's report names the game and the scores that were lost" {
     "Neither your saved week nor your best scores could be read, so both are lost.",
   ]
 }
+
+test "all that an expedition's storm takes is reported in one sentence" {
+  var trip = on_level_ice(
+    [
+      lying(:knife, 0, 0, [0, 0]),
+      lying(:ladle, 4, 0, [0, 0]),
+      lying(:rope, 8, 0, [0, 0]),
+      lying(:bow, 11, 0, [30, 30]),
+    ],
+    schedule: :expedition(:gray),
+  )
+  end_shifts(edit trip, 5)
+  expect news_of_next_shift(edit trip)
+    == ["The knife, the ladle and the tow rope were left loose in the storm."]
+  expect news_of_next_shift(edit trip) == ["The elm bow was left loose in the storm."]
+}

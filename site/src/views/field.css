@@ -37,6 +37,10 @@ h2 { grid-column: span 2; font: 500 1.45rem var(--font-heading); white-space: no
   header { flex-wrap: wrap }
   h1 { font-size: 1.5rem }
   .notice { font-size: .88rem }
+
+  /* An expedition's storms make long news, which scrolls sooner than push the orders out of view. */
+  .capped { display: flex; flex-direction: column; max-height: 5.5lh }
+  .capped .news { overflow-y: auto }
   aside { contain: none; min-height: 0 }
   footer { position: sticky; bottom: 0; padding-block: 8px; background: var(--night) }
 }

@@ -57,7 +57,7 @@ pub view Field() {
 }
 
 view Notice() {
-  <div class="notice" role="status">
+  <div class="notice" class.capped={@schedule != :week and hand.held is none} role="status">
     if hand.held is some(piece) {
       <p class="advice">
         "Choose a place for {piece.label}. The streams and flags show what will happen."

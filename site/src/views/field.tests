@@ -1,13 +1,17 @@
+import json
 import test_tabs { BrowserTab, css }
-import ../playing { open_game, open_patch }
+import ../playing { open_expedition, open_game, open_patch }
 import ../rules/grid { Plot }
+import ../rules/journal { Journal }
+import ../rules/samples { aimless_expedition, idle_expedition }
 
 with test_tabs
 
 // Each of these is wholly in the window, clear of the others, and wide enough for what it holds.
 fn expect_in_full_view(tab: BrowserTab, width: F64, height: F64) {
   targets: List<Text> = [
-    css("#slope"), css(".notice"), "Shade", "Dig", "Photograph", "Lift", css("footer"),
+    css(".forecast"), css("#slope"), css(".notice"), "Shade", "Dig", "Photograph", "Lift",
+    css("footer"),
   ]
   boxes = targets.map(target => tab.bounding_box(target))
   for i, box in boxes {
@@ -63,4 +67,67 @@ test "the duty of a blanket that guards a find isn't cut off, and doesn't move t
   orders = tab.bounding_box(css(".jobs"))
   tab.click("Undo")
   expect (tab.bounding_box(css(".jobs")).y - orders.y).abs() < 1.0
+}
+
+// This leaves out the guide, which explains both kinds of game.
+fn expect_no_word_of_a_week(tab: BrowserTab) {
+  expect not tab.screen().replace("Play a week here", "").lower_ascii().contains("week")
+  expect tab.count(css("[aria-label*=week]")) == 0
+}
+
+test "a whole expedition fits a phone, and is never called a week" {
+  set_time_limit(240s)
+  tab = test_tabs.open_blank_tab()
+  if each(false, true) { tab.add_touch_screen() }
+  tab.resize(390, 800)
+  tab.store(:local, "journal", `{"patch":11,"kind":"expedition"}`)
+  tab.visit("/")
+  tab.set_frame_rate(1)
+  for shift in 0..20 {
+    if shift is 7 | 14 {
+      expect not tab.overflows_horizontally(css("html"))
+      expect_no_word_of_a_week(tab)
+      tab.click("Return next summer")
+    }
+
+    expect tab.is_visible(["First summer", "Second summer", "Third summer"][shift / 7])
+    if shift is 0 | 6 | 13 { expect tab.is_visible(css(".advice")) }
+    expect_in_full_view(tab, 390.0, 800.0)
+    expect_no_word_of_a_week(tab)
+    tab.press("e")
+    test_tabs.wait(1500ms)
+  }
+
+  expect tab.is_visible("An empty case")
+  expect_no_word_of_a_week(tab)
+}
+
+// Of the first 1,500 patches, this one has the most news as its second late summer begins.
+test "on a phone the longest news of a storm leaves the advice and the orders in full view" {
+  set_time_limit(120s)
+  tab = test_tabs.open_blank_tab()
+  tab.add_touch_screen()
+  tab.resize(390, 800)
+  tab.store(:local, "journal", json.encode(Journal {
+    patch: 577,
+    kind: :expedition,
+    moves: idle_expedition(12),
+  }))
+
+  tab.visit("/")
+  tab.set_frame_rate(1)
+  playing.end_shifts(tab, 1)
+  expect tab.texts(css(".news"))[0].size > 200
+  expect_in_full_view(tab, 390.0, 800.0)
+
+  // Where it takes more lines than there's room for, it's the news that scrolls.
+  tab.resize(320, 800)
+  (advice, notice) = (tab.bounding_box(css(".advice")), tab.bounding_box(css(".notice")))
+  expect notice.height < 112.0 and advice.y + advice.height <= notice.y + notice.height + 0.5
+}
+
+test "an expedition's case, with its exhibits, needs no sideways scrolling on a phone" {
+  tab = open_expedition(11, moves: aimless_expedition(11))
+  tab.resize(each(320, 390), 800)
+  expect tab.count(css(".lifted")) > 0 and not tab.overflows_horizontally(css("html"))
 }

@@ -69,6 +69,6 @@ test "the flags and the advice warn of Wednesday's storm, and then of late summe
   end_shifts(tab, 1)
   expect tab.has_text(css(".news"), "The left sandal was left loose in the storm.")
   expect tab.is_visible("Late summer")
-    and tab.has_text(css(".advice"), "a storm will end this heat")
+    and tab.has_text(css(".advice"), "A storm will take whatever thaws loose")
   expect tab.has_text(css(".find", showing: "Red mitten"), "Will blow away")
 }
