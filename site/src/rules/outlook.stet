@@ -51,8 +51,38 @@ pub fn send(week: Season, tool: Tool, found: Find) -> Move? {
     move is :place(piece, _) and piece.tool == tool and not is_busy(week, piece)
   }
 
+  // In an expedition's storms, Shade never loses a find that another plot over it would have kept.
+  claim if tool == :blanket and result is some(:place(piece, chosen)) and has_haven(week, found) {
+    piece == spare(week, :blanket) and is_haven(week, found, chosen)
+  }
+
   if not is_in_sight(week, found) or week.has_left(tool) { return none }
   :place(try spare(week, tool), try best_plot(week, tool, found))
+}
+
+spec fn has_haven(week: Season, found: Find) -> Bool {
+  any plot in grid.plots { is_haven(week, found, plot) }
+}
+
+spec fn is_haven(week: Season, found: Find, plot: Plot) -> Bool {
+  outlasts_storm(week, found, plot) and any part in found.parts {
+    plot.covers(part.cell) and not laws.is_shaded(part.cell, week)
+  }
+}
+
+spec fn outlasts_storm(week: Season, found: Find, plot: Plot) -> Bool {
+  week.schedule != :week
+    and laws.ending(week.schedule, week.shift) != :calm
+    and spare(week, :blanket) is some(piece)
+    and week.finds.find(found) is some(index)
+    and is_kept(week, index, :place(piece, plot))
+}
+
+spec fn is_kept(week: Season, index: Int, move: Move) -> Bool {
+  opaque
+
+  forecast(journal.replay(week, [move])).finds.get(index) is some(later)
+    and later.fate is not some(:lost(_))
 }
 
 spec fn is_busy(week: Season, piece: Piece) -> Bool {
@@ -134,8 +164,22 @@ fn needy_cells(week: Season, tool: Tool, found: Find) -> List<Cell> {
 
 // Returns none if another piece of this sort could do nothing more for the find.
 pub fn best_plot(week: Season, tool: Tool, found: Find) -> Plot? {
+  claim if tool == :blanket and has_haven(week, found) {
+    result is some(chosen) and is_haven(week, found, chosen)
+  }
+
   blankets = week.kit.plots_of(:blanket)
   unshaded = found.parts.filter(part => not thaw.is_covered(part.cell, blankets))
+  prove every part: Part {
+    unshaded.has(part) == (found.parts.has(part) and not laws.is_shaded(part.cell, week))
+  }
+
+  prove every plot: Plot {
+    (any part in unshaded { plot.covers(part.cell) }) == any part in found.parts {
+      plot.covers(part.cell) and not laws.is_shaded(part.cell, week)
+    }
+  }
+
   match tool {
     :blanket => plot_to_shade(week, found, unshaded)
     :digger => plot_to_dig(week, unshaded)
@@ -145,6 +189,14 @@ pub fn best_plot(week: Season, tool: Tool, found: Find) -> Plot? {
 // It's best to bring the find through a storm, then to shade its exposed parts, then to keep off a
 // neighbor's digging, and then to leave its frozen parts to thaw.
 fn plot_to_shade(week: Season, found: Find, unshaded: [Part]) -> Plot? {
+  claim every plot in grid.plots {
+    if outlasts_storm(week, found, plot) and any part in unshaded { plot.covers(part.cell) } {
+      result is some(chosen)
+        and outlasts_storm(week, found, chosen)
+        and any part in unshaded { chosen.covers(part.cell) }
+    }
+  }
+
   exposed = unshaded.filter(part => part.is_exposed(week.ice))
   frozen = unshaded.filter(part => not part.is_exposed(week.ice))
   wanted = if exposed.is_empty() { frozen } else { exposed }
@@ -162,13 +214,24 @@ fn plot_to_shade(week: Season, found: Find, unshaded: [Part]) -> Plot? {
 // The plots over these parts on which the spare blanket would keep the find from being lost in one
 // of an expedition's storms. Each is tried with that very blanket, since moving it turns streams.
 fn storm_havens(week: Season, found: Find, parts: [Part]) -> List<Plot> {
+  claim every plot: Plot {
+    result.has(plot)
+      == (grid.plots.has(plot)
+        and outlasts_storm(week, found, plot)
+        and any part in parts { plot.covers(part.cell) })
+  }
+
   if week.schedule == :week or week.schedule.ending(week.shift) == :calm { return [] }
   piece = spare(week, :blanket) else return []
   index = week.finds.find(found) else return []
-  plots_over(parts).filter(
-    plot => forecast(journal.replay(week, [:place(piece, plot)])).finds[index].fate
-      is not some(:lost(_))
-  )
+  plots_over(parts).filter(plot => would_last(week, index, :place(piece, plot)))
+}
+
+fn would_last(week: Season, index: Int, move: Move) -> Bool {
+  claim result == is_kept(week, index, move)
+
+  later = forecast(journal.replay(week, [move]))
+  later.finds[index].fate is not some(:lost(_))
 }
 
 // The first find in sight, other than `shaded`, whose digging a blanket on this plot would stop.
@@ -192,6 +255,10 @@ fn plot_to_dig(week: Season, unshaded: [Part]) -> Plot? {
 }
 
 fn plots_over(parts: [Part]) -> List<Plot> {
+  claim every plot: Plot {
+    result.has(plot) == (grid.plots.has(plot) and any part in parts { plot.covers(part.cell) })
+  }
+
   grid.plots.filter(plot => parts.any(part => plot.covers(part.cell)))
 }
 

@@ -61,7 +61,7 @@ pub fn Schedule.weather(self, shift: Int) -> Weather {
 
 pub fn Schedule.ending(self, shift: Int) -> Ending {
   if shift == @shift_count() - 1 { return :last }
-  if self != :week and @since_monday(shift) >= crew_shifts - 1 { :storm } else { :calm }
+  if @is_late_summer(shift) or @is_late_summer(shift + 1) { :storm } else { :calm }
 }
 
 pub fn Schedule.shift_name(self, shift: Int) -> Text {
