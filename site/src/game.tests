@@ -266,3 +266,32 @@ test "whatever a tab does next, it leaves alone a save that it hasn't shown" {
   expect tab.is_visible("Monday afternoon") and tab.is_visible("1. Red mitten")
   expect tab.texts(css(".news")).join("") == "" and tab.count(css(".waiting")) == 0
 }
+
+test "a tab follows another from any point of an expedition to a week, and back after a reload" {
+  set_time_limit(120s)
+  (shifts, heading) = each(
+    (6, "Late summer"),
+    (14, "Second winter"),
+    (19, "Wednesday afternoon"),
+    (20, "An empty case"),
+  )
+  tab = playing.open_expedition(11, moves: samples.idle_expedition(shifts))
+  expedition = tab.stored(:local, "journal")
+  tab.store(:local, "journal", `{"patch":4,"moves":["end_shift"]}`)
+  expect tab.is_visible("Monday afternoon") and tab.count(css(".shift")) == 14
+  tab.store(:local, "journal", expedition)
+  tab.reload()
+  expect tab.is_visible(heading)
+}
+
+test "a damaged expedition isn't called a week, and its sound list of scores is kept" {
+  tab = open_with(
+    `{"patch":4,"kind":"expedition","moves":[],"best_scores":[[11]],"best_expeditions":[[11,115]]}`
+  )
+  expect tab.texts(css(".damage")) == [
+    "Your saved expedition and your best week scores are lost to damage, so this is a new week. Your best expedition scores are kept.",
+  ]
+  tab.click("Photograph")
+  expect tab.stored(:local, "journal")
+    == `{"patch":11,"kind":"week","moves":[{"photograph":0}],"best_scores":[],"best_expeditions":[[11,115]]}`
+}

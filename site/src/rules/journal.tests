@@ -2,14 +2,14 @@
 // weather, the catalog, the melting or the refusals turns it into a different week.
 //
 // The figures here record what the first version did. If one no longer matches, players' saves have
-// changed their meaning, so don't just paste in the new one. See "Saved weeks" in README.md.
+// changed their meaning, so don't just paste in the new one. See "Saved games" in README.md.
 import fnv
 import ./catalog { Kind, Material }
 import ./find { Fate }
 import ./grid
 import ./museum
 import ./patch
-import ./samples { aimless_week, old_save }
+import ./samples { aimless_expedition, aimless_week, old_save }
 
 table code(fate: Fate?) -> Int {
   none                     => 0
@@ -70,6 +70,24 @@ test "a hundred saved weeks play out as they did, shift by shift" {
 
   expect fates == Set.of([1, 2, 3, 4, 5])
   expect seen == 91425754
+}
+
+// This figure is from the version that brought in expeditions.
+test "a hundred saved expeditions play out as they did, shift by shift" {
+  set_time_limit(120s)
+  var seen: u32 = 0, fates = Set<Int>()
+  for number in 99..=9999 by 100 {
+    var trip = patch.lay_out(number, :expedition)
+    for move in aimless_expedition(number) {
+      trip = replay(trip, [move])
+      if move == :end_shift { seen = fingerprint(trip, seen) }
+    }
+
+    for found in trip.finds { fates.add(code(found.fate)) }
+  }
+
+  expect fates == Set.of([1, 2, 3, 4, 5])
+  expect seen == 501029465
 }
 
 // The hundred weeks can miss a small change to a figure that seldom matters, such as iron's heft.
