@@ -1,16 +1,17 @@
 # What the Ice Lets Go
 
 A game for the browser. Fifteen ancient belongings are melting out of a snow patch, and you have
-one warm week, in fourteen shifts, to get them into the museum.
+one warm week, in fourteen shifts, to get them into the museum. Or go on an expedition of three short
+summers, where what you keep frozen waits for your return.
 
 Select a find, on the slope or in the list, and **Shade**, **Dig**, **Photograph** or **Lift** it.
 Photographs and lifts use up your few hours. The three blankets and two diggers move for free, and
 can be dragged anywhere. As you drag one, the streams and flags show what the shift will do, so you
-can see a pedestal turn the water onto something else before you let it happen. The week ends with a
+can see a pedestal turn the water onto something else before you let it happen. The game ends with a
 museum case of what you saved, and of what you proved belonged together.
 
-"How to play" has the scoring, the keys and a choice of 9,999 patches. The week and your best scores
-are kept in the browser.
+"How to play" has the scoring, the keys, and a choice of 9,999 patches and both kinds of game. The game
+and your best scores are kept in the browser.
 
     stet run --watch    # serves the page, and needs Node 22.15 or later
     stet test           # the page tests need Chromium
@@ -20,23 +21,30 @@ It's written in Stet, whose pages are experimental. It has only been tried in Ch
 
 ## The rules, and what's proved
 
-These are proved for every patch and every sequence of moves.
+These are proved for every patch and every sequence of moves, in a week and in an expedition.
 
 - **An object can be lifted only when all of it is free of ice.** Nothing is saved in any other way,
   and a free object that's still on the slope can always be lifted while you have an hour left. What
   has come free stays free.
 - **A find can be photographed once,** while some of it shows and it's still on the slope in its
   original place. If you have an hour left, that photograph is never refused.
-- **A photograph or a lift takes one hour.** The kit goes where it's sent, for nothing. A move that's
-  refused changes nothing, and nothing melts, decays or washes until the shift is ended.
+- **A photograph or a lift takes one hour.** The kit goes where it's sent, for nothing, except in winter
+  or if it's a digger in late summer. A move that's refused changes nothing, and nothing melts, decays or
+  washes until the shift is ended.
 - **Only exposed parts decay.** A part that's under ice is in perfect condition. An exposed one loses
   just what the light and the flow on its square cost its material, and a blanket keeps off the light.
   No part's condition ever rises.
 - **Each object ends up buried, saved or lost, exactly once.** A patch starts with each of the fifteen
-  once. None is added or dropped, no move changes a fate, and all have one when the week ends.
-  - It's buried only when the week ends, and only if the ice still holds some of it.
+  once. None is added or dropped, no move changes a fate, and all have one when the game ends.
+  - It's buried only when the game ends, and only if the ice still holds some of it.
   - It's lost only if a part has decayed to 0%, if a stream takes it off the last row, or if it lies
-    loose when the week ends. Nothing that's wholly under ice is ever lost.
+    loose in a storm, which always takes it. Nothing that's wholly under ice is ever lost.
+  - A storm ends a week, and each Wednesday afternoon and late summer of an expedition, but no other
+    shift.
+- **Late summer has no hours and no diggers.** They go to camp as it begins, and the blankets stay out.
+- **Between late summer's end and the next Monday morning, no find and no ice changes.** All the kit is in
+  camp, and the only move is to return, which is never refused.
+- **A saved find is marked with the summer that it was lifted in.**
 - **Finds are grouped only if they were photographed in their original places.** An owner who has two
   or more such finds saved has exactly one group, with all of those in it and nothing else. Other
   owners have none. The groups and the strays together have each saved object exactly once, and each
@@ -51,10 +59,14 @@ These are proved for every patch and every sequence of moves.
 - **Shade and Dig never take a piece that's on a find in sight, or guards one,** and no other piece
   counts as busy (see "Shade and Dig"). That's judged by two forecasts, with the piece and without it.
   That those are what the shift would really do is only tested.
+- **In an expedition's storms, Shade's plot keeps the find from being lost,** if any plot over its
+  unshaded parts would. That's judged by forecasts too, and which of those plots it takes is only
+  tested.
 - **Only what's saved scores.** A find earns its worst part's share of its worth, rounded up. A group
   of two earns one bonus, and a group of three earns three.
-- **Undo drops just the last move, and never the end of a shift.** Recording a score never lowers a
-  patch's best. A save's moves go through the same rules, even if someone has edited them.
+- **Undo drops just the last move, and never the end of a shift or a winter.** Recording a score never
+  lowers a patch's best, or touches a best of the other kind of game. A save's moves go through the same
+  rules, even if someone has edited them.
 
 ### Where the proofs stop
 
@@ -62,18 +74,19 @@ These are proved for every patch and every sequence of moves.
   part, are checked as it's laid out. A test lays out all 9,999.
 - They say nothing about what's drawn or written on the page, which move a button makes, or what
   reaches the browser's storage. So the museum's lists are proved, and showing them is only tested.
-- They take the weather, the hours, the catalog, the diggers' depth, the rate at which a stream cuts,
-  the bonus and the 2 cm and 5 cm above from the code's own tables and constants. Only tests would
-  notice a wrong figure there.
-- They're about moves, and Undo isn't one. It replays the week without its last move, so it can take
+- They take the weather, the order of the summers, the hours, the catalog, the diggers' depth, the rate
+  at which a stream cuts, the bonus and the 2 cm and 5 cm above from the code's own tables and
+  constants. Only tests would notice a wrong figure there.
+- They're about moves, and Undo isn't one. It replays the game without its last move, so it can take
   back a lift within the same shift.
 
-These are only tested too: which way water goes between squares that are within 2 cm, where a patch
-puts its ice and its finds, the reason that's given for a refusal, the warnings, the advice, where
-Shade and Dig send a piece, which spare one goes and that one does, whose digging a blanket stops, that a
-new week, another tab or a damaged week keeps the best scores, that a saved week is replayed in full and
-keeps its meaning, and the layout on a phone. Tests read only a few pixels of the canvas, and the rest
-was checked by eye.
+These are only tested too: which way water goes between squares that are within 2 cm, where a patch puts
+its ice and its finds, the reason that's given for a refusal, the warnings, the advice, where Shade and
+Dig send a piece, which spare one goes and that one does, whose digging a blanket stops, that only a
+finished game sets a best score, that a new game, another tab or a damaged save keeps the best scores,
+that a saved game is replayed in full and keeps its meaning, that weeks play as they did before there
+were expeditions, what the winter page names, and the layout on a phone. Tests read only a few pixels of
+the canvas, and the rest was checked by eye.
 
 ## Expeditions
 
@@ -123,43 +136,52 @@ if it's on a find in sight or guards one. You can still move it by hand.
 - Within a shift the ice melts first, so a part can come out, decay and be washed along in one shift.
 - Neither a pedestal nor another find stops a washed find. It follows the stream under its wettest part,
   so its other end can ride up onto a pedestal, and two finds can share a square.
-- Undo may take back a lift within its shift. The find still ends the week with one fate.
+- Undo may take back a lift within its shift. The find still ends the game with one fate.
 - When the week ends, what the ice still holds is buried, and what lies loose is lost.
 - Ending a shift puts a held piece down where it's shown, so the shift does what the flags said.
 - A key that's held down acts once, apart from N and the arrows.
 - The first morning's advice leaves out Dig if a stream would then take the find.
 - On a phone, Shade, Dig, Photograph and Lift come above the find's picture, and toasts come at the top.
   At 390 by 800 all four are in view with the whole slope, under up to five lines of news and advice.
+  An expedition's news scrolls if it needs more, and all that one of its storms took shares a sentence.
+- The winter picture marks each find that was in sight with its number alone. "How to play" is on that
+  page too, so an expedition can be given up in winter.
 - Tabs share one game. A tab that has missed another's moves catches up when you next act, says so, and
   drops that action. Two tabs that save within a few milliseconds can still lose one's change.
 
-## Saved weeks
+## Saved games
 
-A saved week is a patch's number and its moves, which are replayed at each visit. So a change to the
-layout, the weather, the catalog or the rules would change weeks that players have already saved.
-rules/journal.tests watches for that. It has fingerprints of all 9,999 layouts, the catalog and every
-shift of a hundred weeks, and it replays a save from the first version. It would miss a change to the
-rules that shows in none of those weeks.
+A saved game is a patch's number, the kind of game and its moves, which are replayed at each visit. A
+save that gives no kind is a week. So a change to the layout, the weather, the catalog or the rules
+would change games that players have already saved. rules/journal.tests watches for that. It has
+fingerprints of all 9,999 layouts, the catalog and every shift of a hundred weeks and a hundred
+expeditions, and it replays a save from the first version. It would miss a change to the rules that
+shows in none of those games.
 
-Saves need no rules version while there's one set of rules. If the rules ever change, old saves must keep
-their meaning. So first give `Journal` a version, and keep the old rules and their fingerprints for old
-saves. Shade and Dig are saved as the placing that they chose, so how they choose is free to change.
+Saves need no rules version while each kind of game has one set of rules. If the rules ever change, old
+saves must keep their meaning. So first give `Journal` a version, and keep the old rules and their
+fingerprints for old saves. Shade and Dig are saved as the placing that they chose, so how they choose
+is free to change.
 
 If a save can't be read, a new week starts on patch 11, and the page says so under the slope until
 it next saves. The old text is then kept in the browser as "journal.unread". Weeks and expeditions
 each have a list of best scores, which is kept if the text is whole JSON and that list is sound: pairs of
 whole numbers, with no patch twice. If the text is cut short, or a list is missing or has even one bad
 entry, all of that list is lost, and the page says which. A save from before expeditions had no list for
-them to lose.
+them to lose. The page says "game" if it can't tell which kind was saved.
+
+A version of the page from before expeditions can't play one, and drops their best scores when it saves.
 
 ## The code
 
 Everything is in site/src, apart from proofs/found, where `stet prove` keeps its longer searches.
 
-- rules/ has the rules and their claims, with no vars or views. Start at `Season.play` in season.stet.
-  laws.stet restates the rules for its claims. Keep that apart from the code, however alike they look.
+- rules/ has the rules and their claims, with no vars or views. Start at `Season.play` in season.stet. A
+  `Season` is a whole game of either kind, though most of the code calls one `week`, and schedule.stet
+  has its shifts. laws.stet restates the rules for its claims. Keep that apart from the code, however
+  alike they look.
 - scene/ draws the canvas, and views/ has the markup around it.
-- game.stet keeps the moves and works the week out from them. hand.stet has the piece that's being
+- game.stet keeps the moves and works the season out from them. hand.stet has the piece that's being
   moved, and commands.stet joins the buttons and keys to both.
 
 The page uses Stet's look, icons, dialog, toasts and shortcuts. It leaves out these parts:
