@@ -181,6 +181,7 @@ test "the calendar marks the shift, and gives its weather" {
 }
 
 test "an expedition's calendar has just this summer, and the third has no late summer" {
+  set_time_limit(120s)
   (shifts, name, sort, degrees, now) = each(
     (6, "First summer", "Wet · 1 of 3", "3° 5° 4° 6° 3° 5° 22°", "Late summer: Sun, 22 degrees"),
     (

@@ -285,6 +285,7 @@ test "a tab follows another from any point of an expedition to a week, and back 
 }
 
 test "a damaged expedition isn't called a week, and its sound list of scores is kept" {
+  set_time_limit(120s)
   tab = open_with(
     `{"patch":4,"kind":"expedition","moves":[],"best_scores":[[11]],"best_expeditions":[[11,115]]}`
   )

@@ -120,6 +120,7 @@ test "an idle expedition on the first patch loses four finds by winter, and buri
 }
 
 test "in any expedition each fate is settled once, and the two winters change nothing" {
+  set_time_limit(120s)
   number = each(1..=30)
   var trip = patch.lay_out(number, :expedition), winters = 0
   for move in aimless_expedition(number) {

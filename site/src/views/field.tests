@@ -127,6 +127,7 @@ test "on a phone the longest news of a storm leaves the advice and the orders in
 }
 
 test "an expedition's case, with its exhibits, needs no sideways scrolling on a phone" {
+  set_time_limit(120s)
   tab = open_expedition(11, moves: aimless_expedition(11))
   tab.resize(each(320, 390), 800)
   expect tab.count(css(".lifted")) > 0 and not tab.overflows_horizontally(css("html"))

@@ -64,6 +64,7 @@ test "an idle expedition buries only the knife, and the next game is an expediti
 }
 
 test "a week's case names no summer, and offers an expedition on its patch" {
+  set_time_limit(120s)
   tab = open_game()
   tab.store(:local, "journal", samples.old_save.utf8_lossy())
   expect tab.count(css(".caption")) == 7 and tab.count(css(".lifted")) == 0

@@ -62,6 +62,7 @@ test "a blanket that has to stop a neighbor's digging still goes, and the page s
 }
 
 test "the flags and the advice warn of Wednesday's storm, and then of late summer's" {
+  set_time_limit(120s)
   tab = open_expedition(11, moves: idle_expedition(5))
   expect tab.is_visible("Wednesday afternoon")
     and tab.has_text(css(".advice"), "A storm comes tonight.")

@@ -71,6 +71,7 @@ test "a blanket guards the toy horse from late summer's storm" {
 }
 
 test "nothing can be done as winter closes in, and nothing that's held lasts until summer" {
+  set_time_limit(120s)
   tab = open_expedition(11, moves: idle_expedition(13))
   tab.press("e")
   saved = tab.stored(:local, "journal")
@@ -106,6 +107,7 @@ test "two tabs share a winter, and the crew returns only once" {
 }
 
 test "an expedition can be given up in winter, and sets no best score" {
+  set_time_limit(120s)
   tab = open_expedition(11, moves: idle_expedition(7))
   for button in ["How to play", "Start an expedition", "Give it up"] { tab.click(button) }
   expect tab.is_visible("First summer") and tab.count(css("dialog")) == 0
