@@ -4,11 +4,12 @@ A game for the browser. Fifteen ancient belongings are melting out of a snow pat
 one warm week, in fourteen shifts, to get them into the museum. Or go on an expedition of three short
 summers, where what you keep frozen waits for your return.
 
-Select a find, on the slope or in the list, and **Shade**, **Dig**, **Photograph** or **Lift** it.
-Photographs and lifts use up your few hours. The three blankets and two diggers move for free, and
-can be dragged anywhere. As you drag one, the streams and flags show what the shift will do, so you
-can see a pedestal turn the water onto something else before you let it happen. The game ends with a
-museum case of what you saved, and of what you proved belonged together.
+Select a find, on the slope or in the list, and **Shade**, **Dig**, **Photograph** or **Lift** it, or
+step back and get several in one **Wide shot**. Photographs and lifts use up your few hours. The three
+blankets and two diggers move for free, and can be dragged anywhere. As you drag one, the streams and
+flags show what the shift will do, so you can see a pedestal turn the water onto something else before
+you let it happen. The game ends with a museum case of what you saved, and of what you proved belonged
+together.
 
 "How to play" has the scoring, the keys, and a choice of 9,999 patches and both kinds of game. The game
 and your best scores are kept in the browser.
@@ -100,13 +101,27 @@ An expedition is three summers on one patch, with the week's layout and rules, a
 - **A storm** ends each Wednesday afternoon and each late summer, and whatever then lies loose is lost.
   The flags and the advice warn of it, and it counts for guarding.
 - **Winter** follows late summer. The finds and the ice stay as they are, and all the kit goes to camp.
-  The winter page names no find that has never shown a part. The only move is "Return next summer",
-  which can't be undone.
-- **The case** comes after the third Wednesday afternoon, and only then is anything buried. Each exhibit
-  says which summer it was lifted in, and a group may span summers. Each patch has a best expedition,
-  apart from its best week, and only a finished expedition sets it.
+  The winter page names no find that has never shown a part, and names each proved group's finds by
+  rising number. The only move is "Return next summer", which can't be undone.
+- **The case** comes after the third Wednesday afternoon, and only then is anything buried. A buried
+  find "stays in the ice", where a week's "waits for another summer". Each exhibit says which summer it
+  was lifted in, and a group may span summers. Each patch has a best expedition, apart from its best
+  week, and only a finished expedition sets it.
 - **There's one game at a time,** so "How to play" asks before it gives one up. "Try this patch again" and
   "Go to a new patch" keep the kind of game, and each case also offers the other kind on its patch.
+
+## The wide shot
+
+**Wide shot**, or the key W, needs no find selected and takes 2 hours, in a week or an expedition.
+
+- It photographs every find on the slope that has a part out of the ice and no photograph yet. Each
+  picture counts as a close one does, and a message lists the finds, lowest first.
+- **It leaves out a find that has washed out of place,** which doesn't count toward the two below either.
+  The ticket that asked for it says "anywhere on the slope", but a find can only be photographed in its
+  original place, and that rule comes first. Otherwise a washed find could join a group.
+- It's refused with fewer than 2 hours left, or else if it would photograph fewer than two finds. The
+  button then looks unready, and gives the first of those reasons. W does nothing in winter or at the case.
+- It's one move, so one Undo takes back all of it.
 
 ## Shade and Dig
 
