@@ -58,17 +58,19 @@ pub fn warning(threat: Threat) -> Text {
 }
 
 pub table refusal(reason: Refusal) -> Str {
-  :week_over       => "The week is over."
-  :expedition_over => "The expedition is over."
-  :winter          => "Nothing can be done until next summer."
-  :not_winter      => "This summer isn't over yet."
-  :diggers_gone    => "The diggers have gone home."
-  :gone            => "That's no longer on the slope."
-  :hidden          => "There's nothing to photograph until part of it is out of the ice."
-  :frozen_in       => "It can't be lifted until all of it is free of the ice."
-  :photographed    => "You already have its photograph."
-  :moved           => "It has washed out of place, so a photograph would prove nothing."
-  :no_time         => "You have no hours left in this shift."
+  :week_over             => "The week is over."
+  :expedition_over       => "The expedition is over."
+  :winter                => "Nothing can be done until next summer."
+  :not_winter            => "This summer isn't over yet."
+  :diggers_gone          => "The diggers have gone home."
+  :gone                  => "That's no longer on the slope."
+  :hidden                => "There's nothing to photograph until part of it is out of the ice."
+  :frozen_in             => "It can't be lifted until all of it is free of the ice."
+  :photographed          => "You already have its photograph."
+  :moved                 => "It has washed out of place, so a photograph would prove nothing."
+  :no_time               => "You have no hours left in this shift."
+  :no_time_for_wide_shot => "A wide shot takes 2 hours."
+  :too_few_subjects      => "A wide shot needs at least two finds to photograph."
 }
 
 pub fn damage_report(damage: Damage) -> Text {

@@ -66,15 +66,20 @@ pub spec fn is_taken_in(piece: Piece, schedule: Schedule, shift: Int) -> Bool {
 pub spec fn is_allowed(week: Season, move: Move) -> Bool {
   if week.is_winter { return move == :return_next_summer }
   week.shift < length(week.schedule) and match move {
-    :photograph(i) => can_attend_to(week, i)
-      and week.finds[i].photo is none
-      and squares_of(week.finds[i]) == week.finds[i].origin
-      and shows(week.finds[i], week.ice)
+    :photograph(i) => can_attend_to(week, i) and awaits_photo(week.finds[i], week.ice)
+    :wide_shot => week.hours >= 2 and week.finds.count(found => awaits_photo(found, week.ice)) >= 2
     :lift(i) => can_attend_to(week, i) and is_loose(week.finds[i], week.ice)
     :place(piece, _) => piece.tool == :blanket or not is_late_summer(week.schedule, week.shift)
     :recall(_) | :end_shift => true
     :return_next_summer => false
   }
+}
+
+pub spec fn awaits_photo(found: Find, ice: Layer) -> Bool {
+  found.fate is none
+    and found.photo is none
+    and squares_of(found) == found.origin
+    and shows(found, ice)
 }
 
 spec fn can_attend_to(week: Season, index: Int) -> Bool {

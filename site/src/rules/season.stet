@@ -14,6 +14,8 @@ const longest_wash = 3
 // Running water does one point of harm for each this much of its flow.
 const flow_per_harm = 12
 
+pub const wide_shot_hours = 2
+
 // A find is named by its position in the season's list.
 pub type Move =
   | place(Piece, Plot)
@@ -22,6 +24,7 @@ pub type Move =
   | lift(Int)
   | end_shift
   | return_next_summer
+  | wide_shot
 
 pub Move is Json
 
@@ -37,6 +40,8 @@ pub type Refusal =
   | photographed
   | moved
   | no_time
+  | no_time_for_wide_shot
+  | too_few_subjects
 
 // `shift` is the number of shifts that have ended, so in winter it's next summer's first.
 pub type Season {
@@ -114,6 +119,16 @@ pub fn Season.photo_refusal(self, index: Int) -> Refusal? {
   if @hours == 0 { :no_time } else { none }
 }
 
+// A wide shot takes in just the finds that a close one could, so none that has washed out of place.
+pub fn Season.wide_shot_subjects(self) -> List<Int> {
+  List.filled_by(@finds.size, i => i).filter(i => @photo_refusal(i) is none)
+}
+
+pub fn Season.wide_shot_refusal(self) -> Refusal? {
+  if @hours < wide_shot_hours { return :no_time_for_wide_shot }
+  if @wide_shot_subjects().size < 2 { :too_few_subjects } else { none }
+}
+
 pub fn Season.lift_refusal(self, index: Int) -> Refusal? {
   found = @finds.get(index) else return :gone
   if found.fate is not none { return :gone }
@@ -127,11 +142,12 @@ pub fn Season.play(edit self, move: Move) {
   claim succeeds == laws.is_allowed(old self, move)
   claim if fails { identical(self, old self) }
 
-  // A photograph or a lift takes one hour, the kit moves for free, and each shift has its own
-  // hours.
+  // A photograph or a lift takes one hour and a wide shot two. The kit moves for free, and each
+  // shift has its own hours.
   claim if succeeds {
     @hours == match move {
       :photograph(_) | :lift(_) => old @hours - 1
+      :wide_shot => old @hours - 2
       :place(_, _) | :recall(_) => old @hours
       :end_shift | :return_next_summer => if @shift == laws.length(@schedule) or @is_winter {
         0
@@ -169,8 +185,10 @@ pub fn Season.play(edit self, move: Move) {
   // Within a shift, all that can happen to an object is its own photograph or lift.
   claim every i, was in old @finds {
     if succeeds and move != :end_shift {
+      is_pictured =
+        move == :photograph(i) or (move == :wide_shot and laws.awaits_photo(was, old @ice))
       @finds[i].parts == was.parts
-        and @finds[i].photo == (if move == :photograph(i) { some(was.origin) } else { was.photo })
+        and @finds[i].photo == (if is_pictured { some(was.origin) } else { was.photo })
         and @finds[i].fate == (if move == :lift(i) { some(:saved) } else { was.fate })
     }
   }
@@ -195,7 +213,8 @@ pub fn Season.play(edit self, move: Move) {
   // A photograph shows where the object lay when it was taken, and nothing else alters it.
   claim every i, was in old @finds {
     @finds[i].photo == was.photo
-      or (move == :photograph(i) and @finds[i].photo == some(was.parts.map(part => part.cell)))
+      or ((move == :photograph(i) or move == :wide_shot)
+        and @finds[i].photo == some(was.parts.map(part => part.cell)))
   }
 
   // A part that's still under ice after a move is just as it was before.
@@ -249,6 +268,7 @@ pub fn Season.play(edit self, move: Move) {
     :place(piece, plot) => @place(piece, plot)
     :recall(piece) => _ = @kit.plots.swap_remove(piece)
     :photograph(index) => @photograph(index)
+    :wide_shot => @take_wide_shot()
     :lift(index) => @lift(index)
     :end_shift => @end_shift()
     :return_next_summer => @return_next_summer()
@@ -272,6 +292,12 @@ fn Season.photograph(edit self, index: Int) {
   if @photo_refusal(index) is some(refusal) { fail refusal }
   @finds[index].photograph()
   @hours -= 1
+}
+
+fn Season.take_wide_shot(edit self) {
+  if @wide_shot_refusal() is some(refusal) { fail refusal }
+  for index in @wide_shot_subjects() { @finds[index].photograph() }
+  @hours -= wide_shot_hours
 }
 
 fn Season.lift(edit self, index: Int) {

@@ -1,6 +1,7 @@
 import ./journal
 import ./patch
 import ./samples { aimless_expedition, end_shifts, idle_expedition, lying, on_level_ice }
+import ./schedule { GameKind }
 
 test "a digger frees a find, which can then be lifted, but only once" {
   var week = on_level_ice([lying(:left_sandal, 4, 0, [0, 18])])
@@ -31,6 +32,66 @@ test "the hours run out, and the next shift brings more" {
   expect week.play(:photograph(2)) fails Refusal.no_time
   week.play(:end_shift)
   expect week.hours == 2
+}
+
+fn recorded(week: Season) -> List<Bool> { week.finds.map(found => found.is_recorded()) }
+
+test "a wide shot takes two hours, and gets what shows but not what's hidden or lifted" {
+  var week = on_level_ice([
+    lying(:rope, 0, 0, [0, 9]),
+    lying(:ladle, 4, 0, [1, 9]),
+    lying(:knife, 8, 0, [0, 0]),
+    lying(:toy_horse, 12, 0, [0, 0]),
+  ])
+  for move in [Move.lift(2), :wide_shot] { week.play(move) }
+  expect recorded(week) == [true, false, false, true] and week.hours == 0
+}
+
+test "a wide shot is refused for its hours first, and then for having fewer than two finds" {
+  var week = on_level_ice([lying(:rope, 0, 0, [0, 90]), lying(:ladle, 4, 0, [0, 90])])
+  week.play(:photograph(0))
+  expect week.play(:wide_shot) fails Refusal.too_few_subjects
+  expect recorded(week) == [true, false] and week.hours == 2
+  week.play(:photograph(1))
+  expect week.play(:wide_shot) fails Refusal.no_time_for_wide_shot
+  expect week.hours == 1
+}
+
+test "a wide shot leaves out a find that has washed out of place, and doesn't count it" {
+  var week = on_level_ice([
+    lying(:red_mitten, 6, 6, [0, 0]),
+    lying(:rope, 0, 0, [0, 90]),
+    lying(:ladle, 12, 0, [0, 90]),
+  ])
+  week.play(:place(:blanket_a, Plot { column: 4, row: 5 }))
+  end_shifts(edit week, 2)
+  expect week.finds[0].has_moved() and week.finds[0].fate is none
+  var with_one_left = copy week
+  with_one_left.play(:photograph(1))
+  expect with_one_left.play(:wide_shot) fails Refusal.too_few_subjects
+  week.play(:wide_shot)
+  expect recorded(week) == [false, true, true] and week.finds[0].photo is none
+}
+
+test "at any point of a game, a wide shot does what a close one of each find would" {
+  set_time_limit(120s)
+  (number, kind) = (each(1..=10), each(GameKind.week, :expedition))
+  var week = patch.lay_out(number, kind), taken = 0
+  for move in aimless_expedition(number) {
+    close_ups = List.filled_by(15, i => journal.replay(week, [:photograph(i)]).finds[i])
+    changed = close_ups.count(found => not week.finds.has(found))
+    wide = journal.replay(week, [:wide_shot])
+    if week.hours >= 2 and changed >= 2 {
+      expect wide == Season { ..week, finds: close_ups, hours: week.hours - 2 }
+      taken += 1
+    } else {
+      expect wide == week
+    }
+
+    week = journal.replay(week, [move])
+  }
+
+  expect taken > 0
 }
 
 test "a blanket keeps the sun off a mitten until it's taken away" {
