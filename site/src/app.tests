@@ -76,7 +76,7 @@ test "lifting without a photograph asks first" {
 test "the game's keys do nothing while it's asking whether to lift" {
   tab = open_after(3)
   tab.click("Lift")
-  for key in ["e", "p", "n"] { tab.press(key) }
+  for key in ["e", "p", "w", "n"] { tab.press(key) }
   tab.click("Lift it anyway")
   expect tab.is_visible("Tuesday afternoon") and tab.is_visible("Saved, not photographed.")
 }

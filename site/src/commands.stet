@@ -10,6 +10,7 @@ pub type Order =
   | dig
   | photograph
   | lift
+  | wide_shot
   | undo
   | end_shift
   | pick_up(Piece)
@@ -24,6 +25,7 @@ pub const anytime: List<Command<Order>> = [
   Command { id: :dig, label: "Dig it out", keys: "d" },
   Command { id: :photograph, label: "Photograph it", keys: "p" },
   Command { id: :lift, label: "Lift it", keys: "l" },
+  Command { id: :wide_shot, label: "Take a wide shot", keys: "w" },
   Command { id: :undo, label: "Take back a move", keys: "u" },
   Command { id: :end_shift, label: "Let the shift pass", keys: "e" },
 ]
@@ -66,6 +68,7 @@ pub fn run(order: Order) {
     :dig => if game.selected is some(index) { game.send(:digger, index) }
     :photograph => if game.selected is some(index) { game.play(:photograph(index)) }
     :lift => if game.selected is some(index) { game.lift(index) }
+    :wide_shot => game.take_wide_shot()
     :undo => game.undo()
     // The streams and flags count a held piece as placed, so the shift has to as well.
     :end_shift => if hand.put_down() { game.end_shift() }

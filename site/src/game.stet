@@ -130,6 +130,11 @@ pub fn send(tool: Tool, index: Int) {
   }
 }
 
+pub fn take_wide_shot() {
+  subjects = @week.wide_shot_subjects()
+  if play(:wide_shot) { toasts.show(words.wide_shot_report(subjects)) }
+}
+
 pub action lift(index: Int) {
   skip if running
 

@@ -252,7 +252,7 @@ const ways_to_save: List<Attempt> = [
   Attempt { shifts: 13, buttons: ["End the week"] },
   Attempt { shifts: 14, buttons: ["Try this patch again"] },
   Attempt { shifts: 14, buttons: ["Go to a new patch"] },
-] + ["s", "d", "p", "u", "e"].map(key => Attempt { keys: [key] })
+] + ["s", "d", "p", "w", "u", "e"].map(key => Attempt { keys: [key] })
 
 test "whatever a tab does next, it leaves alone a save that it hasn't shown" {
   set_time_limit(120s)

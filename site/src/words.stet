@@ -114,6 +114,10 @@ pub fn drawback(week: Season, found: Find, move: Move) -> Text? {
   "That stops digging on find {index + 1}."
 }
 
+pub fn wide_shot_report(subjects: [Int]) -> Text {
+  "Photographed finds {listed(subjects.map(index => "{index + 1}"))}."
+}
+
 // What happened to the finds in one shift, with the losses first.
 pub fn news(before: Season, after: Season) -> List<Text> {
   var losses = List<Text>(), others = List<Text>(), scattered = List<Text>()
@@ -141,5 +145,12 @@ pub fn news(before: Season, after: Season) -> List<Text> {
 fn storm_report(names: [Text]) -> List<Text> {
   last = names.last() else return []
   if names.size == 1 { return ["The {last} {how_lost(:left_out)}."] }
-  ["The {names[..names.size - 1].join(", the ")} and the {last} were left loose in the storm."]
+  ["The {listed(names, article: "the ")} were left loose in the storm."]
+}
+
+// Gives "a, b and c", with the article before all but the first.
+fn listed(items: [Text], article: Str = "") -> Text {
+  require items.size >= 2
+
+  "{items[..items.size - 1].join(", {article}")} and {article}{items[items.size - 1]}"
 }

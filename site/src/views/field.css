@@ -20,8 +20,13 @@ h1 { font-size: 1.9rem; font-weight: 500; white-space: nowrap }
 
 aside { display: flex; flex-direction: column; gap: 10px; contain: size; min-height: 36rem }
 footer { display: flex; gap: 6px }
-footer button { min-height: 2.8rem }
-#end-shift { flex: 1; font-size: 1.05rem; font-weight: 600 }
+footer button { min-height: 2.8rem; gap: 4px; padding-inline: 8px }
+#wide-shot { border: 1px solid #27445c; background: #27445c; color: #fff }
+#wide-shot:hover { background: #355b7a }
+#wide-shot.unready { background: none; color: var(--muted-foreground); box-shadow: none }
+
+/* Its words wrap where the three buttons would otherwise be too wide. */
+#end-shift { flex: 1; padding-block: 0; font-size: 1.05rem; font-weight: 600; line-height: 1.1; white-space: normal }
 .waiting { opacity: .5 }
 
 .heading { display: grid; grid-template-columns: 1fr auto auto; align-items: center }

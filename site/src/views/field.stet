@@ -39,6 +39,13 @@ pub view Field() {
           <Icon name={icons.undo_2}/>"Undo"
         </button>
         <button
+          id="wide-shot"
+          class.unready={game.week.wide_shot_refusal() is not none}
+          on.click={commands.run(:wide_shot)}
+        >
+          <Icon name={icons.scan}/>"Wide shot"
+        </button>
+        <button
           id="end-shift"
           class="primary"
           class.waiting={game.end_shift.running}

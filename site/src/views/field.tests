@@ -7,12 +7,16 @@ import ../rules/samples { aimless_expedition, idle_expedition }
 
 with test_tabs
 
-// Each of these is wholly in the window, clear of the others, and wide enough for what it holds.
 fn expect_in_full_view(tab: BrowserTab, width: F64, height: F64) {
-  targets: List<Text> = [
+  expect_clear(tab, width, height, [
     css(".forecast"), css("#slope"), css(".notice"), "Shade", "Dig", "Photograph", "Lift",
     css("footer"),
-  ]
+  ])
+  expect_clear(tab, width, height, ["Undo", "Wide shot", css("#end-shift")])
+}
+
+// Each of these is wholly in the window, clear of the others, and wide enough for what it holds.
+fn expect_clear(tab: BrowserTab, width: F64, height: F64, targets: List<Text>) {
   boxes = targets.map(target => tab.bounding_box(target))
   for i, box in boxes {
     expect box.x >= 0.0 and box.x + box.width <= width
@@ -47,6 +51,29 @@ test "on a phone they stay in full view through a week of news, advice and toast
     tab.press("e")
     test_tabs.wait(1500ms)
   }
+}
+
+test "a phone's first morning of an expedition has the advice and every order in full view" {
+  tab = open_expedition(11)
+  tab.resize(390, 800)
+  expect tab.has_text(css(".advice"), "press Dig")
+  expect_in_full_view(tab, 390.0, 800.0)
+}
+
+test "Wide shot fits beside the longest ending, on a narrow phone or a wide tablet" {
+  set_time_limit(120s)
+  width = each(320, 1280)
+  tab = test_tabs.open_blank_tab()
+  tab.add_touch_screen()
+  tab.resize(width, 800)
+  tab.store(:local, "journal", json.encode(Journal {
+    kind: :expedition,
+    moves: idle_expedition(19),
+  }))
+
+  tab.visit("/")
+  expect_clear(tab, F64(width), 800.0, ["Undo", "Wide shot", "End the expedition"])
+  expect not tab.overflows_horizontally(css("footer"))
 }
 
 test "the orders wrap on a narrow phone" {

@@ -6,6 +6,7 @@ import ../game
 import ../rules/journal { PatchNumber }
 import ../rules/museum
 import ../rules/schedule { GameKind }
+import ../rules/season
 import ../rules/thaw
 
 pub view Guide(on.close) {
@@ -47,6 +48,10 @@ view Rules() {
     <p>
       <b>"Your hours "</b>
       "go on photographs and lifts, at one each. Moving the blankets and diggers is free."
+    </p>
+    <p>
+      <b>"A wide shot "</b>
+      "takes {season.wide_shot_hours} hours, and photographs every find that's partly or wholly out of the ice and has no photograph yet, unless it has washed out of place. It needs at least two of them, and counts in the museum as a close photograph does."
     </p>
     <p>
       <b>"The museum "</b>

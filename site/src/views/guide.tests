@@ -45,6 +45,13 @@ test "another patch needs a valid number, and asks before it ends the week" {
   expect tab.texts(css(".page h3")) == ["1. Red mitten"] and tab.count(css("dialog")) == 0
 }
 
+test "the guide explains the wide shot, and gives its key" {
+  tab = open_game()
+  tab.click("How to play")
+  expect tab.has_text(css(".rules"), "A wide shot takes 2 hours, and photographs every find")
+  expect tab.has_text(css(".keys"), "Take a wide shot")
+}
+
 test "the game's keys do nothing while the guide is open" {
   tab = open_game()
   tab.click("How to play")

@@ -30,7 +30,7 @@ test "the winter page gives the story so far, and outlasts a reload and every ke
   expect_the_idle_first_winter(tab)
   saved = tab.stored(:local, "journal")
   tab.reload()
-  for key in ["e", "u", "s", "d", "p", "l", "1", "up", "enter"] { tab.press(key) }
+  for key in ["e", "u", "s", "d", "p", "l", "w", "1", "up", "enter"] { tab.press(key) }
   expect_the_idle_first_winter(tab)
   expect tab.stored(:local, "journal") == saved and tab.count(css(".toast")) == 0
 }
