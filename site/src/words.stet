@@ -3,7 +3,7 @@ import ./rules/catalog { Owner }
 import ./rules/find { Find, Loss }
 import ./rules/journal { Damage }
 import ./rules/kit { Piece, Tool }
-import ./rules/museum
+import ./rules/museum { Group }
 import ./rules/outlook { Threat, stage }
 import ./rules/season { Move, Refusal, Season }
 
@@ -30,6 +30,11 @@ pub fn record(found: Find) -> Str {
 // What a saved find has earned.
 pub fn caption(found: Find) -> Text {
   "{found.kind.label} · {found.condition()}% · +{museum.points_for(found)}"
+}
+
+pub fn group_caption(group: Group) -> Text {
+  names = group.finds.map(found => found.kind.label.lower_ascii())
+  "The {listed(names, article: "the ")} belong together: +{group.points()}"
 }
 
 // A guess at the owner helps the player to choose what to photograph. It proves nothing.

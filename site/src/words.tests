@@ -55,6 +55,26 @@ test "Shade names the first find whose digging it stops, but never one that's ou
   expect drawback(week, week.finds[0], move) == "That stops digging on find {number}."
 }
 
+test "a group's caption names its finds by rising number, whatever order they were lifted in" {
+  var week = on_level_ice([
+    lying(:left_sandal, 0, 0, [0, 0]),
+    lying(:knife, 3, 0, [0, 0]),
+    lying(:staff, 6, 0, [0, 0]),
+    lying(:ladle, 9, 0, [0, 0]),
+    lying(:right_sandal, 12, 0, [0, 0]),
+  ])
+  week.play(:wide_shot)
+  for index in reverse 0..5 {
+    if week.hours == 0 { week.play(:end_shift) }
+    week.play(:lift(index))
+  }
+
+  expect museum.groups(week.finds).map(group_caption) == [
+    "The left sandal, the walking staff and the right sandal belong together: +120",
+    "The knife and the ladle belong together: +40",
+  ]
+}
+
 test "a damaged save's report names the game and the scores that were lost" {
   report = [
     Damage { kind: :expedition, lost_scores: :neither },

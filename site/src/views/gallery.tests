@@ -94,7 +94,7 @@ fn bring_down_both_sandals(tab: BrowserTab) {
   dig_out(tab, 8, [:ingrid, :tomas], Plot { column: 12, row: 6 }, 2)
   end_shifts(tab, 5)
   expect tab.texts(css(".score")) == ["115"]
-  expect tab.texts(css(".bonus")) == ["2 of these are proved to belong together: +40"]
+  expect tab.texts(css(".bonus")) == ["The left sandal and the right sandal belong together: +40"]
   expect playing.saved_journal(tab).best_expeditions.size == 0
   tab.click("Return next summer")
   end_shifts(tab, 6)

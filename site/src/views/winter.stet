@@ -101,9 +101,7 @@ view Settled(heading: Str, finds: List<Find>, if_none: Str) {
       }
     </ul>
     for group in museum.groups(finds) {
-      <p class="bonus">
-        "{group.finds.size} of these are proved to belong together: +{group.points()}"
-      </p>
+      <p class="bonus">{words.group_caption(group)}</p>
     }
   </section>
 }
