@@ -135,6 +135,8 @@ view Absent(heading: Str, finds: List<Find>, if_none: Str) {
           <span class="ghost"><Portrait found={found}/></span>
           if found.fate is some(:lost(loss)) {
             "The {found.kind.label.lower_ascii()} {words.how_lost(loss)}."
+          } else if @is_expedition {
+            "The {found.kind.label.lower_ascii()} stays in the ice."
           } else {
             "The {found.kind.label.lower_ascii()} waits for another summer."
           }

@@ -12,6 +12,7 @@ test "a week with nothing lifted ends in an empty case, and the next patch start
   end_shifts(tab, 14)
   expect tab.is_visible("An empty case") and tab.is_visible("Nothing was lifted")
   expect tab.count(css(".absent li")) == 15
+  expect tab.is_visible("The knife waits for another summer.")
   tab.click("Go to a new patch")
   expect tab.is_visible("Monday morning") and tab.is_visible("1. Sled crossbar")
 }
@@ -58,7 +59,7 @@ test "an idle expedition buries only the knife, and the next game is an expediti
   tab.click("End the expedition")
   test_tabs.wait(2s)
   expect tab.texts(css(".tally")) == ["0 saved · 14 lost · 1 buried"]
-  expect tab.is_visible("The knife waits for another summer.")
+  expect tab.is_visible("The knife stays in the ice.")
   tab.click(button)
   expect tab.is_visible(first_summer) and playing.saved_journal(tab).patch == number
 }
