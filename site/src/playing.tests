@@ -106,6 +106,18 @@ pub fn carry(tab: BrowserTab, piece: Piece, plot: Plot) {
   tab.press("enter")
 }
 
+// Digs for a find that has its photograph, lifts it, and sends the diggers back to camp.
+pub fn dig_out(tab: BrowserTab, number: Int, diggers: [Piece], plot: Plot, shifts: Int) {
+  for digger in diggers { carry(tab, digger, plot) }
+  end_shifts(tab, shifts)
+  select(tab, number)
+  tab.click("Lift")
+  expect tab.is_visible("Saved, photographed in place.")
+  for digger in diggers {
+    for button in ["Move {digger.label}", "Back to camp"] { tab.click(button) }
+  }
+}
+
 pub fn finish_week(tab: BrowserTab) {
   while tab.is_visible(css("#end-shift")) { end_shifts(tab, 1) }
 }

@@ -1,5 +1,6 @@
 import test_tabs { BrowserTab, css }
-import ./playing { end_shifts, open_after, open_expedition, open_game, select }
+import ./playing { dig_out, end_shifts, open_after, open_expedition, open_game, select }
+import ./rules/grid { Plot }
 import ./rules/samples { idle_expedition }
 
 with test_tabs
@@ -86,6 +87,27 @@ test "W does nothing in winter or at the case" {
   tab.press("w")
   expect tab.is_visible(heading) and tab.count(css(".toast")) == 0
   expect tab.stored(:local, "journal") == saved
+}
+
+test "wide shots from two summers prove that the sandals belong together" {
+  set_time_limit(240s)
+  tab = open_expedition(11)
+  tab.click("Wide shot")
+  dig_out(tab, 1, [:ingrid], Plot { column: 13, row: 6 }, 1)
+  end_shifts(tab, 6)
+  for button in ["Return next summer", "Wide shot"] { tab.click(button) }
+  expect tab.is_visible("Photographed finds 6, 7, 8, 9, 10 and 11.")
+  dig_out(tab, 8, [:ingrid, :tomas], Plot { column: 12, row: 6 }, 2)
+  end_shifts(tab, 5)
+  expect tab.texts(css(".score")) == ["115"]
+  expect tab.texts(css(".bonus")) == ["The left sandal and the right sandal belong together: +40"]
+  tab.click("Return next summer")
+  end_shifts(tab, 6)
+  expect tab.texts(css(".score")) == ["115"]
+  expect tab.texts(css(".group h2")) == ["The traveler, about AD 300"]
+  expect tab.texts(css(".group .caption"))
+    == ["Left sandal · 97% · +49", "Right sandal · 52% · +26"]
+  expect tab.is_visible("The knife stays in the ice.")
 }
 
 test "a wide shot doesn't name or mark the ladle once it has washed out of place" {

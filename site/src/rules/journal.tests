@@ -90,6 +90,30 @@ test "a hundred saved expeditions play out as they did, shift by shift" {
   expect seen == 501029465
 }
 
+// This figure is from the version that brought in the wide shot.
+test "a hundred saved games with wide shots play out as they did" {
+  set_time_limit(120s)
+  var seen: u32 = 0
+  for number in 199..=9999 by 200 {
+    for kind in GameKind.all {
+      var week = patch.lay_out(number, kind)
+      for move in aimless_expedition(number) {
+        week = replay(week, [move])
+        if move is :end_shift | :return_next_summer {
+          week = replay(week, [:wide_shot])
+          seen = fingerprint(week, seen)
+        }
+      }
+    }
+  }
+
+  expect seen == 166326840
+}
+
+test "a wide shot is saved by its name alone" {
+  expect read_save(`{"moves":["wide_shot"]}`) == Reading { log: Journal { moves: [:wide_shot] } }
+}
+
 // The hundred weeks can miss a small change to a figure that seldom matters, such as iron's heft.
 test "the materials and the objects are as they were" {
   expect Material.all.map(material => "{material.name} {material.frailty} {material.heft}")

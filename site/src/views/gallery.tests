@@ -1,7 +1,6 @@
 import test_tabs { BrowserTab, css }
-import ../playing { carry, end_shifts, finish_week, open_expedition, open_game, rescue, select }
+import ../playing { dig_out, end_shifts, finish_week, open_expedition, open_game, rescue, select }
 import ../rules/grid { Plot }
-import ../rules/kit { Piece }
 import ../rules/samples { idle_expedition }
 
 with test_tabs
@@ -73,25 +72,18 @@ test "a week's case names no summer, and offers an expedition on its patch" {
   expect tab.is_visible("Wet · 1 of 3") and playing.saved_journal(tab).best_scores.get(11) == 322
 }
 
-fn dig_out(tab: BrowserTab, number: Int, diggers: [Piece], plot: Plot, shifts: Int) {
-  select(tab, number)
-  tab.click("Photograph")
-  for digger in diggers { carry(tab, digger, plot) }
-  end_shifts(tab, shifts)
-  tab.click("Lift")
-  for digger in diggers {
-    for button in ["Move {digger.label}", "Back to camp"] { tab.click(button) }
-  }
-}
-
 // Lifts the left sandal in the first summer, and the right one in the second.
 fn bring_down_both_sandals(tab: BrowserTab) {
+  select(tab, 1)
+  tab.click("Photograph")
   dig_out(tab, 1, [:ingrid], Plot { column: 13, row: 6 }, 1)
   end_shifts(tab, 6)
   expect tab.texts(css("[aria-label='Saved so far'] li")) == ["Left sandal · 97% · +49"]
   expect tab.has_text(css(".tally"), "1 saved ·") and tab.texts(css(".score")) == ["49"]
   expect playing.saved_journal(tab).best_expeditions.size == 0
   tab.click("Return next summer")
+  select(tab, 8)
+  tab.click("Photograph")
   dig_out(tab, 8, [:ingrid, :tomas], Plot { column: 12, row: 6 }, 2)
   end_shifts(tab, 5)
   expect tab.texts(css(".score")) == ["115"]
