@@ -121,6 +121,17 @@ pub fn Season.photo_refusal(self, index: Int) -> Refusal? {
 
 // A wide shot takes in just the finds that a close one could, so none that has washed out of place.
 pub fn Season.wide_shot_subjects(self) -> List<Int> {
+  // These are the finds that the shot photographs, each once and lowest first.
+  claim every i: Int {
+    result.has(i)
+      == (@hours > 0 and @finds.get(i) is some(found) and laws.awaits_photo(found, @ice))
+  }
+
+  claim every at in 1..result.size { result[at - 1] < result[at] }
+  claim if @hours > 0 {
+    result.size == @finds.count(found => laws.awaits_photo(found, @ice))
+  }
+
   List.filled_by(@finds.size, i => i).filter(i => @photo_refusal(i) is none)
 }
 
@@ -217,6 +228,15 @@ pub fn Season.play(edit self, move: Move) {
         and @finds[i].photo == some(was.parts.map(part => part.cell)))
   }
 
+  // No move replaces a photograph, or takes one of a find that's hidden, gone or out of its place.
+  claim every i, was in old @finds {
+    @finds[i].photo == was.photo
+      or (was.photo is none
+        and was.fate is none
+        and laws.shows(was, old @ice)
+        and laws.squares_of(was) == was.origin)
+  }
+
   // A part that's still under ice after a move is just as it was before.
   claim every i, was in old @finds { spares_frozen_parts(was, @finds[i], @ice) }
 
@@ -295,6 +315,24 @@ fn Season.photograph(edit self, index: Int) {
 }
 
 fn Season.take_wide_shot(edit self) {
+  claim succeeds
+    == (old @hours >= 2 and (old @finds).count(found => laws.awaits_photo(found, old @ice)) >= 2)
+  claim if fails { identical(self, old self) }
+  claim if succeeds {
+    identical(self, Season { ..old self, finds: @finds, hours: @hours })
+      and @hours == old @hours - 2
+  }
+
+  claim every i, was in old @finds {
+    if succeeds and laws.awaits_photo(was, old @ice) {
+      @finds[i].parts == was.parts
+        and @finds[i].fate == was.fate
+        and @finds[i].photo == some(was.origin)
+    } else {
+      @finds[i] == was
+    }
+  }
+
   if @wide_shot_refusal() is some(refusal) { fail refusal }
   for index in @wide_shot_subjects() { @finds[index].photograph() }
   @hours -= wide_shot_hours
@@ -323,6 +361,14 @@ pub fn Season.coming_thaw(self) -> Thaw {
 
 fn Season.end_shift(edit self) {
   proved require not @is_over()
+  claim every piece: Piece {
+    @kit.plots.get(piece)
+      == (if laws.is_taken_in(piece, @schedule, old @shift) {
+        none
+      } else {
+        (old @kit).plots.get(piece)
+      })
+  }
 
   melt = @coming_thaw()
   harm = harm_from(@schedule.weather(@shift), melt.flow, @kit.plots_of(:blanket))
