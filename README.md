@@ -28,10 +28,14 @@ These are proved for every patch and every sequence of moves, in a week and in a
   and a free object that's still on the slope can always be lifted while you have an hour left. What
   has come free stays free.
 - **A find can be photographed once,** while some of it shows and it's still on the slope in its
-  original place. If you have an hour left, that photograph is never refused.
-- **A photograph or a lift takes one hour.** The kit goes where it's sent, for nothing, except in winter
-  or if it's a digger in late summer. A move that's refused changes nothing, and nothing melts, decays or
-  washes until the shift is ended.
+  original place. That goes for a wide shot too. If you have an hour left, a close photograph of such a
+  find is never refused.
+- **A wide shot takes exactly 2 hours, or else it's refused and changes nothing.** It photographs every
+  find that a close photograph could, and no other. It's refused just when there are fewer than 2 hours
+  left, or fewer than two such finds.
+- **A close photograph or a lift takes one hour.** The kit goes where it's sent, for nothing, except in
+  winter or if it's a digger in late summer. A move that's refused changes nothing, and nothing melts,
+  decays or washes until the shift is ended.
 - **Only exposed parts decay.** A part that's under ice is in perfect condition. An exposed one loses
   just what the light and the flow on its square cost its material, and a blanket keeps off the light.
   No part's condition ever rises.
@@ -86,8 +90,9 @@ its ice and its finds, the reason that's given for a refusal, the warnings, the 
 Dig send a piece, which spare one goes and that one does, whose digging a blanket stops, that only a
 finished game sets a best score, that a new game, another tab or a damaged save keeps the best scores,
 that a saved game is replayed in full and keeps its meaning, that weeks play as they did before there
-were expeditions, what the winter page names, and the layout on a phone. Tests read only a few pixels of
-the canvas, and the rest was checked by eye.
+were expeditions, that games with no wide shot play as they did before there was one, what the wide shot's
+message and the winter page name, and the layout on a phone. Tests read only a few pixels of the canvas,
+and the rest was checked by eye.
 
 ## Expeditions
 
@@ -157,8 +162,9 @@ if it's on a find in sight or guards one. You can still move it by hand.
 - A key that's held down acts once, apart from N and the arrows.
 - The first morning's advice leaves out Dig if a stream would then take the find.
 - On a phone, Shade, Dig, Photograph and Lift come above the find's picture, and toasts come at the top.
-  At 390 by 800 all four are in view with the whole slope, under up to five lines of news and advice.
-  An expedition's news scrolls if it needs more, and all that one of its storms took shares a sentence.
+  Wide shot is in the bar at the bottom, beside Undo. At 390 by 800 all five are in view with the whole
+  slope, under up to five lines of news and advice. An expedition's news scrolls if it needs more, and
+  all that one of its storms took shares a sentence.
 - The winter picture marks each find that was in sight with its number alone. "How to play" is on that
   page too, so an expedition can be given up in winter.
 - Tabs share one game. A tab that has missed another's moves catches up when you next act, says so, and
@@ -169,14 +175,14 @@ if it's on a find in sight or guards one. You can still move it by hand.
 A saved game is a patch's number, the kind of game and its moves, which are replayed at each visit. A
 save that gives no kind is a week. So a change to the layout, the weather, the catalog or the rules
 would change games that players have already saved. rules/journal.tests watches for that. It has
-fingerprints of all 9,999 layouts, the catalog and every shift of a hundred weeks and a hundred
-expeditions, and it replays a save from the first version. It would miss a change to the rules that
-shows in none of those games.
+fingerprints of all 9,999 layouts, the catalog and every shift of a hundred weeks, a hundred
+expeditions and a hundred games with wide shots, and it replays a save from the first version. It would
+miss a change to the rules that shows in none of those games.
 
 Saves need no rules version while each kind of game has one set of rules. If the rules ever change, old
 saves must keep their meaning. So first give `Journal` a version, and keep the old rules and their
 fingerprints for old saves. Shade and Dig are saved as the placing that they chose, so how they choose
-is free to change.
+is free to change. A wide shot is saved with no list of its finds, so choosing those is part of the rules.
 
 If a save can't be read, a new week starts on patch 11, and the page says so under the slope until
 it next saves. The old text is then kept in the browser as "journal.unread". Weeks and expeditions
@@ -186,6 +192,7 @@ entry, all of that list is lost, and the page says which. A save from before exp
 them to lose. The page says "game" if it can't tell which kind was saved.
 
 A version of the page from before expeditions can't play one, and drops their best scores when it saves.
+One from before the wide shot takes a game that has one for a damaged save, and keeps the best scores.
 
 ## The code
 
