@@ -24,6 +24,13 @@ It's written in Stet, whose pages are experimental. It has only been tried in Ch
 
 These are proved for every patch and every sequence of moves, in a week and in an expedition.
 
+The slope is a grid of squares. A find lies across a few of them, with one *part* in each. The *kit* is
+the blankets and diggers, and each *piece* of it takes up a *plot* of two squares by two. A square's
+*flow* is the water that crosses it in a shift.
+
+Within a shift the ice melts first, and these rules go by the ice that's left. So a find that starts a
+shift wholly under ice can come out, decay and be lost by the end of it.
+
 - **An object can be lifted only when all of it is free of ice.** Nothing is saved in any other way,
   and a free object that's still on the slope can always be lifted while you have an hour left. What
   has come free stays free.
@@ -31,19 +38,19 @@ These are proved for every patch and every sequence of moves, in a week and in a
   original place. That goes for a wide shot too. If you have an hour left, a close photograph of such a
   find is never refused.
 - **A wide shot takes exactly 2 hours, or else it's refused and changes nothing.** It photographs every
-  find that a close photograph could, and no other. It's refused just when there are fewer than 2 hours
+  find that a close photograph could, and no other. It's refused only if there are fewer than 2 hours
   left, or fewer than two such finds.
-- **A close photograph or a lift takes one hour.** The kit goes where it's sent, for nothing, except in
-  winter or if it's a digger in late summer. A move that's refused changes nothing, and nothing melts,
-  decays or washes until the shift is ended.
-- **Only exposed parts decay.** A part that's under ice is in perfect condition. An exposed one loses
-  just what the light and the flow on its square cost its material, and a blanket keeps off the light.
-  No part's condition ever rises.
-- **Each object ends up buried, saved or lost, exactly once.** A patch starts with each of the fifteen
-  once. None is added or dropped, no move changes a fate, and all have one when the game ends.
+- **A close photograph or a lift takes one hour, and moving the kit takes none.** A piece goes where
+  it's sent, except in winter or if it's a digger in late summer. A move that's refused changes nothing,
+  and nothing melts, decays or washes until the shift is ended.
+- **Only exposed parts decay.** A part that's under ice is in perfect condition. What an exposed one
+  loses is set by its material, the light and its square's flow. A blanket keeps off the light, but not
+  the water. No part's condition ever rises.
+- **Each object ends up buried, saved or lost, exactly once.** A patch starts with one of each of the
+  fifteen. None is added or dropped, no move changes a fate, and all have one when the game ends.
   - It's buried only when the game ends, and only if the ice still holds some of it.
   - It's lost only if a part has decayed to 0%, if a stream takes it off the last row, or if it lies
-    loose in a storm, which always takes it. Nothing that's wholly under ice is ever lost.
+    loose in a storm, which always takes it. It can't be lost until some of it has come out of the ice.
   - A storm ends a week, and each Wednesday afternoon and late summer of an expedition, but no other
     shift.
 - **Late summer has no hours and no diggers.** They go to camp as it begins, and the blankets stay out.
@@ -52,47 +59,54 @@ These are proved for every patch and every sequence of moves, in a week and in a
 - **A saved find is marked with the summer that it was lifted in.**
 - **Finds are grouped only if they were photographed in their original places.** An owner who has two
   or more such finds saved has exactly one group, with all of those in it and nothing else. Other
-  owners have none. The groups and the strays together have each saved object exactly once, and each
-  other object is in the list for its own fate.
-- **Covered ice survives,** and no move adds ice. Other ice loses a centimeter for each degree, what
-  each digger on it takes, and up to 5 cm more in step with the flow that crosses it.
+  owners have none. The museum lists each object once: in its group, or as saved alone, lost or buried.
+- **Covered ice survives,** and no move adds ice. In a shift, other ice loses a centimeter for each
+  degree, what each digger on it takes, and up to 5 cm more as its flow grows.
 - **Water leaves a square for the lowest of the three below it,** to within 2 cm, which is how a
   pedestal diverts it. A square's flow is its own meltwater and rain, and all that drains into it. All
   of it reaches the river.
 - **That same flow moves the finds.** A loose one goes up to three rows with the strongest stream that
   crosses it, for as long as that's strong enough for its material. Nothing else moves one.
-- **Shade and Dig never take a piece that's on a find in sight, or guards one,** and no other piece
-  counts as busy (see "Shade and Dig"). That's judged by two forecasts, with the piece and without it.
-  That those are what the shift would really do is only tested.
-- **In an expedition's storms, Shade's plot keeps the find from being lost,** if any plot over its
-  unshaded parts would. That's judged by forecasts too, and which of those plots it takes is only
-  tested.
+- **Shade and Dig never take a piece that's on a find in sight, or that guards one** from being lost or
+  washed downhill. No other piece counts as busy (see "Shade and Dig").
+- **When Shade sends a blanket before an expedition's storm, it keeps the find from being lost,** if any
+  plot over the find's unshaded parts would.
 - **Only what's saved scores.** A find earns its worst part's share of its worth, rounded up. A group
   of two earns one bonus, and a group of three earns three.
-- **Undo drops just the last move, and never the end of a shift or a winter.** Recording a score never
-  lowers a patch's best, or touches a best of the other kind of game. A save's moves go through the same
-  rules, even if someone has edited them.
+- **Undo drops just the last move, and never the end of a shift or a winter.**
+- **Recording a score never lowers a patch's best,** or touches a best of the other kind of game.
+- **A save's moves go through the same rules,** even if someone has edited them.
 
 ### Where the proofs stop
 
-- They don't rule out a panic. That a patch has room for each find, and that a find has at least one
-  part, are checked as it's laid out. A test lays out all 9,999.
-- They say nothing about what's drawn or written on the page, which move a button makes, or what
+- **The page.** They say nothing about what's drawn or written on it, which move a button makes, or what
   reaches the browser's storage. So the museum's lists are proved, and showing them is only tested.
-- They take the weather, the order of the summers, the hours, the catalog, the diggers' depth, the rate
-  at which a stream cuts, the bonus and the 2 cm and 5 cm above from the code's own tables and
-  constants. Only tests would notice a wrong figure there.
-- They're about moves, and Undo isn't one. It replays the game without its last move, so it can take
-  back a lift within the same shift.
+- **Finds that are out of sight.** A find is *in sight* once a part is out, or shows as a dark shape under
+  16 cm of ice or less. Which finds those are is only tested. The others have no flag and no piece counts
+  as guarding them, so late summer can take one that you never saw.
+- **Forecasts.** The two rules on Shade and Dig go by a forecast of the shift. That the shift then does
+  what was forecast is only tested.
+- **The figures.** The weather, the order of the summers, each shift's hours, each find's material and
+  worth, the diggers' depth, a stream's cut, the bonus and the 2 cm and 5 cm above come from the code's
+  own tables. Only tests would notice a wrong one.
+- **Undo.** It isn't a move. It replays the game without its last move, so it can take back a photograph
+  or a lift within the same shift.
+- **Crashes.** They don't rule out a panic. That a patch has room for each find, and that a find has at
+  least one part, are checked as it's laid out. A test lays out all 9,999.
 
-These are only tested too: which way water goes between squares that are within 2 cm, where a patch puts
-its ice and its finds, the reason that's given for a refusal, the warnings, the advice, where Shade and
-Dig send a piece, which spare one goes and that one does, whose digging a blanket stops, that only a
-finished game sets a best score, that a new game, another tab or a damaged save keeps the best scores,
-that a saved game is replayed in full and keeps its meaning, that weeks play as they did before there
-were expeditions, that games with no wide shot play as they did before there was one, what the wide shot's
-message and the winter page name, and the layout on a phone. Tests read only a few pixels of the canvas,
-and the rest was checked by eye.
+These are only tested too:
+
+- Where a patch puts its ice and its finds, and which way water goes between squares that are within 2 cm.
+- That Shade and Dig send a piece when one is spare, which piece and plot they choose apart from the rules
+  above, and whose digging a blanket stops.
+- The warnings, the advice, the reason that's given for a refusal, what the wide shot's message and the
+  winter page name, and the layout on a phone.
+- That only a finished game sets a best score, and that a new game, another tab or a damaged save keeps
+  the best scores.
+- That a saved game is replayed in full and keeps its meaning, and that expeditions and the wide shot
+  haven't changed the games that don't use them.
+
+Tests read only a few pixels of the canvas, and the rest was checked by eye.
 
 ## Expeditions
 
