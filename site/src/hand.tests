@@ -1,7 +1,7 @@
 import json
 import random
 import test_tabs { BrowserTab, css, wait }
-import ./playing { end_shifts, open_after, open_expedition, open_game, point }
+import ./playing { click_slope, end_shifts, open_after, open_expedition, open_game, point }
 import ./rules/journal { Journal }
 import ./rules/patch
 import ./rules/samples { idle_expedition }
@@ -10,12 +10,6 @@ import ./words
 with test_tabs
 
 fn duty_of_first_blanket(tab: BrowserTab) -> Text { tab.texts(css(".duty"))[0] }
-
-fn click_slope(tab: BrowserTab, x: F64, y: F64) {
-  point(tab, x, y)
-  tab.pointer_down()
-  tab.pointer_up()
-}
 
 // Leaves the first blanket on the mitten, with the pointer dragging it over the sled runner.
 fn start_dragging() -> BrowserTab {

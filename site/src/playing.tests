@@ -72,6 +72,17 @@ pub fn point(tab: BrowserTab, x: F64, y: F64) {
   tab.point_at(css("#slope"), x * scale(tab), y * scale(tab))
 }
 
+pub fn click_slope(tab: BrowserTab, x: F64, y: F64) {
+  point(tab, x, y)
+  tab.pointer_down()
+  tab.pointer_up()
+}
+
+pub fn tap_slope(tab: BrowserTab, x: F64, y: F64) {
+  tab.finger_down(css("#slope"), x * scale(tab), y * scale(tab))
+  tab.finger_up()
+}
+
 pub fn select(tab: BrowserTab, number: Int) { tab.click(css(".find .tag", text: "{number}")) }
 
 pub fn shade(tab: BrowserTab, number: Int) {
