@@ -4,6 +4,7 @@ import ../rules/outlook { Stage, Threat }
 import ../rules/season { Season }
 import ./camera { Point }
 import ./finds { Pose }
+import ./layout { Flag }
 import ./paint { Pen, at, fill, line, oval, set_stroke }
 
 const alarm = "#c8321c"
@@ -14,48 +15,42 @@ table color(stage: Stage) -> Str {
   else      => "#a9c3d8"
 }
 
-pub fn draw_flags(pen: Pen, week: Season, forecast: Season, selected: Int?) {
-  // On a small screen the flags are drawn larger, so that they can still be read.
-  size = (700.0 / F64(max(1, pen.canvas.client_width))).clamp(1.0, 1.6)
-  for index in outlook.in_sight(week) {
-    (found, later) = (week.finds[index], forecast.finds[index])
+pub fn draw_flags(pen: Pen, flags: [Flag], week: Season, forecast: Season, selected: Int?) {
+  for flag in flags {
+    found = week.finds[flag.index]
     pose = finds.pose(found, week.ice)
-    threat = outlook.threat(found, later)
-    if selected == index { draw_selection(pen, pose) }
-    if threat is some(:wash | :loss(:swept_away)) {
-      draw_arrow(pen, pose.middle(), finds.destination(later, week.ice).middle())
+    if selected == flag.index { draw_selection(pen, pose) }
+    if flag.threat is some(:wash | :loss(:swept_away)) {
+      end = finds.destination(forecast.finds[flag.index], week.ice)
+      draw_arrow(pen, pose.middle(), end.middle())
     }
 
-    at(pen, Point { x: pose.head.x - 24.0, y: pose.head.y - 28.0 }, () => {
-      pen.scale(size, size)
+    at(pen, flag.center(), () => {
+      pen.scale(F64(flag.zoom) / 100.0, F64(flag.zoom) / 100.0)
       pen.font = "700 13px sans-serif"
-      if threat is some(coming) { draw_warning(pen, coming) }
-      draw_number(pen, index + 1, outlook.stage(week, found))
+      if flag.threat is some(coming) { draw_warning(pen, coming) }
+      draw_number(pen, flag.index + 1, outlook.stage(week, found))
     })
   }
 }
 
 fn draw_number(pen: Pen, number: Int, stage: Stage) {
-  oval(pen, "#10202e", 0.0, 0.0, 12.0, 12.0)
-  oval(pen, color(stage), 0.0, 0.0, 10.5, 10.5)
+  radius = F64(layout.radius)
+  oval(pen, "#10202e", 0.0, 0.0, radius, radius)
+  oval(pen, color(stage), 0.0, 0.0, radius - 1.5, radius - 1.5)
   pen.fill_style = "#10202e"
   pen.text_align = :center
   pen.fill_text("{number}", 0, 4.6)
 }
 
 fn draw_warning(pen: Pen, threat: Threat) {
-  text: Text = match threat {
-    :decay(damage) => "−{damage}%"
-    :wash => "will slide"
-    :loss(_) => "will be lost"
-  }
-
+  (text, width) = layout.warning(threat)
   pen.fill_style = if threat is :decay(_) { "#10202ed0" } else { alarm }
   pen.begin_path()
-  pen.round_rect(0, -10, pen.measure_text(text).width + 23.0, 20, 10)
+  pen.round_rect(0, -10, width + layout.padding, 20, 10)
   pen.fill()
   pen.fill_style = "#fff"
-  pen.fill_text(text, 15, 4.6)
+  pen.fill_text(text, 15, 4.6, max_width: width)
 }
 
 fn draw_selection(pen: Pen, pose: Pose) {

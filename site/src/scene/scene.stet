@@ -9,6 +9,7 @@ import ./finds
 import ./flags
 import ./gear
 import ./land
+import ./layout { Flag }
 import ./paint { Pen }
 import ./relief { Relief }
 import ./sky
@@ -19,6 +20,7 @@ pub data Frame {
   before: read Season,
   after: read Season,
   forecast: read Season,
+  flags: [Flag],
   selected: Int?,
   progress: F64,
   melt: read Thaw?,
@@ -52,9 +54,7 @@ pub fn Scene.draw(edit self, frame: Frame) {
   draw_kit(@pen, frame, ice)
   if today.sky == :rain { sky.draw_rain(@pen, frame.seconds) }
   if not frame.after.is_under_way() { sky.draw_snowstorm(@pen, frame.progress, frame.seconds) }
-  if frame.progress == 1.0 {
-    flags.draw_flags(@pen, frame.after, frame.forecast, frame.selected)
-  }
+  flags.draw_flags(@pen, frame.flags, frame.after, frame.forecast, frame.selected)
 }
 
 fn draw_kit(pen: Pen, frame: Frame, ice: Layer) {

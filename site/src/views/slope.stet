@@ -4,11 +4,18 @@ import ../game
 import ../hand
 import ../rules/thaw { Thaw }
 import ../scene/camera { Point }
+import ../scene/layout { Flag, Zoom }
 import ../scene/picking
 import ../scene/scene { Frame, Scene }
 
 live shown = game.before else hand.planned
 live melt: Thaw? = if @shown.is_under_way() { @shown.coming_thaw() } else { none }
+
+var zoom: Zoom = 100
+var is_still = true
+
+// There are no flags while a shift plays out.
+live flags: List<Flag> = if @is_still { layout.flags(game.week, hand.forecast, @zoom) } else { [] }
 
 fn animate(canvas: HTMLCanvasElement) {
   var picture = Scene.on(canvas) else return
@@ -17,13 +24,15 @@ fn animate(canvas: HTMLCanvasElement) {
   loop {
     now = await Window.next_frame()
     if shift != game.week.shift { (shift, changed_at) = (game.week.shift, now) }
-    is_still = game.before is none or calm.matches
+    @is_still = game.before is none or calm.matches
+    @zoom = layout.zoom_for(canvas.client_width)
     picture.draw(Frame {
       before: @shown,
       after: game.week,
       forecast: hand.forecast,
+      flags: @flags,
       selected: game.selected,
-      progress: if is_still {
+      progress: if @is_still {
         1.0
       } else {
         min(1.0, (now - changed_at) / F64(game.shift_time.ms()))

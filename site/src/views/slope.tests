@@ -1,5 +1,8 @@
+import random
 import test_tabs { BrowserTab, css, wait }
-import ../playing { click_slope, open_after, tap_slope }
+import ../playing { click_slope, color, open_after, open_patch, saved_week, tap_slope }
+import ../rules/outlook
+import ../rules/samples { aimless_week }
 
 with test_tabs
 
@@ -21,4 +24,40 @@ test "the crossbar's flag selects the crossbar, though it stands over the tow ro
   tab.click("Photograph")
   expect tab.texts(css(".find:has([aria-label=photographed]) .name")) == ["Sled crossbar"]
   expect tab.is_visible("2 hours to photograph or lift")
+}
+
+fn flags_on(tab: BrowserTab) -> List<Flag> {
+  week = saved_week(tab)
+  width = tab.bounding_box(css("#slope")).width.round().to_int_clamped()
+  layout.flags(week, outlook.forecast(week), layout.zoom_for(width))
+}
+
+fn is_selected(tab: BrowserTab, number: Int) -> Bool {
+  tab.texts(css(".page h3"))[0].starts_with("{number}. ")
+}
+
+test "any point of any flag selects its find, whatever finds and kit lie under it" {
+  set_time_limit(120s)
+  (number, width) = each((1, 1280), (2, 390), (3, 600), (4, 390))
+  moves = aimless_week(number)
+  tab = open_patch(number, moves: moves[..moves.size * (number + 2) / 10])
+  show_at(tab, width)
+  (standing, saved) = (flags_on(tab), tab.stored(:local, "journal"))
+  expect standing.size >= 8
+  var rng = random.new(number)
+  for i, flag in standing {
+    (center, length) = (flag.center(), F64(flag.box.right) - flag.center().x)
+    for x in [center.x, center.x + rng.float() * (length - 4.0)] {
+      point = Point { x, y: center.y + rng.float() * 12.0 - 6.0 }
+      if point.x >= camera.width or standing[i + 1..].any(later => later.box.has(point)) {
+        continue
+      }
+
+      press(tab, width, point.x, point.y)
+      expect is_selected(tab, flag.index + 1)
+      tab.press("n")
+    }
+  }
+
+  expect tab.stored(:local, "journal") == saved and tab.count(css(".tray [aria-pressed=true]")) == 0
 }
