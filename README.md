@@ -161,6 +161,11 @@ if it's on a find in sight or guards one. You can still move it by hand.
 - In an expedition's storms, if some plots over any of the find's unshaded parts would keep it from being
   lost, Shade chooses only among those, by the same preferences. It doesn't in a week's last shift.
 
+## Flags
+
+- A click or tap on a flag's number or warning selects that flag's find, whatever lies under it. A drag
+  that starts there still moves a piece under it, and a click with a piece in hand puts the piece down.
+
 ## Where the brief was silent
 
 - A find may be lifted without a photograph, which saves an hour and gives up its group. The page

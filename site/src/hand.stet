@@ -6,6 +6,7 @@ import ./rules/kit { Piece }
 import ./rules/outlook
 import ./rules/season { Season }
 import ./scene/camera { Point }
+import ./scene/layout { Flag }
 import ./scene/picking
 import ./words
 
@@ -90,12 +91,12 @@ pub fn leave_slope() {
   if @press is none { @aim = game.week.kit.plots.get(@held else return) }
 }
 
-pub fn end_press(pointer: Int, point: Point) {
+pub fn end_press(pointer: Int, point: Point, flags: [Flag]) {
   if @press?.pointer != pointer { return }
   @press = none
   if @held is not none {
     if @aim is none { send_to_camp() } else { put_down() }
-  } else if picking.find_at(point, game.week) is some(index) {
+  } else if picking.find_at(point, game.week, flags) is some(index) {
     game.select(index)
   } else if picking.piece_at(point, game.week) is some(piece) {
     toggle(piece)

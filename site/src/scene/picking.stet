@@ -4,6 +4,7 @@ import ../rules/kit { Piece }
 import ../rules/outlook
 import ../rules/season { Season }
 import ./camera { Point }
+import ./layout { Flag }
 
 // Returns none if the point is outside the picture.
 pub fn plot_at(point: Point, ice: Layer) -> Plot? {
@@ -19,7 +20,9 @@ pub fn piece_at(point: Point, week: Season) -> Piece? {
   })
 }
 
-pub fn find_at(point: Point, week: Season) -> Int? {
+// A flag stands for its own find, whatever lies under it.
+pub fn find_at(point: Point, week: Season, flags: [Flag]) -> Int? {
+  if flags.last_where(flag => flag.box.has(point)) is some(flag) { return flag.index }
   nearest = try outlook.in_sight(week).min_by(index => gap(point, week, index))
   if gap(point, week, nearest) <= 44.0 { nearest } else { none }
 }

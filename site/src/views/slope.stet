@@ -56,7 +56,7 @@ pub view Slope() {
     height="740"
     role="img"
     aria-label="The snow patch"
-    class.over-find={picking.find_at(@pointer, game.week) is not none}
+    class.over-find={picking.find_at(@pointer, game.week, @flags) is not none}
     class.over-piece={picking.piece_at(@pointer, game.week) is not none}
     class.holding={hand.held is not none}
     on.pointerdown={
@@ -68,7 +68,7 @@ pub view Slope() {
       @pointer = point_of(event.x, event.y, event.width)
       hand.follow(event.id, @pointer)
     }
-    on.pointerup={hand.end_press(event.id, point_of(event.x, event.y, event.width))}
+    on.pointerup={hand.end_press(event.id, point_of(event.x, event.y, event.width), @flags)}
     on.pointerleave={hand.leave_slope()}
     on.pointercancel={hand.let_go()}
     on.contextmenu={hand.let_go()}

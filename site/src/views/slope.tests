@@ -1,8 +1,10 @@
 import random
 import test_tabs { BrowserTab, css, wait }
 import ../playing { click_slope, color, open_after, open_patch, saved_week, tap_slope }
+import ../rules/grid { Plot }
 import ../rules/outlook
 import ../rules/samples { aimless_week }
+import ../rules/season { Move }
 
 with test_tabs
 
@@ -60,4 +62,42 @@ test "any point of any flag selects its find, whatever finds and kit lie under i
   }
 
   expect tab.stored(:local, "journal") == saved and tab.count(css(".tray [aria-pressed=true]")) == 0
+}
+
+test "each of the thirteen numbers opens the notebook at that number" {
+  set_time_limit(120s)
+  (tab, width) = (open_after(6), each(1280, 390))
+  show_at(tab, width)
+  standing = flags_on(tab)
+  expect standing.size == 13
+  for i, flag in reverse standing {
+    press(tab, width, flag.center().x, flag.center().y)
+    expect is_selected(tab, i + 1)
+  }
+}
+
+test "a flag doesn't stop a drag of the piece under it, or a piece from being put down" {
+  set_time_limit(120s)
+  under_flag = Plot { column: 9, row: 3 }
+  tab = open_patch(11, moves: List.filled(6, Move.end_shift) + [:place(:blanket_a, under_flag)])
+  show_at(tab, 1280)
+  click_slope(tab, 608.0, 282.0)
+  expect is_selected(tab, 6) and tab.attribute("Move Blanket A", "aria-pressed") == "false"
+  playing.select(tab, 1)
+  tab.click("Move Blanket B")
+  click_slope(tab, 608.0, 282.0)
+  expect saved_week(tab).kit.plots.get(:blanket_b) == under_flag
+  tab.pointer_down()
+  playing.point(tab, 300.0, 215.0)
+  tab.pointer_up()
+  expect tab.texts(css(".duty"))[1] == "on find 2" and is_selected(tab, 1)
+}
+
+test "while a shift plays out there are no flags to click" {
+  tab = open_after(5)
+  tab.set_frame_rate(4)
+  tab.press("e")
+  wait(500ms)
+  click_slope(tab, 608.0, 282.0)
+  expect is_selected(tab, 11)
 }
