@@ -101,3 +101,31 @@ test "while a shift plays out there are no flags to click" {
   click_slope(tab, 608.0, 282.0)
   expect is_selected(tab, 11)
 }
+
+test "the knife's flag and the sandal's can both be read and clicked, though they share a square" {
+  set_time_limit(120s)
+  (tab, width) = (open_patch(405, moves: List.filled(6, Move.end_shift)), each(1280, 390))
+  show_at(tab, width)
+  standing = flags_on(tab)
+  for (number, heading, words, is_free) in [
+    (6, "6. Left sandal", "−12%", false),
+    (1, "1. Knife", "will be lost", true),
+  ] {
+    flag = standing.first_where(flag => flag.index + 1 == number) else panic("it has no flag")
+    expect flag.threat.map(threat => layout.warning(threat).0) == words
+    (center, size) = (flag.center(), F64(flag.zoom) / 100.0)
+
+    // A free find's number is green and the other's gold, and only the knife's warning is red.
+    disc = color(tab, center.x - 7.5 * size, center.y)
+    expect (disc.g > disc.r) == is_free and disc.g > 150
+    for x in [center.x + 18.0 * size, F64(flag.box.right) - 10.0 * size] {
+      expect playing.is_red(color(tab, x, center.y - 7.5 * size)) == is_free
+    }
+
+    press(tab, width, center.x, center.y)
+    expect tab.is_visible(heading)
+  }
+
+  tab.press("e")
+  expect tab.texts(css(".news"))[0].starts_with("The knife was swept into the river.")
+}
