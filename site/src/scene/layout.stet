@@ -39,7 +39,26 @@ pub fn warning(threat: Threat) -> (Text, Int) {
   }
 }
 
+// Every flag is wholly inside the picture, and no point is under two of them.
+pub spec fn are_readable(flags: [Flag]) -> Bool {
+  every i, flag in flags {
+    0 <= flag.box.left
+      and flag.box.right <= 1000
+      and 0 <= flag.box.top
+      and flag.box.bottom <= 740
+      and every j in 0..i { are_apart(flag.box, flags[j].box) }
+  }
+}
+
+spec fn are_apart(a: Box, b: Box) -> Bool {
+  a.right <= b.left or b.right <= a.left or a.bottom <= b.top or b.bottom <= a.top
+}
+
 pub fn flags(week: Season, forecast: Season, zoom: Zoom) -> List<Flag> {
+  // Each find in sight has one flag, and no other has any.
+  claim is_permutation(result.map(flag => flag.index), outlook.in_sight(week))
+  claim are_readable(result)
+
   outlook.in_sight(week).map(index => usual_flag(week, forecast, index, zoom))
 }
 
