@@ -165,6 +165,10 @@ if it's on a find in sight or guards one. You can still move it by hand.
 
 - A click or tap on a flag's number or warning selects that flag's find, whatever lies under it. A drag
   that starts there still moves a piece under it, and a click with a piece in hand puts the piece down.
+- Each find in sight has a flag, just above and to the left of its first part. It moves to a clear place
+  nearby if it would overlap another flag or leave the picture, or if two finds start in one square.
+- A flag that has moved is tied by a string to a dot on its find, on a part that has its square to itself
+  if there is one. A flag that would hide that dot moves too.
 
 ## Where the brief was silent
 

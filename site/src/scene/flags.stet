@@ -17,20 +17,35 @@ table color(stage: Stage) -> Str {
 
 pub fn draw_flags(pen: Pen, flags: [Flag], week: Season, forecast: Season, selected: Int?) {
   for flag in flags {
-    found = week.finds[flag.index]
-    pose = finds.pose(found, week.ice)
+    pose = finds.pose(week.finds[flag.index], week.ice)
     if selected == flag.index { draw_selection(pen, pose) }
     if flag.threat is some(:wash | :loss(:swept_away)) {
       end = finds.destination(forecast.finds[flag.index], week.ice)
       draw_arrow(pen, pose.middle(), end.middle())
     }
+  }
 
+  // The flags go on last, so that no ring, arrow or string is drawn over one.
+  for flag in flags {
+    draw_string(pen, flag, outlook.stage(week, week.finds[flag.index]))
+  }
+
+  for flag in flags {
     at(pen, flag.center(), () => {
       pen.scale(F64(flag.zoom) / 100.0, F64(flag.zoom) / 100.0)
       pen.font = "700 13px sans-serif"
       if flag.threat is some(coming) { draw_warning(pen, coming) }
-      draw_number(pen, flag.index + 1, outlook.stage(week, found))
+      draw_number(pen, flag.index + 1, outlook.stage(week, week.finds[flag.index]))
     })
+  }
+}
+
+fn draw_string(pen: Pen, flag: Flag, stage: Stage) {
+  pin = flag.pin else return
+  (start, size) = (flag.center(), F64(flag.zoom) / 100.0)
+  for (ink, width) in [("#10202e", 4.4), (color(stage), 2.0)] {
+    line(pen, ink, width * size, "M{start.x} {start.y} L{pin.x} {pin.y}")
+    oval(pen, ink, pin.x, pin.y, (width / 2.0 + 3.0) * size, (width / 2.0 + 3.0) * size)
   }
 }
 

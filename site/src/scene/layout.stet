@@ -1,4 +1,5 @@
 // Where each find's flag stands in the picture.
+import ../rules/find { Find }
 import ../rules/outlook { Threat }
 import ../rules/season { Season }
 import ./camera { Point }
@@ -21,8 +22,13 @@ pub fn Box.has(self, point: Point) -> Bool {
     and @top <= point.y.floor().to_int_clamped() < @bottom
 }
 
-// `index` is its find's. Its number fills the left end of `box`, and any warning has the rest.
-pub data Flag { index: Int, threat: Threat?, zoom: Zoom, box: Box }
+pub fn Box.overlaps(self, other: Box) -> Bool {
+  @left < other.right and other.left < @right and @top < other.bottom and other.top < @bottom
+}
+
+// `index` is its find's. Its number fills the left end of `box`, and any warning has the rest. If
+// it has had to move, a string runs from the number to a `pin` on the find.
+pub data Flag { index: Int, threat: Threat?, zoom: Zoom, box: Box, pin: Point? = none }
 
 // The middle of its number.
 pub fn Flag.center(self) -> Point {
@@ -54,12 +60,61 @@ spec fn are_apart(a: Box, b: Box) -> Bool {
   a.right <= b.left or b.right <= a.left or a.bottom <= b.top or b.bottom <= a.top
 }
 
+spec fn tally(flags: [Flag], index: Int) -> Int { flags.count(flag => flag.index == index) }
+
 pub fn flags(week: Season, forecast: Season, zoom: Zoom) -> List<Flag> {
   // Each find in sight has one flag, and no other has any.
-  claim is_permutation(result.map(flag => flag.index), outlook.in_sight(week))
+  claim every index: Int {
+    tally(result, index) == outlook.in_sight(week).count(i => i == index)
+  }
+
   claim are_readable(result)
 
-  outlook.in_sight(week).map(index => usual_flag(week, forecast, index, zoom))
+  // Those that can stay go first, so that they don't lose their places to those that move.
+  var standing = List<Flag>(), crowded = List<Flag>()
+  in_sight = outlook.in_sight(week)
+  for done, index in in_sight {
+    invariant are_readable(standing)
+    invariant every n: Int {
+      tally(standing, n) + tally(crowded, n) == in_sight[..done].count(i => i == n)
+    }
+
+    flag = usual_flag(week, forecast, index, zoom)
+    start = week.finds[index].place()[0]
+    is_plain = not others(week, index).any(other => other.place()[0] == start)
+    if is_plain and has_room(flag.box, standing) { standing.push(flag) } else { crowded.push(flag) }
+  }
+
+  while crowded.pop() is some(flag) {
+    invariant are_readable(standing)
+    invariant every n: Int {
+      tally(standing, n) + tally(crowded, n) == in_sight.count(i => i == n)
+    }
+
+    pin = pin_for(week, flag.index, standing)
+
+    // A flag that would hide the pin gives way, unless it has moved already.
+    hider = standing.find_where(other => other.pin is none and other.box.has(pin))
+    if hider is some(position) { crowded.push(standing.remove(position)) }
+    standing.push(moved(flag, pin, standing, week))
+  }
+
+  standing
+}
+
+const picture = Box {
+  left: 0,
+  top: 0,
+  right: camera.width.to_int_clamped(),
+  bottom: camera.height.to_int_clamped(),
+}
+
+fn has_room(box: Box, standing: [Flag]) -> Bool {
+  picture.left <= box.left
+    and box.right <= picture.right
+    and picture.top <= box.top
+    and box.bottom <= picture.bottom
+    and not standing.any(flag => flag.box.overlaps(box))
 }
 
 // A flag usually stands just above and to the left of its find's first part.
@@ -71,4 +126,64 @@ fn usual_flag(week: Season, forecast: Season, index: Int, zoom: Zoom) -> Flag {
   (half, reach) = ((radius * zoom).ceil_div(100), (length * zoom).ceil_div(100))
   box = Box { left: x - half, top: y - half, right: x + reach, bottom: y + half }
   Flag { index, threat, zoom, box }
+}
+
+fn others(week: Season, index: Int) -> List<Find> {
+  outlook.in_sight(week).filter(other => other != index).map(other => week.finds[other])
+}
+
+// It's best on a part that has its square to itself, and then on one that no flag covers.
+fn pin_for(week: Season, index: Int, standing: [Flag]) -> Point {
+  taken = others(week, index).flat_map(other => other.place())
+  best = week.finds[index].place().min_by(
+    cell => (
+      taken.has(cell),
+      standing.any(flag => flag.box.has(camera.cell_center(cell, week.ice))),
+    )
+  )
+  camera.cell_center(best else panic("a find has no parts"), week.ice)
+}
+
+// A flag that moves goes to one of the points of a lattice with this spacing. The widest flag
+// blocks at most 68 of them, so fourteen others can't block all 1,512 that it could use.
+const spacing = 20
+
+// It's only worth weighing this many of the nearest places.
+const shortlist = 120
+
+fn moved(flag: Flag, pin: Point, standing: [Flag], week: Season) -> Flag {
+  claim result.index == flag.index and has_room(result.box, standing)
+
+  (width, height) = (flag.box.right - flag.box.left, flag.box.bottom - flag.box.top)
+  var places = List<Flag>()
+  for top in 0..picture.bottom by spacing {
+    for left in 0..picture.right by spacing {
+      box = Box { left, top, right: left + width, bottom: top + height }
+      if has_room(box, standing) { places.push(Flag { ..flag, box, pin }) }
+    }
+  }
+
+  parts = outlook.in_sight(week)
+    .flat_map(index => week.finds[index].place())
+    .map(cell => camera.cell_center(cell, week.ice))
+  places.sort_by(place => place.center().distance(pin).to_int_clamped())
+  places.truncate(shortlist)
+  places.min_by(place => awkwardness(place, pin, standing, parts))
+    else panic("the picture has no room for a flag")
+}
+
+// A string should be short, but not too short to see, and in full view from end to end. The flag
+// should keep off the finds too.
+fn awkwardness(flag: Flag, pin: Point, standing: [Flag], parts: [Point]) -> Int {
+  best_length = flag.box.bottom - flag.box.top + radius
+  (flag.center().distance(pin).to_int_clamped() - best_length).abs()
+    + 400 * Int(flag.box.has(pin))
+    + 200 * standing.count(other => flag.passes_under(other) or other.passes_under(flag))
+    + 80 * parts.count(part => flag.box.has(part))
+}
+
+// Whether this flag's string goes under the other flag.
+fn Flag.passes_under(self, other: Flag) -> Bool {
+  pin = @pin else return false
+  [0.2, 0.4, 0.6, 0.8, 1.0].any(share => other.box.has(@center().toward(pin, share)))
 }

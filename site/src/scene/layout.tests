@@ -2,6 +2,7 @@ import ../rules/journal
 import ../rules/patch
 import ../rules/samples { aimless_expedition, aimless_week }
 import ../rules/schedule { GameKind }
+import ../rules/season { Move }
 
 // The start of each shift of an aimless game.
 fn shifts_of(number: Int, kind: GameKind) -> List<Season> {
@@ -28,12 +29,55 @@ fn expect_readable(week: Season, standing: [Flag]) {
   }
 }
 
+// A flag is beside its find's first part, or else is tied to a part by a pin that shows.
+fn expect_plain_owners(week: Season, standing: [Flag]) {
+  for flag in standing {
+    parts = week.finds[flag.index].place().map(cell => camera.cell_center(cell, week.ice))
+    if flag.pin is some(pin) {
+      expect parts.has(pin) and flag.center().distance(pin) < 220.0
+      expect not standing.any(other => other.box.has(pin))
+    } else {
+      expect flag.center().distance(Point { x: parts[0].x - 24.0, y: parts[0].y - 28.0 }) < 1.0
+    }
+  }
+}
+
 test "every find in sight has a flag in the picture that no other flag covers, at any size" {
   set_time_limit(120s)
   (number, kind) = (each(1..=30), each(GameKind.week, GameKind.expedition))
   for week in shifts_of(number, kind) {
     for zoom in [zoom_for(1280), zoom_for(380 + 10 * number), zoom_for(374)] {
-      expect_readable(week, flags(week, outlook.forecast(week), zoom))
+      standing = flags(week, outlook.forecast(week), zoom)
+      expect_readable(week, standing)
+      expect_plain_owners(week, standing)
     }
   }
+}
+
+fn after_idling(number: Int, shifts: Int) -> Season {
+  journal.replay(patch.lay_out(number), List.filled(shifts, Move.end_shift))
+}
+
+test "only the flags that have to move do, and the knife's is pinned to its blade" {
+  week = after_idling(405, 6)
+  strung = flags(week, outlook.forecast(week), 100).filter(flag => flag.pin is not none)
+  expect strung.map(flag => flag.index + 1).sorted() == [1, 6]
+  for flag in strung {
+    expect flag.pin == finds.pose(week.finds[flag.index], week.ice).tail
+  }
+}
+
+test "a flag gives way if it would hide all of a find whose own flag has to move" {
+  week = after_idling(16, 7)
+  expect_plain_owners(week, flags(week, outlook.forecast(week), 160))
+}
+
+test "there's room for fifteen of the widest flags, even if their finds lie in one corner" {
+  (column, row) = each((0, 0), (14, 0), (7, 5), (14, 11))
+  var week = samples.on_level_ice(List.filled(15, samples.lying(:knife, column, row, [0, 0])))
+  var later = copy week
+  samples.end_shifts(edit later, 14)
+  standing = flags(week, later, 160)
+  expect standing.size == 15 and standing.all(flag => flag.threat is some(:loss(_)))
+  expect_readable(week, standing)
 }

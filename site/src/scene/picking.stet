@@ -22,7 +22,13 @@ pub fn piece_at(point: Point, week: Season) -> Piece? {
 
 // A flag stands for its own find, whatever lies under it.
 pub fn find_at(point: Point, week: Season, flags: [Flag]) -> Int? {
-  if flags.last_where(flag => flag.box.has(point)) is some(flag) { return flag.index }
+  claim if layout.are_readable(flags) {
+    every flag in flags {
+      if flag.box.has(point) { result == flag.index }
+    }
+  }
+
+  if flags.first_where(flag => flag.box.has(point)) is some(flag) { return flag.index }
   nearest = try outlook.in_sight(week).min_by(index => gap(point, week, index))
   if gap(point, week, nearest) <= 44.0 { nearest } else { none }
 }

@@ -47,15 +47,10 @@ test "any point of any flag selects its find, whatever finds and kit lie under i
   (standing, saved) = (flags_on(tab), tab.stored(:local, "journal"))
   expect standing.size >= 8
   var rng = random.new(number)
-  for i, flag in standing {
+  for flag in standing {
     (center, length) = (flag.center(), F64(flag.box.right) - flag.center().x)
     for x in [center.x, center.x + rng.float() * (length - 4.0)] {
-      point = Point { x, y: center.y + rng.float() * 12.0 - 6.0 }
-      if point.x >= camera.width or standing[i + 1..].any(later => later.box.has(point)) {
-        continue
-      }
-
-      press(tab, width, point.x, point.y)
+      press(tab, width, x, center.y + rng.float() * 12.0 - 6.0)
       expect is_selected(tab, flag.index + 1)
       tab.press("n")
     }
@@ -70,9 +65,9 @@ test "each of the thirteen numbers opens the notebook at that number" {
   show_at(tab, width)
   standing = flags_on(tab)
   expect standing.size == 13
-  for i, flag in reverse standing {
+  for flag in reverse standing {
     press(tab, width, flag.center().x, flag.center().y)
-    expect is_selected(tab, i + 1)
+    expect is_selected(tab, flag.index + 1)
   }
 }
 
@@ -122,6 +117,9 @@ test "the knife's flag and the sandal's can both be read and clicked, though the
       expect playing.is_red(color(tab, x, center.y - 7.5 * size)) == is_free
     }
 
+    // Its string ends in a dot of the same color.
+    pin = flag.pin else panic("it has no string")
+    expect color(tab, pin.x, pin.y) == disc
     press(tab, width, center.x, center.y)
     expect tab.is_visible(heading)
   }
