@@ -1,5 +1,5 @@
 import test_tabs { css, wait }
-import ../playing { open_game }
+import ../playing { end_shifts, open_after, open_game }
 
 with test_tabs
 
@@ -79,4 +79,38 @@ test "an expedition starts on the chosen patch, and either kind of game asks bef
   expect tab.is_visible("Give up this expedition?")
   tab.click("Give it up")
   expect tab.count(css(".summer")) == 0 and tab.is_visible("3 hours to photograph or lift")
+}
+
+test "the question about a week closes when another tab starts an expedition" {
+  set_time_limit(120s)
+  (first, second) = (open_after(2), open_game())
+  for button in ["How to play", "Start a new week"] { first.click(button) }
+  expect first.is_visible("Give up this week?")
+  for button in ["How to play", "Start an expedition", "Give it up", "Wide shot"] {
+    second.click(button)
+  }
+
+  end_shifts(second, 1)
+  expect not first.is_visible("Give up this week?") and not first.is_visible("Give it up")
+  for tab in [first, second] {
+    tab.reload()
+    expect tab.is_visible("First summer") and tab.is_visible("Monday afternoon")
+    expect tab.texts(css(".find:has([aria-label=photographed]) .tag")) == ["1", "2", "3"]
+  }
+}
+
+test "a tab that slept through the start of an expedition drops its answer, and can ask again" {
+  set_time_limit(120s)
+  expedition = `{"patch":11,"kind":"expedition","moves":["wide_shot","end_shift"]}`
+  tab = open_after(2)
+  for button in ["How to play", "Start a new week"] { tab.click(button) }
+  tab.store(:local, "journal", expedition, is_heard: false)
+  tab.click("Give it up")
+  expect tab.is_visible("The game has moved on in another tab. This is where it stands now.")
+  expect tab.stored(:local, "journal") == expedition
+  tab.click("Start a new week")
+  expect tab.is_visible("Give up this expedition?")
+  tab.click("Give it up")
+  expect tab.count(css(".summer")) == 0 and tab.count(css("dialog")) == 0
+  expect tab.is_visible("Monday morning") and playing.saved_journal(tab).kind == :week
 }
