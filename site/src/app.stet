@@ -7,6 +7,9 @@ import ./views/field { Field }
 import ./views/gallery { Gallery }
 import ./views/winter { Winter }
 
+// Every question is one that closes when its game changes, so no answer is taken for another game.
+claim never uses dialog.confirm except [game.ask]
+
 view Page() {
   <div class="game dark" on.keydown={commands.press(event)}>
     if game.week.is_under_way() or game.before is not none {

@@ -76,11 +76,23 @@ fn catch_up() -> ignorable Bool {
 // Nothing that was under way in one game or summer carries over to another.
 fn drop_unfinished_work() {
   end_shift.stop()
-  lift.stop()
   hand.let_go()
   @picked = none
   @news = []
   @before = none
+}
+
+// Asks about the game as it stands. If the game changes first, as it can in another tab, the
+// question closes and counts as declined.
+pub fn ask(title: Str, accept: Str, detail: Str = "", is_destructive: Bool = false) -> Bool {
+  asked_about = @log
+  await race(
+    () => await dialog.confirm(title, detail: detail, accept: accept, is_destructive: is_destructive),
+    () => {
+      await until @log != asked_about
+      false
+    },
+  )
 }
 
 pub fn select(index: Int) { @picked = index }
@@ -139,10 +151,10 @@ pub action lift(index: Int) {
   skip if running
 
   if @week.lift_refusal(index) is none and @week.photo_refusal(index) is none {
-    is_sure = await dialog.confirm(
+    is_sure = await ask(
       "Lift it without a photograph?",
+      "Lift it anyway",
       detail: "You'll save an hour, but you can never prove what it belonged with.",
-      accept: "Lift it anyway",
     )
     if not is_sure { return }
   }

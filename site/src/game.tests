@@ -267,6 +267,39 @@ test "whatever a tab does next, it leaves alone a save that it hasn't shown" {
   expect tab.texts(css(".news")).join("") == "" and tab.count(css(".waiting")) == 0
 }
 
+data Question { saved: Text, buttons: List<Text>, yes: Text }
+
+const tuesday = `{"moves":["end_shift","end_shift","end_shift"]}`
+const first_winter =
+  `{"kind":"expedition","moves":["end_shift","end_shift","end_shift","end_shift","end_shift","end_shift","end_shift"]}`
+
+const questions: List<Question> = [
+  Question { saved: tuesday, buttons: ["Lift"], yes: "Lift it anyway" },
+  Question { saved: tuesday, buttons: ["How to play", "Start a new week"], yes: "Give it up" },
+  Question { saved: first_winter, buttons: ["How to play", "Start an expedition"], yes: "Give it up" },
+]
+
+// Another tab makes one more move, plays on another patch, or goes on to another screen.
+const changes: List<Text> = [
+  `{"moves":["end_shift","end_shift","end_shift",{"photograph":1}]}`,
+  first_winter.replace(`{"kind"`, `{"patch":4,"kind"`),
+  samples.old_save.utf8_lossy(),
+]
+
+test "no question's answer is taken for a game that it didn't ask about" {
+  set_time_limit(120s)
+  (question, newer) = (questions[each(0..questions.size)], changes[each(0..changes.size)])
+  is_heard = each(true, false)
+  tab = open_with(question.saved)
+  for button in question.buttons { tab.click(button) }
+  expect tab.is_visible(question.yes)
+  tab.store(:local, "journal", newer, is_heard: is_heard)
+  if not is_heard { tab.click(question.yes) }
+  expect not tab.is_visible(question.yes) and tab.stored(:local, "journal") == newer
+  expect tab.is_visible("The game has moved on in another tab. This is where it stands now.")
+    == not is_heard
+}
+
 test "a tab follows another from any point of an expedition to a week, and back after a reload" {
   set_time_limit(120s)
   (shifts, heading) = each(
