@@ -192,6 +192,8 @@ if it's on a find in sight or guards one. You can still move it by hand.
   page too, so an expedition can be given up in winter.
 - Tabs share one game. A tab that has missed another's moves catches up when you next act, says so, and
   drops that action. Two tabs that save within a few milliseconds can still lose one's change.
+- A question closes unanswered when another tab changes the game. A tab that hasn't heard of the change
+  drops the answer, as it does any action. "How to play" stays open until a new game has really begun.
 
 ## Saved games
 

@@ -42,8 +42,11 @@ pub live in_sight = outlook.in_sight(@week)
 // The find that the notebook is open at, which is the first in sight until one is picked.
 pub live selected: Int? = if @picked is some(index) { index } else { @in_sight.first() }
 
-pub fn begin(number: PatchNumber, kind: GameKind) {
-  if keep(@log.new_game(number, kind)) { drop_unfinished_work() }
+// Returns false if this tab was behind, and so has only caught up.
+pub fn begin(number: PatchNumber, kind: GameKind) -> ignorable Bool {
+  if not keep(@log.new_game(number, kind)) { return false }
+  drop_unfinished_work()
+  true
 }
 
 // Every change to the journal comes through here. A tab that the browser has frozen doesn't hear
@@ -87,7 +90,12 @@ fn drop_unfinished_work() {
 pub fn ask(title: Str, accept: Str, detail: Str = "", is_destructive: Bool = false) -> Bool {
   asked_about = @log
   await race(
-    () => await dialog.confirm(title, detail: detail, accept: accept, is_destructive: is_destructive),
+    () => await dialog.confirm(
+      title,
+      detail: detail,
+      accept: accept,
+      is_destructive: is_destructive,
+    ),
     () => {
       await until @log != asked_about
       false

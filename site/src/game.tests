@@ -270,13 +270,16 @@ test "whatever a tab does next, it leaves alone a save that it hasn't shown" {
 data Question { saved: Text, buttons: List<Text>, yes: Text }
 
 const tuesday = `{"moves":["end_shift","end_shift","end_shift"]}`
-const first_winter =
-  `{"kind":"expedition","moves":["end_shift","end_shift","end_shift","end_shift","end_shift","end_shift","end_shift"]}`
+const first_winter = `{"kind":"expedition","moves":["end_shift","end_shift","end_shift","end_shift","end_shift","end_shift","end_shift"]}`
 
 const questions: List<Question> = [
   Question { saved: tuesday, buttons: ["Lift"], yes: "Lift it anyway" },
   Question { saved: tuesday, buttons: ["How to play", "Start a new week"], yes: "Give it up" },
-  Question { saved: first_winter, buttons: ["How to play", "Start an expedition"], yes: "Give it up" },
+  Question {
+    saved: first_winter,
+    buttons: ["How to play", "Start an expedition"],
+    yes: "Give it up",
+  },
 ]
 
 // Another tab makes one more move, plays on another patch, or goes on to another screen.

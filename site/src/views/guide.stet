@@ -72,16 +72,12 @@ view PatchChooser(on.begin) {
 
     chosen = @number else return
     if not game.log.moves.is_empty() {
-      is_sure = await dialog.confirm(
-        "Give up this {game.log.kind.name}?",
-        accept: "Give it up",
-        is_destructive: true,
-      )
+      is_sure =
+        await game.ask("Give up this {game.log.kind.name}?", "Give it up", is_destructive: true)
       if not is_sure { return }
     }
 
-    game.begin(chosen, kind)
-    await on.begin()
+    if game.begin(chosen, kind) { await on.begin() }
   }
 
   <form on.submit={begin(:week)}>
