@@ -47,6 +47,32 @@ test "a blanket that's dragged off the picture goes back to camp" {
   expect duty_of_first_blanket(tab) == "in camp"
 }
 
+// Blanket A's duty, the mitten's warning, and whether gold foil is drawn beside the mitten.
+fn mitten_and_blanket(tab: BrowserTab) -> (Text, Text, Bool) {
+  beside = playing.color(tab, 255.0, 250.0)
+  warning = tab.texts(css(".threat"))[1]
+  (duty_of_first_blanket(tab), warning, beside.r > beside.b)
+}
+
+test "a blanket that's dragged off the picture is shown in camp, and so is what that will cost" {
+  set_time_limit(120s)
+  in_camp = ("in camp", "Will rot away", false)
+  on_mitten = ("on find 2", "Will lose 2%", true)
+  tab = open_after(7)
+  playing.shade(tab, 2)
+  point(tab, 300.0, 215.0)
+  tab.pointer_down()
+  for (y, shown) in [(-30.0, in_camp), (215.0, on_mitten), (-30.0, in_camp)] {
+    point(tab, 300.0, y)
+    expect mitten_and_blanket(tab) == shown
+  }
+
+  tab.pointer_up()
+  expect mitten_and_blanket(tab) == in_camp
+  tab.click("Undo")
+  expect mitten_and_blanket(tab) == on_mitten
+}
+
 test "a finger places a digger, and a button calls her back" {
   tab = open_game()
   tab.tap("Move Ingrid")
