@@ -1,10 +1,11 @@
 import json
-import random
+import random { Rng }
 import test_tabs { BrowserTab, css, wait }
 import ./playing { click_slope, end_shifts, open_after, open_expedition, open_game, point }
 import ./rules/journal { Journal }
 import ./rules/patch
 import ./rules/samples { idle_expedition }
+import ./rules/season { Move }
 import ./words
 
 with test_tabs
@@ -139,6 +140,73 @@ test "a shift does what its warnings said, whatever the player was in the middle
     expect outcomes(tab) == warnings
     wait(1500ms)
   }
+}
+
+type Grip = on_slope | after_click | after_key
+type Release = let_go | enter | end_shift
+
+// Half of these points are on the ice, and the rest are past an edge of the picture.
+fn anywhere(edit rng: Rng) -> (F64, F64) {
+  (x, y) = (200.0 + rng.float() * 600.0, 150.0 + rng.float() * 400.0)
+  if rng.chance(0.5) { return (x, y) }
+  [(x, -20.0), (x, 760.0), (-10.0, y), (1010.0, y)][rng.below(4)]
+}
+
+fn press_slope(tab: BrowserTab, spot: Point) {
+  point(tab, spot.x, spot.y)
+  tab.pointer_down()
+}
+
+test "however a drag begins, wherever it goes and however it ends, it does what was shown" {
+  set_time_limit(120s)
+  (grip, release) = (Grip.all[each(0..Grip.all.size)], Release.all[each(0..Release.all.size)])
+  var rng = random.new(Int(grip) * 10 + Int(release))
+  placings = Piece.all.map(piece => Move.place(piece, Plot { column: 3 * Int(piece), row: 2 }))
+  tab = playing.open_patch(11, moves: List.filled(4, Move.end_shift) + placings)
+  for piece in Piece.all {
+    week = playing.saved_week(tab)
+    spot = camera.plot_center(week.kit.plots.get(piece) else panic("it's in camp"), week.ice)
+    match grip {
+      :on_slope => {}
+      :after_click => tab.click("Move {piece.label}")
+      :after_key => tab.press("{Int(piece) + 1}")
+    }
+
+    press_slope(tab, spot)
+    for _ in 0..=rng.below(2) {
+      (x, y) = anywhere(edit rng)
+      point(tab, x, y)
+    }
+
+    if rng.chance(0.2) { tab.press("left") }
+    (duties, warnings) = (tab.texts(css(".duty")), tab.texts(css(".threat")))
+    if release != :let_go {
+      tab.press(if release == :enter { "enter" } else { "e" })
+    }
+
+    tab.pointer_up()
+    if release == :end_shift {
+      expect outcomes(tab) == warnings
+      expect (duties[Int(piece)] == "in camp") == not playing.saved_week(tab).kit.plots.has(piece)
+      wait(1500ms)
+    } else {
+      expect tab.texts(css(".duty")) == duties and tab.texts(css(".threat")) == warnings
+    }
+
+    expect tab.count(css(".tray [aria-pressed=true]")) == 0
+  }
+}
+
+test "a piece that was picked up by a click or a key is shown in its place, off the picture" {
+  tab = open_after(7)
+  playing.shade(tab, 2)
+  if each(true, false) { tab.click("Move Blanket A") } else { tab.press("1") }
+  point(tab, 650.0, 200.0)
+  tab.hover(css("h1"))
+  expect duty_of_first_blanket(tab) == "on find 2"
+    and tab.texts(css(".threat"))[1] == "Will lose 2%"
+  tab.press("e")
+  expect duty_of_first_blanket(tab) == "on find 2" and tab.is_visible("Friday morning")
 }
 
 test "a finger that's on the slope as the week ends doesn't deaden the next week's" {
