@@ -170,6 +170,15 @@ if it's on a find in sight or guards one. You can still move it by hand.
 - A flag that has moved is tied by a string to a dot on its find, on a part that has its square to itself
   if there is one. A flag that would hide that dot moves too.
 
+## Moving the kit
+
+Putting a piece down, in any way, does just what the page was showing, and is one move at most.
+
+- **A drag on the slope** that goes off the picture shows the piece "in camp", and the shift without it.
+  Letting go, or ending the shift, then sends it there. That goes for a piece that's already in hand too.
+- **A piece that's picked up** by a click or a key follows the pointer, and off the picture it's shown
+  where it was.
+
 ## Where the brief was silent
 
 - A find may be lifted without a photograph, which saves an hour and gives up its group. The page

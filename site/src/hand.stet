@@ -2,9 +2,10 @@
 import widgets/toasts
 import ./game
 import ./rules/grid { Plot }
+import ./rules/journal
 import ./rules/kit { Piece }
 import ./rules/outlook
-import ./rules/season { Season }
+import ./rules/season { Move }
 import ./scene/camera { Point }
 import ./scene/layout { Flag }
 import ./scene/picking
@@ -16,18 +17,27 @@ const drag_distance = 12.0
 data Press { pointer: Int, start: Point }
 
 pub var held: Piece? = none
-var aim: Plot? = none
 var press: Press? = none
 
-// The week as it would be with the held piece put down, so that the player can see what it'd do.
-pub live planned = with_piece(game.week, @held, @aim)
-pub live forecast = outlook.forecast(@planned)
+// Where the held piece is shown, which is none for camp.
+var aim: Plot? = none
 
-fn with_piece(week: Season, piece: Piece?, plot: Plot?) -> Season {
-  var trial = week
-  _ = trial.play(:place(piece else return week, plot else return week)) catch _ { return week }
-  trial
+// The move that would put the held piece where it's shown, if it needs one. Both what the player
+// sees and what letting go does come from this, so they can't disagree.
+live pending: Move? = if @held is some(piece) and @aim != game.week.kit.plots.get(piece) {
+  if @aim is some(plot) { :place(piece, plot) } else { :recall(piece) }
+} else {
+  none
 }
+
+// The week as it would be with the held piece put down, so that the player can see what it'd do.
+pub live planned = if @pending is some(move) {
+  journal.replay(game.week, [move])
+} else {
+  game.week
+}
+
+pub live forecast = outlook.forecast(@planned)
 
 pub fn toggle(piece: Piece) {
   if game.week.has_left(piece.tool) {
@@ -49,18 +59,14 @@ pub fn let_go() {
 
 // Returns false if that needed a move, and the move wasn't made.
 pub fn put_down() -> ignorable Bool {
-  var is_placed = true
-  if @held is some(piece) and @aim is some(plot) and game.week.kit.plots.get(piece) != plot {
-    is_placed = game.play(:place(piece, plot))
-  }
-
+  is_placed = if @pending is some(move) { game.play(move) } else { true }
   let_go()
   is_placed
 }
 
 pub fn send_to_camp() {
-  if @held is some(piece) and game.week.kit.plots.has(piece) { game.play(:recall(piece)) }
-  let_go()
+  @aim = none
+  put_down()
 }
 
 // A piece from camp first appears in the middle of the slope.
@@ -84,9 +90,12 @@ pub fn follow(pointer: Int, point: Point) {
     if is_drag and picking.piece_at(press.start, game.week) is some(piece) { toggle(piece) }
   }
 
-  if @held is not none { @aim = picking.plot_at(point, game.week.ice) }
+  if @held is none { return }
+  @aim = picking.plot_at(point, game.week.ice)
+  if @aim is none { leave_slope() }
 }
 
+// Off the picture, a piece that's being dragged is in camp. Any other is where it was.
 pub fn leave_slope() {
   if @press is none { @aim = game.week.kit.plots.get(@held else return) }
 }
@@ -95,7 +104,7 @@ pub fn end_press(pointer: Int, point: Point, flags: [Flag]) {
   if @press?.pointer != pointer { return }
   @press = none
   if @held is not none {
-    if @aim is none { send_to_camp() } else { put_down() }
+    put_down()
   } else if picking.find_at(point, game.week, flags) is some(index) {
     game.select(index)
   } else if picking.piece_at(point, game.week) is some(piece) {
