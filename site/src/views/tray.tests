@@ -1,0 +1,94 @@
+import test_tabs { BrowserTab, css }
+import ../playing { open_expedition, open_game, saved_journal, saved_week }
+import ../rules/grid { Plot }
+import ../rules/patch
+import ../rules/samples { idle_expedition }
+import ../rules/season { Season }
+import ../scene/camera
+
+with test_tabs
+
+const over_mitten = Plot { column: 3, row: 1 }
+
+type Pointer = mouse | finger
+
+fn press(tab: BrowserTab, pointer: Pointer, piece: Piece) {
+  if pointer == :finger { return tab.finger_down("Move {piece.label}", 25.0, 20.0) }
+  tab.point_at("Move {piece.label}", 25.0, 20.0)
+  tab.pointer_down()
+}
+
+fn slide(tab: BrowserTab, pointer: Pointer, target: Str, x: F64, y: F64) {
+  if pointer == :finger { tab.finger_move(target, x, y) } else { tab.point_at(target, x, y) }
+}
+
+fn slide_to_plot(tab: BrowserTab, pointer: Pointer, plot: Plot, week: Season) {
+  (spot, scale) = (camera.plot_center(plot, week.ice), playing.scale(tab))
+  slide(tab, pointer, css("#slope"), spot.x * scale, spot.y * scale)
+}
+
+fn release(tab: BrowserTab, pointer: Pointer) {
+  if pointer == :finger { tab.finger_up() } else { tab.pointer_up() }
+}
+
+fn duty_of(tab: BrowserTab, piece: Piece) -> Text { tab.texts(css(".duty"))[Int(piece)] }
+
+fn is_holding(tab: BrowserTab) -> Bool { tab.count(css(".tray [aria-pressed=true]")) > 0 }
+
+test "on a first visit a blanket is dragged out of camp onto the mitten, in one move" {
+  set_time_limit(120s)
+  tab = open_game()
+  expect tab.is_visible("Will lose 4%")
+  press(tab, :mouse, :blanket_a)
+  slide_to_plot(tab, :mouse, over_mitten, patch.lay_out(11))
+  expect duty_of(tab, :blanket_a) == "on find 2" and not tab.is_visible("Will lose 4%")
+  tab.pointer_up()
+  expect duty_of(tab, :blanket_a) == "on find 2" and not is_holding(tab)
+  tab.reload()
+  expect duty_of(tab, :blanket_a) == "on find 2" and tab.is_visible("3 hours to photograph or lift")
+  tab.click("Undo")
+  expect duty_of(tab, :blanket_a) == "in camp" and tab.is_disabled("Undo")
+}
+
+test "on a phone a finger drags Tomas onto the sandal, and the page doesn't scroll" {
+  set_time_limit(120s)
+  tab = open_game()
+  tab.resize(390, 800)
+  title = tab.bounding_box(css("h1"))
+  press(tab, :finger, :tomas)
+  slide_to_plot(tab, :finger, Plot { column: 14, row: 6 }, patch.lay_out(11))
+  tab.finger_up()
+  expect duty_of(tab, :tomas) == "on find 1" and tab.bounding_box(css("h1")) == title
+}
+
+test "a drag from a button that ends off the picture changes nothing" {
+  set_time_limit(120s)
+  tab = open_game()
+  playing.shade(tab, 2)
+  shaded = saved_journal(tab)
+  press(tab, :mouse, :blanket_a)
+  tab.point_at(css("h1"), 50.0, 10.0)
+  expect duty_of(tab, :blanket_a) == "on find 2"
+  tab.pointer_up()
+  expect duty_of(tab, :blanket_a) == "on find 2" and not is_holding(tab)
+  press(tab, :mouse, :blanket_b)
+  playing.point(tab, 650.0, 200.0)
+  expect duty_of(tab, :blanket_b) == "on find 3"
+  tab.point_at(css("h1"), 50.0, 10.0)
+  expect duty_of(tab, :blanket_b) == "in camp"
+  tab.pointer_up()
+  expect duty_of(tab, :blanket_b) == "in camp" and saved_journal(tab) == shaded
+}
+
+test "in late summer a digger's drag is refused once, and a blanket's isn't" {
+  set_time_limit(120s)
+  (tab, pointer) = (open_expedition(11, moves: idle_expedition(6)), each(Pointer.mouse, :finger))
+  for piece in [Piece.tomas, :blanket_a] {
+    press(tab, pointer, piece)
+    slide_to_plot(tab, pointer, over_mitten, saved_week(tab))
+    release(tab, pointer)
+  }
+
+  expect tab.count(css(".toast")) == 1 and tab.is_visible("The diggers have gone home.")
+  expect duty_of(tab, :tomas) == "in camp" and duty_of(tab, :blanket_a) == "on find 2"
+}
