@@ -1,9 +1,10 @@
+import random
 import test_tabs { BrowserTab, css }
 import ../playing { open_expedition, open_game, saved_journal, saved_week }
 import ../rules/grid { Plot }
 import ../rules/patch
 import ../rules/samples { idle_expedition }
-import ../rules/season { Season }
+import ../rules/season { Move, Season }
 import ../scene/camera
 
 with test_tabs
@@ -91,4 +92,37 @@ test "in late summer a digger's drag is refused once, and a blanket's isn't" {
 
   expect tab.count(css(".toast")) == 1 and tab.is_visible("The diggers have gone home.")
   expect duty_of(tab, :tomas) == "in camp" and duty_of(tab, :blanket_a) == "on find 2"
+}
+
+type Ending = on_picture | off_picture | escape
+
+test "any piece can be dragged from its button, wherever it is and whatever is in hand" {
+  set_time_limit(120s)
+  (pointer, width) = each((Pointer.mouse, 1280), (:finger, 1280), (:mouse, 390), (:finger, 390))
+  var rng = random.new(width + Int(pointer))
+  var moves: List<Move> = [:place(:blanket_b, over_mitten), :place(:ingrid, over_mitten)]
+  tab = playing.open_patch(11, moves: moves)
+  tab.resize(width, 800)
+  title = tab.bounding_box(css("h1"))
+  for piece in Piece.all + Piece.all[rng.below(4)..][..2] {
+    (week, was) = (saved_week(tab), tab.texts(css(".duty")))
+    plot = grid.plots[rng.below(grid.plots.size)]
+    ending = if rng.chance(0.5) { Ending.on_picture } else { Ending.all[1 + rng.below(2)] }
+    if rng.chance(0.4) { tab.press("{1 + rng.below(5)}") }
+    press(tab, pointer, piece)
+    slide_to_plot(tab, pointer, plot, week)
+    expect tab.attribute("Move {piece.label}", "aria-pressed") == "true"
+    match ending {
+      :on_picture => if week.kit.plots.get(piece) != plot { moves.push(:place(piece, plot)) }
+      :off_picture => slide(tab, pointer, css("h1"), 50.0, 10.0)
+      :escape => tab.press("escape")
+    }
+
+    shown = (tab.texts(css(".duty")), tab.texts(css(".threat")))
+    expect ending == :on_picture or shown.0 == was
+    release(tab, pointer)
+    expect (tab.texts(css(".duty")), tab.texts(css(".threat"))) == shown
+    expect saved_journal(tab).moves == moves and not is_holding(tab)
+    expect tab.bounding_box(css("h1")) == title
+  }
 }
