@@ -176,6 +176,9 @@ Putting a piece down, in any way, does just what the page was showing, and is on
 
 - **A drag on the slope** that goes off the picture shows the piece "in camp", and the shift without it.
   Letting go, or ending the shift, then sends it there. That goes for a piece that's already in hand too.
+- **A drag from a piece's button** works by mouse or finger, wherever the piece is, and doesn't scroll the
+  page. Off the picture it shows the piece where it was, and letting go there changes nothing. A press
+  that moves 16 pixels or less is a click.
 - **A piece that's picked up** by a click or a key follows the pointer, and off the picture it's shown
   where it was.
 

@@ -11,10 +11,11 @@ import ./scene/layout { Flag }
 import ./scene/picking
 import ./words
 
-// A press becomes a drag once it has moved this far.
+// A press on the slope becomes a drag once it has moved this far.
 const drag_distance = 12.0
 
-data Press { pointer: Int, start: Point }
+type Origin = slope(Point) | button
+data Press { pointer: Int, origin: Origin }
 
 pub var held: Piece? = none
 var press: Press? = none
@@ -40,15 +41,21 @@ pub live planned = if @pending is some(move) {
 pub live forecast = outlook.forecast(@planned)
 
 pub fn toggle(piece: Piece) {
+  if @held == piece { let_go() } else { pick_up(piece) }
+}
+
+// Returns false, and says why, if the piece can't be moved.
+fn pick_up(piece: Piece) -> ignorable Bool {
   if game.week.has_left(piece.tool) {
     toasts.show(words.refusal(:diggers_gone))
-    return let_go()
+    let_go()
+    return false
   }
 
-  if @held == piece { return let_go() }
   game.skip_ahead()
   @held = piece
   @aim = game.week.kit.plots.get(piece)
+  true
 }
 
 pub fn let_go() {
@@ -79,15 +86,24 @@ pub fn nudge(across: Int, down: Int) {
 
 pub fn start_press(pointer: Int, point: Point) {
   if @press is not none { return }
-  @press = Press { pointer, start: point }
+  @press = Press { pointer, origin: :slope(point) }
   follow(pointer, point)
 }
 
+pub fn start_button_drag(pointer: Int, piece: Piece) {
+  if @press is none and pick_up(piece) { @press = Press { pointer, origin: :button } }
+}
+
+pub fn end_button_drag(pointer: Int, is_canceled: Bool) {
+  if @press?.pointer != pointer { return }
+  if is_canceled { let_go() } else { put_down() }
+}
+
 pub fn follow(pointer: Int, point: Point) {
-  if @press is some(press) {
-    if press.pointer != pointer { return }
-    is_drag = @held is none and point.distance(press.start) > drag_distance
-    if is_drag and picking.piece_at(press.start, game.week) is some(piece) { toggle(piece) }
+  if @press is some(press) and press.pointer != pointer { return }
+  if @held is none and @press?.origin is some(:slope(start)) {
+    is_drag = point.distance(start) > drag_distance
+    if is_drag and picking.piece_at(start, game.week) is some(piece) { pick_up(piece) }
   }
 
   if @held is none { return }
@@ -95,9 +111,9 @@ pub fn follow(pointer: Int, point: Point) {
   if @aim is none { leave_slope() }
 }
 
-// Off the picture, a piece that's being dragged is in camp. Any other is where it was.
+// Off the picture, a piece that's been dragged from the slope is in camp. Any other is where it was.
 pub fn leave_slope() {
-  if @press is none { @aim = game.week.kit.plots.get(@held else return) }
+  if @press?.origin is not some(:slope(_)) { @aim = game.week.kit.plots.get(@held else return) }
 }
 
 pub fn end_press(pointer: Int, point: Point, flags: [Flag]) {

@@ -46,6 +46,10 @@ view Rules() {
       "keep off the sun. The ice under one survives as a pedestal and turns the streams aside, perhaps onto something else. A strong stream carries off whatever is loose."
     </p>
     <p>
+      <b>"To move a piece, "</b>
+      "drag it onto the slope from its button, or from where it lies. Or press its button, and then a place on the slope. To send it to camp, drag it from the slope to outside the picture, or press its button and then “Back to camp”."
+    </p>
+    <p>
       <b>"Your hours "</b>
       "go on photographs and lifts, at one each. Moving the blankets and diggers is free."
     </p>

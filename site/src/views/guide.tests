@@ -52,6 +52,16 @@ test "the guide explains the wide shot, and gives its key" {
   expect tab.has_text(css(".keys"), "Take a wide shot")
 }
 
+test "the guide says how to move a piece and send it to camp, on a phone too" {
+  tab = test_tabs.open_blank_tab()
+  tab.add_touch_screen()
+  tab.resize(390, 800)
+  tab.visit("/")
+  tab.tap("How to play")
+  expect tab.has_text(css(".rules"), "To move a piece, drag it onto the slope from its button")
+  expect tab.has_text(css(".rules"), "To send it to camp, drag it from the slope to outside")
+}
+
 test "the game's keys do nothing while the guide is open" {
   tab = open_game()
   tab.click("How to play")

@@ -1,5 +1,6 @@
 // The canvas that shows the slope.
 import browser
+import page
 import ../game
 import ../hand
 import ../rules/thaw { Thaw }
@@ -45,6 +46,12 @@ fn animate(canvas: HTMLCanvasElement) {
 
 fn point_of(x: F64, y: F64, shown_width: F64) -> Point {
   Point { x: x * camera.width / shown_width, y: y * camera.width / shown_width }
+}
+
+// The point of the picture that's under a pointer, for an event that another element has heard.
+pub fn point_under(event: PointerEvent) -> Point {
+  box = page.rect("#slope") else panic("the slope isn't on the page")
+  point_of(event.client_x - box.x, event.client_y - box.y, box.width)
 }
 
 pub view Slope() {

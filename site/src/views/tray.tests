@@ -126,3 +126,38 @@ test "any piece can be dragged from its button, wherever it is and whatever is i
     expect tab.bounding_box(css("h1")) == title
   }
 }
+
+test "after a drag, a shaky click or tap still picks a piece up, and so does Enter" {
+  set_time_limit(120s)
+  (tab, pointer) = (open_game(), each(Pointer.mouse, :finger))
+  tab.resize(390, 800)
+  for is_by_key in [false, true] {
+    press(tab, pointer, :blanket_a)
+    slide(tab, pointer, css("h1"), 50.0, 10.0)
+    release(tab, pointer)
+    if is_by_key {
+      tab.press_in("Move Blanket A", "enter")
+    } else {
+      press(tab, pointer, :blanket_a)
+      slide(tab, pointer, "Move Blanket A", 30.0, 23.0)
+      release(tab, pointer)
+    }
+
+    expect is_holding(tab)
+    tab.press("escape")
+  }
+}
+
+test "a second finger doesn't disturb a drag, and a touch that's cut short places nothing" {
+  set_time_limit(120s)
+  tab = open_game()
+  press(tab, :finger, :blanket_a)
+  slide_to_plot(tab, :finger, over_mitten, patch.lay_out(11))
+  tab.finger_down("Move Ingrid", 25.0, 20.0, finger: 2)
+  tab.finger_up(finger: 2)
+  expect duty_of(tab, :blanket_a) == "on find 2"
+  tab.cancel_touch()
+  expect duty_of(tab, :blanket_a) == "in camp" and not is_holding(tab) and tab.is_disabled("Undo")
+  tab.tap("Move Blanket A")
+  expect is_holding(tab)
+}
