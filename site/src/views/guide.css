@@ -1,4 +1,4 @@
-.guide { width: min(52rem, 94vw); max-width: none }
+.guide { width: min(60rem, 94vw); max-width: none }
 header { display: flex; align-items: center; justify-content: space-between }
 h2 { font: 500 1.6rem var(--font-heading) }
 .pages { display: flex; flex-wrap: wrap; gap: 16px 32px; margin-block: 14px }

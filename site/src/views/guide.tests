@@ -62,6 +62,13 @@ test "the guide says how to move a piece and send it to camp, on a phone too" {
   expect tab.has_text(css(".rules"), "To send it to camp, drag it from the slope to outside")
 }
 
+test "on a laptop the guide's buttons are in view without scrolling" {
+  tab = open_game()
+  tab.click("How to play")
+  (button, guide) = (tab.bounding_box("Start a new week"), tab.bounding_box(css(".guide")))
+  expect button.y + button.height <= guide.y + guide.height
+}
+
 test "the game's keys do nothing while the guide is open" {
   tab = open_game()
   tab.click("How to play")
