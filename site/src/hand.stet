@@ -111,7 +111,8 @@ pub fn follow(pointer: Int, point: Point) {
   if @aim is none { leave_slope() }
 }
 
-// Off the picture, a piece that's been dragged from the slope is in camp. Any other is where it was.
+// Off the picture, a piece that's been dragged from the slope is in camp. Any other is where it
+// was.
 pub fn leave_slope() {
   if @press?.origin is not some(:slope(_)) { @aim = game.week.kit.plots.get(@held else return) }
 }

@@ -48,10 +48,12 @@ test "a blanket that's dragged off the picture goes back to camp" {
   expect duty_of_first_blanket(tab) == "in camp"
 }
 
-// Blanket A's duty, the mitten's warning, and whether gold foil is drawn beside the mitten.
+// Blanket A's duty, the mitten's warning, and whether gold foil is drawn beside the mitten. The
+// mitten's flag has to agree, and be red only for a loss.
 fn mitten_and_blanket(tab: BrowserTab) -> (Text, Text, Bool) {
   beside = playing.color(tab, 255.0, 250.0)
   warning = tab.texts(css(".threat"))[1]
+  expect playing.is_red(playing.color(tab, 320.0, 167.0)) == (warning == "Will rot away")
   (duty_of_first_blanket(tab), warning, beside.r > beside.b)
 }
 
