@@ -6,10 +6,10 @@ summers, where what you keep frozen waits for your return.
 
 Select a find, on the slope or in the list, and **Shade**, **Dig**, **Photograph** or **Lift** it, or
 step back and get several in one **Wide shot**. Photographs and lifts use up your few hours. The three
-blankets and two diggers move for free, and can be dragged anywhere. As you drag one, the streams and
-flags show what the shift will do, so you can see a pedestal turn the water onto something else before
-you let it happen. The game ends with a museum case of what you saved, and of what you proved belonged
-together.
+blankets and two diggers move for free, and can be dragged anywhere, from their buttons or from where
+they lie. As you drag one, the streams and flags show what the shift will do, so you can see a pedestal
+turn the water onto something else before you let it happen. The game ends with a museum case of what
+you saved, and of what you proved belonged together.
 
 "How to play" has the scoring, the keys, and a choice of 9,999 patches and both kinds of game. The game
 and your best scores are kept in the browser.
@@ -19,6 +19,13 @@ and your best scores are kept in the browser.
     stet prove
 
 It's written in Stet, whose pages are experimental. It has only been tried in Chromium.
+
+## Limits
+
+- A save with a misspelt name inside it, such as "movez" for "moves", can lose that part with no message.
+- The slope needs a reload after the browser resets its graphics. The game is kept.
+- Outside an expedition's storms, Shade can endanger the find that it shades, with only its flag and the
+  list to warn of it.
 
 ## The rules, and what's proved
 
@@ -76,11 +83,14 @@ shift wholly under ice can come out, decay and be lost by the end of it.
 - **Undo drops just the last move, and never the end of a shift or a winter.**
 - **Recording a score never lowers a patch's best,** or touches a best of the other kind of game.
 - **A save's moves go through the same rules,** even if someone has edited them.
+- **Each find in sight is given one flag, inside the picture and clear of every other flag.** Any point
+  of a flag stands for that flag's find. That there's room for a flag is checked whenever one has to move.
 
 ### Where the proofs stop
 
 - **The page.** They say nothing about what's drawn or written on it, which move a button makes, or what
-  reaches the browser's storage. So the museum's lists are proved, and showing them is only tested.
+  reaches the browser's storage. So the museum's lists and the flags' places are proved, and showing
+  them is only tested. So is that a click goes by the flags that were drawn.
 - **Finds that are out of sight.** A find is *in sight* once a part is out, or shows as a dark shape under
   16 cm of ice or less. Which finds those are is only tested. The others have no flag and no piece counts
   as guarding them, so late summer can take one that you never saw.
@@ -101,6 +111,10 @@ These are only tested too:
   above, and whose digging a blanket stops.
 - The warnings, the advice, the reason that's given for a refusal, what the wide shot's message and the
   winter page name, and the layout on a phone.
+- A flag's size and words, and that its place or its string shows whose it is.
+- Dragging, and that putting a piece down does what the page was showing.
+- That a question closes when another tab changes the game. The compiler checks that every question is
+  asked through the one function that does this.
 - That only a finished game sets a best score, and that a new game, another tab or a damaged save keeps
   the best scores.
 - That a saved game is replayed in full and keeps its meaning, and that expeditions and the wide shot
@@ -225,8 +239,9 @@ If a save can't be read, a new week starts on patch 11, and the page says so und
 it next saves. The old text is then kept in the browser as "journal.unread". Weeks and expeditions
 each have a list of best scores, which is kept if the text is whole JSON and that list is sound: pairs of
 whole numbers, with no patch twice. If the text is cut short, or a list is missing or has even one bad
-entry, all of that list is lost, and the page says which. A save from before expeditions had no list for
-them to lose. The page says "game" if it can't tell which kind was saved.
+entry, all of that list is lost, and the page says which. But a missing or misspelt part doesn't by itself
+make a save unreadable, so if the rest is sound, there's no message (see "Limits"). A save from before
+expeditions had no list for them to lose. The page says "game" if it can't tell which kind was saved.
 
 A version of the page from before expeditions can't play one, and drops their best scores when it saves.
 One from before the wide shot takes a game that has one for a damaged save, and keeps the best scores.
@@ -239,7 +254,8 @@ Everything is in site/src, apart from proofs/found, where `stet prove` keeps its
   `Season` is a whole game of either kind, though most of the code calls one `week`, and schedule.stet
   has its shifts. laws.stet restates the rules for its claims. Keep that apart from the code, however
   alike they look.
-- scene/ draws the canvas, and views/ has the markup around it.
+- scene/ draws the canvas, and views/ has the markup around it. scene/layout.stet places the flags, for
+  both drawing and clicking.
 - game.stet keeps the moves and works the season out from them. hand.stet has the piece that's being
   moved, and commands.stet joins the buttons and keys to both.
 
@@ -247,5 +263,6 @@ The page uses Stet's look, icons, dialog, toasts and shortcuts. It leaves out th
 
 - extra/undo, since Undo only has to drop the last saved move.
 - extra/zoomable, since the whole slope fits the screen, and a drag there moves the kit.
+- extra/gestures and extra/sortable, since a drag of the kit neither pans a picture nor reorders a list.
 - extra/data_table, since the finds are a short list of buttons, with no columns to sort.
 - widgets/tooltips, since a refused button explains itself in a toast, which also works by touch.
