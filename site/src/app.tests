@@ -1,6 +1,6 @@
 import test_tabs { css, wait }
-import ./playing { color, end_shifts, is_red, is_stream, open_after, open_game }
-import ./rules/samples
+import ./playing { color, end_shifts, expedition_on, is_red, is_stream, open_game, week_on }
+import ./rules/samples { idle_expedition, idle_week }
 
 with test_tabs
 
@@ -74,7 +74,7 @@ test "lifting without a photograph asks first" {
 }
 
 test "the game's keys do nothing while it's asking whether to lift" {
-  tab = open_after(3)
+  tab = open_game(save: week_on(11, idle_week(3)))
   tab.click("Lift")
   for key in ["e", "p", "w", "n"] { tab.press(key) }
   tab.click("Lift it anyway")
@@ -82,7 +82,7 @@ test "the game's keys do nothing while it's asking whether to lift" {
 }
 
 test "a find that has washed out of place is lifted with no question, and the notebook moves on" {
-  tab = open_after(8)
+  tab = open_game(save: week_on(11, idle_week(8)))
   playing.select(tab, 10)
   tab.click("Lift")
   expect tab.is_visible("10. Ladle") and tab.is_visible("Saved, washed out of place.")
@@ -164,7 +164,7 @@ test "the ladle is flagged before the stream takes it, and then leaves its place
 }
 
 test "the ladle is drawn clear of the ice as the stream takes it" {
-  tab = open_after(7)
+  tab = open_game(save: week_on(11, idle_week(7)))
   tab.set_frame_rate(10)
   wait(1s)
   tab.press("e")
@@ -199,7 +199,7 @@ test "an expedition's calendar has just this summer, and the third has no late s
       "Wednesday morning: Cloud, 2 degrees",
     ),
   )
-  tab = playing.open_expedition(11, moves: samples.idle_expedition(shifts))
+  tab = open_game(save: expedition_on(11, idle_expedition(shifts)))
   expect tab.is_visible(name) and tab.is_visible(sort)
   expect tab.texts(css(".shift")).join(" ") == degrees
   expect tab.attribute(css(".shift.now"), "aria-label") == now
@@ -218,5 +218,5 @@ test "random clicks and keys don't break the page" {
 
 test "random clicks and keys don't break an expedition, on either side of a winter" {
   set_time_limit(120s)
-  playing.open_expedition(11, moves: samples.idle_expedition(each(5, 7))).run_random_steps(40)
+  open_game(save: expedition_on(11, idle_expedition(each(5, 7)))).run_random_steps(40)
 }

@@ -1,6 +1,7 @@
+import json
 import test_tabs { BrowserTab, css }
-import ./playing { end_shifts, open_after, open_game, rescue }
-import ./rules/samples
+import ./playing { end_shifts, expedition_on, open_game, rescue, week_on }
+import ./rules/samples { idle_expedition, idle_week }
 
 with test_tabs
 
@@ -54,16 +55,13 @@ test "the game can be played when nothing can be saved" {
 }
 
 test "an edited save can't lift a find that's frozen in" {
-  tab = open_game()
-  tab.store(:local, "journal", `{"moves":[{"lift":0},{"lift":99},{"photograph":0}]}`)
+  tab = open_game(save: `{"moves":[{"lift":0},{"lift":99},{"photograph":0}]}`)
   expect tab.is_visible("1 of 2 parts free, photographed in place.")
   expect tab.texts(css(".tally")) == ["0 saved · 0 lost"]
 }
 
 test "a week that the first version saved opens on the same museum case" {
-  tab = open_game()
-  tab.store(:local, "journal", samples.old_save.utf8_lossy())
-  tab.reload()
+  tab = open_game(save: samples.old_save.utf8_lossy())
   expect tab.texts(css(".tally")) == ["7 saved · 7 lost · 1 buried"]
   expect tab.texts(css(".group h2")) == ["The traveler, about AD 300", "The child, about AD 850"]
   expect tab.texts(css(".score")) == ["322"] and tab.texts(css(".best")) == ["Your best here: 322"]
@@ -100,7 +98,9 @@ test "a week that's given up leaves no moves, no news and no score behind" {
 }
 
 test "the last shift warns of the storm, and a poor week leaves the best score standing" {
-  tab = open_after(13, best_score: 500)
+  var sunday = Journal { moves: idle_week(13) }
+  sunday.record_score(500)
+  tab = open_game(save: json.encode(sunday))
   expect tab.has_text(css(".advice"), "A storm comes tonight.")
   tab.click("End the week")
   test_tabs.wait(2s)
@@ -113,9 +113,7 @@ test "a save that can't be read gives a fresh week on the first patch" {
     `{"patch":10000,"moves":["end_shift"]}`,
     `{"patch":4,"moves":["end_shift",{"place":["tomas",{"column":15,"row":11}]}]}`,
   )
-  tab = open_game()
-  tab.store(:local, "journal", damaged)
-  tab.reload()
+  tab = open_game(save: damaged)
   expect tab.is_visible("Monday morning") and tab.is_visible("1. Left sandal")
 }
 
@@ -124,18 +122,10 @@ const scores_kept =
 
 const scores_lost = "Neither your saved game nor your best scores could be read, so both are lost."
 
-fn open_with(saved_text: Str?) -> BrowserTab {
-  tab = test_tabs.open_blank_tab()
-  tab.store(:local, "journal", saved_text)
-  tab.visit("/")
-  tab.set_frame_rate(1)
-  tab
-}
-
 test "a damaged week is reported, and its best scores are kept" {
   set_time_limit(120s)
   damaged = `{"patch":4,"moves":["end_shift",{"place":["tomas",{"column":15,"row":11}]}],"best_scores":[[11,900],[4,700]]}`
-  tab = open_with(damaged)
+  tab = open_game(save: damaged)
   expect tab.is_visible("Monday morning") and tab.is_visible("1. Left sandal")
   expect tab.is_visible(scores_kept)
   tab.click("Photograph")
@@ -148,13 +138,13 @@ test "a damaged week is reported, and its best scores are kept" {
 }
 
 test "a save that's cut short is reported, with its best scores as lost" {
-  tab = open_with(`{"patch":4,"moves":["end_sh`)
+  tab = open_game(save: `{"patch":4,"moves":["end_sh`)
   expect tab.is_visible("Monday morning") and tab.is_visible("1. Left sandal")
   expect tab.texts(css(".damage")) == [scores_lost]
 }
 
 test "a first visit has no word of a damaged save" {
-  tab = open_with(none)
+  tab = open_game()
   expect tab.is_visible("Monday morning") and tab.count(css(".damage")) == 0
 }
 
@@ -176,7 +166,7 @@ test "sound best scores outlast a damaged week, whenever the page comes upon it"
     each(none, some(`{"pa`), some(`{"patch":7}`))
   }
 
-  tab = open_with(earlier)
+  tab = open_game(save: earlier)
   if arrival != :before_opening {
     tab.store(:local, "journal", damaged, is_heard: arrival == :heard)
   }
@@ -194,7 +184,7 @@ test "sound best scores outlast a damaged week, whenever the page comes upon it"
 test "rescued best scores outlast a save that fails, and go on to a new week in every tab" {
   set_time_limit(120s)
   damaged = `{"patch":0,"best_scores":[[11,900]]}`
-  (tab, other) = (open_with(damaged), open_game())
+  (tab, other) = (open_game(save: damaged), open_game())
   tab.set_storage_full(true)
   for key in ["p", "n", "p"] { tab.press(key) }
   expect tab.texts(css(".hours")) == ["1 hour to photograph or lift"]
@@ -258,7 +248,7 @@ test "whatever a tab does next, it leaves alone a save that it hasn't shown" {
   set_time_limit(120s)
   attempt = ways_to_save[each(0..ways_to_save.size)]
   newer = `{"patch":4,"moves":["end_shift",{"photograph":0}],"best_scores":[[11,500]]}`
-  tab = open_after(attempt.shifts)
+  tab = open_game(save: week_on(11, idle_week(attempt.shifts)))
   tab.store(:local, "journal", newer, is_heard: false)
   for key in attempt.keys { tab.press(key) }
   for button in attempt.buttons { tab.click(button) }
@@ -293,7 +283,7 @@ test "no question's answer is taken for a game that it didn't ask about" {
   set_time_limit(120s)
   (question, newer) = (questions[each(0..questions.size)], changes[each(0..changes.size)])
   is_heard = each(true, false)
-  tab = open_with(question.saved)
+  tab = open_game(save: question.saved)
   for button in question.buttons { tab.click(button) }
   expect tab.is_visible(question.yes)
   tab.store(:local, "journal", newer, is_heard: is_heard)
@@ -311,7 +301,7 @@ test "a tab follows another from any point of an expedition to a week, and back 
     (19, "Wednesday afternoon"),
     (20, "An empty case"),
   )
-  tab = playing.open_expedition(11, moves: samples.idle_expedition(shifts))
+  tab = open_game(save: expedition_on(11, idle_expedition(shifts)))
   expedition = tab.stored(:local, "journal")
   tab.store(:local, "journal", `{"patch":4,"moves":["end_shift"]}`)
   expect tab.is_visible("Monday afternoon") and tab.count(css(".shift")) == 14
@@ -322,8 +312,8 @@ test "a tab follows another from any point of an expedition to a week, and back 
 
 test "a damaged expedition isn't called a week, and its sound list of scores is kept" {
   set_time_limit(120s)
-  tab = open_with(
-    `{"patch":4,"kind":"expedition","moves":[],"best_scores":[[11]],"best_expeditions":[[11,115]]}`
+  tab = open_game(
+    save: `{"patch":4,"kind":"expedition","moves":[],"best_scores":[[11]],"best_expeditions":[[11,115]]}`
   )
   expect tab.texts(css(".damage")) == [
     "Your saved expedition and your best week scores are lost to damage, so this is a new week. Your best expedition scores are kept.",

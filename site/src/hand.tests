@@ -1,10 +1,10 @@
 import json
 import random { Rng }
 import test_tabs { BrowserTab, css, wait }
-import ./playing { click_slope, end_shifts, open_after, open_expedition, open_game, point }
+import ./playing { click_slope, end_shifts, expedition_on, open_game, point, week_on }
 import ./rules/journal { Journal }
 import ./rules/patch
-import ./rules/samples { idle_expedition }
+import ./rules/samples { idle_expedition, idle_week }
 import ./rules/season { Move }
 import ./words
 
@@ -61,7 +61,7 @@ test "a blanket that's dragged off the picture is shown in camp, and so is what 
   set_time_limit(120s)
   in_camp = ("in camp", "Will rot away", false)
   on_mitten = ("on find 2", "Will lose 2%", true)
-  tab = open_after(7)
+  tab = open_game(save: week_on(11, idle_week(7)))
   playing.shade(tab, 2)
   point(tab, 300.0, 215.0)
   tab.pointer_down()
@@ -106,7 +106,7 @@ test "the keys carry a blanket from the middle of the slope to the mitten" {
 }
 
 test "a mitten that's shown safe under a held blanket survives the shift" {
-  tab = open_after(7)
+  tab = open_game(save: week_on(11, idle_week(7)))
   expect tab.is_visible("Will rot away")
   for key in ["1", "up", "up", "up", "up", "left", "left", "left"] { tab.press(key) }
   expect not tab.is_visible("Will rot away")
@@ -164,7 +164,7 @@ test "however a drag begins, wherever it goes and however it ends, it does what 
   (grip, release) = (Grip.all[each(0..Grip.all.size)], Release.all[each(0..Release.all.size)])
   var rng = random.new(Int(grip) * 10 + Int(release))
   placings = Piece.all.map(piece => Move.place(piece, Plot { column: 3 * Int(piece), row: 2 }))
-  tab = playing.open_patch(11, moves: List.filled(4, Move.end_shift) + placings)
+  tab = open_game(save: week_on(11, idle_week(4) + placings))
   for piece in Piece.all {
     week = playing.saved_week(tab)
     spot = camera.plot_center(week.kit.plots.get(piece) else panic("it's in camp"), week.ice)
@@ -200,7 +200,7 @@ test "however a drag begins, wherever it goes and however it ends, it does what 
 }
 
 test "a piece that was picked up by a click or a key is shown in its place, off the picture" {
-  tab = open_after(7)
+  tab = open_game(save: week_on(11, idle_week(7)))
   playing.shade(tab, 2)
   if each(true, false) { tab.click("Move Blanket A") } else { tab.press("1") }
   point(tab, 650.0, 200.0)
@@ -212,7 +212,7 @@ test "a piece that was picked up by a click or a key is shown in its place, off 
 }
 
 test "a finger that's on the slope as the week ends doesn't deaden the next week's" {
-  tab = open_after(13)
+  tab = open_game(save: week_on(11, idle_week(13)))
   tab.tap("End the week")
   tab.finger_down(css("#slope"), 100.0, 100.0)
   wait(2s)
@@ -228,7 +228,7 @@ type Restart = from_museum | from_guide | in_other_tab
 test "a new week starts with empty hands, however it's begun" {
   set_time_limit(120s)
   (restart, is_pressing) = (Restart.all[each(0..Restart.all.size)], each(false, true))
-  tab = open_after(13)
+  tab = open_game(save: week_on(11, idle_week(13)))
   if restart == :from_museum { tab.press("e") }
   if is_pressing { tab.finger_down(css("#slope"), 100.0, 100.0) } else { tab.click("Move Ingrid") }
   wait(2s)
@@ -249,7 +249,7 @@ type Summons = dig | click | drag | key | enter
 test "in late summer no digger can be placed by any means, and the page says why" {
   set_time_limit(120s)
   corner = Plot { column: 0, row: 0 }
-  tab = open_expedition(11, moves: idle_expedition(5) + [:place(:ingrid, corner)])
+  tab = open_game(save: expedition_on(11, idle_expedition(5) + [:place(:ingrid, corner)]))
   expect tab.texts(css(".duty"))[3] == "on no find"
   end_shifts(tab, 1)
   saved = tab.stored(:local, "journal")

@@ -4,40 +4,36 @@
 // - the sled runner is in row 2, columns 10 to 13, under 0, 20, 40 and 61 cm
 // - the arrow and the staff show as dark shapes, 6 and 13 cm down
 import json
-import test_tabs { BrowserTab, TestColor, css, open_tab, wait }
+import test_tabs { BrowserTab, TestColor, css, open_blank_tab, wait }
 import ./rules/grid { Plot }
 import ./rules/journal { Journal, PatchNumber }
 import ./rules/kit { Piece }
 import ./rules/patch
 import ./rules/season { Move, Season }
 
-pub fn open_game() -> BrowserTab {
-  tab = open_tab("/")
+// Opens the page in a new tab. With a `save`, the browser holds that text as the page loads.
+// Without one, it's a first visit, or a second tab on whatever the first has saved.
+pub fn open_game(
+  save: Str? = none,
+  width: Int = 1280,
+  has_touch_screen: Bool = false,
+) -> BrowserTab {
+  tab = open_blank_tab()
+  if has_touch_screen { tab.add_touch_screen() }
+  if width != 1280 { tab.resize(width, 800) }
+  if save is not none { tab.store(:local, "journal", save) }
+  tab.visit("/")
   tab.set_frame_rate(1)
   tab
 }
 
-// Opens a saved week in which this many shifts have gone by with nothing done.
-pub fn open_after(shifts: Int, best_score: Int = 0) -> BrowserTab {
-  var log = Journal { moves: List.filled(shifts, Move.end_shift) }
-  log.record_score(best_score)
-  tab = open_game()
-  tab.store(:local, "journal", json.encode(log))
-  tab
+// These two give the save of a game in which these moves have been made.
+pub fn week_on(number: PatchNumber, moves: List<Move>) -> Text {
+  json.encode(Journal { patch: number, moves })
 }
 
-// Opens a saved week in which these moves have been made.
-pub fn open_patch(number: PatchNumber, moves: List<Move> = []) -> BrowserTab {
-  tab = open_game()
-  tab.store(:local, "journal", json.encode(Journal { patch: number, moves }))
-  tab
-}
-
-// Opens a saved expedition in which these moves have been made.
-pub fn open_expedition(number: PatchNumber, moves: List<Move> = []) -> BrowserTab {
-  tab = open_game()
-  tab.store(:local, "journal", json.encode(Journal { patch: number, kind: :expedition, moves }))
-  tab
+pub fn expedition_on(number: PatchNumber, moves: List<Move>) -> Text {
+  json.encode(Journal { patch: number, kind: :expedition, moves })
 }
 
 pub fn saved_journal(tab: BrowserTab) -> Journal {

@@ -1,7 +1,7 @@
 import test_tabs { BrowserTab, css }
-import ./playing { dig_out, end_shifts, open_after, open_expedition, open_game, select }
+import ./playing { dig_out, end_shifts, expedition_on, open_game, select, week_on }
 import ./rules/grid { Plot }
-import ./rules/samples { idle_expedition }
+import ./rules/samples { idle_expedition, idle_week }
 
 with test_tabs
 
@@ -67,7 +67,7 @@ test "a wide shot has to wait for a second new find" {
 
 test "an expedition has time for a wide shot only in the morning" {
   set_time_limit(120s)
-  tab = open_expedition(11)
+  tab = open_game(save: expedition_on(11, []))
   end_shifts(tab, 1)
   expect_refusal(tab, "A wide shot takes 2 hours.")
   end_shifts(tab, 5)
@@ -82,7 +82,7 @@ test "an expedition has time for a wide shot only in the morning" {
 test "W does nothing in winter or at the case" {
   set_time_limit(120s)
   (shifts, heading) = each((7, "First winter"), (20, "An empty case"))
-  tab = open_expedition(11, moves: idle_expedition(shifts))
+  tab = open_game(save: expedition_on(11, idle_expedition(shifts)))
   saved = tab.stored(:local, "journal")
   tab.press("w")
   expect tab.is_visible(heading) and tab.count(css(".toast")) == 0
@@ -91,7 +91,7 @@ test "W does nothing in winter or at the case" {
 
 test "wide shots from two summers prove that the sandals belong together" {
   set_time_limit(240s)
-  tab = open_expedition(11)
+  tab = open_game(save: expedition_on(11, []))
   tab.click("Wide shot")
   dig_out(tab, 1, [:ingrid], Plot { column: 13, row: 6 }, 1)
   end_shifts(tab, 6)
@@ -112,7 +112,7 @@ test "wide shots from two summers prove that the sandals belong together" {
 
 test "a wide shot doesn't name or mark the ladle once it has washed out of place" {
   set_time_limit(120s)
-  tab = open_after(8)
+  tab = open_game(save: week_on(11, idle_week(8)))
   select(tab, 10)
   tab.press("w")
   expect tab.is_visible("Photographed finds 1, 3, 4, 6, 7, 8, 9, 11, 12 and 13.")
@@ -122,7 +122,7 @@ test "a wide shot doesn't name or mark the ladle once it has washed out of place
 
 test "Wide shot is there when no find is in sight to be selected" {
   set_time_limit(120s)
-  tab = open_expedition(293, moves: idle_expedition(18))
+  tab = open_game(save: expedition_on(293, idle_expedition(18)))
   expect tab.is_visible("Nothing more is showing on the slope.") and tab.count(css(".page")) == 0
   expect_refusal(tab, "A wide shot needs at least two finds to photograph.")
 }

@@ -57,6 +57,9 @@ pub fn aimless_expedition(seed: Int) -> List<Move> {
   moves
 }
 
+// The moves of a week in which this many shifts go by with nothing done.
+pub fn idle_week(shifts: Int) -> List<Move> { List.filled(shifts, Move.end_shift) }
+
 // The moves of an expedition in which this many shifts go by with nothing done. They stop in
 // winter if the last of them is a late summer.
 pub fn idle_expedition(shifts: Int) -> List<Move> {

@@ -1,8 +1,7 @@
 import ../rules/journal
 import ../rules/patch
-import ../rules/samples { aimless_expedition, aimless_week }
+import ../rules/samples { aimless_expedition, aimless_week, idle_week }
 import ../rules/schedule { GameKind }
-import ../rules/season { Move }
 
 // The start of each shift of an aimless game.
 fn shifts_of(number: Int, kind: GameKind) -> List<Season> {
@@ -55,7 +54,7 @@ test "every find in sight has a flag in the picture that no other flag covers, a
 }
 
 fn after_idling(number: Int, shifts: Int) -> Season {
-  journal.replay(patch.lay_out(number), List.filled(shifts, Move.end_shift))
+  journal.replay(patch.lay_out(number), idle_week(shifts))
 }
 
 test "only the flags that have to move do, and the knife's is pinned to its blade" {

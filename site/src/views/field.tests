@@ -1,8 +1,6 @@
-import json
 import test_tabs { BrowserTab, css }
-import ../playing { open_expedition, open_game, open_patch }
+import ../playing { expedition_on, open_game, week_on }
 import ../rules/grid { Plot }
-import ../rules/journal { Journal }
 import ../rules/samples { aimless_expedition, idle_expedition }
 
 with test_tabs
@@ -35,12 +33,11 @@ test "a phone's first screen has the slope, the advice and every order in full v
 
 test "on a phone they stay in full view through a week of news, advice and toasts" {
   set_time_limit(120s)
-  tab = test_tabs.open_blank_tab()
-  if each(false, true) { tab.add_touch_screen() }
-  tab.resize(390, 800)
-  tab.store(:local, "journal", `{"patch":0,"best_scores":[]}`)
-  tab.visit("/")
-  tab.set_frame_rate(1)
+  tab = open_game(
+    save: `{"patch":0,"best_scores":[]}`,
+    width: 390,
+    has_touch_screen: each(false, true),
+  )
   for _ in 0..14 {
     expect_in_full_view(tab, 390.0, 800.0)
 
@@ -54,7 +51,7 @@ test "on a phone they stay in full view through a week of news, advice and toast
 }
 
 test "a phone's first morning of an expedition has the advice and every order in full view" {
-  tab = open_expedition(11)
+  tab = open_game(save: expedition_on(11, []))
   tab.resize(390, 800)
   expect tab.has_text(css(".advice"), "press Dig")
   expect_in_full_view(tab, 390.0, 800.0)
@@ -63,15 +60,11 @@ test "a phone's first morning of an expedition has the advice and every order in
 test "Wide shot fits beside the longest ending, on a narrow phone or a wide tablet" {
   set_time_limit(120s)
   width = each(320, 1280)
-  tab = test_tabs.open_blank_tab()
-  tab.add_touch_screen()
-  tab.resize(width, 800)
-  tab.store(:local, "journal", json.encode(Journal {
-    kind: :expedition,
-    moves: idle_expedition(19),
-  }))
-
-  tab.visit("/")
+  tab = open_game(
+    save: expedition_on(11, idle_expedition(19)),
+    width: width,
+    has_touch_screen: true,
+  )
   expect_clear(tab, F64(width), 800.0, ["Undo", "Wide shot", "End the expedition"])
   expect not tab.overflows_horizontally(css("footer"))
 }
@@ -83,7 +76,7 @@ test "the orders wrap on a narrow phone" {
 }
 
 test "the duty of a blanket that guards a find isn't cut off, and doesn't move the orders" {
-  tab = open_patch(7, moves: [:end_shift, :place(:blanket_a, Plot { column: 5, row: 7 })])
+  tab = open_game(save: week_on(7, [:end_shift, :place(:blanket_a, Plot { column: 5, row: 7 })]))
   tab.resize(each(390, 1280), 800)
   label = css(".duty", text: "guards find 1")
   (duty, button) = (tab.bounding_box(label), tab.bounding_box("Move Blanket A"))
@@ -104,12 +97,11 @@ fn expect_no_word_of_a_week(tab: BrowserTab) {
 
 test "a whole expedition fits a phone, and is never called a week" {
   set_time_limit(240s)
-  tab = test_tabs.open_blank_tab()
-  if each(false, true) { tab.add_touch_screen() }
-  tab.resize(390, 800)
-  tab.store(:local, "journal", `{"patch":11,"kind":"expedition"}`)
-  tab.visit("/")
-  tab.set_frame_rate(1)
+  tab = open_game(
+    save: `{"patch":11,"kind":"expedition"}`,
+    width: 390,
+    has_touch_screen: each(false, true),
+  )
   for shift in 0..20 {
     if shift is 7 | 14 {
       expect not tab.overflows_horizontally(css("html"))
@@ -132,17 +124,7 @@ test "a whole expedition fits a phone, and is never called a week" {
 // Of the first 1,500 patches, this one has the most news as its second late summer begins.
 test "on a phone the longest news of a storm leaves the advice and the orders in full view" {
   set_time_limit(120s)
-  tab = test_tabs.open_blank_tab()
-  tab.add_touch_screen()
-  tab.resize(390, 800)
-  tab.store(:local, "journal", json.encode(Journal {
-    patch: 577,
-    kind: :expedition,
-    moves: idle_expedition(12),
-  }))
-
-  tab.visit("/")
-  tab.set_frame_rate(1)
+  tab = open_game(save: expedition_on(577, idle_expedition(12)), width: 390, has_touch_screen: true)
   playing.end_shifts(tab, 1)
   expect tab.texts(css(".news"))[0].size > 200
   expect_in_full_view(tab, 390.0, 800.0)
@@ -155,7 +137,7 @@ test "on a phone the longest news of a storm leaves the advice and the orders in
 
 test "an expedition's case, with its exhibits, needs no sideways scrolling on a phone" {
   set_time_limit(120s)
-  tab = open_expedition(11, moves: aimless_expedition(11))
+  tab = open_game(save: expedition_on(11, aimless_expedition(11)))
   tab.resize(each(320, 390), 800)
   expect tab.count(css(".lifted")) > 0 and not tab.overflows_horizontally(css("html"))
 }

@@ -1,5 +1,5 @@
 import test_tabs { BrowserTab, css }
-import ../playing { dig_out, end_shifts, finish_week, open_expedition, open_game, rescue, select }
+import ../playing { dig_out, end_shifts, expedition_on, finish_week, open_game, rescue, select }
 import ../rules/grid { Plot }
 import ../rules/samples { idle_expedition }
 
@@ -53,7 +53,7 @@ test "an idle expedition buries only the knife, and the next game is an expediti
   set_time_limit(120s)
   (button, first_summer, number) =
     each(("Try this patch again", "Wet · 1 of 3", 11), ("Go to a new patch", "Bright · 1 of 3", 12))
-  tab = open_expedition(11, moves: idle_expedition(19))
+  tab = open_game(save: expedition_on(11, idle_expedition(19)))
   expect tab.has_text(css(".advice"), "A storm comes tonight.")
   tab.click("End the expedition")
   test_tabs.wait(2s)
@@ -65,8 +65,7 @@ test "an idle expedition buries only the knife, and the next game is an expediti
 
 test "a week's case names no summer, and offers an expedition on its patch" {
   set_time_limit(120s)
-  tab = open_game()
-  tab.store(:local, "journal", samples.old_save.utf8_lossy())
+  tab = open_game(save: samples.old_save.utf8_lossy())
   expect tab.count(css(".caption")) == 7 and tab.count(css(".lifted")) == 0
   tab.click("Start an expedition here")
   expect tab.is_visible("Wet · 1 of 3") and playing.saved_journal(tab).best_scores.get(11) == 322
@@ -95,9 +94,7 @@ fn bring_down_both_sandals(tab: BrowserTab) {
 
 test "a group spans two summers, and its score is kept apart from the best week, even through damage" {
   set_time_limit(240s)
-  tab = open_game()
-  tab.store(:local, "journal", `{"patch":11,"moves":["end_shift"],"best_scores":[[11,900]]}`)
-  tab.reload()
+  tab = open_game(save: `{"patch":11,"moves":["end_shift"],"best_scores":[[11,900]]}`)
   expect tab.is_visible("Monday afternoon") and tab.is_visible("2 hours to photograph or lift")
   expect tab.count(css(".damage, .summer")) == 0
   for button in ["How to play", "Start an expedition", "Give it up"] { tab.click(button) }

@@ -1,5 +1,6 @@
 import test_tabs { css, wait }
-import ../playing { end_shifts, open_after, open_game }
+import ../playing { end_shifts, open_game, week_on }
+import ../rules/samples { idle_week }
 
 with test_tabs
 
@@ -53,10 +54,7 @@ test "the guide explains the wide shot, and gives its key" {
 }
 
 test "the guide says how to move a piece and send it to camp, on a phone too" {
-  tab = test_tabs.open_blank_tab()
-  tab.add_touch_screen()
-  tab.resize(390, 800)
-  tab.visit("/")
+  tab = open_game(width: 390, has_touch_screen: true)
   tab.tap("How to play")
   expect tab.has_text(css(".rules"), "To move a piece, drag it onto the slope from its button")
   expect tab.has_text(css(".rules"), "To send it to camp, drag it from the slope to outside")
@@ -100,7 +98,7 @@ test "an expedition starts on the chosen patch, and either kind of game asks bef
 
 test "the question about a week closes when another tab starts an expedition" {
   set_time_limit(120s)
-  (first, second) = (open_after(2), open_game())
+  (first, second) = (open_game(save: week_on(11, idle_week(2))), open_game())
   for button in ["How to play", "Start a new week"] { first.click(button) }
   expect first.is_visible("Give up this week?")
   for button in ["How to play", "Start an expedition", "Give it up", "Wide shot"] {
@@ -119,7 +117,7 @@ test "the question about a week closes when another tab starts an expedition" {
 test "a tab that slept through the start of an expedition drops its answer, and can ask again" {
   set_time_limit(120s)
   expedition = `{"patch":11,"kind":"expedition","moves":["wide_shot","end_shift"]}`
-  tab = open_after(2)
+  tab = open_game(save: week_on(11, idle_week(2)))
   for button in ["How to play", "Start a new week"] { tab.click(button) }
   tab.store(:local, "journal", expedition, is_heard: false)
   tab.click("Give it up")

@@ -1,13 +1,13 @@
 import test_tabs { css }
-import ../playing { end_shifts, open_expedition, open_patch, saved_week, select, shade }
+import ../playing { end_shifts, expedition_on, open_game, saved_week, select, shade, week_on }
 import ../rules/grid { Plot }
-import ../rules/samples { idle_expedition }
+import ../rules/samples { idle_expedition, idle_week }
 
 with test_tabs
 
 test "Shade leaves the blanket that keeps the mitten out of the river" {
   set_time_limit(120s)
-  tab = open_patch(7, moves: [:end_shift])
+  tab = open_game(save: week_on(7, [:end_shift]))
   expect tab.texts(css(".threat"))[0] == "Will be swept away"
   for key in ["1", "up", "left", "left", "down", "down", "enter"] { tab.press(key) }
   expect saved_week(tab).kit.plots.get(:blanket_a) == Plot { column: 5, row: 7 }
@@ -24,7 +24,7 @@ test "Shade leaves the blanket that keeps the mitten out of the river" {
 }
 
 test "a blanket that guards a find can still be moved by hand" {
-  tab = open_patch(7, moves: [:end_shift, :place(:blanket_a, Plot { column: 5, row: 7 })])
+  tab = open_game(save: week_on(7, [:end_shift, :place(:blanket_a, Plot { column: 5, row: 7 })]))
   expect tab.texts(css(".duty"))[0] == "guards find 1"
   for button in ["Move Blanket A", "Back to camp"] { tab.click(button) }
   expect tab.texts(css(".duty"))[0] == "in camp"
@@ -32,7 +32,7 @@ test "a blanket that guards a find can still be moved by hand" {
 }
 
 test "Shade takes a blanket that does nothing, once camp is empty" {
-  tab = open_patch(11, moves: [:place(:blanket_a, Plot { column: 0, row: 0 })])
+  tab = open_game(save: week_on(11, [:place(:blanket_a, Plot { column: 0, row: 0 })]))
   for number in [1, 2] { shade(tab, number) }
   expect tab.texts(css(".duty"))[0] == "on no find"
   shade(tab, 3)
@@ -40,7 +40,7 @@ test "Shade takes a blanket that does nothing, once camp is empty" {
 }
 
 test "Shade keeps off a neighbor's digging when another plot does as well" {
-  tab = open_patch(118)
+  tab = open_game(save: week_on(118, []))
   tab.click("Dig")
   shade(tab, 2)
   expect saved_week(tab).kit.plots.get(:ingrid) == Plot { column: 1, row: 5 }
@@ -53,7 +53,7 @@ test "Shade keeps off a neighbor's digging when another plot does as well" {
 }
 
 test "a blanket that has to stop a neighbor's digging still goes, and the page says so" {
-  tab = open_patch(35, moves: List.filled(9, :end_shift))
+  tab = open_game(save: week_on(35, idle_week(9)))
   select(tab, 12)
   tab.click("Dig")
   shade(tab, 11)
@@ -63,7 +63,7 @@ test "a blanket that has to stop a neighbor's digging still goes, and the page s
 
 test "the flags and the advice warn of Wednesday's storm, and then of late summer's" {
   set_time_limit(120s)
-  tab = open_expedition(11, moves: idle_expedition(5))
+  tab = open_game(save: expedition_on(11, idle_expedition(5)))
   expect tab.is_visible("Wednesday afternoon")
     and tab.has_text(css(".advice"), "A storm comes tonight.")
   expect tab.has_text(css(".find", showing: "Left sandal"), "Will blow away")

@@ -1,10 +1,9 @@
 import random
 import test_tabs { BrowserTab, css, wait }
-import ../playing { click_slope, color, open_after, open_patch, saved_week, tap_slope }
+import ../playing { click_slope, color, open_game, saved_week, tap_slope, week_on }
 import ../rules/grid { Plot }
 import ../rules/outlook
-import ../rules/samples { aimless_week }
-import ../rules/season { Move }
+import ../rules/samples { aimless_week, idle_week }
 
 with test_tabs
 
@@ -20,7 +19,7 @@ fn show_at(tab: BrowserTab, width: Int) {
 
 test "the crossbar's flag selects the crossbar, though it stands over the tow rope" {
   set_time_limit(120s)
-  (tab, width) = (open_after(6), each(1280, 390))
+  (tab, width) = (open_game(save: week_on(11, idle_week(6))), each(1280, 390))
   show_at(tab, width)
   press(tab, width, 608.0, 282.0)
   tab.click("Photograph")
@@ -42,7 +41,7 @@ test "any point of any flag selects its find, whatever finds and kit lie under i
   set_time_limit(120s)
   (number, width) = each((1, 1280), (2, 390), (3, 600), (4, 390))
   moves = aimless_week(number)
-  tab = open_patch(number, moves: moves[..moves.size * (number + 2) / 10])
+  tab = open_game(save: week_on(number, moves[..moves.size * (number + 2) / 10]))
   show_at(tab, width)
   (standing, saved) = (flags_on(tab), tab.stored(:local, "journal"))
   expect standing.size >= 8
@@ -61,7 +60,7 @@ test "any point of any flag selects its find, whatever finds and kit lie under i
 
 test "each of the thirteen numbers opens the notebook at that number" {
   set_time_limit(120s)
-  (tab, width) = (open_after(6), each(1280, 390))
+  (tab, width) = (open_game(save: week_on(11, idle_week(6))), each(1280, 390))
   show_at(tab, width)
   standing = flags_on(tab)
   expect standing.size == 13
@@ -74,7 +73,7 @@ test "each of the thirteen numbers opens the notebook at that number" {
 test "a flag doesn't stop a drag of the piece under it, or a piece from being put down" {
   set_time_limit(120s)
   under_flag = Plot { column: 9, row: 3 }
-  tab = open_patch(11, moves: List.filled(6, Move.end_shift) + [:place(:blanket_a, under_flag)])
+  tab = open_game(save: week_on(11, idle_week(6) + [:place(:blanket_a, under_flag)]))
   show_at(tab, 1280)
   click_slope(tab, 608.0, 282.0)
   expect is_selected(tab, 6) and tab.attribute("Move Blanket A", "aria-pressed") == "false"
@@ -89,7 +88,7 @@ test "a flag doesn't stop a drag of the piece under it, or a piece from being pu
 }
 
 test "while a shift plays out there are no flags to click" {
-  tab = open_after(5)
+  tab = open_game(save: week_on(11, idle_week(5)))
   tab.set_frame_rate(4)
   tab.press("e")
   wait(500ms)
@@ -99,7 +98,7 @@ test "while a shift plays out there are no flags to click" {
 
 test "the knife's flag and the sandal's can both be read and clicked, though they share a square" {
   set_time_limit(120s)
-  (tab, width) = (open_patch(405, moves: List.filled(6, Move.end_shift)), each(1280, 390))
+  (tab, width) = (open_game(save: week_on(405, idle_week(6))), each(1280, 390))
   show_at(tab, width)
   standing = flags_on(tab)
   for (number, heading, words, is_free) in [

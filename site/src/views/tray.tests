@@ -1,6 +1,6 @@
 import random
 import test_tabs { BrowserTab, css }
-import ../playing { open_expedition, open_game, saved_journal, saved_week }
+import ../playing { expedition_on, open_game, saved_journal, saved_week, week_on }
 import ../rules/grid { Plot }
 import ../rules/patch
 import ../rules/samples { idle_expedition }
@@ -83,7 +83,8 @@ test "a drag from a button that ends off the picture changes nothing" {
 
 test "in late summer a digger's drag is refused once, and a blanket's isn't" {
   set_time_limit(120s)
-  (tab, pointer) = (open_expedition(11, moves: idle_expedition(6)), each(Pointer.mouse, :finger))
+  (tab, pointer) =
+    (open_game(save: expedition_on(11, idle_expedition(6))), each(Pointer.mouse, :finger))
   for piece in [Piece.tomas, :blanket_a] {
     press(tab, pointer, piece)
     slide_to_plot(tab, pointer, over_mitten, saved_week(tab))
@@ -101,7 +102,7 @@ test "any piece can be dragged from its button, wherever it is and whatever is i
   (pointer, width) = each((Pointer.mouse, 1280), (:finger, 1280), (:mouse, 390), (:finger, 390))
   var rng = random.new(width + Int(pointer))
   var moves: List<Move> = [:place(:blanket_b, over_mitten), :place(:ingrid, over_mitten)]
-  tab = playing.open_patch(11, moves: moves)
+  tab = open_game(save: week_on(11, moves))
   tab.resize(width, 800)
   title = tab.bounding_box(css("h1"))
   for piece in Piece.all + Piece.all[rng.below(4)..][..2] {

@@ -1,5 +1,5 @@
 import test_tabs { BrowserTab, TestColor, css, wait }
-import ../playing { end_shifts, open_expedition, open_game, saved_week, select, shade }
+import ../playing { end_shifts, expedition_on, open_game, saved_week, select, shade }
 import ../rules/catalog { Kind }
 import ../rules/grid { Plot }
 import ../rules/samples { idle_expedition }
@@ -25,7 +25,7 @@ fn expect_the_idle_first_winter(tab: BrowserTab) {
 
 test "the winter page gives the story so far, and outlasts a reload and every key" {
   set_time_limit(120s)
-  tab = open_expedition(11, moves: idle_expedition(6))
+  tab = open_game(save: expedition_on(11, idle_expedition(6)))
   end_shifts(tab, 1)
   expect_the_idle_first_winter(tab)
   saved = tab.stored(:local, "journal")
@@ -37,7 +37,7 @@ test "the winter page gives the story so far, and outlasts a reload and every ke
 
 test "a mitten that's shaded through late summer is there next Monday, as it was left" {
   set_time_limit(120s)
-  tab = open_expedition(11, moves: [Move.photograph(1)] + idle_expedition(6))
+  tab = open_game(save: expedition_on(11, [Move.photograph(1)] + idle_expedition(6)))
   shade(tab, 2)
   expect saved_week(tab).kit.plots.get(:blanket_a) == Plot { column: 3, row: 1 }
   end_shifts(tab, 1)
@@ -58,7 +58,7 @@ test "a mitten that's shaded through late summer is there next Monday, as it was
 
 test "a blanket guards the toy horse from late summer's storm" {
   set_time_limit(120s)
-  tab = open_expedition(4, moves: idle_expedition(6))
+  tab = open_game(save: expedition_on(4, idle_expedition(6)))
   expect tab.has_text(css(".find", showing: "Toy horse"), "Will blow away")
   playing.carry(tab, :blanket_a, Plot { column: 5, row: 6 })
   expect tab.texts(css(".duty"))[0] == "guards find 3"
@@ -72,7 +72,7 @@ test "a blanket guards the toy horse from late summer's storm" {
 
 test "nothing can be done as winter closes in, and nothing that's held lasts until summer" {
   set_time_limit(120s)
-  tab = open_expedition(11, moves: idle_expedition(13))
+  tab = open_game(save: expedition_on(11, idle_expedition(13)))
   tab.press("e")
   saved = tab.stored(:local, "journal")
   expect tab.is_visible("Late summer") and tab.is_visible("Second summer")
@@ -89,7 +89,7 @@ test "nothing can be done as winter closes in, and nothing that's held lasts unt
 
 test "two tabs share a winter, and the crew returns only once" {
   set_time_limit(120s)
-  (first, second) = (open_expedition(11, moves: idle_expedition(6)), open_game())
+  (first, second) = (open_game(save: expedition_on(11, idle_expedition(6))), open_game())
   end_shifts(first, 1)
   expect second.is_visible("First winter")
   winter = second.stored(:local, "journal")
@@ -108,7 +108,7 @@ test "two tabs share a winter, and the crew returns only once" {
 
 test "an expedition can be given up in winter, and sets no best score" {
   set_time_limit(120s)
-  tab = open_expedition(11, moves: idle_expedition(7))
+  tab = open_game(save: expedition_on(11, idle_expedition(7)))
   for button in ["How to play", "Start an expedition", "Give it up"] { tab.click(button) }
   expect tab.is_visible("First summer") and tab.count(css("dialog")) == 0
   expect playing.saved_journal(tab).best_expeditions.size == 0
@@ -122,7 +122,7 @@ fn winter_color(tab: BrowserTab, x: F64, y: F64) -> TestColor {
 
 test "in winter the sky is dark, and snow lies where the ground was bare" {
   set_time_limit(120s)
-  tab = open_expedition(11, moves: idle_expedition(6))
+  tab = open_game(save: expedition_on(11, idle_expedition(6)))
   expect playing.color(tab, 20.0, 8.0).b > 200 and playing.color(tab, 30.0, 640.0).b < 130
   end_shifts(tab, 1)
   expect winter_color(tab, 20.0, 8.0).b < 130 and winter_color(tab, 30.0, 640.0).b > 200
