@@ -1,5 +1,7 @@
 import test_tabs { css, wait }
-import ./playing { color, end_shifts, expedition_on, is_red, is_stream, open_game, week_on }
+import ./playing {
+  color, duty_of, end_shifts, expedition_on, is_red, is_stream, open_game, week_on,
+}
 import ./rules/samples { idle_expedition, idle_week }
 
 with test_tabs
@@ -132,7 +134,7 @@ test "a digger who can do nothing under a blanket is free to be sent" {
   for button in ["Dig", "Dig", "Shade", "Shade"] { tab.click(button) }
   playing.select(tab, 3)
   tab.click("Dig")
-  expect tab.texts(css(".duty"))[3..] == ["on find 3", "on no find"]
+  expect duty_of(tab, :ingrid) == "on find 3" and duty_of(tab, :tomas) == "on no find"
 }
 
 test "the notebook guesses at a find's owner, but gives nothing away about a dark shape" {
@@ -168,8 +170,7 @@ test "the ladle is drawn clear of the ice as the stream takes it" {
   tab.set_frame_rate(10)
   wait(1s)
   tab.press("e")
-  wait(900ms)
-  handle = tab.color_at(css("#slope"), 561.0 * playing.scale(tab), 395.0 * playing.scale(tab))
+  handle = color(tab, 561.0, 395.0, after: 900ms)
   expect is_red(handle)
 }
 

@@ -1,5 +1,5 @@
 import test_tabs { css, wait }
-import ./playing { open_game }
+import ./playing { duty_of, open_game }
 
 with test_tabs
 
@@ -36,13 +36,13 @@ test "an arrow or N that's held down keeps going" {
     tab.key_up(key)
   }
 
-  expect tab.texts(css(".duty"))[0] == "on find 2" and tab.is_visible("3. Sled runner")
+  expect duty_of(tab, :blanket_a) == "on find 2" and tab.is_visible("3. Sled runner")
 }
 
 test "Enter on Back to camp sends the piece to camp, as a click does" {
   tab = open_game()
   for key in ["s", "1"] { tab.press(key) }
-  expect tab.texts(css(".duty"))[0] == "on find 1"
+  expect duty_of(tab, :blanket_a) == "on find 1"
   tab.press_in("Back to camp", "enter")
-  expect tab.texts(css(".duty"))[0] == "in camp"
+  expect duty_of(tab, :blanket_a) == "in camp"
 }

@@ -1,6 +1,6 @@
 import json
-import test_tabs { BrowserTab, css }
-import ./playing { end_shifts, expedition_on, open_game, rescue, week_on }
+import test_tabs { css }
+import ./playing { duty_of, end_shifts, expedition_on, open_game, rescue, week_on }
 import ./rules/samples { idle_expedition, idle_week }
 
 with test_tabs
@@ -12,7 +12,7 @@ test "Undo takes back the moves of this shift, but not of the one before" {
   tab.click("Photograph")
   tab.click("Undo")
   expect tab.texts(css(".hours")) == ["3 hours to photograph or lift"]
-  expect tab.texts(css(".duty"))[3] == "on find 1"
+  expect duty_of(tab, :ingrid) == "on find 1"
   end_shifts(tab, 1)
   expect tab.is_disabled("Undo")
 }

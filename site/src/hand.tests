@@ -1,16 +1,16 @@
-import json
 import random { Rng }
 import test_tabs { BrowserTab, css, wait }
-import ./playing { click_slope, end_shifts, expedition_on, open_game, point, week_on }
-import ./rules/journal { Journal }
+import ./playing {
+  click_slope, duties, duty_of, end_shifts, expedition_on, is_holding, open_game, point,
+  saved_journal, tap_slope, week_on,
+}
+import ./rules/journal
 import ./rules/patch
 import ./rules/samples { idle_expedition, idle_week }
 import ./rules/season { Move }
 import ./words
 
 with test_tabs
-
-fn duty_of_first_blanket(tab: BrowserTab) -> Text { tab.texts(css(".duty"))[0] }
 
 // Leaves the first blanket on the mitten, with the pointer dragging it over the sled runner.
 fn start_dragging() -> BrowserTab {
@@ -28,7 +28,7 @@ test "a held blanket shows what it would do, but does nothing until it's put dow
   point(tab, 300.0, 200.0)
   expect tab.texts(css(".threat")) == ["Will lose 3%", "Will lose 2%"]
   end_shifts(tab, 1)
-  expect duty_of_first_blanket(tab) == "in camp"
+  expect duty_of(tab, :blanket_a) == "in camp"
   click_slope(tab, 320.0, 216.0)
   expect tab.is_visible("2. Red mitten") and tab.is_visible("Wool · 96% sound")
 }
@@ -37,7 +37,7 @@ test "a blanket is dragged from one find to another" {
   tab = start_dragging()
   tab.pointer_up()
   point(tab, 500.0, 500.0)
-  expect duty_of_first_blanket(tab) == "on find 3"
+  expect duty_of(tab, :blanket_a) == "on find 3"
   expect tab.texts(css(".threat")) == ["Will lose 3%", "Will lose 4%"]
 }
 
@@ -45,7 +45,7 @@ test "a blanket that's dragged off the picture goes back to camp" {
   tab = start_dragging()
   point(tab, 650.0, -30.0)
   tab.pointer_up()
-  expect duty_of_first_blanket(tab) == "in camp"
+  expect duty_of(tab, :blanket_a) == "in camp"
 }
 
 // Blanket A's duty, the mitten's warning, and whether gold foil is drawn beside the mitten. The
@@ -54,7 +54,7 @@ fn mitten_and_blanket(tab: BrowserTab) -> (Text, Text, Bool) {
   beside = playing.color(tab, 255.0, 250.0)
   warning = tab.texts(css(".threat"))[1]
   expect playing.is_red(playing.color(tab, 320.0, 167.0)) == (warning == "Will rot away")
-  (duty_of_first_blanket(tab), warning, beside.r > beside.b)
+  (duty_of(tab, :blanket_a), warning, beside.r > beside.b)
 }
 
 test "a blanket that's dragged off the picture is shown in camp, and so is what that will cost" {
@@ -79,30 +79,29 @@ test "a blanket that's dragged off the picture is shown in camp, and so is what 
 test "a finger places a digger, and a button calls her back" {
   tab = open_game()
   tab.tap("Move Ingrid")
-  tab.finger_down(css("#slope"), 300.0 * playing.scale(tab), 200.0 * playing.scale(tab))
-  tab.finger_up()
-  expect tab.texts(css(".duty"))[3] == "on find 2"
+  tap_slope(tab, 300.0, 200.0)
+  expect duty_of(tab, :ingrid) == "on find 2"
   tab.tap("Move Ingrid")
   tab.tap("Back to camp")
-  expect tab.texts(css(".duty"))[3] == "in camp"
+  expect duty_of(tab, :ingrid) == "in camp"
 }
 
 test "Escape in the middle of a drag leaves the blanket where it was" {
   tab = start_dragging()
-  expect duty_of_first_blanket(tab) == "on find 3"
+  expect duty_of(tab, :blanket_a) == "on find 3"
   tab.press("escape")
   tab.pointer_up()
-  expect duty_of_first_blanket(tab) == "on find 2"
+  expect duty_of(tab, :blanket_a) == "on find 2"
 }
 
 test "the keys carry a blanket from the middle of the slope to the mitten" {
   tab = open_game()
   tab.click("Move Blanket A")
   for key in ["up", "up", "up", "up", "left", "left", "left", "enter"] { tab.press(key) }
-  expect duty_of_first_blanket(tab) == "on find 2"
+  expect duty_of(tab, :blanket_a) == "on find 2"
   expect tab.attribute("Move Blanket A", "aria-pressed") == "false"
   for key in ["1", "backspace"] { tab.press(key) }
-  expect duty_of_first_blanket(tab) == "in camp"
+  expect duty_of(tab, :blanket_a) == "in camp"
 }
 
 test "a mitten that's shown safe under a held blanket survives the shift" {
@@ -116,7 +115,7 @@ test "a mitten that's shown safe under a held blanket survives the shift" {
 
 // What the last shift really did to the finds in sight, in the words of the notebook's warnings.
 fn outcomes(tab: BrowserTab) -> List<Text> {
-  log = json.decode<Journal>(tab.stored(:local, "journal") else panic("nothing was saved"))
+  log = saved_journal(tab)
   start = patch.lay_out(log.patch)
   was = journal.replay(start, log.moves[..log.moves.size - 1])
   now = journal.replay(start, log.moves)
@@ -181,7 +180,7 @@ test "however a drag begins, wherever it goes and however it ends, it does what 
     }
 
     if rng.chance(0.2) { tab.press("left") }
-    (duties, warnings) = (tab.texts(css(".duty")), tab.texts(css(".threat")))
+    (shown, duty, warnings) = (duties(tab), duty_of(tab, piece), tab.texts(css(".threat")))
     if release != :let_go {
       tab.press(if release == :enter { "enter" } else { "e" })
     }
@@ -189,13 +188,13 @@ test "however a drag begins, wherever it goes and however it ends, it does what 
     tab.pointer_up()
     if release == :end_shift {
       expect outcomes(tab) == warnings
-      expect (duties[Int(piece)] == "in camp") == not playing.saved_week(tab).kit.plots.has(piece)
+      expect (duty == "in camp") == not playing.saved_week(tab).kit.plots.has(piece)
       wait(1500ms)
     } else {
-      expect tab.texts(css(".duty")) == duties and tab.texts(css(".threat")) == warnings
+      expect duties(tab) == shown and tab.texts(css(".threat")) == warnings
     }
 
-    expect tab.count(css(".tray [aria-pressed=true]")) == 0
+    expect not is_holding(tab)
   }
 }
 
@@ -205,10 +204,9 @@ test "a piece that was picked up by a click or a key is shown in its place, off 
   if each(true, false) { tab.click("Move Blanket A") } else { tab.press("1") }
   point(tab, 650.0, 200.0)
   tab.hover(css("h1"))
-  expect duty_of_first_blanket(tab) == "on find 2"
-    and tab.texts(css(".threat"))[1] == "Will lose 2%"
+  expect duty_of(tab, :blanket_a) == "on find 2" and tab.texts(css(".threat"))[1] == "Will lose 2%"
   tab.press("e")
-  expect duty_of_first_blanket(tab) == "on find 2" and tab.is_visible("Friday morning")
+  expect duty_of(tab, :blanket_a) == "on find 2" and tab.is_visible("Friday morning")
 }
 
 test "a finger that's on the slope as the week ends doesn't deaden the next week's" {
@@ -218,8 +216,7 @@ test "a finger that's on the slope as the week ends doesn't deaden the next week
   wait(2s)
   tab.finger_up()
   tab.tap("Try this patch again")
-  tab.finger_down(css("#slope"), 320.0 * playing.scale(tab), 216.0 * playing.scale(tab))
-  tab.finger_up()
+  tap_slope(tab, 320.0, 216.0)
   expect tab.is_visible("2. Red mitten")
 }
 
@@ -237,11 +234,11 @@ test "a new week starts with empty hands, however it's begun" {
     :from_guide => for button in ["How to play", "Start a new week", "Give it up"] {
       tab.click(button)
     }
-    :in_other_tab => tab.store(:local, "journal", json.encode(Journal {}))
+    :in_other_tab => tab.store(:local, "journal", week_on(11, []))
   }
 
   click_slope(tab, 320.0, 216.0)
-  expect tab.texts(css(".duty")).all(duty => duty == "in camp") and tab.is_visible("2. Red mitten")
+  expect duties(tab).all(duty => duty == "in camp") and tab.is_visible("2. Red mitten")
 }
 
 type Summons = dig | click | drag | key | enter
@@ -250,7 +247,7 @@ test "in late summer no digger can be placed by any means, and the page says why
   set_time_limit(120s)
   corner = Plot { column: 0, row: 0 }
   tab = open_game(save: expedition_on(11, idle_expedition(5) + [:place(:ingrid, corner)]))
-  expect tab.texts(css(".duty"))[3] == "on no find"
+  expect duty_of(tab, :ingrid) == "on no find"
   end_shifts(tab, 1)
   saved = tab.stored(:local, "journal")
   playing.select(tab, 2)
@@ -264,6 +261,6 @@ test "in late summer no digger can be placed by any means, and the page says why
 
   expect tab.count(css(".toast")) == 1 and tab.is_visible("The diggers have gone home.")
   click_slope(tab, 500.0, 500.0)
-  expect tab.texts(css(".duty")).all(duty => duty == "in camp")
+  expect duties(tab).all(duty => duty == "in camp")
   expect tab.stored(:local, "journal") == saved
 }

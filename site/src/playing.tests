@@ -52,12 +52,34 @@ pub fn end_shifts(tab: BrowserTab, count: Int) {
   }
 }
 
-// The tests give positions in the picture's own units, in which it's 1000 wide.
-pub fn scale(tab: BrowserTab) -> F64 { tab.bounding_box(css("#slope")).width / 1000.0 }
+// Each piece's duty, in the order of the buttons.
+pub fn duties(tab: BrowserTab) -> List<Text> { tab.texts(css(".duty")) }
 
-pub fn color(tab: BrowserTab, x: F64, y: F64) -> TestColor {
-  wait(1s)
-  tab.color_at(css("#slope"), x * scale(tab), y * scale(tab))
+pub fn duty_of(tab: BrowserTab, piece: Piece) -> Text { duties(tab)[Int(piece)] }
+
+pub fn is_holding(tab: BrowserTab) -> Bool { tab.count(css(".tray [aria-pressed=true]")) > 0 }
+
+// The numbers of the finds in the list that have a camera mark.
+pub fn marked(tab: BrowserTab) -> List<Text> {
+  tab.texts(css(".find:has([aria-label=photographed]) .tag"))
+}
+
+// The tests give positions in the picture's own units, in which it's 1000 wide.
+pub fn scale(tab: BrowserTab, canvas: Str = "#slope") -> F64 {
+  tab.bounding_box(css(canvas)).width / 1000.0
+}
+
+// It first waits for a frame to be drawn.
+pub fn color(
+  tab: BrowserTab,
+  x: F64,
+  y: F64,
+  canvas: Str = "#slope",
+  after: Duration = 1s,
+) -> TestColor {
+  wait(after)
+  size = scale(tab, canvas: canvas)
+  tab.color_at(css(canvas), x * size, y * size)
 }
 
 pub fn is_red(seen: TestColor) -> Bool { Int(seen.r) > Int(seen.b) + 50 }

@@ -1,14 +1,9 @@
 import test_tabs { BrowserTab, css }
-import ./playing { dig_out, end_shifts, expedition_on, open_game, select, week_on }
+import ./playing { dig_out, end_shifts, expedition_on, marked, open_game, select, week_on }
 import ./rules/grid { Plot }
 import ./rules/samples { idle_expedition, idle_week }
 
 with test_tabs
-
-// The numbers of the finds in the list that have a camera mark.
-fn marked(tab: BrowserTab) -> List<Text> {
-  tab.texts(css(".find:has([aria-label=photographed]) .tag"))
-}
 
 fn looks_ready(tab: BrowserTab) -> Bool { tab.count(css("#wide-shot:not(.unready)")) == 1 }
 

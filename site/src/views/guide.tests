@@ -1,5 +1,5 @@
 import test_tabs { css, wait }
-import ../playing { end_shifts, open_game, week_on }
+import ../playing { end_shifts, marked, open_game, week_on }
 import ../rules/samples { idle_week }
 
 with test_tabs
@@ -110,7 +110,7 @@ test "the question about a week closes when another tab starts an expedition" {
   for tab in [first, second] {
     tab.reload()
     expect tab.is_visible("First summer") and tab.is_visible("Monday afternoon")
-    expect tab.texts(css(".find:has([aria-label=photographed]) .tag")) == ["1", "2", "3"]
+    expect marked(tab) == ["1", "2", "3"]
   }
 }
 

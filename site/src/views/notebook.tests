@@ -1,6 +1,9 @@
 import test_tabs { css }
-import ../playing { end_shifts, expedition_on, open_game, saved_week, select, shade, week_on }
+import ../playing {
+  duty_of, end_shifts, expedition_on, open_game, saved_week, select, shade, week_on,
+}
 import ../rules/grid { Plot }
+import ../rules/kit { Piece }
 import ../rules/samples { idle_expedition, idle_week }
 
 with test_tabs
@@ -17,7 +20,8 @@ test "Shade leaves the blanket that keeps the mitten out of the river" {
   expect tab.texts(css(".threat"))[0] == "Will lose 14%"
   expect saved_week(tab).kit == placed
   expect tab.is_visible("Every blanket is busy. Drag over the one that you can spare.")
-  expect tab.texts(css(".duty"))[..3] == ["guards find 1", "on find 2", "on find 3"]
+  expect [Piece.blanket_a, :blanket_b, :blanket_c].map(blanket => duty_of(tab, blanket))
+    == ["guards find 1", "on find 2", "on find 3"]
   end_shifts(tab, 1)
   select(tab, 1)
   expect tab.is_visible("Free to lift, not photographed.") and tab.is_visible("Wool · 81% sound")
@@ -25,16 +29,16 @@ test "Shade leaves the blanket that keeps the mitten out of the river" {
 
 test "a blanket that guards a find can still be moved by hand" {
   tab = open_game(save: week_on(7, [:end_shift, :place(:blanket_a, Plot { column: 5, row: 7 })]))
-  expect tab.texts(css(".duty"))[0] == "guards find 1"
+  expect duty_of(tab, :blanket_a) == "guards find 1"
   for button in ["Move Blanket A", "Back to camp"] { tab.click(button) }
-  expect tab.texts(css(".duty"))[0] == "in camp"
+  expect duty_of(tab, :blanket_a) == "in camp"
   expect tab.texts(css(".threat"))[0] == "Will be swept away"
 }
 
 test "Shade takes a blanket that does nothing, once camp is empty" {
   tab = open_game(save: week_on(11, [:place(:blanket_a, Plot { column: 0, row: 0 })]))
   for number in [1, 2] { shade(tab, number) }
-  expect tab.texts(css(".duty"))[0] == "on no find"
+  expect duty_of(tab, :blanket_a) == "on no find"
   shade(tab, 3)
   expect saved_week(tab).kit.plots.get(:blanket_a) == Plot { column: 9, row: 1 }
 }
@@ -45,7 +49,7 @@ test "Shade keeps off a neighbor's digging when another plot does as well" {
   shade(tab, 2)
   expect saved_week(tab).kit.plots.get(:ingrid) == Plot { column: 1, row: 5 }
   expect saved_week(tab).kit.plots.get(:blanket_a) == Plot { column: 1, row: 7 }
-  expect tab.count(css(".toast")) == 0 and tab.texts(css(".duty"))[3] == "on find 1"
+  expect tab.count(css(".toast")) == 0 and duty_of(tab, :ingrid) == "on find 1"
   end_shifts(tab, 1)
   expect tab.is_visible("2. Walking staff") and tab.is_visible("Wood · 100% sound")
   select(tab, 1)
@@ -58,7 +62,7 @@ test "a blanket that has to stop a neighbor's digging still goes, and the page s
   tab.click("Dig")
   shade(tab, 11)
   expect tab.is_visible("That stops digging on find 12.")
-  expect tab.texts(css(".duty"))[0] == "on find 11"
+  expect duty_of(tab, :blanket_a) == "on find 11"
 }
 
 test "the flags and the advice warn of Wednesday's storm, and then of late summer's" {

@@ -1,6 +1,8 @@
 import random
 import test_tabs { BrowserTab, css, wait }
-import ../playing { click_slope, color, open_game, saved_week, tap_slope, week_on }
+import ../playing {
+  click_slope, color, duty_of, is_holding, marked, open_game, saved_week, tap_slope, week_on,
+}
 import ../rules/grid { Plot }
 import ../rules/outlook
 import ../rules/samples { aimless_week, idle_week }
@@ -23,7 +25,7 @@ test "the crossbar's flag selects the crossbar, though it stands over the tow ro
   show_at(tab, width)
   press(tab, width, 608.0, 282.0)
   tab.click("Photograph")
-  expect tab.texts(css(".find:has([aria-label=photographed]) .name")) == ["Sled crossbar"]
+  expect marked(tab) == ["6"] and tab.is_visible("6. Sled crossbar")
   expect tab.is_visible("2 hours to photograph or lift")
 }
 
@@ -55,7 +57,7 @@ test "any point of any flag selects its find, whatever finds and kit lie under i
     }
   }
 
-  expect tab.stored(:local, "journal") == saved and tab.count(css(".tray [aria-pressed=true]")) == 0
+  expect tab.stored(:local, "journal") == saved and not is_holding(tab)
 }
 
 test "each of the thirteen numbers opens the notebook at that number" {
@@ -84,7 +86,7 @@ test "a flag doesn't stop a drag of the piece under it, or a piece from being pu
   tab.pointer_down()
   playing.point(tab, 300.0, 215.0)
   tab.pointer_up()
-  expect tab.texts(css(".duty"))[1] == "on find 2" and is_selected(tab, 1)
+  expect duty_of(tab, :blanket_b) == "on find 2" and is_selected(tab, 1)
 }
 
 test "while a shift plays out there are no flags to click" {

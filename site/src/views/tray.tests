@@ -1,6 +1,8 @@
 import random
 import test_tabs { BrowserTab, css }
-import ../playing { expedition_on, open_game, saved_journal, saved_week, week_on }
+import ../playing {
+  duties, duty_of, expedition_on, is_holding, open_game, saved_journal, saved_week, week_on,
+}
 import ../rules/grid { Plot }
 import ../rules/patch
 import ../rules/samples { idle_expedition }
@@ -31,10 +33,6 @@ fn slide_to_plot(tab: BrowserTab, pointer: Pointer, plot: Plot, week: Season) {
 fn release(tab: BrowserTab, pointer: Pointer) {
   if pointer == :finger { tab.finger_up() } else { tab.pointer_up() }
 }
-
-fn duty_of(tab: BrowserTab, piece: Piece) -> Text { tab.texts(css(".duty"))[Int(piece)] }
-
-fn is_holding(tab: BrowserTab) -> Bool { tab.count(css(".tray [aria-pressed=true]")) > 0 }
 
 test "on a first visit a blanket is dragged out of camp onto the mitten, in one move" {
   set_time_limit(120s)
@@ -106,7 +104,7 @@ test "any piece can be dragged from its button, wherever it is and whatever is i
   tab.resize(width, 800)
   title = tab.bounding_box(css("h1"))
   for piece in Piece.all + Piece.all[rng.below(4)..][..2] {
-    (week, was) = (saved_week(tab), tab.texts(css(".duty")))
+    (week, was) = (saved_week(tab), duties(tab))
     plot = grid.plots[rng.below(grid.plots.size)]
     ending = if rng.chance(0.5) { Ending.on_picture } else { Ending.all[1 + rng.below(2)] }
     if rng.chance(0.4) { tab.press("{1 + rng.below(5)}") }
@@ -119,10 +117,10 @@ test "any piece can be dragged from its button, wherever it is and whatever is i
       :escape => tab.press("escape")
     }
 
-    shown = (tab.texts(css(".duty")), tab.texts(css(".threat")))
+    shown = (duties(tab), tab.texts(css(".threat")))
     expect ending == :on_picture or shown.0 == was
     release(tab, pointer)
-    expect (tab.texts(css(".duty")), tab.texts(css(".threat"))) == shown
+    expect (duties(tab), tab.texts(css(".threat"))) == shown
     expect saved_journal(tab).moves == moves and not is_holding(tab)
     expect tab.bounding_box(css("h1")) == title
   }

@@ -1,5 +1,7 @@
-import test_tabs { BrowserTab, TestColor, css, wait }
-import ../playing { end_shifts, expedition_on, open_game, saved_week, select, shade }
+import test_tabs { BrowserTab, css }
+import ../playing {
+  color, duties, duty_of, end_shifts, expedition_on, open_game, saved_week, select, shade,
+}
 import ../rules/catalog { Kind }
 import ../rules/grid { Plot }
 import ../rules/samples { idle_expedition }
@@ -45,7 +47,7 @@ test "a mitten that's shaded through late summer is there next Monday, as it was
   tab.click("Return next summer")
   expect tab.is_visible("Second summer") and tab.is_visible("Monday morning")
   expect tab.is_visible("2 hours to photograph or lift") and tab.is_disabled("Undo")
-  expect tab.texts(css(".duty")).all(duty => duty == "in camp")
+  expect duties(tab).all(duty => duty == "in camp")
   expect tab.texts(css(".news")).join("") == ""
   tab.press("u")
   select(tab, 2)
@@ -61,7 +63,7 @@ test "a blanket guards the toy horse from late summer's storm" {
   tab = open_game(save: expedition_on(4, idle_expedition(6)))
   expect tab.has_text(css(".find", showing: "Toy horse"), "Will blow away")
   playing.carry(tab, :blanket_a, Plot { column: 5, row: 6 })
-  expect tab.texts(css(".duty"))[0] == "guards find 3"
+  expect duty_of(tab, :blanket_a) == "guards find 3"
   end_shifts(tab, 1)
   tab.click("Return next summer")
   select(tab, 3)
@@ -114,16 +116,11 @@ test "an expedition can be given up in winter, and sets no best score" {
   expect playing.saved_journal(tab).best_expeditions.size == 0
 }
 
-fn winter_color(tab: BrowserTab, x: F64, y: F64) -> TestColor {
-  wait(1s)
-  scale = tab.bounding_box(css("#winter-slope")).width / 1000.0
-  tab.color_at(css("#winter-slope"), x * scale, y * scale)
-}
-
 test "in winter the sky is dark, and snow lies where the ground was bare" {
   set_time_limit(120s)
   tab = open_game(save: expedition_on(11, idle_expedition(6)))
-  expect playing.color(tab, 20.0, 8.0).b > 200 and playing.color(tab, 30.0, 640.0).b < 130
+  expect color(tab, 20.0, 8.0).b > 200 and color(tab, 30.0, 640.0).b < 130
   end_shifts(tab, 1)
-  expect winter_color(tab, 20.0, 8.0).b < 130 and winter_color(tab, 30.0, 640.0).b > 200
+  expect color(tab, 20.0, 8.0, canvas: "#winter-slope").b < 130
+  expect color(tab, 30.0, 640.0, canvas: "#winter-slope").b > 200
 }
