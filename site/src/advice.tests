@@ -1,3 +1,5 @@
+import test_tabs { css, wait }
+import ./playing { open_game }
 import ./rules/patch
 import ./rules/samples { idle_expedition }
 
@@ -66,4 +68,28 @@ test "the advice warns of each of an expedition's five storms, and of no other" 
   }
 
   expect warned == [5, 6, 12, 13, 19]
+}
+
+test "following the advice, by the keys alone, saves the first find" with test_tabs {
+  set_time_limit(120s)
+  tab = open_game()
+  steps = [
+    ("press Dig", "d"),
+    ("Photograph a find", "p"),
+    ("Select another find", "n"),
+    ("press Shade", "s"),
+    ("End the shift", "e"),
+  ]
+  for (tip, key) in steps {
+    expect tab.has_text(css(".advice"), tip)
+    tab.press(key)
+  }
+
+  wait(2s)
+  expect tab.has_text(css(".advice"), "Select the left sandal and lift it")
+
+  // The crossbar now shows as a sixth find, so it's five steps from the second round to the first.
+  expect tab.count(css(".find")) == 6
+  for key in ["n", "n", "n", "n", "n", "l"] { tab.press(key) }
+  expect tab.is_visible("1. Left sandal") and tab.is_visible("Saved, photographed in place.")
 }

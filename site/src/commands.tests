@@ -3,6 +3,12 @@ import ./playing { duty_of, open_game }
 
 with test_tabs
 
+test "a double click ends only one shift" {
+  tab = open_game()
+  tab.double_click("End the shift")
+  expect tab.is_visible("Monday afternoon")
+}
+
 test "holding E down ends only one shift" {
   tab = open_game()
   tab.key_down("e")

@@ -146,10 +146,3 @@ spec fn best_of(log: Journal, kind: GameKind, patch: Int) -> Int? {
 }
 
 pub fn Journal.next_patch(self) -> PatchNumber { @patch % last_patch + 1 }
-
-test "a worse week doesn't replace a patch's best score" {
-  var log = Journal {}
-  for score in [300, 500, 400] { log.record_score(score) }
-  expect log.best_score() == 500
-  expect Journal { ..log, patch: log.next_patch() }.best_score() == 0
-}

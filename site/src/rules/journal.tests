@@ -206,6 +206,13 @@ test "a save from before expeditions is a week, with its best scores and no dama
   }
 }
 
+test "a worse week doesn't replace a patch's best score" {
+  var log = Journal {}
+  for score in [300, 500, 400] { log.record_score(score) }
+  expect log.best_score() == 500
+  expect Journal { ..log, patch: log.next_patch() }.best_score() == 0
+}
+
 test "a patch's best week and best expedition are kept apart" {
   var log = Journal {}
   log.record_score(900)

@@ -1,7 +1,7 @@
 import test_tabs { BrowserTab, css }
 import ../playing { expedition_on, open_game, week_on }
 import ../rules/grid { Plot }
-import ../rules/samples { aimless_expedition, idle_expedition }
+import ../rules/samples { idle_expedition }
 
 with test_tabs
 
@@ -22,6 +22,12 @@ fn expect_clear(tab: BrowserTab, width: F64, height: F64, targets: List<Text>) {
     expect not boxes[..i].any(other => other.overlaps(box))
     expect not tab.overflows_horizontally(targets[i])
   }
+}
+
+test "the page fits a phone" {
+  tab = open_game()
+  tab.resize(360, 740)
+  expect not tab.overflows_horizontally(css("html"))
 }
 
 test "a phone's first screen has the slope, the advice and every order in full view" {
@@ -133,11 +139,4 @@ test "on a phone the longest news of a storm leaves the advice and the orders in
   tab.resize(320, 800)
   (advice, notice) = (tab.bounding_box(css(".advice")), tab.bounding_box(css(".notice")))
   expect notice.height < 112.0 and advice.y + advice.height <= notice.y + notice.height + 0.5
-}
-
-test "an expedition's case, with its exhibits, needs no sideways scrolling on a phone" {
-  set_time_limit(120s)
-  tab = open_game(save: expedition_on(11, aimless_expedition(11)))
-  tab.resize(each(320, 390), 800)
-  expect tab.count(css(".lifted")) > 0 and not tab.overflows_horizontally(css("html"))
 }

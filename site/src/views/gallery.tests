@@ -1,7 +1,7 @@
 import test_tabs { BrowserTab, css }
 import ../playing { dig_out, end_shifts, expedition_on, finish_week, open_game, rescue, select }
 import ../rules/grid { Plot }
-import ../rules/samples { idle_expedition }
+import ../rules/samples { aimless_expedition, idle_expedition }
 
 with test_tabs
 
@@ -123,4 +123,11 @@ test "a group spans two summers, and its score is kept apart from the best week,
   expect log.kind == :week
     and log.best_scores.get(11) == 900
     and log.best_expeditions.get(11) == 115
+}
+
+test "an expedition's case, with its exhibits, needs no sideways scrolling on a phone" {
+  set_time_limit(120s)
+  tab = open_game(save: expedition_on(11, aimless_expedition(11)))
+  tab.resize(each(320, 390), 800)
+  expect tab.count(css(".lifted")) > 0 and not tab.overflows_horizontally(css("html"))
 }

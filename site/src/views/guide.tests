@@ -1,32 +1,8 @@
-import test_tabs { css, wait }
+import test_tabs { css }
 import ../playing { end_shifts, marked, open_game, week_on }
 import ../rules/samples { idle_week }
 
 with test_tabs
-
-test "following the advice, by the keys alone, saves the first find" {
-  set_time_limit(120s)
-  tab = open_game()
-  steps = [
-    ("press Dig", "d"),
-    ("Photograph a find", "p"),
-    ("Select another find", "n"),
-    ("press Shade", "s"),
-    ("End the shift", "e"),
-  ]
-  for (tip, key) in steps {
-    expect tab.has_text(css(".advice"), tip)
-    tab.press(key)
-  }
-
-  wait(2s)
-  expect tab.has_text(css(".advice"), "Select the left sandal and lift it")
-
-  // The crossbar now shows as a sixth find, so it's five steps from the second round to the first.
-  expect tab.count(css(".find")) == 6
-  for key in ["n", "n", "n", "n", "n", "l"] { tab.press(key) }
-  expect tab.is_visible("1. Left sandal") and tab.is_visible("Saved, photographed in place.")
-}
 
 test "another patch needs a valid number, and asks before it ends the week" {
   tab = open_game()

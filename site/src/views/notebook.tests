@@ -1,68 +1,112 @@
 import test_tabs { css }
 import ../playing {
-  duty_of, end_shifts, expedition_on, open_game, saved_week, select, shade, week_on,
+  color, end_shifts, expedition_on, is_red, is_stream, open_game, select, week_on,
 }
-import ../rules/grid { Plot }
-import ../rules/kit { Piece }
 import ../rules/samples { idle_expedition, idle_week }
 
 with test_tabs
 
-test "Shade leaves the blanket that keeps the mitten out of the river" {
+test "the notebook lists what's in sight, and its forecast comes true" {
+  tab = open_game()
+  expect tab.texts(css(".find .name"))
+    == ["Left sandal", "Red mitten", "Sled runner", "Dark shape", "Dark shape"]
+
+  // Four degrees under cloud cost hide 3%, wool 4% and wood 2%.
+  expect tab.texts(css(".threat")) == ["Will lose 3%", "Will lose 4%", "Will lose 2%"]
+  tab.click(css(".name", text: "Red mitten"))
+  expect tab.texts(css(".parts span")) == ["48 cm", "100%"]
+  end_shifts(tab, 1)
+  expect tab.texts(css(".parts span")) == ["44 cm", "96%"]
+  expect tab.is_visible("Wool · 96% sound")
+  end_shifts(tab, 1)
+  expect tab.has_text(css(".news"), "The arrow appeared.")
+}
+
+test "the notebook guesses at a find's owner, but gives nothing away about a dark shape" {
+  tab = open_game()
+  expect tab.texts(css(".hunch")) == ["A traveler's?"]
+  select(tab, 4)
+  expect tab.count(css(".hunch")) == 0 and tab.count(css(".facts")) == 0
+  expect tab.texts(css(".parts span")) == ["45 cm", "25 cm", "6 cm"]
+}
+
+test "a photograph takes an hour, and a second one isn't taken" {
+  tab = open_game()
+  expect tab.is_visible("1 of 2 parts free, not photographed.")
+  tab.double_click("Photograph")
+  expect tab.is_visible("1 of 2 parts free, photographed in place.")
+  expect tab.is_visible("You already have its photograph.")
+  expect tab.texts(css(".hours")) == ["2 hours to photograph or lift"]
+  expect tab.count(css(".pips .spent")) == 1
+}
+
+test "a find that's half frozen in won't be lifted, and the page says why" {
+  tab = open_game()
+  tab.click("Lift")
+  expect tab.is_visible("It can't be lifted until all of it is free of the ice.")
+  expect tab.texts(css(".hours")) == ["3 hours to photograph or lift"]
+}
+
+test "lifting without a photograph asks first" {
   set_time_limit(120s)
-  tab = open_game(save: week_on(7, [:end_shift]))
-  expect tab.texts(css(".threat"))[0] == "Will be swept away"
-  for key in ["1", "up", "left", "left", "down", "down", "enter"] { tab.press(key) }
-  expect saved_week(tab).kit.plots.get(:blanket_a) == Plot { column: 5, row: 7 }
-  for number in [2, 3] { shade(tab, number) }
-  placed = saved_week(tab).kit
-  shade(tab, 4)
-  expect tab.texts(css(".threat"))[0] == "Will lose 14%"
-  expect saved_week(tab).kit == placed
-  expect tab.is_visible("Every blanket is busy. Drag over the one that you can spare.")
-  expect [Piece.blanket_a, :blanket_b, :blanket_c].map(blanket => duty_of(tab, blanket))
-    == ["guards find 1", "on find 2", "on find 3"]
+  tab = open_game()
+  end_shifts(tab, 3)
+  tab.click("Lift")
+  tab.click("Cancel")
+  expect tab.texts(css(".tally")) == ["0 saved · 0 lost"]
+  tab.click("Lift")
+  tab.click("Lift it anyway")
+  expect tab.texts(css(".tally")) == ["1 saved · 0 lost"]
+  expect tab.is_visible("Saved, not photographed.")
+  expect not tab.texts(css(".find .name")).has("Left sandal")
+}
+
+test "the game's keys do nothing while it's asking whether to lift" {
+  tab = open_game(save: week_on(11, idle_week(3)))
+  tab.click("Lift")
+  for key in ["e", "p", "w", "n"] { tab.press(key) }
+  tab.click("Lift it anyway")
+  expect tab.is_visible("Tuesday afternoon") and tab.is_visible("Saved, not photographed.")
+}
+
+test "a find that has washed out of place is lifted with no question, and the notebook moves on" {
+  tab = open_game(save: week_on(11, idle_week(8)))
+  select(tab, 10)
+  tab.click("Lift")
+  expect tab.is_visible("10. Ladle") and tab.is_visible("Saved, washed out of place.")
   end_shifts(tab, 1)
-  select(tab, 1)
-  expect tab.is_visible("Free to lift, not photographed.") and tab.is_visible("Wool · 81% sound")
+  expect not tab.is_visible("10. Ladle") and tab.count(css(".page h3")) == 1
 }
 
-test "a blanket that guards a find can still be moved by hand" {
-  tab = open_game(save: week_on(7, [:end_shift, :place(:blanket_a, Plot { column: 5, row: 7 })]))
-  expect duty_of(tab, :blanket_a) == "guards find 1"
-  for button in ["Move Blanket A", "Back to camp"] { tab.click(button) }
-  expect duty_of(tab, :blanket_a) == "in camp"
-  expect tab.texts(css(".threat"))[0] == "Will be swept away"
-}
-
-test "Shade takes a blanket that does nothing, once camp is empty" {
-  tab = open_game(save: week_on(11, [:place(:blanket_a, Plot { column: 0, row: 0 })]))
-  for number in [1, 2] { shade(tab, number) }
-  expect duty_of(tab, :blanket_a) == "on no find"
-  shade(tab, 3)
-  expect saved_week(tab).kit.plots.get(:blanket_a) == Plot { column: 9, row: 1 }
-}
-
-test "Shade keeps off a neighbor's digging when another plot does as well" {
-  tab = open_game(save: week_on(118, []))
+test "a find is dug out, photographed and lifted, and a second click lifts nothing else" {
+  tab = open_game()
   tab.click("Dig")
-  shade(tab, 2)
-  expect saved_week(tab).kit.plots.get(:ingrid) == Plot { column: 1, row: 5 }
-  expect saved_week(tab).kit.plots.get(:blanket_a) == Plot { column: 1, row: 7 }
-  expect tab.count(css(".toast")) == 0 and duty_of(tab, :ingrid) == "on find 1"
+  tab.click("Photograph")
   end_shifts(tab, 1)
-  expect tab.is_visible("2. Walking staff") and tab.is_visible("Wood · 100% sound")
-  select(tab, 1)
-  expect tab.is_visible("Free to lift, not photographed.") and tab.is_visible("Hide · 97% sound")
+  expect tab.has_text(css(".news"), "The left sandal came free.")
+  tab.double_click("Lift")
+  expect tab.is_visible("Saved, photographed in place.")
+  expect tab.texts(css(".hours")) == ["1 hour to photograph or lift"]
 }
 
-test "a blanket that has to stop a neighbor's digging still goes, and the page says so" {
-  tab = open_game(save: week_on(35, idle_week(9)))
-  select(tab, 12)
-  tab.click("Dig")
-  shade(tab, 11)
-  expect tab.is_visible("That stops digging on find 12.")
-  expect duty_of(tab, :blanket_a) == "on find 11"
+test "the ladle is flagged before the stream takes it, and then leaves its place" {
+  set_time_limit(120s)
+  tab = open_game()
+  end_shifts(tab, 7)
+
+  // The sun alone has cost the unshaded mitten 90% by now, so this shift finishes it.
+  expect tab.texts(css(".grave")) == ["Will rot away", "Will be swept away", "Will wash downhill"]
+  expect is_red(color(tab, 545.0, 326.0))
+  expect [529.0, 535.0].any(y => is_stream(color(tab, 655.0, y)))
+  end_shifts(tab, 1)
+  expect tab.has_text(css(".news"), "The walking staff was swept into the river.")
+  expect tab.has_text(css(".news"), "The ladle washed downhill.")
+  expect not is_red(color(tab, 545.0, 326.0))
+  select(tab, 10)
+  tab.click("Photograph")
+  expect tab.is_visible("Free to lift, washed out of place.")
+  expect tab.is_visible("It has washed out of place, so a photograph would prove nothing.")
+  expect tab.texts(css(".tally")) == ["0 saved · 2 lost"]
 }
 
 test "the flags and the advice warn of Wednesday's storm, and then of late summer's" {

@@ -1,13 +1,39 @@
 import random
 import test_tabs { BrowserTab, css, wait }
 import ../playing {
-  click_slope, color, duty_of, is_holding, marked, open_game, saved_week, tap_slope, week_on,
+  click_slope, color, duty_of, end_shifts, is_holding, is_red, marked, open_game, saved_week,
+  tap_slope, week_on,
 }
 import ../rules/grid { Plot }
 import ../rules/outlook
 import ../rules/samples { aimless_week, idle_week }
 
 with test_tabs
+
+test "the ice shrinks back from the slope as the shifts go by" {
+  set_time_limit(120s)
+  tab = open_game()
+  expect color(tab, 250.0, 590.0).r > 150
+  end_shifts(tab, 12)
+  expect tab.is_visible("Sunday morning")
+  expect color(tab, 250.0, 590.0).r < 150
+}
+
+test "the mitten's exposed end is drawn red, and its frozen end as a shadow" {
+  tab = open_game()
+  expect is_red(color(tab, 320.0, 216.0))
+  frozen = color(tab, 322.0, 182.0)
+  expect frozen.r < frozen.b < 235
+}
+
+test "the ladle is drawn clear of the ice as the stream takes it" {
+  tab = open_game(save: week_on(11, idle_week(7)))
+  tab.set_frame_rate(10)
+  wait(1s)
+  tab.press("e")
+  handle = color(tab, 561.0, 395.0, after: 900ms)
+  expect is_red(handle)
+}
 
 // A phone is 390 wide and is tapped. Anything wider is clicked.
 fn press(tab: BrowserTab, width: Int, x: F64, y: F64) {
@@ -115,7 +141,7 @@ test "the knife's flag and the sandal's can both be read and clicked, though the
     disc = color(tab, center.x - 7.5 * size, center.y)
     expect (disc.g > disc.r) == is_free and disc.g > 150
     for x in [center.x + 18.0 * size, F64(flag.box.right) - 10.0 * size] {
-      expect playing.is_red(color(tab, x, center.y - 7.5 * size)) == is_free
+      expect is_red(color(tab, x, center.y - 7.5 * size)) == is_free
     }
 
     // Its string ends in a dot of the same color.
