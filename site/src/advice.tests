@@ -1,5 +1,5 @@
 import test_tabs { css, wait }
-import ./playing { open_game }
+import ./playing { end_shifts, open_game }
 import ./rules/patch
 import ./rules/samples { idle_expedition }
 
@@ -92,4 +92,18 @@ test "following the advice, by the keys alone, saves the first find" with test_t
   expect tab.count(css(".find")) == 6
   for key in ["n", "n", "n", "n", "n", "l"] { tab.press(key) }
   expect tab.is_visible("1. Left sandal") and tab.is_visible("Saved, photographed in place.")
+}
+
+test "the advice turns to pedestals once a find is saved, and then falls silent" with test_tabs {
+  set_time_limit(120s)
+  tab = open_game()
+  end_shifts(tab, 3)
+  expect tab.texts(css(".advice"))
+    == ["Select the left sandal and lift it, before the sun or a stream takes it."]
+  for button in ["Photograph", "Lift"] { tab.click(button) }
+  expect tab.texts(css(".advice")) == [
+    "Ice under a blanket stands up and turns the streams aside. Drag one about, and watch where the water goes.",
+  ]
+  end_shifts(tab, 1)
+  expect tab.count(css(".advice")) == 0
 }

@@ -148,6 +148,17 @@ test "a first visit has no word of a damaged save" {
   expect tab.is_visible("Monday morning") and tab.count(css(".damage")) == 0
 }
 
+test "a save whose moves are misspelt starts its game over, with no word of damage" {
+  tab = open_game(
+    save: `{"patch":4,"kind":"expedition","movez":["end_shift"],"best_scores":[[11,900]],"best_expeditions":[[4,70]]}`
+  )
+  expect tab.is_visible("Monday morning") and tab.is_visible("First summer")
+  expect tab.is_visible("Gray · 1 of 3") and tab.count(css(".damage")) == 0
+  tab.press("p")
+  expect tab.stored(:local, "journal")
+    == `{"patch":4,"kind":"expedition","moves":[{"photograph":0}],"best_scores":[[11,900]],"best_expeditions":[[4,70]]}`
+}
+
 const damaged_weeks: List<Text> = [
   `"patch":10000,"moves":["end_shift"]`,
   `"patch":4,"moves":["end_shift","fly"]`,

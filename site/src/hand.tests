@@ -1,8 +1,8 @@
 import random { Rng }
 import test_tabs { BrowserTab, css, wait }
 import ./playing {
-  click_slope, duties, duty_of, end_shifts, expedition_on, is_holding, open_game, point,
-  saved_journal, tap_slope, week_on,
+  carry, click_slope, duties, duty_of, end_shifts, expedition_on, is_holding, marked, open_game,
+  over_mitten, point, saved_journal, tap_slope, week_on,
 }
 import ./rules/journal
 import ./rules/patch
@@ -102,6 +102,50 @@ test "the keys carry a blanket from the middle of the slope to the mitten" {
   expect tab.attribute("Move Blanket A", "aria-pressed") == "false"
   for key in ["1", "backspace"] { tab.press(key) }
   expect duty_of(tab, :blanket_a) == "in camp"
+}
+
+// The middle of a plot in the picture, on the first morning.
+fn center_of(plot: Plot) -> Point { camera.plot_center(plot, patch.lay_out(11).ice) }
+
+test "a click on a blanket picks it up, and the next puts it down in one move" {
+  set_time_limit(120s)
+  (tab, corner) = (open_game(), Plot { column: 0, row: 9 })
+  carry(tab, :blanket_a, corner)
+  click_slope(tab, center_of(corner).x, center_of(corner).y)
+  expect is_holding(tab)
+  expect tab.is_visible(
+    "Choose a place for Blanket A. The streams and flags show what will happen."
+  )
+  click_slope(tab, center_of(over_mitten).x, center_of(over_mitten).y)
+  expect duty_of(tab, :blanket_a) == "on find 2" and not is_holding(tab)
+  expect saved_journal(tab).moves == [:place(:blanket_a, corner), :place(:blanket_a, over_mitten)]
+}
+
+test "a second click on its button, or a right click on the slope, leaves a blanket where it was" {
+  set_time_limit(120s)
+  tab = open_game()
+  carry(tab, :blanket_a, over_mitten)
+  tab.click("Move Blanket A")
+  point(tab, 650.0, 200.0)
+  expect duty_of(tab, :blanket_a) == "on find 3"
+  if each(true, false) { tab.click("Move Blanket A") } else { tab.right_click(css("#slope")) }
+  expect duty_of(tab, :blanket_a) == "on find 2" and not is_holding(tab)
+  expect saved_journal(tab).moves == [:place(:blanket_a, over_mitten)]
+}
+
+test "Photograph and Shade don't put down a blanket that's only being tried out" {
+  set_time_limit(120s)
+  (key, move, duty, photographed) = each(
+    ("p", Move.photograph(0), "in camp", "1"),
+    ("s", Move.place(:blanket_a, Plot { column: 13, row: 5 }), "on find 1", ""),
+  )
+  tab = open_game()
+  tab.press("1")
+  point(tab, center_of(over_mitten).x, center_of(over_mitten).y)
+  expect duty_of(tab, :blanket_a) == "on find 2"
+  tab.press(key)
+  expect saved_journal(tab).moves == [move] and marked(tab).join(" ") == photographed
+  expect duty_of(tab, :blanket_a) == duty and not is_holding(tab)
 }
 
 test "a mitten that's shown safe under a held blanket survives the shift" {

@@ -11,6 +11,8 @@ import ./rules/kit { Piece }
 import ./rules/patch
 import ./rules/season { Move, Season }
 
+pub const over_mitten = Plot { column: 3, row: 1 }
+
 // Opens the page in a new tab. With a `save`, the browser holds that text as the page loads.
 // Without one, it's a first visit, or a second tab on whatever the first has saved.
 pub fn open_game(

@@ -1,6 +1,8 @@
 // What the Shade and Dig buttons do on the page.
 import test_tabs { css }
-import ./playing { color, duty_of, end_shifts, open_game, saved_week, select, shade, week_on }
+import ./playing {
+  color, duty_of, end_shifts, open_game, saved_journal, saved_week, select, shade, week_on,
+}
 import ./rules/grid { Plot }
 import ./rules/kit { Piece }
 import ./rules/samples { idle_week }
@@ -21,6 +23,22 @@ test "a blanket is drawn over the mitten to stop its decay, and a second stops i
   expect tab.is_visible("Its frozen parts are under a blanket, or will be dug out in this shift.")
   end_shifts(tab, 1)
   expect tab.texts(css(".parts span")) == ["48 cm", "100%"]
+}
+
+test "a dark shape can't be photographed, and a find that's all shaded takes no third blanket" {
+  set_time_limit(120s)
+  tab = open_game()
+  select(tab, 4)
+  expect tab.is_visible("Still under the ice, not photographed.")
+  tab.click("Photograph")
+  expect tab.is_visible("There's nothing to photograph until part of it is out of the ice.")
+  expect tab.is_visible("3 hours to photograph or lift")
+  for _ in 0..3 { shade(tab, 2) }
+  expect saved_journal(tab).moves == [
+    :place(:blanket_a, Plot { column: 3, row: 2 }),
+    :place(:blanket_b, Plot { column: 3, row: 0 }),
+  ]
+  expect tab.is_visible("All of it is shaded already.") and duty_of(tab, :blanket_c) == "in camp"
 }
 
 test "there are only two diggers to send" {

@@ -16,6 +16,20 @@ test "a week with nothing lifted ends in an empty case, and the next patch start
   expect tab.is_visible("Monday morning") and tab.is_visible("1. Sled crossbar")
 }
 
+test "a single photographed find fills a drawer, and has no owner" {
+  set_time_limit(120s)
+  tab = open_game()
+  for key in ["d", "p", "e"] { tab.press(key) }
+  test_tabs.wait(2s)
+  tab.press("l")
+  end_shifts(tab, 13)
+  expect tab.is_visible("A drawer in the storeroom") and tab.texts(css(".score")) == ["49"]
+  expect tab.texts(css(".tally")) == ["1 saved · 13 lost · 1 buried"]
+  expect tab.texts(css(".strays h2")) == ["Owners unknown"]
+  expect tab.texts(css(".strays .caption")) == ["Left sandal · 97% · +49"]
+  expect tab.texts(css(".strays small")) == ["photographed, but alone"]
+}
+
 test "the case groups what was photographed together, and adds up the points" {
   set_time_limit(120s)
   tab = open_game()

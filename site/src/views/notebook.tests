@@ -1,6 +1,6 @@
 import test_tabs { css }
 import ../playing {
-  color, end_shifts, expedition_on, is_red, is_stream, open_game, select, week_on,
+  color, end_shifts, expedition_on, is_red, is_stream, marked, open_game, select, week_on,
 }
 import ../rules/samples { idle_expedition, idle_week }
 
@@ -45,6 +45,23 @@ test "a find that's half frozen in won't be lifted, and the page says why" {
   tab.click("Lift")
   expect tab.is_visible("It can't be lifted until all of it is free of the ice.")
   expect tab.texts(css(".hours")) == ["3 hours to photograph or lift"]
+}
+
+test "the page says why a find that's free, gone or past the last hour can't be worked on" {
+  set_time_limit(120s)
+  tab = open_game()
+  for button in ["Dig", "Photograph"] { tab.click(button) }
+  end_shifts(tab, 1)
+  tab.click("Dig")
+  expect tab.is_visible("It's already free of the ice.")
+  for button in ["Lift", "Shade"] { tab.click(button) }
+  expect tab.is_visible("That's no longer on the slope.")
+  for number in [2, 3] {
+    select(tab, number)
+    tab.click("Photograph")
+  }
+
+  expect tab.is_visible("You have no hours left in this shift.") and marked(tab) == ["2"]
 }
 
 test "lifting without a photograph asks first" {

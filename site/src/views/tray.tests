@@ -1,7 +1,8 @@
 import random
 import test_tabs { BrowserTab, css }
 import ../playing {
-  duties, duty_of, expedition_on, is_holding, open_game, saved_journal, saved_week, week_on,
+  duties, duty_of, expedition_on, is_holding, open_game, over_mitten, saved_journal, saved_week,
+  week_on,
 }
 import ../rules/grid { Plot }
 import ../rules/patch
@@ -10,8 +11,6 @@ import ../rules/season { Move, Season }
 import ../scene/camera
 
 with test_tabs
-
-const over_mitten = Plot { column: 3, row: 1 }
 
 type Pointer = mouse | finger
 
