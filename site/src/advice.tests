@@ -4,39 +4,41 @@ import ./rules/patch
 import ./rules/samples { idle_expedition }
 
 test "the advice doesn't ask for a find to be dug into the river" {
-  week = patch.lay_out(7)
-  var dug = copy week
-  dug.play(outlook.send(week, :digger, week.finds[0]) else panic("no digger will go"))
+  season = patch.lay_out(7)
+  var dug = copy season
+  dug.play(outlook.send(season, :digger, season.finds[0]) else panic("no digger will go"))
   expect outlook.forecast(dug).finds[0].fate == :lost(:swept_away)
-  expect tip(week).starts_with("Photograph a find")
+  expect tip(season).starts_with("Photograph a find")
 }
 
-fn tip(week: Season) -> Text { for_now(week) else panic("the first morning has no advice") }
+fn tip(season: Season) -> Text {
+  for_now(season) else panic("the first morning has no advice")
+}
 
-fn dig_if_advised(edit week: Season) {
-  if not tip(week).contains("press Dig") { return }
-  promises_to_free = tip(week).contains("press Dig to free")
-  expect promises_to_free == (week.schedule == :week)
-  week.play(outlook.send(week, :digger, week.finds[0]) else panic("no digger will go"))
-  later = outlook.forecast(week)
+fn dig_if_advised(edit season: Season) {
+  if not tip(season).contains("press Dig") { return }
+  promises_to_free = tip(season).contains("press Dig to free")
+  expect promises_to_free == (season.schedule == :week)
+  season.play(outlook.send(season, :digger, season.finds[0]) else panic("no digger will go"))
+  later = outlook.forecast(season)
   expect later.finds[0].fate is none and not later.finds[0].has_moved()
   if promises_to_free { expect later.lift_refusal(0) is none }
 }
 
 // The player may pick either of the other two finds that show, to shade.
 fn follow_advice(start: Season, shaded: Int) {
-  var week = start
-  dig_if_advised(edit week)
-  expect tip(week).starts_with("Photograph a find")
-  week.play(:photograph(0))
-  expect tip(week).contains("press Shade")
-  week.play(outlook.send(week, :blanket, week.finds[shaded]) else panic("no blanket will go"))
+  var season = start
+  dig_if_advised(edit season)
+  expect tip(season).starts_with("Photograph a find")
+  season.play(:photograph(0))
+  expect tip(season).contains("press Shade")
+  season.play(outlook.send(season, :blanket, season.finds[shaded]) else panic("no blanket will go"))
 
   // The blanket may have made it safe to dig.
-  dig_if_advised(edit week)
-  last_word = tip(week)
-  week.play(:end_shift)
-  if week.finds.first_where(found => found.has_moved() or found.fate is not none) is some(found) {
+  dig_if_advised(edit season)
+  last_word = tip(season)
+  season.play(:end_shift)
+  if season.finds.first_where(found => found.has_moved() or found.fate is not none) is some(found) {
     expect last_word.starts_with("A stream will take the {found.kind.label.lower_ascii()}.")
   } else {
     expect last_word.contains("End the shift")
@@ -61,10 +63,10 @@ test "an expedition's first advice costs no find without saying so, in each sort
 }
 
 test "the advice warns of each of an expedition's five storms, and of no other" {
-  var trip = patch.lay_out(each(1, 2, 3), :expedition), warned = List<Int>()
+  var season = patch.lay_out(each(1, 2, 3), :expedition), warned = List<Int>()
   for move in idle_expedition(20) {
-    if for_now(trip) is some(advice) and advice.contains("storm") { warned.push(trip.shift) }
-    trip.play(move)
+    if for_now(season) is some(advice) and advice.contains("storm") { warned.push(season.shift) }
+    season.play(move)
   }
 
   expect warned == [5, 6, 12, 13, 19]

@@ -12,9 +12,9 @@ claim never uses dialog.confirm except [game.ask]
 
 view Page() {
   <div class="game dark" on.keydown={commands.press(event)}>
-    if game.week.is_under_way() or game.before is not none {
+    if game.season.is_under_way() or game.before is not none {
       <Field/>
-    } else if game.week.is_winter {
+    } else if game.season.is_winter {
       <Winter/>
     } else {
       <Gallery/>

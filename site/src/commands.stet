@@ -48,7 +48,7 @@ const while_holding: List<Command<Order>> = [
 var listener = shortcuts.Listener()
 
 pub fn press(key: KeyEvent) {
-  if not game.week.is_under_way() { return }
+  if not game.season.is_under_way() { return }
   available = if hand.held is none { anytime } else { while_holding + anytime }
   order = @listener.press(key, available) else return
 

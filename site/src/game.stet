@@ -28,16 +28,15 @@ pub live damage = @known.damage
 var picked: Int? = none
 pub var news: List<Text> = []
 
-// While a shift plays out, this is the week as it was before.
+// While a shift plays out, this is the season as it was before.
 pub var before: Season? = none
 
 live patch_number = @log.patch
 live kind = @log.kind
 live start = patch.lay_out(@patch_number, @kind)
 
-// This is the whole game so far, whether that's a week or an expedition.
-pub live week = journal.replay(@start, @log.moves)
-pub live in_sight = outlook.in_sight(@week)
+pub live season = journal.replay(@start, @log.moves)
+pub live in_sight = outlook.in_sight(@season)
 
 // The find that the notebook is open at, which is the first in sight until one is picked.
 pub live selected: Int? = if @picked is some(index) { index } else { @in_sight.first() }
@@ -115,7 +114,7 @@ pub fn skip_ahead() { @before = none }
 
 // Makes a move, or else says why it can't be made and returns false.
 pub fn play(move: Move) -> ignorable Bool {
-  var trial = copy @week
+  var trial = copy @season
   trial.play(move) catch reason {
     toasts.show(words.refusal(reason))
     return false
@@ -142,23 +141,23 @@ pub fn undo() {
 
 // Sends a spare blanket or digger to a find, or else says why none will go.
 pub fn send(tool: Tool, index: Int) {
-  if outlook.send(@week, tool, @week.finds[index]) is some(move) {
-    drawback = words.drawback(@week, @week.finds[index], move)
+  if outlook.send(@season, tool, @season.finds[index]) is some(move) {
+    drawback = words.drawback(@season, @season.finds[index], move)
     if play(move) and drawback is some(warning) { toasts.show(warning) }
   } else {
-    toasts.show(words.why_not_sent(@week, tool, @week.finds[index]))
+    toasts.show(words.why_not_sent(@season, tool, @season.finds[index]))
   }
 }
 
 pub fn take_wide_shot() {
-  subjects = @week.wide_shot_subjects()
+  subjects = @season.wide_shot_subjects()
   if play(:wide_shot) { toasts.show(words.wide_shot_report(subjects)) }
 }
 
 pub action lift(index: Int) {
   skip if running
 
-  if @week.lift_refusal(index) is none and @week.photo_refusal(index) is none {
+  if @season.lift_refusal(index) is none and @season.photo_refusal(index) is none {
     is_sure = await ask(
       "Lift it without a photograph?",
       "Lift it anyway",
@@ -173,10 +172,10 @@ pub action lift(index: Int) {
 pub action end_shift() {
   skip if running
 
-  if not @week.is_under_way() { return }
-  was = copy @week
+  if not @season.is_under_way() { return }
+  was = copy @season
   if not play(:end_shift) { return }
-  @news = words.news(was, @week)
+  @news = words.news(was, @season)
   @before = was
   if @picked is some(index) and not @in_sight.has(index) { @picked = none }
   await sleep(shift_time)

@@ -25,17 +25,17 @@ var aim: Plot? = none
 
 // The move that would put the held piece where it's shown, if it needs one. Both what the player
 // sees and what letting go does come from this, so they can't disagree.
-live pending: Move? = if @held is some(piece) and @aim != game.week.kit.plots.get(piece) {
+live pending: Move? = if @held is some(piece) and @aim != game.season.kit.plots.get(piece) {
   if @aim is some(plot) { :place(piece, plot) } else { :recall(piece) }
 } else {
   none
 }
 
-// The week as it would be with the held piece put down, so that the player can see what it'd do.
+// The season as it would be with the held piece put down, so that the player can see what it'd do.
 pub live planned = if @pending is some(move) {
-  journal.replay(game.week, [move])
+  journal.replay(game.season, [move])
 } else {
-  game.week
+  game.season
 }
 
 pub live forecast = outlook.forecast(@planned)
@@ -46,7 +46,7 @@ pub fn toggle(piece: Piece) {
 
 // Returns false, and says why, if the piece can't be moved.
 fn pick_up(piece: Piece) -> ignorable Bool {
-  if game.week.has_left(piece.tool) {
+  if game.season.has_left(piece.tool) {
     toasts.show(words.refusal(:diggers_gone))
     let_go()
     return false
@@ -54,7 +54,7 @@ fn pick_up(piece: Piece) -> ignorable Bool {
 
   game.skip_ahead()
   @held = piece
-  @aim = game.week.kit.plots.get(piece)
+  @aim = game.season.kit.plots.get(piece)
   true
 }
 
@@ -103,18 +103,18 @@ pub fn follow(pointer: Int, point: Point) {
   if @press is some(press) and press.pointer != pointer { return }
   if @held is none and @press?.origin is some(:slope(start)) {
     is_drag = point.distance(start) > drag_distance
-    if is_drag and picking.piece_at(start, game.week) is some(piece) { pick_up(piece) }
+    if is_drag and picking.piece_at(start, game.season) is some(piece) { pick_up(piece) }
   }
 
   if @held is none { return }
-  @aim = picking.plot_at(point, game.week.ice)
+  @aim = picking.plot_at(point, game.season.ice)
   if @aim is none { leave_slope() }
 }
 
 // Off the picture, a piece that's been dragged from the slope is in camp. Any other is where it
 // was.
 pub fn leave_slope() {
-  if @press?.origin is not some(:slope(_)) { @aim = game.week.kit.plots.get(@held else return) }
+  if @press?.origin is not some(:slope(_)) { @aim = game.season.kit.plots.get(@held else return) }
 }
 
 pub fn end_press(pointer: Int, point: Point, flags: [Flag]) {
@@ -122,9 +122,9 @@ pub fn end_press(pointer: Int, point: Point, flags: [Flag]) {
   @press = none
   if @held is not none {
     put_down()
-  } else if picking.find_at(point, game.week, flags) is some(index) {
+  } else if picking.find_at(point, game.season, flags) is some(index) {
     game.select(index)
-  } else if picking.piece_at(point, game.week) is some(piece) {
+  } else if picking.piece_at(point, game.season) is some(piece) {
     toggle(piece)
   }
 }

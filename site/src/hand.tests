@@ -209,8 +209,8 @@ test "however a drag begins, wherever it goes and however it ends, it does what 
   placings = Piece.all.map(piece => Move.place(piece, Plot { column: 3 * Int(piece), row: 2 }))
   tab = open_game(save: week_on(11, idle_week(4) + placings))
   for piece in Piece.all {
-    week = playing.saved_week(tab)
-    spot = camera.plot_center(week.kit.plots.get(piece) else panic("it's in camp"), week.ice)
+    season = playing.saved_season(tab)
+    spot = camera.plot_center(season.kit.plots.get(piece) else panic("it's in camp"), season.ice)
     match grip {
       :on_slope => {}
       :after_click => tab.click("Move {piece.label}")
@@ -232,7 +232,7 @@ test "however a drag begins, wherever it goes and however it ends, it does what 
     tab.pointer_up()
     if release == :end_shift {
       expect outcomes(tab) == warnings
-      expect (duty == "in camp") == not playing.saved_week(tab).kit.plots.has(piece)
+      expect (duty == "in camp") == not playing.saved_season(tab).kit.plots.has(piece)
       wait(1500ms)
     } else {
       expect duties(tab) == shown and tab.texts(css(".threat")) == warnings

@@ -42,7 +42,7 @@ pub fn saved_journal(tab: BrowserTab) -> Journal {
   json.decode<Journal>(tab.stored(:local, "journal") else panic("nothing was saved"))
 }
 
-pub fn saved_week(tab: BrowserTab) -> Season {
+pub fn saved_season(tab: BrowserTab) -> Season {
   log = saved_journal(tab)
   journal.replay(patch.lay_out(log.patch, log.kind), log.moves)
 }

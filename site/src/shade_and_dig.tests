@@ -1,7 +1,7 @@
 // What the Shade and Dig buttons do on the page.
 import test_tabs { css }
 import ./playing {
-  color, duty_of, end_shifts, open_game, saved_journal, saved_week, select, shade, week_on,
+  color, duty_of, end_shifts, open_game, saved_journal, saved_season, select, shade, week_on,
 }
 import ./rules/grid { Plot }
 import ./rules/kit { Piece }
@@ -64,12 +64,12 @@ test "Shade leaves the blanket that keeps the mitten out of the river" {
   tab = open_game(save: week_on(7, [:end_shift]))
   expect tab.texts(css(".threat"))[0] == "Will be swept away"
   for key in ["1", "up", "left", "left", "down", "down", "enter"] { tab.press(key) }
-  expect saved_week(tab).kit.plots.get(:blanket_a) == Plot { column: 5, row: 7 }
+  expect saved_season(tab).kit.plots.get(:blanket_a) == Plot { column: 5, row: 7 }
   for number in [2, 3] { shade(tab, number) }
-  placed = saved_week(tab).kit
+  placed = saved_season(tab).kit
   shade(tab, 4)
   expect tab.texts(css(".threat"))[0] == "Will lose 14%"
-  expect saved_week(tab).kit == placed
+  expect saved_season(tab).kit == placed
   expect tab.is_visible("Every blanket is busy. Drag over the one that you can spare.")
   expect [Piece.blanket_a, :blanket_b, :blanket_c].map(blanket => duty_of(tab, blanket))
     == ["guards find 1", "on find 2", "on find 3"]
@@ -91,15 +91,15 @@ test "Shade takes a blanket that does nothing, once camp is empty" {
   for number in [1, 2] { shade(tab, number) }
   expect duty_of(tab, :blanket_a) == "on no find"
   shade(tab, 3)
-  expect saved_week(tab).kit.plots.get(:blanket_a) == Plot { column: 9, row: 1 }
+  expect saved_season(tab).kit.plots.get(:blanket_a) == Plot { column: 9, row: 1 }
 }
 
 test "Shade keeps off a neighbor's digging when another plot does as well" {
   tab = open_game(save: week_on(118, []))
   tab.click("Dig")
   shade(tab, 2)
-  expect saved_week(tab).kit.plots.get(:ingrid) == Plot { column: 1, row: 5 }
-  expect saved_week(tab).kit.plots.get(:blanket_a) == Plot { column: 1, row: 7 }
+  expect saved_season(tab).kit.plots.get(:ingrid) == Plot { column: 1, row: 5 }
+  expect saved_season(tab).kit.plots.get(:blanket_a) == Plot { column: 1, row: 7 }
   expect tab.count(css(".toast")) == 0 and duty_of(tab, :ingrid) == "on find 1"
   end_shifts(tab, 1)
   expect tab.is_visible("2. Walking staff") and tab.is_visible("Wood · 100% sound")

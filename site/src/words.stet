@@ -8,15 +8,15 @@ import ./rules/outlook { Threat, stage }
 import ./rules/season { Move, Refusal, Season }
 
 // A find has no name until some of it has come out of the ice.
-pub fn name(week: Season, found: Find) -> Str {
-  if stage(week, found) is :unseen | :shadow { "Dark shape" } else { found.kind.label }
+pub fn name(season: Season, found: Find) -> Str {
+  if stage(season, found) is :unseen | :shadow { "Dark shape" } else { found.kind.label }
 }
 
-pub fn state(week: Season, found: Find) -> Text {
+pub fn state(season: Season, found: Find) -> Text {
   if found.fate is some(:lost(loss)) { return "Lost: it {how_lost(loss)}" }
-  match stage(week, found) {
+  match stage(season, found) {
     :unseen | :shadow => "Still under the ice"
-    :emerging => "{found.exposed_count(week.ice)} of {found.parts.size} parts free"
+    :emerging => "{found.exposed_count(season.ice)} of {found.parts.size} parts free"
     :free => "Free to lift"
     :settled => if found.fate == :saved { "Saved" } else { "Buried" }
   }
@@ -92,30 +92,30 @@ pub fn damage_report(damage: Damage) -> Text {
 // `year` counts from 0.
 pub fn ordinal(year: Int) -> Str { ["First", "Second", "Third"][year] }
 
-pub fn duty(week: Season, piece: Piece) -> Text {
-  if not week.kit.plots.has(piece) { return "in camp" }
-  if outlook.tended_by(week, piece) is some(index) { return "on find {index + 1}" }
-  if outlook.guarded_by(week, piece) is some(index) { return "guards find {index + 1}" }
+pub fn duty(season: Season, piece: Piece) -> Text {
+  if not season.kit.plots.has(piece) { return "in camp" }
+  if outlook.tended_by(season, piece) is some(index) { return "on find {index + 1}" }
+  if outlook.guarded_by(season, piece) is some(index) { return "guards find {index + 1}" }
   "on no find"
 }
 
-pub fn why_not_sent(week: Season, tool: Tool, found: Find) -> Text {
-  if week.has_left(tool) { return refusal(:diggers_gone) }
+pub fn why_not_sent(season: Season, tool: Tool, found: Find) -> Text {
+  if season.has_left(tool) { return refusal(:diggers_gone) }
   if found.fate is not none { return refusal(:gone) }
-  if outlook.best_plot(week, tool, found) is not none {
+  if outlook.best_plot(season, tool, found) is not none {
     return "Every {tool.name} is busy. Drag over the one that you can spare."
   }
 
   if tool == :blanket { return "All of it is shaded already." }
-  if found.is_free(week.ice) { return "It's already free of the ice." }
+  if found.is_free(season.ice) { return "It's already free of the ice." }
   "Its frozen parts are under a blanket, or will be dug out in this shift."
 }
 
 // What it costs another find when Shade or Dig makes this move for `found`.
-pub fn drawback(week: Season, found: Find, move: Move) -> Text? {
+pub fn drawback(season: Season, found: Find, move: Move) -> Text? {
   :place(piece, plot) = move else return none
   if piece.tool != :blanket { return none }
-  index = try outlook.stopped_dig(week, found, plot)
+  index = try outlook.stopped_dig(season, found, plot)
   "That stops digging on find {index + 1}."
 }
 

@@ -131,7 +131,7 @@ pub fn Find.face_storm(edit self, ice: Layer) {
 
 // When the game ends, the first snow buries what the ice still holds, and its gale scatters
 // whatever lies loose.
-pub fn Find.overwinter(edit self, ice: Layer) {
+pub fn Find.face_first_snow(edit self, ice: Layer) {
   claim @fate is not none and (@fate == :saved) == (old @fate == :saved)
   claim @parts == old @parts
 

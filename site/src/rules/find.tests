@@ -50,9 +50,9 @@ test "a photograph counts only if it was taken before the object moved" {
   expect early.is_recorded() and not late.is_recorded() and not sandal().is_recorded()
 }
 
-test "winter buries what's held, and takes what's loose" {
+test "the end of a game buries what's held, and takes what's loose" {
   var held = sandal(), loose = sandal()
-  held.overwinter(Layer.filled(11))
-  loose.overwinter(Layer.filled(10))
+  held.face_first_snow(Layer.filled(11))
+  loose.face_first_snow(Layer.filled(10))
   expect held.fate == :buried and loose.fate == :lost(:left_out)
 }

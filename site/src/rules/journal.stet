@@ -77,12 +77,12 @@ pub fn replay(start: Season, moves: [Move]) -> Season {
   claim result.schedule == start.schedule
   claim season.all_follow(start.finds, result.finds)
 
-  var week = start
+  var season = start
   for move in moves {
-    _ = week.play(move) catch _ { continue }
+    _ = season.play(move) catch _ { continue }
   }
 
-  week
+  season
 }
 
 // Neither a shift nor a winter that has ended can be taken back.

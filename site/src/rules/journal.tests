@@ -1,5 +1,5 @@
-// A saved week is only a patch's number and a list of moves. So any change to the layout, the
-// weather, the catalog, the melting or the refusals turns it into a different week.
+// A saved game is only a patch's number and a list of moves. So any change to the layout, the
+// weather, the catalog, the melting or the refusals turns it into a different game.
 //
 // The figures here record what the first version did. If one no longer matches, players' saves have
 // changed their meaning, so don't just paste in the new one. See "Saved games" in README.md.
@@ -21,10 +21,13 @@ table code(fate: Fate?) -> Int {
 }
 
 // This takes in what a player could notice, and not how a season happens to store it.
-fn fingerprint(week: Season, earlier: u32) -> u32 {
-  var figures: List<Int> = [week.shift, week.hours, museum.score(week.finds)]
-  for cell in grid.cells { figures.extend([week.ground.at(cell), week.ice.at(cell)]) }
-  for found in week.finds {
+fn fingerprint(season: Season, earlier: u32) -> u32 {
+  var figures: List<Int> = [season.shift, season.hours, museum.score(season.finds)]
+  for cell in grid.cells {
+    figures.extend([season.ground.at(cell), season.ice.at(cell)])
+  }
+
+  for found in season.finds {
     figures.extend([Int(found.kind), code(found.fate), Int(found.is_recorded())])
     for part in found.parts {
       figures.extend([part.cell.column, part.cell.row, part.level, part.condition])
@@ -49,7 +52,7 @@ fn fingerprint_of_layouts(block: Int) -> u32 {
   seen
 }
 
-test "all 9,999 patches are laid out as they were for the weeks that players have saved" {
+test "all 9,999 patches are laid out as they were for the games that players have saved" {
   set_time_limit(120s)
   block = each(0..9)
   expect fingerprint_of_layouts(block) == layouts[block]
@@ -59,13 +62,13 @@ test "a hundred saved weeks play out as they did, shift by shift" {
   set_time_limit(120s)
   var seen: u32 = 0, fates = Set<Int>()
   for number in 99..=9999 by 100 {
-    var week = patch.lay_out(number)
+    var season = patch.lay_out(number)
     for move in aimless_week(number) {
-      week = replay(week, [move])
-      if move == :end_shift { seen = fingerprint(week, seen) }
+      season = replay(season, [move])
+      if move == :end_shift { seen = fingerprint(season, seen) }
     }
 
-    for found in week.finds { fates.add(code(found.fate)) }
+    for found in season.finds { fates.add(code(found.fate)) }
   }
 
   expect fates == Set.of([1, 2, 3, 4, 5])
@@ -77,13 +80,13 @@ test "a hundred saved expeditions play out as they did, shift by shift" {
   set_time_limit(120s)
   var seen: u32 = 0, fates = Set<Int>()
   for number in 99..=9999 by 100 {
-    var trip = patch.lay_out(number, :expedition)
+    var season = patch.lay_out(number, :expedition)
     for move in aimless_expedition(number) {
-      trip = replay(trip, [move])
-      if move == :end_shift { seen = fingerprint(trip, seen) }
+      season = replay(season, [move])
+      if move == :end_shift { seen = fingerprint(season, seen) }
     }
 
-    for found in trip.finds { fates.add(code(found.fate)) }
+    for found in season.finds { fates.add(code(found.fate)) }
   }
 
   expect fates == Set.of([1, 2, 3, 4, 5])
@@ -96,12 +99,12 @@ test "a hundred saved games with wide shots play out as they did" {
   var seen: u32 = 0
   for number in 199..=9999 by 200 {
     for kind in GameKind.all {
-      var week = patch.lay_out(number, kind)
+      var season = patch.lay_out(number, kind)
       for move in aimless_expedition(number) {
-        week = replay(week, [move])
+        season = replay(season, [move])
         if move is :end_shift | :return_next_summer {
-          week = replay(week, [:wide_shot])
-          seen = fingerprint(week, seen)
+          season = replay(season, [:wide_shot])
+          seen = fingerprint(season, seen)
         }
       }
     }
@@ -126,10 +129,10 @@ test "the materials and the objects are as they were" {
 
 test "a week that the first version saved is read back, and no move of it is refused" {
   log = json.decode<Journal>(old_save)
-  var week = patch.lay_out(log.patch)
-  for move in log.moves { week.play(move) }
-  expect week == replay(patch.lay_out(log.patch), log.moves)
-  expect museum.saved(week.finds).map(found => "{found.kind.name} {found.condition()}") == [
+  var season = patch.lay_out(log.patch)
+  for move in log.moves { season.play(move) }
+  expect season == replay(patch.lay_out(log.patch), log.moves)
+  expect museum.saved(season.finds).map(found => "{found.kind.name} {found.condition()}") == [
     "left_sandal 97",
     "red_mitten 71",
     "runner 74",
@@ -138,8 +141,8 @@ test "a week that the first version saved is read back, and no move of it is ref
     "toy_horse 69",
     "right_sandal 48",
   ]
-  expect museum.buried(week.finds).map(found => found.kind) == [:knife]
-  expect museum.score(week.finds) == 322 and log.best_score() == 322
+  expect museum.buried(season.finds).map(found => found.kind) == [:knife]
+  expect museum.score(season.finds) == 322 and log.best_score() == 322
 }
 
 test "the patch after the last is the first" {

@@ -63,13 +63,14 @@ pub spec fn is_taken_in(piece: Piece, schedule: Schedule, shift: Int) -> Bool {
   is_late_summer(schedule, shift) or (piece.tool == :digger and is_late_summer(schedule, shift + 1))
 }
 
-pub spec fn is_allowed(week: Season, move: Move) -> Bool {
-  if week.is_winter { return move == :return_next_summer }
-  week.shift < length(week.schedule) and match move {
-    :photograph(i) => can_attend_to(week, i) and awaits_photo(week.finds[i], week.ice)
-    :wide_shot => week.hours >= 2 and week.finds.count(found => awaits_photo(found, week.ice)) >= 2
-    :lift(i) => can_attend_to(week, i) and is_loose(week.finds[i], week.ice)
-    :place(piece, _) => piece.tool == :blanket or not is_late_summer(week.schedule, week.shift)
+pub spec fn is_allowed(season: Season, move: Move) -> Bool {
+  if season.is_winter { return move == :return_next_summer }
+  season.shift < length(season.schedule) and match move {
+    :photograph(i) => can_attend_to(season, i) and awaits_photo(season.finds[i], season.ice)
+    :wide_shot =>
+      season.hours >= 2 and season.finds.count(found => awaits_photo(found, season.ice)) >= 2
+    :lift(i) => can_attend_to(season, i) and is_loose(season.finds[i], season.ice)
+    :place(piece, _) => piece.tool == :blanket or not is_late_summer(season.schedule, season.shift)
     :recall(_) | :end_shift => true
     :return_next_summer => false
   }
@@ -82,8 +83,8 @@ pub spec fn awaits_photo(found: Find, ice: Layer) -> Bool {
     and shows(found, ice)
 }
 
-spec fn can_attend_to(week: Season, index: Int) -> Bool {
-  week.hours > 0 and 0 <= index < week.finds.size and week.finds[index].fate is none
+spec fn can_attend_to(season: Season, index: Int) -> Bool {
+  season.hours > 0 and 0 <= index < season.finds.size and season.finds[index].fate is none
 }
 
 // How an object that was on the slope may stand once a shift has left the ice as `ice`. No two
@@ -108,17 +109,17 @@ pub spec fn is_no_sounder(was: Find, now: Find) -> Bool {
 }
 
 // Light harms what no blanket covers, and running water harms whatever it crosses.
-pub spec fn harshness(cell: Cell, week: Season, flow: Layer) -> Int {
-  require week.shift < length(week.schedule)
+pub spec fn harshness(cell: Cell, season: Season, flow: Layer) -> Int {
+  require season.shift < length(season.schedule)
 
-  today = week.schedule.weather(week.shift)
-  light = if is_shaded(cell, week) { 0 } else { today.degrees * today.sky.glare }
+  today = season.schedule.weather(season.shift)
+  light = if is_shaded(cell, season) { 0 } else { today.degrees * today.sky.glare }
   light + flow.at(cell) / 12
 }
 
-pub spec fn is_shaded(cell: Cell, week: Season) -> Bool {
+pub spec fn is_shaded(cell: Cell, season: Season) -> Bool {
   any piece: Piece {
-    piece.tool == :blanket and week.kit.plots.get(piece) is some(plot) and plot.covers(cell)
+    piece.tool == :blanket and season.kit.plots.get(piece) is some(plot) and plot.covers(cell)
   }
 }
 
@@ -171,13 +172,14 @@ pub spec fn downstream(squares: [Cell], heft: Int, melt: Thaw) -> [Cell]? {
   })
 }
 
-pub spec fn is_on(piece: Piece, found: Find, week: Season) -> Bool {
-  week.kit.plots.get(piece) is some(plot)
-    and any part in found.parts { plot.covers(part.cell) and can_help(piece.tool, part, week) }
+pub spec fn is_on(piece: Piece, found: Find, season: Season) -> Bool {
+  season.kit.plots.get(piece) is some(plot) and any part in found.parts {
+    plot.covers(part.cell) and can_help(piece.tool, part, season)
+  }
 }
 
-pub spec fn can_help(tool: Tool, part: Part, week: Season) -> Bool {
-  tool == :blanket or not (is_bare(part, week.ice) or is_shaded(part.cell, week))
+pub spec fn can_help(tool: Tool, part: Part, season: Season) -> Bool {
+  tool == :blanket or not (is_bare(part, season.ice) or is_shaded(part.cell, season))
 }
 
 // Whether a shift that leaves the object as `one` is worse than a shift that leaves it as `other`.

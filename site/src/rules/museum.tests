@@ -34,7 +34,7 @@ test "only finds photographed in place are grouped, and one alone proves nothing
 test "a photograph of something that was then lost doesn't make a group" {
   var mitten = lying(:red_mitten, 3, 3, [0, 0])
   mitten.photograph()
-  mitten.overwinter(bare)
+  mitten.face_first_snow(bare)
   finds = [mitten, lifted(:toy_horse, :photo)]
   expect groups(finds).is_empty() and score(finds) == 50
 }

@@ -12,25 +12,25 @@ pub const clear_depth = 16
 
 pub type Stage = unseen | shadow | emerging | free | settled
 
-pub fn stage(week: Season, found: Find) -> Stage {
+pub fn stage(season: Season, found: Find) -> Stage {
   if found.fate is not none { return :settled }
-  if found.is_free(week.ice) { return :free }
-  if found.exposed_count(week.ice) > 0 { return :emerging }
-  if found.parts.any(part => part.cover(week.ice) <= clear_depth) { :shadow } else { :unseen }
+  if found.is_free(season.ice) { return :free }
+  if found.exposed_count(season.ice) > 0 { return :emerging }
+  if found.parts.any(part => part.cover(season.ice) <= clear_depth) { :shadow } else { :unseen }
 }
 
-pub fn is_in_sight(week: Season, found: Find) -> Bool {
-  stage(week, found) is :shadow | :emerging | :free
+pub fn is_in_sight(season: Season, found: Find) -> Bool {
+  stage(season, found) is :shadow | :emerging | :free
 }
 
-pub fn in_sight(week: Season) -> List<Int> {
-  List.filled_by(week.finds.size, i => i).filter(i => is_in_sight(week, week.finds[i]))
+pub fn in_sight(season: Season) -> List<Int> {
+  List.filled_by(season.finds.size, i => i).filter(i => is_in_sight(season, season.finds[i]))
 }
 
 // The forecast is the shift itself, played on a copy, so the two can't disagree.
-pub fn forecast(week: Season) -> Season {
-  var later = week
-  _ = later.play(:end_shift) catch _ { return week }
+pub fn forecast(season: Season) -> Season {
+  var later = season
+  _ = later.play(:end_shift) catch _ { return season }
   later
 }
 
@@ -45,84 +45,88 @@ pub fn threat(now: Find, later: Find) -> Threat? {
 }
 
 // The move that sends a spare blanket or digger to where it does this find the most good.
-pub fn send(week: Season, tool: Tool, found: Find) -> Move? {
+pub fn send(season: Season, tool: Tool, found: Find) -> Move? {
   // It never takes a piece that's on a find in sight, or that one of them would miss.
   claim if result is some(move) {
-    move is :place(piece, _) and piece.tool == tool and not is_busy(week, piece)
+    move is :place(piece, _) and piece.tool == tool and not is_busy(season, piece)
   }
 
   // In an expedition's storms, Shade never loses a find that another plot over it would have kept.
-  claim if tool == :blanket and result is some(:place(piece, chosen)) and has_haven(week, found) {
-    piece == spare(week, :blanket) and is_haven(week, found, chosen)
+  claim if tool == :blanket and result is some(:place(piece, chosen)) and has_haven(season, found) {
+    piece == spare(season, :blanket) and is_haven(season, found, chosen)
   }
 
-  if not is_in_sight(week, found) or week.has_left(tool) { return none }
-  :place(try spare(week, tool), try best_plot(week, tool, found))
+  if not is_in_sight(season, found) or season.has_left(tool) { return none }
+  :place(try spare(season, tool), try best_plot(season, tool, found))
 }
 
-spec fn has_haven(week: Season, found: Find) -> Bool {
-  any plot in grid.plots { is_haven(week, found, plot) }
+spec fn has_haven(season: Season, found: Find) -> Bool {
+  any plot in grid.plots { is_haven(season, found, plot) }
 }
 
-spec fn is_haven(week: Season, found: Find, plot: Plot) -> Bool {
-  outlasts_storm(week, found, plot) and any part in found.parts {
-    plot.covers(part.cell) and not laws.is_shaded(part.cell, week)
+spec fn is_haven(season: Season, found: Find, plot: Plot) -> Bool {
+  outlasts_storm(season, found, plot) and any part in found.parts {
+    plot.covers(part.cell) and not laws.is_shaded(part.cell, season)
   }
 }
 
-spec fn outlasts_storm(week: Season, found: Find, plot: Plot) -> Bool {
-  week.schedule != :week
-    and laws.ending(week.schedule, week.shift) != :calm
-    and spare(week, :blanket) is some(piece)
-    and week.finds.find(found) is some(index)
-    and is_kept(week, index, :place(piece, plot))
+spec fn outlasts_storm(season: Season, found: Find, plot: Plot) -> Bool {
+  season.schedule != :week
+    and laws.ending(season.schedule, season.shift) != :calm
+    and spare(season, :blanket) is some(piece)
+    and season.finds.find(found) is some(index)
+    and is_kept(season, index, :place(piece, plot))
 }
 
-spec fn is_kept(week: Season, index: Int, move: Move) -> Bool {
+spec fn is_kept(season: Season, index: Int, move: Move) -> Bool {
   opaque
 
-  forecast(journal.replay(week, [move])).finds.get(index) is some(later)
+  forecast(journal.replay(season, [move])).finds.get(index) is some(later)
     and later.fate is not some(:lost(_))
 }
 
-spec fn is_busy(week: Season, piece: Piece) -> Bool {
-  week.kit.plots.has(piece)
-    and (is_on_a_find(week, piece) or any i in 0..week.finds.size { guards(week, piece, i) })
+spec fn is_busy(season: Season, piece: Piece) -> Bool {
+  season.kit.plots.has(piece)
+    and (is_on_a_find(season, piece) or any i in 0..season.finds.size { guards(season, piece, i) })
 }
 
-spec fn is_on_a_find(week: Season, piece: Piece) -> Bool {
-  any found in week.finds { is_in_sight(week, found) and laws.is_on(piece, found, week) }
+spec fn is_on_a_find(season: Season, piece: Piece) -> Bool {
+  any found in season.finds {
+    is_in_sight(season, found) and laws.is_on(piece, found, season)
+  }
 }
 
-spec fn guards(week: Season, piece: Piece, index: Int) -> Bool {
-  later = forecast(week)
-  otherwise = forecast(journal.replay(week, [:recall(piece)]))
-  week.finds.get(index) is some(found)
-    and is_in_sight(week, found)
+spec fn guards(season: Season, piece: Piece, index: Int) -> Bool {
+  later = forecast(season)
+  otherwise = forecast(journal.replay(season, [:recall(piece)]))
+  season.finds.get(index) is some(found)
+    and is_in_sight(season, found)
     and laws.is_worse(found, otherwise.finds[index], later.finds[index])
 }
 
 // A piece is spare if it's in camp, or else if it's on no find in sight and guards none.
-pub fn spare(week: Season, tool: Tool) -> Piece? {
+pub fn spare(season: Season, tool: Tool) -> Piece? {
   claim match result {
-    some(piece) => piece.tool == tool and not is_busy(week, piece)
-    none => every piece: Piece { piece.tool != tool or is_busy(week, piece) }
+    some(piece) => piece.tool == tool and not is_busy(season, piece)
+    none => every piece: Piece { piece.tool != tool or is_busy(season, piece) }
   }
 
   pieces = Piece.all.filter(piece => piece.tool == tool)
-  if pieces.first_where(piece => not week.kit.plots.has(piece)) is some(piece) { return piece }
-  pieces.first_where(piece => tended_by(week, piece) is none and guarded_by(week, piece) is none)
+  if pieces.first_where(piece => not season.kit.plots.has(piece)) is some(piece) { return piece }
+  pieces.first_where(
+    piece => tended_by(season, piece) is none and guarded_by(season, piece) is none
+  )
 }
 
 // The first find in sight for which the shift would end worse if this piece alone went to camp.
-pub fn guarded_by(week: Season, piece: Piece) -> Int? {
-  claim if result is some(index) { guards(week, piece, index) }
-  claim every i in 0..(result else week.finds.size) { not guards(week, piece, i) }
+pub fn guarded_by(season: Season, piece: Piece) -> Int? {
+  claim if result is some(index) { guards(season, piece, index) }
+  claim every i in 0..(result else season.finds.size) { not guards(season, piece, i) }
 
-  later = forecast(week)
-  otherwise = forecast(journal.replay(week, [:recall(piece)]))
-  for i, found in week.finds {
-    if not is_in_sight(week, found) { continue }
+  later = forecast(season)
+  otherwise = forecast(journal.replay(season, [:recall(piece)]))
+  for i, found in season.finds {
+    if not is_in_sight(season, found) { continue }
     if gravity(threat(found, otherwise.finds[i])) > gravity(threat(found, later.finds[i])) {
       return i
     }
@@ -138,74 +142,74 @@ table gravity(danger: Threat?) -> Int {
 }
 
 // The first find in sight that this piece is shading or digging out.
-pub fn tended_by(week: Season, piece: Piece) -> Int? {
-  claim (result is not none) == is_on_a_find(week, piece)
+pub fn tended_by(season: Season, piece: Piece) -> Int? {
+  claim (result is not none) == is_on_a_find(season, piece)
 
-  plot = try week.kit.plots.get(piece)
-  week.finds.find_where(
-    found => is_in_sight(week, found)
-      and needy_cells(week, piece.tool, found).any(cell => plot.covers(cell))
+  plot = try season.kit.plots.get(piece)
+  season.finds.find_where(
+    found => is_in_sight(season, found)
+      and needy_cells(season, piece.tool, found).any(cell => plot.covers(cell))
   )
 }
 
 // A digger can do nothing for a part that's already out, or that's under a blanket.
-fn needy_cells(week: Season, tool: Tool, found: Find) -> List<Cell> {
+fn needy_cells(season: Season, tool: Tool, found: Find) -> List<Cell> {
   claim every cell: Cell {
     result.has(cell)
-      == any part in found.parts { part.cell == cell and laws.can_help(tool, part, week) }
+      == any part in found.parts { part.cell == cell and laws.can_help(tool, part, season) }
   }
 
   if tool == :blanket { return found.place() }
-  blankets = week.kit.plots_of(:blanket)
+  blankets = season.kit.plots_of(:blanket)
   found.parts
-    .filter(part => not part.is_exposed(week.ice) and not thaw.is_covered(part.cell, blankets))
+    .filter(part => not part.is_exposed(season.ice) and not thaw.is_covered(part.cell, blankets))
     .map(part => part.cell)
 }
 
 // Returns none if another piece of this sort could do nothing more for the find.
-pub fn best_plot(week: Season, tool: Tool, found: Find) -> Plot? {
-  claim if tool == :blanket and has_haven(week, found) {
-    result is some(chosen) and is_haven(week, found, chosen)
+pub fn best_plot(season: Season, tool: Tool, found: Find) -> Plot? {
+  claim if tool == :blanket and has_haven(season, found) {
+    result is some(chosen) and is_haven(season, found, chosen)
   }
 
-  blankets = week.kit.plots_of(:blanket)
+  blankets = season.kit.plots_of(:blanket)
   unshaded = found.parts.filter(part => not thaw.is_covered(part.cell, blankets))
   prove every part: Part {
-    unshaded.has(part) == (found.parts.has(part) and not laws.is_shaded(part.cell, week))
+    unshaded.has(part) == (found.parts.has(part) and not laws.is_shaded(part.cell, season))
   }
 
   prove every plot: Plot {
     (any part in unshaded { plot.covers(part.cell) }) == any part in found.parts {
-      plot.covers(part.cell) and not laws.is_shaded(part.cell, week)
+      plot.covers(part.cell) and not laws.is_shaded(part.cell, season)
     }
   }
 
   match tool {
-    :blanket => plot_to_shade(week, found, unshaded)
-    :digger => plot_to_dig(week, unshaded)
+    :blanket => plot_to_shade(season, found, unshaded)
+    :digger => plot_to_dig(season, unshaded)
   }
 }
 
 // It's best to bring the find through a storm, then to shade its exposed parts, then to keep off a
 // neighbor's digging, and then to leave its frozen parts to thaw.
-fn plot_to_shade(week: Season, found: Find, unshaded: [Part]) -> Plot? {
+fn plot_to_shade(season: Season, found: Find, unshaded: [Part]) -> Plot? {
   claim every plot in grid.plots {
-    if outlasts_storm(week, found, plot) and any part in unshaded { plot.covers(part.cell) } {
+    if outlasts_storm(season, found, plot) and any part in unshaded { plot.covers(part.cell) } {
       result is some(chosen)
-        and outlasts_storm(week, found, chosen)
+        and outlasts_storm(season, found, chosen)
         and any part in unshaded { chosen.covers(part.cell) }
     }
   }
 
-  exposed = unshaded.filter(part => part.is_exposed(week.ice))
-  frozen = unshaded.filter(part => not part.is_exposed(week.ice))
+  exposed = unshaded.filter(part => part.is_exposed(season.ice))
+  frozen = unshaded.filter(part => not part.is_exposed(season.ice))
   wanted = if exposed.is_empty() { frozen } else { exposed }
-  havens = storm_havens(week, found, unshaded)
+  havens = storm_havens(season, found, unshaded)
   choices = if havens.is_empty() { plots_over(wanted) } else { havens }
   choices.max_by(
     plot => (
       wanted.count(part => plot.covers(part.cell)),
-      stopped_dig(week, found, plot) is none,
+      stopped_dig(season, found, plot) is none,
       -frozen.count(part => plot.covers(part.cell)),
     )
   )
@@ -213,44 +217,44 @@ fn plot_to_shade(week: Season, found: Find, unshaded: [Part]) -> Plot? {
 
 // The plots over these parts on which the spare blanket would keep the find from being lost in one
 // of an expedition's storms. Each is tried with that very blanket, since moving it turns streams.
-fn storm_havens(week: Season, found: Find, parts: [Part]) -> List<Plot> {
+fn storm_havens(season: Season, found: Find, parts: [Part]) -> List<Plot> {
   claim every plot: Plot {
     result.has(plot)
       == (grid.plots.has(plot)
-        and outlasts_storm(week, found, plot)
+        and outlasts_storm(season, found, plot)
         and any part in parts { plot.covers(part.cell) })
   }
 
-  if week.schedule == :week or week.schedule.ending(week.shift) == :calm { return [] }
-  piece = spare(week, :blanket) else return []
-  index = week.finds.find(found) else return []
-  plots_over(parts).filter(plot => would_last(week, index, :place(piece, plot)))
+  if season.schedule == :week or season.schedule.ending(season.shift) == :calm { return [] }
+  piece = spare(season, :blanket) else return []
+  index = season.finds.find(found) else return []
+  plots_over(parts).filter(plot => would_last(season, index, :place(piece, plot)))
 }
 
-fn would_last(week: Season, index: Int, move: Move) -> Bool {
-  claim result == is_kept(week, index, move)
+fn would_last(season: Season, index: Int, move: Move) -> Bool {
+  claim result == is_kept(season, index, move)
 
-  later = forecast(journal.replay(week, [move]))
+  later = forecast(journal.replay(season, [move]))
   later.finds[index].fate is not some(:lost(_))
 }
 
 // The first find in sight, other than `shaded`, whose digging a blanket on this plot would stop.
-pub fn stopped_dig(week: Season, shaded: Find, plot: Plot) -> Int? {
-  dug = week.kit.plots_of(:digger).flat_map(pit => pit.cells()).filter(cell => plot.covers(cell))
-  week.finds.find_where(
-    found => dug.any(cell => needy_cells(week, :digger, found).has(cell))
+pub fn stopped_dig(season: Season, shaded: Find, plot: Plot) -> Int? {
+  dug = season.kit.plots_of(:digger).flat_map(pit => pit.cells()).filter(cell => plot.covers(cell))
+  season.finds.find_where(
+    found => dug.any(cell => needy_cells(season, :digger, found).has(cell))
       and found != shaded
-      and is_in_sight(week, found)
+      and is_in_sight(season, found)
   )
 }
 
-fn plot_to_dig(week: Season, unshaded: [Part]) -> Plot? {
-  diggers = week.kit.plots_of(:digger)
-  wanted = unshaded.filter(part => ice_to_dig(part, week.ice, diggers) > 0)
+fn plot_to_dig(season: Season, unshaded: [Part]) -> Plot? {
+  diggers = season.kit.plots_of(:digger)
+  wanted = unshaded.filter(part => ice_to_dig(part, season.ice, diggers) > 0)
   plots_over(wanted).max_by(
     plot => wanted
       .filter(part => plot.covers(part.cell))
-      .sum(part => ice_to_dig(part, week.ice, diggers))
+      .sum(part => ice_to_dig(part, season.ice, diggers))
   )
 }
 

@@ -9,7 +9,7 @@ import ./season { Season }
 
 const deepest_ice = 128.0
 
-// The ice over the top of each find, in centimeters. This spreads their arrivals over the week.
+// The ice over the top of each find, in centimeters. This spreads their arrivals over the game.
 const covers: List<Int> = [0, 0, 0, 6, 13, 20, 24, 32, 38, 44, 50, 54, 58, 70, 80]
 
 // Each person's belongings are scattered around one of these.
@@ -23,7 +23,7 @@ const stopping_places: List<Cell> = [
 
 data Bed { kind: Kind, cells: List<Cell> }
 
-pub fn lay_out(number: Int, game: GameKind = :week) -> Season {
+pub fn lay_out(number: Int, kind: GameKind = :week) -> Season {
   // Each of the fifteen objects is there once, and nothing has happened to it yet.
   claim is_permutation(result.finds.map(found => found.kind), Kind.all)
   claim result.shift == 0 and every found in result.finds { laws.is_untouched(found) }
@@ -47,7 +47,7 @@ pub fn lay_out(number: Int, game: GameKind = :week) -> Season {
     finds.push(bury(bed, ice, covers[i], tilt, edit rng))
   }
 
-  Season(ground, ice, finds, schedule: schedule.for_patch(number, game))
+  Season(ground, ice, finds, schedule: schedule.for_patch(number, kind))
 }
 
 // Gentle swells that run down the slope, between which the water gathers.

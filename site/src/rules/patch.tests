@@ -1,43 +1,44 @@
 import ./museum
 import ./outlook
 import ./kit { Piece }
+import ./season { Move }
 
-fn attempt(edit week: Season, move: season.Move?) {
-  _ = week.play(move else return) catch _ { return }
+fn attempt(edit season: Season, move: Move?) {
+  _ = season.play(move else return) catch _ { return }
 }
 
 // Plays a week by rule of thumb: the most threatened find gets the first attention.
 fn played(number: Int, uses_kit: Bool) -> Season {
-  var week = lay_out(number)
-  while not week.is_over() {
-    for piece in Piece.all { attempt(edit week, :recall(piece)) }
-    later = outlook.forecast(week)
+  var season = lay_out(number)
+  while not season.is_over() {
+    for piece in Piece.all { attempt(edit season, :recall(piece)) }
+    later = outlook.forecast(season)
     order = List
-      .filled_by(week.finds.size, i => i)
-      .filter(i => outlook.is_in_sight(week, week.finds[i]))
-      .sorted_by(i => -urgency(week.finds[i], later.finds[i]))
+      .filled_by(season.finds.size, i => i)
+      .filter(i => outlook.is_in_sight(season, season.finds[i]))
+      .sorted_by(i => -urgency(season.finds[i], later.finds[i]))
     for i in order {
-      if not week.finds[i].is_free(week.ice) { continue }
-      attempt(edit week, :photograph(i))
-      attempt(edit week, :lift(i))
+      if not season.finds[i].is_free(season.ice) { continue }
+      attempt(edit season, :photograph(i))
+      attempt(edit season, :lift(i))
     }
 
     for i in order {
-      attempt(edit week, :photograph(i))
-      if uses_kit and week.finds[i].fate is none { tend(edit week, i) }
+      attempt(edit season, :photograph(i))
+      if uses_kit and season.finds[i].fate is none { tend(edit season, i) }
     }
 
-    attempt(edit week, :end_shift)
+    attempt(edit season, :end_shift)
   }
 
-  week
+  season
 }
 
-fn tend(edit week: Season, index: Int) {
-  digging = outlook.send(week, :digger, week.finds[index])
+fn tend(edit season: Season, index: Int) {
+  digging = outlook.send(season, :digger, season.finds[index])
   attempt(
-    edit week,
-    if digging is none { outlook.send(week, :blanket, week.finds[index]) } else { digging },
+    edit season,
+    if digging is none { outlook.send(season, :blanket, season.finds[index]) } else { digging },
   )
 }
 
@@ -50,13 +51,13 @@ fn urgency(now: Find, later: Find) -> Int {
 }
 
 fn expect_a_fair_start(number: Int) {
-  week = lay_out(number)
-  squares = week.finds.flat_map(found => found.place())
-  expect Kind.all.all(kind => week.finds.count(found => found.kind == kind) == 1)
-  expect week.finds.all(found => found.parts.size == found.kind.length)
+  season = lay_out(number)
+  squares = season.finds.flat_map(found => found.place())
+  expect Kind.all.all(kind => season.finds.count(found => found.kind == kind) == 1)
+  expect season.finds.all(found => found.parts.size == found.kind.length)
   expect Set.of(squares).size == squares.size
-  expect not week.finds.any(found => found.is_free(week.ice))
-  expect week.finds.count(found => found.exposed_count(week.ice) > 0) == 3
+  expect not season.finds.any(found => found.is_free(season.ice))
+  expect season.finds.count(found => found.exposed_count(season.ice) > 0) == 3
 }
 
 test "every patch holds each object once, apart from the others and frozen in" (number: u16) {

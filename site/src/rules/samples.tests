@@ -1,4 +1,4 @@
-// Small seasons whose figures can be worked out by hand, and whole weeks of moves.
+// Small seasons whose figures can be worked out by hand, and whole games of moves.
 import random
 import ./catalog { Kind }
 import ./find { Find, Part }
@@ -21,8 +21,8 @@ pub fn on_level_ice(finds: [Find], schedule: Schedule = :week) -> Season {
   Season(Layer.filled(0), Layer.filled(depth), finds, schedule: schedule)
 }
 
-pub fn end_shifts(edit week: Season, count: Int) {
-  for _ in 0..count { week.play(:end_shift) }
+pub fn end_shifts(edit season: Season, count: Int) {
+  for _ in 0..count { season.play(:end_shift) }
 }
 
 // A week of aimless moves, many of which will be refused. journal.tests has fingerprints of what

@@ -24,7 +24,7 @@ pub fn for_patch(number: Int, kind: GameKind) -> Schedule {
 }
 
 pub fn Schedule.shift_count(self) -> Int {
-  if self == :week { weather.shift_count } else { summer_count * shifts_per_summer - 1 }
+  if self == :week { weather.shifts_in_week } else { summer_count * shifts_per_summer - 1 }
 }
 
 // The summer that a shift is in, counting from 0.

@@ -1,32 +1,34 @@
-fn all_shifts(plan: Schedule) -> List<Int> { List.filled_by(plan.shift_count(), shift => shift) }
+fn all_shifts(schedule: Schedule) -> List<Int> {
+  List.filled_by(schedule.shift_count(), shift => shift)
+}
 
-fn forecast(plan: Schedule, year: Int) -> Text {
-  due = plan.shifts_of(year).map(shift => plan.weather(shift))
+fn forecast(schedule: Schedule, year: Int) -> Text {
+  due = schedule.shifts_of(year).map(shift => schedule.weather(shift))
   due.map(today => "{today.sky.name} {today.degrees}").join(", ")
 }
 
 test "the patch's number sets the order of the summers, which have 20 shifts and 27 hours" {
   (number, order) = each((11, "wet bright gray"), (4, "gray wet bright"), (9999, "bright gray wet"))
-  plan = for_patch(number, :expedition)
-  expect [0, 1, 2].filter_map(year => plan.summer(year)).map(summer => summer.name).join(" ")
+  schedule = for_patch(number, :expedition)
+  expect [0, 1, 2].filter_map(year => schedule.summer(year)).map(summer => summer.name).join(" ")
     == order
-  hours = all_shifts(plan).map(shift => Int(plan.weather(shift).hours))
+  hours = all_shifts(schedule).map(shift => Int(schedule.weather(shift).hours))
   expect hours == [2, 1, 2, 1, 2, 1, 0, 2, 1, 2, 1, 2, 1, 0, 2, 1, 2, 1, 2, 1]
   expect hours.size == 20 and hours.sum() == 27
 }
 
 test "each summer has its own weather, and the first two have a late summer" {
-  plan = for_patch(3, :expedition)
-  expect forecast(plan, 0) == "sun 3, sun 6, sun 4, sun 7, sun 4, sun 6, sun 22"
-  expect forecast(plan, 1) == "cloud 2, cloud 4, cloud 3, sun 5, cloud 2, cloud 4, sun 22"
-  expect forecast(plan, 2) == "cloud 3, rain 5, rain 4, rain 6, cloud 3, sun 5"
+  schedule = for_patch(3, :expedition)
+  expect forecast(schedule, 0) == "sun 3, sun 6, sun 4, sun 7, sun 4, sun 6, sun 22"
+  expect forecast(schedule, 1) == "cloud 2, cloud 4, cloud 3, sun 5, cloud 2, cloud 4, sun 22"
+  expect forecast(schedule, 2) == "cloud 3, rain 5, rain 4, rain 6, cloud 3, sun 5"
 }
 
 test "a storm ends each Wednesday afternoon and each late summer" {
-  plan = for_patch(each(1, 2, 3), :expedition)
-  stormy = all_shifts(plan).filter(shift => plan.ending(shift) != :calm)
+  schedule = for_patch(each(1, 2, 3), :expedition)
+  stormy = all_shifts(schedule).filter(shift => schedule.ending(shift) != :calm)
   expect stormy.map(
-    shift => "{plan.year(shift)} {plan.shift_name(shift)} {plan.ending(shift).name}"
+    shift => "{schedule.year(shift)} {schedule.shift_name(shift)} {schedule.ending(shift).name}"
   )
     == [
       "0 Wednesday afternoon storm",
@@ -38,8 +40,8 @@ test "a storm ends each Wednesday afternoon and each late summer" {
 }
 
 test "a week has the same weather on any patch, and no storm until its end" {
-  plan = for_patch(each(1, 2, 3), :week)
-  expect plan.shifts_of(0).map(shift => plan.weather(shift)) == weather.week
-  expect all_shifts(plan).filter(shift => plan.ending(shift) != :calm) == [13]
-  expect plan.shift_name(6) == "Thursday morning"
+  schedule = for_patch(each(1, 2, 3), :week)
+  expect schedule.shifts_of(0).map(shift => schedule.weather(shift)) == weather.week
+  expect all_shifts(schedule).filter(shift => schedule.ending(shift) != :calm) == [13]
+  expect schedule.shift_name(6) == "Thursday morning"
 }

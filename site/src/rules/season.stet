@@ -43,6 +43,7 @@ pub type Refusal =
   | no_time_for_wide_shot
   | too_few_subjects
 
+// How a game stands at one moment, whether it's a week or an expedition of several summers.
 // `shift` is the number of shifts that have ended, so in winter it's next summer's first.
 pub type Season {
   pub readonly schedule: Schedule,
@@ -59,7 +60,7 @@ pub type Season {
   claim if @shift == laws.length(@schedule) {
     every found in @finds { found.fate is not none }
   }
-  // Nothing is buried before the end, in midweek or in an expedition's winters.
+  // Nothing is buried before the game ends, even in an expedition's winters.
   claim every found in @finds {
     if found.fate == :buried { @shift == laws.length(@schedule) }
   }
@@ -436,7 +437,7 @@ fn after_shift(was: Find, melt: Thaw, harm: Layer, ending: Ending) -> Find {
   match ending {
     :calm => {}
     :storm => found.face_storm(melt.ice)
-    :last => found.overwinter(melt.ice)
+    :last => found.face_first_snow(melt.ice)
   }
 
   found

@@ -4,104 +4,104 @@ import ./samples { aimless_expedition, end_shifts, idle_expedition, lying, on_le
 import ./schedule { GameKind }
 
 test "a digger frees a find, which can then be lifted, but only once" {
-  var week = on_level_ice([lying(:left_sandal, 4, 0, [0, 18])])
-  expect week.play(:lift(0)) fails Refusal.frozen_in
-  week.play(:place(:ingrid, Plot { column: 4, row: 0 }))
-  week.play(:end_shift)
-  week.play(:lift(0))
-  expect week.finds[0].fate == :saved and week.hours == 1
-  expect week.play(:lift(0)) fails Refusal.gone
+  var season = on_level_ice([lying(:left_sandal, 4, 0, [0, 18])])
+  expect season.play(:lift(0)) fails Refusal.frozen_in
+  season.play(:place(:ingrid, Plot { column: 4, row: 0 }))
+  season.play(:end_shift)
+  season.play(:lift(0))
+  expect season.finds[0].fate == :saved and season.hours == 1
+  expect season.play(:lift(0)) fails Refusal.gone
 }
 
 test "a photograph needs something to show, and is taken once" {
-  var week = on_level_ice([lying(:rope, 0, 0, [1, 9]), lying(:ladle, 4, 0, [0, 9])])
-  expect week.play(:photograph(0)) fails Refusal.hidden
-  week.play(:photograph(1))
-  expect week.play(:photograph(1)) fails Refusal.photographed
-  expect week.play(:photograph(2)) fails Refusal.gone
+  var season = on_level_ice([lying(:rope, 0, 0, [1, 9]), lying(:ladle, 4, 0, [0, 9])])
+  expect season.play(:photograph(0)) fails Refusal.hidden
+  season.play(:photograph(1))
+  expect season.play(:photograph(1)) fails Refusal.photographed
+  expect season.play(:photograph(2)) fails Refusal.gone
 }
 
 test "the hours run out, and the next shift brings more" {
-  var week = on_level_ice([
+  var season = on_level_ice([
     lying(:rope, 0, 0, [0, 0]),
     lying(:ladle, 4, 0, [0, 0]),
     lying(:knife, 8, 0, [0, 0]),
   ])
-  for move in [Move.photograph(0), :lift(0), :photograph(1)] { week.play(move) }
-  expect week.play(:lift(1)) fails Refusal.no_time
-  expect week.play(:photograph(2)) fails Refusal.no_time
-  week.play(:end_shift)
-  expect week.hours == 2
+  for move in [Move.photograph(0), :lift(0), :photograph(1)] { season.play(move) }
+  expect season.play(:lift(1)) fails Refusal.no_time
+  expect season.play(:photograph(2)) fails Refusal.no_time
+  season.play(:end_shift)
+  expect season.hours == 2
 }
 
-fn recorded(week: Season) -> List<Bool> { week.finds.map(found => found.is_recorded()) }
+fn recorded(season: Season) -> List<Bool> { season.finds.map(found => found.is_recorded()) }
 
 test "a wide shot takes two hours, and gets what shows but not what's hidden or lifted" {
-  var week = on_level_ice([
+  var season = on_level_ice([
     lying(:rope, 0, 0, [0, 9]),
     lying(:ladle, 4, 0, [1, 9]),
     lying(:knife, 8, 0, [0, 0]),
     lying(:toy_horse, 12, 0, [0, 0]),
   ])
-  for move in [Move.lift(2), :wide_shot] { week.play(move) }
-  expect recorded(week) == [true, false, false, true] and week.hours == 0
+  for move in [Move.lift(2), :wide_shot] { season.play(move) }
+  expect recorded(season) == [true, false, false, true] and season.hours == 0
 }
 
 test "a wide shot is refused for its hours first, and then for having fewer than two finds" {
-  var week = on_level_ice([lying(:rope, 0, 0, [0, 90]), lying(:ladle, 4, 0, [0, 90])])
-  week.play(:photograph(0))
-  expect week.play(:wide_shot) fails Refusal.too_few_subjects
-  expect recorded(week) == [true, false] and week.hours == 2
-  week.play(:photograph(1))
-  expect week.play(:wide_shot) fails Refusal.no_time_for_wide_shot
-  expect week.hours == 1
+  var season = on_level_ice([lying(:rope, 0, 0, [0, 90]), lying(:ladle, 4, 0, [0, 90])])
+  season.play(:photograph(0))
+  expect season.play(:wide_shot) fails Refusal.too_few_subjects
+  expect recorded(season) == [true, false] and season.hours == 2
+  season.play(:photograph(1))
+  expect season.play(:wide_shot) fails Refusal.no_time_for_wide_shot
+  expect season.hours == 1
 }
 
 test "a wide shot leaves out a find that has washed out of place, and doesn't count it" {
-  var week = on_level_ice([
+  var season = on_level_ice([
     lying(:red_mitten, 6, 6, [0, 0]),
     lying(:rope, 0, 0, [0, 90]),
     lying(:ladle, 12, 0, [0, 90]),
   ])
-  week.play(:place(:blanket_a, Plot { column: 4, row: 5 }))
-  end_shifts(edit week, 2)
-  expect week.finds[0].has_moved() and week.finds[0].fate is none
-  var with_one_left = copy week
+  season.play(:place(:blanket_a, Plot { column: 4, row: 5 }))
+  end_shifts(edit season, 2)
+  expect season.finds[0].has_moved() and season.finds[0].fate is none
+  var with_one_left = copy season
   with_one_left.play(:photograph(1))
   expect with_one_left.play(:wide_shot) fails Refusal.too_few_subjects
-  week.play(:wide_shot)
-  expect recorded(week) == [false, true, true] and week.finds[0].photo is none
+  season.play(:wide_shot)
+  expect recorded(season) == [false, true, true] and season.finds[0].photo is none
 }
 
 test "at any point of a game, a wide shot does what a close one of each find would" {
   set_time_limit(120s)
   (number, kind) = (each(1..=10), each(GameKind.week, :expedition))
-  var week = patch.lay_out(number, kind), taken = 0
+  var season = patch.lay_out(number, kind), taken = 0
   for move in aimless_expedition(number) {
-    close_ups = List.filled_by(15, i => journal.replay(week, [:photograph(i)]).finds[i])
-    changed = close_ups.count(found => not week.finds.has(found))
-    wide = journal.replay(week, [:wide_shot])
-    if week.hours >= 2 and changed >= 2 {
-      expect wide == Season { ..week, finds: close_ups, hours: week.hours - 2 }
+    close_ups = List.filled_by(15, i => journal.replay(season, [:photograph(i)]).finds[i])
+    changed = close_ups.count(found => not season.finds.has(found))
+    wide = journal.replay(season, [:wide_shot])
+    if season.hours >= 2 and changed >= 2 {
+      expect wide == Season { ..season, finds: close_ups, hours: season.hours - 2 }
       taken += 1
     } else {
-      expect wide == week
+      expect wide == season
     }
 
-    week = journal.replay(week, [move])
+    season = journal.replay(season, [move])
   }
 
   expect taken > 0
 }
 
 test "a blanket keeps the sun off a mitten until it's taken away" {
-  var week = on_level_ice([lying(:red_mitten, 0, 0, [0, 0]), lying(:darned_mitten, 6, 0, [0, 0])])
-  week.play(:place(:blanket_a, Plot { column: 0, row: 0 }))
-  end_shifts(edit week, 2)
-  expect week.finds.map(found => found.condition()) == [100, 100 - 4 - 14]
-  week.play(:recall(:blanket_a))
-  week.play(:end_shift)
-  expect week.finds[0].condition() == 90
+  var season = on_level_ice([lying(:red_mitten, 0, 0, [0, 0]), lying(:darned_mitten, 6, 0, [0, 0])])
+  season.play(:place(:blanket_a, Plot { column: 0, row: 0 }))
+  end_shifts(edit season, 2)
+  expect season.finds.map(found => found.condition()) == [100, 100 - 4 - 14]
+  season.play(:recall(:blanket_a))
+  season.play(:end_shift)
+  expect season.finds[0].condition() == 90
 }
 
 test "a pedestal turns the water onto a neighbor, and washes it out of place" {
@@ -117,57 +117,57 @@ test "a pedestal turns the water onto a neighbor, and washes it out of place" {
 }
 
 test "the week ends with a fate for everything, and takes no more moves" {
-  var week = on_level_ice([
+  var season = on_level_ice([
     lying(:ladle, 0, 0, [0, 0]),
     lying(:rope, 3, 0, [150, 150]),
     lying(:red_mitten, 6, 0, [0, 150]),
     lying(:knife, 9, 0, [0, 0]),
     lying(:left_sandal, 12, 10, [0, 0]),
   ])
-  week.play(:lift(0))
-  end_shifts(edit week, 14)
-  expect week.finds.filter_map(found => found.fate)
+  season.play(:lift(0))
+  end_shifts(edit season, 14)
+  expect season.finds.filter_map(found => found.fate)
     == [:saved, :buried, :lost(:rotted), :lost(:left_out), :lost(:swept_away)]
-  expect week.play(:end_shift) fails Refusal.week_over
+  expect season.play(:end_shift) fails Refusal.week_over
 }
 
 test "Wednesday's storm takes what's loose, and late summer's takes what it thaws" {
-  var trip = on_level_ice(
+  var season = on_level_ice(
     [lying(:knife, 0, 0, [0, 0]), lying(:ladle, 4, 0, [30, 40]), lying(:rope, 8, 0, [30, 43])],
     schedule: :expedition(:gray),
   )
 
   // A gray summer melts 20 cm, and late summer 22 more.
-  end_shifts(edit trip, 5)
-  expect trip.finds.all(found => found.fate is none)
-  trip.play(:end_shift)
-  expect trip.finds.map(found => found.fate) == [some(:lost(:left_out)), none, none]
-  trip.play(:end_shift)
-  expect trip.finds[1].fate == :lost(:left_out) and trip.finds[2].fate is none
+  end_shifts(edit season, 5)
+  expect season.finds.all(found => found.fate is none)
+  season.play(:end_shift)
+  expect season.finds.map(found => found.fate) == [some(:lost(:left_out)), none, none]
+  season.play(:end_shift)
+  expect season.finds[1].fate == :lost(:left_out) and season.finds[2].fate is none
 }
 
 test "the diggers go home for late summer, and the blankets stay out until winter" {
-  var trip = on_level_ice([lying(:rope, 8, 0, [0, 150])], schedule: :expedition(:gray))
+  var season = on_level_ice([lying(:rope, 8, 0, [0, 150])], schedule: :expedition(:gray))
   corner = Plot { column: 0, row: 0 }
-  end_shifts(edit trip, 5)
-  for piece in Piece.all { trip.play(:place(piece, corner)) }
-  trip.play(:end_shift)
-  expect trip.kit.plots.keys() == [:blanket_a, :blanket_b, :blanket_c]
-  expect trip.play(:place(each(Piece.ingrid, :tomas), corner)) fails Refusal.diggers_gone
-  expect trip.play(:photograph(0)) fails Refusal.no_time
-  expect trip.play(:return_next_summer) fails Refusal.not_winter
-  trip.play(:place(:blanket_b, Plot { column: 8, row: 0 }))
-  trip.play(:end_shift)
-  expect trip.is_winter and trip.kit.plots.size == 0
-  expect trip.play(
+  end_shifts(edit season, 5)
+  for piece in Piece.all { season.play(:place(piece, corner)) }
+  season.play(:end_shift)
+  expect season.kit.plots.keys() == [:blanket_a, :blanket_b, :blanket_c]
+  expect season.play(:place(each(Piece.ingrid, :tomas), corner)) fails Refusal.diggers_gone
+  expect season.play(:photograph(0)) fails Refusal.no_time
+  expect season.play(:return_next_summer) fails Refusal.not_winter
+  season.play(:place(:blanket_b, Plot { column: 8, row: 0 }))
+  season.play(:end_shift)
+  expect season.is_winter and season.kit.plots.size == 0
+  expect season.play(
     each(Move.end_shift, :place(:blanket_a, corner), :photograph(0))
   ) fails Refusal.winter
 
   // The pedestal is still there next summer, and the diggers are back.
-  trip.play(:return_next_summer)
-  expect [7, 8].map(column => trip.ice.at(Cell { column, row: 0 })) == [158, 180]
-  trip.play(:place(:ingrid, corner))
-  expect trip.hours == 2
+  season.play(:return_next_summer)
+  expect [7, 8].map(column => season.ice.at(Cell { column, row: 0 })) == [158, 180]
+  season.play(:place(:ingrid, corner))
+  expect season.hours == 2
 }
 
 test "an idle expedition on the first patch loses four finds by winter, and buries only the knife" {
@@ -183,17 +183,17 @@ test "an idle expedition on the first patch loses four finds by winter, and buri
 test "in any expedition each fate is settled once, and the two winters change nothing" {
   set_time_limit(120s)
   number = each(1..=30)
-  var trip = patch.lay_out(number, :expedition), winters = 0
+  var season = patch.lay_out(number, :expedition), winters = 0
   for move in aimless_expedition(number) {
-    was = copy trip
-    trip = journal.replay(trip, [move])
-    if was.is_winter { expect trip.finds == was.finds and trip.ice == was.ice }
-    if was.is_winter and not trip.is_winter { winters += 1 }
-    for i, found in trip.finds {
+    was = copy season
+    season = journal.replay(season, [move])
+    if was.is_winter { expect season.finds == was.finds and season.ice == was.ice }
+    if was.is_winter and not season.is_winter { winters += 1 }
+    for i, found in season.finds {
       expect was.finds[i].fate is none or found == was.finds[i]
-      expect found.fate != :buried or trip.is_over()
+      expect found.fate != :buried or season.is_over()
     }
   }
 
-  expect winters == 2 and trip.finds.all(found => found.fate is not none)
+  expect winters == 2 and season.finds.all(found => found.fate is not none)
 }

@@ -21,7 +21,7 @@ pub const week: List<Weather> = [
   morning(:sun, 7), afternoon(:cloud, 3),
 ]
 
-pub const shift_count = 14
+pub const shifts_in_week = 14
 
 // The summers of an expedition follow in this order, going round.
 pub table Summer | label: Str {
@@ -63,5 +63,5 @@ pub fn shift_name(shift: Int) -> Text {
   "{days[shift / 2]} {if shift % 2 == 0 { "morning" } else { "afternoon" }}"
 }
 
-expect week.size == shift_count
+expect week.size == shifts_in_week
 expect shift_name(0) == "Monday morning" and shift_name(13) == "Sunday afternoon"

@@ -31,10 +31,10 @@ fn expect_a_steady_thaw(before: Season, after: Season) {
 test "as a shift plays out, nothing is drawn freezing again or sliding through the ice" {
   set_time_limit(120s)
   number = each(1..=30)
-  var week = patch.lay_out(number)
+  var season = patch.lay_out(number)
   for move in aimless_week(number) {
-    before = copy week
-    week = journal.replay(week, [move])
-    if move == :end_shift { expect_a_steady_thaw(before, week) }
+    before = copy season
+    season = journal.replay(season, [move])
+    if move == :end_shift { expect_a_steady_thaw(before, season) }
   }
 }

@@ -15,19 +15,19 @@ table color(stage: Stage) -> Str {
   else      => "#a9c3d8"
 }
 
-pub fn draw_flags(pen: Pen, flags: [Flag], week: Season, forecast: Season, selected: Int?) {
+pub fn draw_flags(pen: Pen, flags: [Flag], season: Season, forecast: Season, selected: Int?) {
   for flag in flags {
-    pose = finds.pose(week.finds[flag.index], week.ice)
+    pose = finds.pose(season.finds[flag.index], season.ice)
     if selected == flag.index { draw_selection(pen, pose) }
     if flag.threat is some(:wash | :loss(:swept_away)) {
-      end = finds.destination(forecast.finds[flag.index], week.ice)
+      end = finds.destination(forecast.finds[flag.index], season.ice)
       draw_arrow(pen, pose.middle(), end.middle())
     }
   }
 
   // The flags go on last, so that no ring, arrow or string is drawn over one.
   for flag in flags {
-    draw_string(pen, flag, outlook.stage(week, week.finds[flag.index]))
+    draw_string(pen, flag, outlook.stage(season, season.finds[flag.index]))
   }
 
   for flag in flags {
@@ -35,7 +35,7 @@ pub fn draw_flags(pen: Pen, flags: [Flag], week: Season, forecast: Season, selec
       pen.scale(F64(flag.zoom) / 100.0, F64(flag.zoom) / 100.0)
       pen.font = "700 13px sans-serif"
       if flag.threat is some(coming) { draw_warning(pen, coming) }
-      draw_number(pen, flag.index + 1, outlook.stage(week, week.finds[flag.index]))
+      draw_number(pen, flag.index + 1, outlook.stage(season, season.finds[flag.index]))
     })
   }
 }

@@ -62,26 +62,26 @@ spec fn are_apart(a: Box, b: Box) -> Bool {
 
 spec fn tally(flags: [Flag], index: Int) -> Int { flags.count(flag => flag.index == index) }
 
-pub fn flags(week: Season, forecast: Season, zoom: Zoom) -> List<Flag> {
+pub fn flags(season: Season, forecast: Season, zoom: Zoom) -> List<Flag> {
   // Each find in sight has one flag, and no other has any.
   claim every index: Int {
-    tally(result, index) == outlook.in_sight(week).count(i => i == index)
+    tally(result, index) == outlook.in_sight(season).count(i => i == index)
   }
 
   claim are_readable(result)
 
   // Those that can stay go first, so that they don't lose their places to those that move.
   var standing = List<Flag>(), crowded = List<Flag>()
-  in_sight = outlook.in_sight(week)
+  in_sight = outlook.in_sight(season)
   for done, index in in_sight {
     invariant are_readable(standing)
     invariant every n: Int {
       tally(standing, n) + tally(crowded, n) == in_sight[..done].count(i => i == n)
     }
 
-    flag = usual_flag(week, forecast, index, zoom)
-    start = week.finds[index].place()[0]
-    is_plain = not others(week, index).any(other => other.place()[0] == start)
+    flag = usual_flag(season, forecast, index, zoom)
+    start = season.finds[index].place()[0]
+    is_plain = not others(season, index).any(other => other.place()[0] == start)
     if is_plain and has_room(flag.box, standing) { standing.push(flag) } else { crowded.push(flag) }
   }
 
@@ -91,12 +91,12 @@ pub fn flags(week: Season, forecast: Season, zoom: Zoom) -> List<Flag> {
       tally(standing, n) + tally(crowded, n) == in_sight.count(i => i == n)
     }
 
-    pin = pin_for(week, flag.index, standing)
+    pin = pin_for(season, flag.index, standing)
 
     // A flag that would hide the pin gives way, unless it has moved already.
     hider = standing.find_where(other => other.pin is none and other.box.has(pin))
     if hider is some(position) { crowded.push(standing.remove(position)) }
-    standing.push(moved(flag, pin, standing, week))
+    standing.push(moved(flag, pin, standing, season))
   }
 
   standing
@@ -118,9 +118,9 @@ fn has_room(box: Box, standing: [Flag]) -> Bool {
 }
 
 // A flag usually stands just above and to the left of its find's first part.
-fn usual_flag(week: Season, forecast: Season, index: Int, zoom: Zoom) -> Flag {
-  threat = outlook.threat(week.finds[index], forecast.finds[index])
-  head = finds.pose(week.finds[index], week.ice).head
+fn usual_flag(season: Season, forecast: Season, index: Int, zoom: Zoom) -> Flag {
+  threat = outlook.threat(season.finds[index], forecast.finds[index])
+  head = finds.pose(season.finds[index], season.ice).head
   (x, y) = (head.x.round().to_int_clamped() - 24, head.y.round().to_int_clamped() - 28)
   length = if threat is some(coming) { warning(coming).1 + padding } else { radius }
   (half, reach) = ((radius * zoom).ceil_div(100), (length * zoom).ceil_div(100))
@@ -128,20 +128,20 @@ fn usual_flag(week: Season, forecast: Season, index: Int, zoom: Zoom) -> Flag {
   Flag { index, threat, zoom, box }
 }
 
-fn others(week: Season, index: Int) -> List<Find> {
-  outlook.in_sight(week).filter(other => other != index).map(other => week.finds[other])
+fn others(season: Season, index: Int) -> List<Find> {
+  outlook.in_sight(season).filter(other => other != index).map(other => season.finds[other])
 }
 
 // It's best on a part that has its square to itself, and then on one that no flag covers.
-fn pin_for(week: Season, index: Int, standing: [Flag]) -> Point {
-  taken = others(week, index).flat_map(other => other.place())
-  best = week.finds[index].place().min_by(
+fn pin_for(season: Season, index: Int, standing: [Flag]) -> Point {
+  taken = others(season, index).flat_map(other => other.place())
+  best = season.finds[index].place().min_by(
     cell => (
       taken.has(cell),
-      standing.any(flag => flag.box.has(camera.cell_center(cell, week.ice))),
+      standing.any(flag => flag.box.has(camera.cell_center(cell, season.ice))),
     )
   )
-  camera.cell_center(best else panic("a find has no parts"), week.ice)
+  camera.cell_center(best else panic("a find has no parts"), season.ice)
 }
 
 // A flag that moves goes to one of the points of a lattice with this spacing. The widest flag
@@ -151,7 +151,7 @@ const spacing = 20
 // It's only worth weighing this many of the nearest places.
 const shortlist = 120
 
-fn moved(flag: Flag, pin: Point, standing: [Flag], week: Season) -> Flag {
+fn moved(flag: Flag, pin: Point, standing: [Flag], season: Season) -> Flag {
   claim result.index == flag.index and has_room(result.box, standing)
 
   (width, height) = (flag.box.right - flag.box.left, flag.box.bottom - flag.box.top)
@@ -163,9 +163,9 @@ fn moved(flag: Flag, pin: Point, standing: [Flag], week: Season) -> Flag {
     }
   }
 
-  parts = outlook.in_sight(week)
-    .flat_map(index => week.finds[index].place())
-    .map(cell => camera.cell_center(cell, week.ice))
+  parts = outlook.in_sight(season)
+    .flat_map(index => season.finds[index].place())
+    .map(cell => camera.cell_center(cell, season.ice))
   places.sort_by(place => place.center().distance(pin).to_int_clamped())
   places.truncate(shortlist)
   places.min_by(place => awkwardness(place, pin, standing, parts))

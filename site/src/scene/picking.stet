@@ -13,15 +13,15 @@ pub fn plot_at(point: Point, ice: Layer) -> Plot? {
 }
 
 // Diggers come last, and are drawn over the blankets.
-pub fn piece_at(point: Point, week: Season) -> Piece? {
+pub fn piece_at(point: Point, season: Season) -> Piece? {
   Piece.all.last_where(piece => {
-    center = camera.plot_center(week.kit.plots.get(piece) else return false, week.ice)
+    center = camera.plot_center(season.kit.plots.get(piece) else return false, season.ice)
     (point.x - center.x).abs() <= 52.0 and (point.y - center.y).abs() <= 44.0
   })
 }
 
 // A flag stands for its own find, whatever lies under it.
-pub fn find_at(point: Point, week: Season, flags: [Flag]) -> Int? {
+pub fn find_at(point: Point, season: Season, flags: [Flag]) -> Int? {
   claim if layout.are_readable(flags) {
     every flag in flags {
       if flag.box.has(point) { result == flag.index }
@@ -29,11 +29,12 @@ pub fn find_at(point: Point, week: Season, flags: [Flag]) -> Int? {
   }
 
   if flags.first_where(flag => flag.box.has(point)) is some(flag) { return flag.index }
-  nearest = try outlook.in_sight(week).min_by(index => gap(point, week, index))
-  if gap(point, week, nearest) <= 44.0 { nearest } else { none }
+  nearest = try outlook.in_sight(season).min_by(index => gap(point, season, index))
+  if gap(point, season, nearest) <= 44.0 { nearest } else { none }
 }
 
-fn gap(point: Point, week: Season, index: Int) -> F64 {
-  gaps = week.finds[index].place().map(cell => camera.cell_center(cell, week.ice).distance(point))
+fn gap(point: Point, season: Season, index: Int) -> F64 {
+  gaps =
+    season.finds[index].place().map(cell => camera.cell_center(cell, season.ice).distance(point))
   gaps.min() else panic("a find has no parts")
 }

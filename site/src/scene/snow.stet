@@ -10,7 +10,7 @@ import ./paint { Pen, at, fade_down, fill, line, oval }
 import ./relief { Relief }
 
 // This is all of the picture that stands still.
-pub fn draw_winter(pen: Pen, trip: Season) {
+pub fn draw_winter(pen: Pen, season: Season) {
   var rng = random.new(7)
   draw_night(pen, edit rng)
   fade_down(pen, 20.0, 130.0, "#dfe9f8", "#7d93bd")
@@ -21,9 +21,9 @@ pub fn draw_winter(pen: Pen, trip: Season) {
   pen.fill(Path2D(land.hillside))
   for i in 0..150 { draw_drift(pen, mix(160.0, 690.0, F64(i) / 150.0), edit rng) }
   draw_frozen_river(pen)
-  land.draw_ice(pen, Relief(trip.ice))
-  for index in outlook.in_sight(trip) {
-    at(pen, finds.pose(trip.finds[index], trip.ice).middle(), () => draw_marker(pen, index + 1))
+  land.draw_ice(pen, Relief(season.ice))
+  for index in outlook.in_sight(season) {
+    at(pen, finds.pose(season.finds[index], season.ice).middle(), () => draw_marker(pen, index + 1))
   }
 
   // Moonlight turns everything blue.

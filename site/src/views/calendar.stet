@@ -5,7 +5,7 @@ import ../rules/schedule { summer_count }
 import ../rules/weather
 import ../words
 
-live schedule = game.week.schedule
+live schedule = game.season.schedule
 
 pub view Calendar(year: Int) {
   live summer = @schedule.summer(year)
@@ -24,7 +24,7 @@ pub view Calendar(year: Int) {
       for day, shifts in @schedule.shifts_of(year).chunks(2) key day {
         is_late = @schedule.is_late_summer(shifts[0])
         <li
-          class.today={not game.week.is_winter and shifts.has(game.week.shift)}
+          class.today={not game.season.is_winter and shifts.has(game.season.shift)}
           class.late={is_late}
         >
           for shift in shifts { <Shift shift={shift}/> }
@@ -42,8 +42,8 @@ view Shift(shift: Int) {
 
   <div
     class="shift sky-{@due.sky.name}"
-    class.past={shift < game.week.shift}
-    class.now={not game.week.is_winter and shift == game.week.shift}
+    class.past={shift < game.season.shift}
+    class.now={not game.season.is_winter and shift == game.season.shift}
     role="img"
     aria-label="{@schedule.shift_name(shift)}: {@due.sky.label}, {@due.degrees} degrees"
   >

@@ -12,8 +12,8 @@ import ./slope { Slope }
 import ./tray { Tray }
 import ../words
 
-live schedule = game.week.schedule
-live shift = game.week.latest_shift()
+live schedule = game.season.schedule
+live shift = game.season.latest_shift()
 
 pub view Field() {
   var shows_guide = false
@@ -40,7 +40,7 @@ pub view Field() {
         </button>
         <button
           id="wide-shot"
-          class.unready={game.week.wide_shot_refusal() is not none}
+          class.unready={game.season.wide_shot_refusal() is not none}
           on.click={commands.run(:wide_shot)}
         >
           <Icon name={icons.scan}/>"Wide shot"
@@ -80,7 +80,7 @@ view Notice() {
     } else {
       if game.damage is some(damage) { <p class="damage">{words.damage_report(damage)}</p> }
       <p class="news">{game.news.join(" ")}</p>
-      if advice.for_now(game.week) is some(tip) { <p class="advice">{tip}</p> }
+      if advice.for_now(game.season) is some(tip) { <p class="advice">{tip}</p> }
     }
   </div>
 }
@@ -90,12 +90,12 @@ view ShiftHeading() {
     <h2>{@schedule.shift_name(@shift)}</h2>
     <span class="pips" aria-hidden="true">
       for hour in 0..@schedule.weather(@shift).hours {
-        <i class.spent={hour >= game.week.hours}></i>
+        <i class.spent={hour >= game.season.hours}></i>
       }
     </span>
     <p class="tally">
-      "{museum.saved(game.week.finds).size} saved · {museum.lost(game.week.finds).size} lost"
+      "{museum.saved(game.season.finds).size} saved · {museum.lost(game.season.finds).size} lost"
     </p>
-    <p class="hours">"{game.week.hours.with_noun("hour", "hours")} to photograph or lift"</p>
+    <p class="hours">"{game.season.hours.with_noun("hour", "hours")} to photograph or lift"</p>
   </div>
 }

@@ -25,7 +25,7 @@ table story(owner: Owner) -> Str {
 live is_expedition = game.log.kind == :expedition
 
 pub view Gallery() {
-  live finds = game.week.finds
+  live finds = game.season.finds
   live score = museum.score(@finds)
 
   <main class="gallery">

@@ -21,38 +21,38 @@ pub view Notebook() {
 }
 
 view FindPage(index: Int) {
-  live found = game.week.finds[index]
+  live found = game.season.finds[index]
 
   <section class="page light" aria-label="The selected find">
     <header>
-      <h3>"{index + 1}. {words.name(game.week, @found)}"</h3>
-      if outlook.stage(game.week, @found) != :shadow {
+      <h3>"{index + 1}. {words.name(game.season, @found)}"</h3>
+      if outlook.stage(game.season, @found) != :shadow {
         <span class="facts">"{@found.kind.material.label} · {@found.condition()}% sound"</span>
       }
     </header>
     <Specimen found={@found}/>
-    <p class="state">"{words.state(game.week, @found)}, {words.record(@found)}."</p>
+    <p class="state">"{words.state(game.season, @found)}, {words.record(@found)}."</p>
     <div class="jobs">
       <button
-        class.unready={outlook.send(game.week, :blanket, @found) is none}
+        class.unready={outlook.send(game.season, :blanket, @found) is none}
         on.click={commands.run(:shade)}
       >
         <Icon name={icons.umbrella}/>"Shade"
       </button>
       <button
-        class.unready={outlook.send(game.week, :digger, @found) is none}
+        class.unready={outlook.send(game.season, :digger, @found) is none}
         on.click={commands.run(:dig)}
       >
         <Icon name={icons.pickaxe}/>"Dig"
       </button>
       <button
-        class.unready={game.week.photo_refusal(index) is not none}
+        class.unready={game.season.photo_refusal(index) is not none}
         on.click={commands.run(:photograph)}
       >
         <Icon name={icons.camera}/>"Photograph"
       </button>
       <button
-        class.unready={game.week.lift_refusal(index) is not none}
+        class.unready={game.season.lift_refusal(index) is not none}
         on.click={commands.run(:lift)}
       >
         <Icon name={icons.hand}/>"Lift"
@@ -66,16 +66,16 @@ view Specimen(found: Find) {
   live is_lying = found.fate is none
 
   <div class="specimen" class.photographed={found.is_recorded()}>
-    <Portrait found={found} ice={if @is_lying { game.week.ice } else { none }}/>
-    if found.exposed_count(game.week.ice) > 0 {
+    <Portrait found={found} ice={if @is_lying { game.season.ice } else { none }}/>
+    if found.exposed_count(game.season.ice) > 0 {
       <i class="hunch">{words.hunch(found.kind.owner)}</i>
     }
     <div class="parts">
       for i, part in found.parts key i {
-        if part.is_exposed(game.week.ice) {
+        if part.is_exposed(game.season.ice) {
           <span>"{part.condition}%"</span>
         } else {
-          <span class="frozen">"{part.cover(game.week.ice)} cm"</span>
+          <span class="frozen">"{part.cover(game.season.ice)} cm"</span>
         }
       }
     </div>
@@ -84,12 +84,12 @@ view Specimen(found: Find) {
 }
 
 view FindRow(index: Int) {
-  live found = game.week.finds[index]
-  live stage = outlook.stage(game.week, @found)
+  live found = game.season.finds[index]
+  live stage = outlook.stage(game.season, @found)
 
   <button class="plain find" aria-pressed={game.selected == index} on.click={game.select(index)}>
     <span class="tag tag-{@stage.name}">"{index + 1}"</span>
-    <span class="name">{words.name(game.week, @found)}</span>
+    <span class="name">{words.name(game.season, @found)}</span>
     if @found.is_recorded() {
       <span role="img" aria-label="photographed"><Icon name={icons.camera}/></span>
     }

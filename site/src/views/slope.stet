@@ -16,20 +16,24 @@ var zoom: Zoom = 100
 var is_still = true
 
 // There are no flags while a shift plays out.
-live flags: List<Flag> = if @is_still { layout.flags(game.week, hand.forecast, @zoom) } else { [] }
+live flags: List<Flag> = if @is_still {
+  layout.flags(game.season, hand.forecast, @zoom)
+} else {
+  []
+}
 
 fn animate(canvas: HTMLCanvasElement) {
   var picture = Scene.on(canvas) else return
   calm = window.match_media("(prefers-reduced-motion: reduce)")
-  var shift = game.week.shift, changed_at = 0.0
+  var shift = game.season.shift, changed_at = 0.0
   loop {
     now = await Window.next_frame()
-    if shift != game.week.shift { (shift, changed_at) = (game.week.shift, now) }
+    if shift != game.season.shift { (shift, changed_at) = (game.season.shift, now) }
     @is_still = game.before is none or calm.matches
     @zoom = layout.zoom_for(canvas.client_width)
     picture.draw(Frame {
       before: @shown,
-      after: game.week,
+      after: game.season,
       forecast: hand.forecast,
       flags: @flags,
       selected: game.selected,
@@ -63,8 +67,8 @@ pub view Slope() {
     height="740"
     role="img"
     aria-label="The snow patch"
-    class.over-find={picking.find_at(@pointer, game.week, @flags) is not none}
-    class.over-piece={picking.piece_at(@pointer, game.week) is not none}
+    class.over-find={picking.find_at(@pointer, game.season, @flags) is not none}
+    class.over-piece={picking.piece_at(@pointer, game.season) is not none}
     class.holding={hand.held is not none}
     on.pointerdown={
       if event.button == 0 {

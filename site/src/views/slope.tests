@@ -1,7 +1,7 @@
 import random
 import test_tabs { BrowserTab, css, wait }
 import ../playing {
-  click_slope, color, duty_of, end_shifts, is_holding, is_red, marked, open_game, saved_week,
+  click_slope, color, duty_of, end_shifts, is_holding, is_red, marked, open_game, saved_season,
   tap_slope, week_on,
 }
 import ../rules/grid { Plot }
@@ -56,9 +56,9 @@ test "the crossbar's flag selects the crossbar, though it stands over the tow ro
 }
 
 fn flags_on(tab: BrowserTab) -> List<Flag> {
-  week = saved_week(tab)
+  season = saved_season(tab)
   width = tab.bounding_box(css("#slope")).width.round().to_int_clamped()
-  layout.flags(week, outlook.forecast(week), layout.zoom_for(width))
+  layout.flags(season, outlook.forecast(season), layout.zoom_for(width))
 }
 
 fn is_selected(tab: BrowserTab, number: Int) -> Bool {
@@ -108,7 +108,7 @@ test "a flag doesn't stop a drag of the piece under it, or a piece from being pu
   playing.select(tab, 1)
   tab.click("Move Blanket B")
   click_slope(tab, 608.0, 282.0)
-  expect saved_week(tab).kit.plots.get(:blanket_b) == under_flag
+  expect saved_season(tab).kit.plots.get(:blanket_b) == under_flag
   tab.pointer_down()
   playing.point(tab, 300.0, 215.0)
   tab.pointer_up()

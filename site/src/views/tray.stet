@@ -24,7 +24,7 @@ view PieceButton(piece: Piece) {
   var is_click = true
 
   live duty = words.duty(hand.planned, piece)
-  live has_left = game.week.has_left(piece.tool)
+  live has_left = game.season.has_left(piece.tool)
 
   // A digger who has left is refused at the press, whether a click or a drag would have followed.
   fn start(event: PointerEvent) {

@@ -1,7 +1,7 @@
 import random
 import test_tabs { BrowserTab, css }
 import ../playing {
-  duties, duty_of, expedition_on, is_holding, open_game, over_mitten, saved_journal, saved_week,
+  duties, duty_of, expedition_on, is_holding, open_game, over_mitten, saved_journal, saved_season,
   week_on,
 }
 import ../rules/grid { Plot }
@@ -24,8 +24,8 @@ fn slide(tab: BrowserTab, pointer: Pointer, target: Str, x: F64, y: F64) {
   if pointer == :finger { tab.finger_move(target, x, y) } else { tab.point_at(target, x, y) }
 }
 
-fn slide_to_plot(tab: BrowserTab, pointer: Pointer, plot: Plot, week: Season) {
-  (spot, scale) = (camera.plot_center(plot, week.ice), playing.scale(tab))
+fn slide_to_plot(tab: BrowserTab, pointer: Pointer, plot: Plot, season: Season) {
+  (spot, scale) = (camera.plot_center(plot, season.ice), playing.scale(tab))
   slide(tab, pointer, css("#slope"), spot.x * scale, spot.y * scale)
 }
 
@@ -84,7 +84,7 @@ test "in late summer a digger's drag is refused once, and a blanket's isn't" {
     (open_game(save: expedition_on(11, idle_expedition(6))), each(Pointer.mouse, :finger))
   for piece in [Piece.tomas, :blanket_a] {
     press(tab, pointer, piece)
-    slide_to_plot(tab, pointer, over_mitten, saved_week(tab))
+    slide_to_plot(tab, pointer, over_mitten, saved_season(tab))
     release(tab, pointer)
   }
 
@@ -103,15 +103,15 @@ test "any piece can be dragged from its button, wherever it is and whatever is i
   tab.resize(width, 800)
   title = tab.bounding_box(css("h1"))
   for piece in Piece.all + Piece.all[rng.below(4)..][..2] {
-    (week, was) = (saved_week(tab), duties(tab))
+    (season, was) = (saved_season(tab), duties(tab))
     plot = grid.plots[rng.below(grid.plots.size)]
     ending = if rng.chance(0.5) { Ending.on_picture } else { Ending.all[1 + rng.below(2)] }
     if rng.chance(0.4) { tab.press("{1 + rng.below(5)}") }
     press(tab, pointer, piece)
-    slide_to_plot(tab, pointer, plot, week)
+    slide_to_plot(tab, pointer, plot, season)
     expect tab.attribute("Move {piece.label}", "aria-pressed") == "true"
     match ending {
-      :on_picture => if week.kit.plots.get(piece) != plot { moves.push(:place(piece, plot)) }
+      :on_picture => if season.kit.plots.get(piece) != plot { moves.push(:place(piece, plot)) }
       :off_picture => slide(tab, pointer, css("h1"), 50.0, 10.0)
       :escape => tab.press("escape")
     }

@@ -29,9 +29,9 @@ fn animate(canvas: HTMLCanvasElement) {
   var drawn: Season? = none
   loop {
     now = await Window.next_frame()
-    if drawn != game.week {
-      snow.draw_winter(slope, game.week)
-      drawn = game.week
+    if drawn != game.season {
+      snow.draw_winter(slope, game.season)
+      drawn = game.season
     }
 
     pen.draw_image(slope.canvas, 0, 0, camera.width, camera.height)
@@ -41,9 +41,9 @@ fn animate(canvas: HTMLCanvasElement) {
 
 pub view Winter() {
   var shows_guide = false
-  live finds = game.week.finds
-  live next_year = game.week.schedule.year(game.week.shift)
-  live year = game.week.schedule.year(game.week.latest_shift())
+  live finds = game.season.finds
+  live next_year = game.season.schedule.year(game.season.shift)
+  live year = game.season.schedule.year(game.season.latest_shift())
 
   <main class="winter">
     <header>

@@ -1,6 +1,6 @@
 import test_tabs { BrowserTab, css }
 import ../playing {
-  color, duties, duty_of, end_shifts, expedition_on, open_game, saved_week, select, shade,
+  color, duties, duty_of, end_shifts, expedition_on, open_game, saved_season, select, shade,
 }
 import ../rules/catalog { Kind }
 import ../rules/grid { Plot }
@@ -41,7 +41,7 @@ test "a mitten that's shaded through late summer is there next Monday, as it was
   set_time_limit(120s)
   tab = open_game(save: expedition_on(11, [Move.photograph(1)] + idle_expedition(6)))
   shade(tab, 2)
-  expect saved_week(tab).kit.plots.get(:blanket_a) == Plot { column: 3, row: 1 }
+  expect saved_season(tab).kit.plots.get(:blanket_a) == Plot { column: 3, row: 1 }
   end_shifts(tab, 1)
   expect tab.texts(css(".tally")) == ["0 saved · 3 lost · 12 still in the ice"]
   tab.click("Return next summer")
