@@ -9,7 +9,7 @@ import ./rules/kit { Tool }
 import ./rules/outlook
 import ./rules/patch
 import ./rules/schedule { GameKind }
-import ./rules/season { Move, Season }
+import ./rules/season { Move, Season, replay }
 import ./words
 
 // How long the end of a shift takes to play out on the screen.
@@ -35,7 +35,7 @@ live patch_number = @log.patch
 live kind = @log.kind
 live start = patch.lay_out(@patch_number, @kind)
 
-pub live season = journal.replay(@start, @log.moves)
+pub live season = replay(@start, @log.moves)
 pub live in_sight = outlook.in_sight(@season)
 
 // The find that the notebook is open at, which is the first in sight until one is picked.

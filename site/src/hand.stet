@@ -2,7 +2,6 @@
 import widgets/toasts
 import ./game
 import ./rules/grid { Plot }
-import ./rules/journal
 import ./rules/kit { Piece }
 import ./rules/outlook
 import ./rules/season { Move }
@@ -32,11 +31,7 @@ live pending: Move? = if @held is some(piece) and @aim != game.season.kit.plots.
 }
 
 // The season as it would be with the held piece put down, so that the player can see what it'd do.
-pub live planned = if @pending is some(move) {
-  journal.replay(game.season, [move])
-} else {
-  game.season
-}
+pub live planned = if @pending is some(move) { game.season.after(move) } else { game.season }
 
 pub live forecast = outlook.forecast(@planned)
 

@@ -4,10 +4,9 @@ import ./playing {
   carry, click_slope, duties, duty_of, end_shifts, expedition_on, is_holding, marked, open_game,
   over_mitten, point, saved_journal, tap_slope, week_on,
 }
-import ./rules/journal
 import ./rules/patch
 import ./rules/samples { idle_expedition, idle_week }
-import ./rules/season { Move }
+import ./rules/season { Move, replay }
 import ./words
 
 with test_tabs
@@ -161,8 +160,8 @@ test "a mitten that's shown safe under a held blanket survives the shift" {
 fn outcomes(tab: BrowserTab) -> List<Text> {
   log = saved_journal(tab)
   start = patch.lay_out(log.patch)
-  was = journal.replay(start, log.moves[..log.moves.size - 1])
-  now = journal.replay(start, log.moves)
+  was = replay(start, log.moves[..log.moves.size - 1])
+  now = replay(start, log.moves)
   outlook.in_sight(was)
     .filter_map(i => outlook.threat(was.finds[i], now.finds[i]))
     .map(words.warning)

@@ -9,7 +9,7 @@ import ./rules/grid { Plot }
 import ./rules/journal { Journal, PatchNumber }
 import ./rules/kit { Piece }
 import ./rules/patch
-import ./rules/season { Move, Season }
+import ./rules/season { Move, Season, replay }
 
 pub const over_mitten = Plot { column: 3, row: 1 }
 
@@ -44,7 +44,7 @@ pub fn saved_journal(tab: BrowserTab) -> Journal {
 
 pub fn saved_season(tab: BrowserTab) -> Season {
   log = saved_journal(tab)
-  journal.replay(patch.lay_out(log.patch, log.kind), log.moves)
+  replay(patch.lay_out(log.patch, log.kind), log.moves)
 }
 
 pub fn end_shifts(tab: BrowserTab, count: Int) {

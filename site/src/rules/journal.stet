@@ -1,8 +1,7 @@
 // What's kept between visits: the moves of the current game, and the best scores on each patch.
 import json { Json }
-import ./laws
 import ./schedule { GameKind }
-import ./season { Move, Season }
+import ./season { Move }
 
 const last_patch = 9999
 
@@ -66,23 +65,6 @@ table lost_scores(has_weeks: Bool, has_expeditions: Bool) -> LostScores {
   false | true  => :weeks
   true  | false => :expeditions
   false | false => :both
-}
-
-// Saved moves go through the rules again, so an edited save can't make an impossible game.
-pub fn replay(start: Season, moves: [Move]) -> Season {
-  // An expedition can fall short of this, since no shift ends in winter.
-  spec ended =
-    min(start.shift + moves.count(move => move == :end_shift), laws.length(start.schedule))
-  claim result.shift <= ended and (start.schedule != :week or result.shift == ended)
-  claim result.schedule == start.schedule
-  claim season.all_follow(start.finds, result.finds)
-
-  var season = start
-  for move in moves {
-    _ = season.play(move) catch _ { continue }
-  }
-
-  season
 }
 
 // Neither a shift nor a winter that has ended can be taken back.

@@ -10,6 +10,7 @@ import ./grid
 import ./museum
 import ./patch
 import ./samples { aimless_expedition, aimless_week, old_save }
+import ./season { Season, replay }
 
 table code(fate: Fate?) -> Int {
   none                     => 0

@@ -1,7 +1,6 @@
 // What the field leader can tell about a find, and what the coming shift will do to it.
 import ./find { Find, Loss, Part }
 import ./grid { Cell, Layer, Plot }
-import ./journal
 import ./kit { Piece, Tool }
 import ./laws
 import ./season { Move, Season }
@@ -28,11 +27,7 @@ pub fn in_sight(season: Season) -> List<Int> {
 }
 
 // The forecast is the shift itself, played on a copy, so the two can't disagree.
-pub fn forecast(season: Season) -> Season {
-  var later = season
-  _ = later.play(:end_shift) catch _ { return season }
-  later
-}
+pub fn forecast(season: Season) -> Season { season.after(:end_shift) }
 
 pub type Threat = decay(Int) | wash | loss(Loss)
 
@@ -81,8 +76,7 @@ spec fn outlasts_storm(season: Season, found: Find, plot: Plot) -> Bool {
 spec fn is_kept(season: Season, index: Int, move: Move) -> Bool {
   opaque
 
-  forecast(journal.replay(season, [move])).finds.get(index) is some(later)
-    and later.fate is not some(:lost(_))
+  forecast(season.after(move)).finds.get(index) is some(later) and later.fate is not some(:lost(_))
 }
 
 spec fn is_busy(season: Season, piece: Piece) -> Bool {
@@ -98,7 +92,7 @@ spec fn is_on_a_find(season: Season, piece: Piece) -> Bool {
 
 spec fn guards(season: Season, piece: Piece, index: Int) -> Bool {
   later = forecast(season)
-  otherwise = forecast(journal.replay(season, [:recall(piece)]))
+  otherwise = forecast(season.after(:recall(piece)))
   season.finds.get(index) is some(found)
     and is_in_sight(season, found)
     and laws.is_worse(found, otherwise.finds[index], later.finds[index])
@@ -124,7 +118,7 @@ pub fn guarded_by(season: Season, piece: Piece) -> Int? {
   claim every i in 0..(result else season.finds.size) { not guards(season, piece, i) }
 
   later = forecast(season)
-  otherwise = forecast(journal.replay(season, [:recall(piece)]))
+  otherwise = forecast(season.after(:recall(piece)))
   for i, found in season.finds {
     if not is_in_sight(season, found) { continue }
     if gravity(threat(found, otherwise.finds[i])) > gravity(threat(found, later.finds[i])) {
@@ -234,7 +228,7 @@ fn storm_havens(season: Season, found: Find, parts: [Part]) -> List<Plot> {
 fn would_last(season: Season, index: Int, move: Move) -> Bool {
   claim result == is_kept(season, index, move)
 
-  later = forecast(journal.replay(season, [move]))
+  later = forecast(season.after(move))
   later.finds[index].fate is not some(:lost(_))
 }
 

@@ -2,6 +2,7 @@ import random
 import ./patch
 import ./samples { end_shifts, idle_expedition, lying, on_level_ice }
 import ./schedule { GameKind }
+import ./season { replay }
 
 test "a find goes from unseen to a shadow, and then emerges and comes free" {
   season = on_level_ice([])
@@ -201,10 +202,10 @@ test "Shade covers as much as it can, and stops a neighbor's digging only if it 
 }
 
 test "in late summer Shade keeps the mitten's frozen end from thawing, and Dig sends nobody" {
-  season = journal.replay(patch.lay_out(11, :expedition), idle_expedition(6))
+  season = replay(patch.lay_out(11, :expedition), idle_expedition(6))
   mitten = season.finds[1]
   expect send(season, :blanket, mitten) == :place(:blanket_a, Plot { column: 3, row: 1 })
-  lower = journal.replay(season, [:place(:blanket_a, Plot { column: 3, row: 2 })])
+  lower = season.after(:place(:blanket_a, Plot { column: 3, row: 2 }))
   expect forecast(lower).finds[1].fate == :lost(:left_out)
   expect send(season, :digger, mitten) is none
 }

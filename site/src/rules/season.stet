@@ -77,7 +77,7 @@ pub type Season {
   // No object is added or dropped, and none has its fate settled twice.
   claim every method { all_follow(old @finds, @finds) }
 
-pub spec fn all_follow(was: [Find], now: [Find]) -> Bool {
+spec fn all_follow(was: [Find], now: [Find]) -> Bool {
   now.size == was.size and every i in 0..was.size { follows(was[i], now[i]) }
 }
 
@@ -294,6 +294,32 @@ pub fn Season.play(edit self, move: Move) {
     :end_shift => @end_shift()
     :return_next_summer => @return_next_summer()
   }
+}
+
+// The season as it would be after this move, or as it is if the move would be refused.
+pub fn Season.after(self, move: Move) -> Season {
+  claim result.schedule == @schedule and all_follow(@finds, result.finds)
+
+  var later = self
+  _ = later.play(move) catch _ { return self }
+  later
+}
+
+// Saved moves go through the rules again, so an edited save can't make an impossible game.
+pub fn replay(start: Season, moves: [Move]) -> Season {
+  // An expedition can fall short of this, since no shift ends in winter.
+  spec ended =
+    min(start.shift + moves.count(move => move == :end_shift), laws.length(start.schedule))
+  claim result.shift <= ended and (start.schedule != :week or result.shift == ended)
+  claim result.schedule == start.schedule
+  claim all_follow(start.finds, result.finds)
+
+  var season = start
+  for move in moves {
+    _ = season.play(move) catch _ { continue }
+  }
+
+  season
 }
 
 spec fn spares_frozen_parts(was: Find, now: Find, ice: Layer) -> Bool {

@@ -1,4 +1,3 @@
-import ./journal
 import ./patch
 import ./samples { aimless_expedition, end_shifts, idle_expedition, lying, on_level_ice }
 import ./schedule { GameKind }
@@ -11,6 +10,13 @@ test "a digger frees a find, which can then be lifted, but only once" {
   season.play(:lift(0))
   expect season.finds[0].fate == :saved and season.hours == 1
   expect season.play(:lift(0)) fails Refusal.gone
+}
+
+test "a move can be tried out, and one that would be refused leaves the season as it is" {
+  start = on_level_ice([lying(:rope, 0, 0, [0, 9])])
+  var played = copy start
+  played.play(:photograph(0))
+  expect start.after(:photograph(0)) == played and start.after(:lift(0)) == start
 }
 
 test "a photograph needs something to show, and is taken once" {
@@ -78,9 +84,9 @@ test "at any point of a game, a wide shot does what a close one of each find wou
   (number, kind) = (each(1..=10), each(GameKind.week, :expedition))
   var season = patch.lay_out(number, kind), taken = 0
   for move in aimless_expedition(number) {
-    close_ups = List.filled_by(15, i => journal.replay(season, [:photograph(i)]).finds[i])
+    close_ups = List.filled_by(15, i => season.after(:photograph(i)).finds[i])
     changed = close_ups.count(found => not season.finds.has(found))
-    wide = journal.replay(season, [:wide_shot])
+    wide = season.after(:wide_shot)
     if season.hours >= 2 and changed >= 2 {
       expect wide == Season { ..season, finds: close_ups, hours: season.hours - 2 }
       taken += 1
@@ -88,7 +94,7 @@ test "at any point of a game, a wide shot does what a close one of each find wou
       expect wide == season
     }
 
-    season = journal.replay(season, [move])
+    season = season.after(move)
   }
 
   expect taken > 0
@@ -171,10 +177,10 @@ test "the diggers go home for late summer, and the blankets stay out until winte
 }
 
 test "an idle expedition on the first patch loses four finds by winter, and buries only the knife" {
-  winter = journal.replay(patch.lay_out(11, :expedition), idle_expedition(7))
+  winter = replay(patch.lay_out(11, :expedition), idle_expedition(7))
   expect winter.finds.filter(found => found.fate is not none).map(found => found.kind)
     == [:left_sandal, :red_mitten, :arrow, :staff]
-  var end = journal.replay(patch.lay_out(11, :expedition), idle_expedition(20))
+  var end = replay(patch.lay_out(11, :expedition), idle_expedition(20))
   expect end.finds.count(found => found.fate is some(:lost(_))) == 14
   expect end.finds.filter(found => found.fate == :buried).map(found => found.kind) == [:knife]
   expect end.play(each(Move.end_shift, :return_next_summer)) fails Refusal.expedition_over
@@ -186,7 +192,7 @@ test "in any expedition each fate is settled once, and the two winters change no
   var season = patch.lay_out(number, :expedition), winters = 0
   for move in aimless_expedition(number) {
     was = copy season
-    season = journal.replay(season, [move])
+    season = season.after(move)
     if was.is_winter { expect season.finds == was.finds and season.ice == was.ice }
     if was.is_winter and not season.is_winter { winters += 1 }
     for i, found in season.finds {

@@ -1,4 +1,3 @@
-import ../rules/journal
 import ../rules/patch
 import ../rules/samples { aimless_week }
 import ../rules/season { Season }
@@ -34,7 +33,7 @@ test "as a shift plays out, nothing is drawn freezing again or sliding through t
   var season = patch.lay_out(number)
   for move in aimless_week(number) {
     before = copy season
-    season = journal.replay(season, [move])
+    season = season.after(move)
     if move == :end_shift { expect_a_steady_thaw(before, season) }
   }
 }

@@ -1,14 +1,14 @@
-import ../rules/journal
 import ../rules/patch
 import ../rules/samples { aimless_expedition, aimless_week, idle_week }
 import ../rules/schedule { GameKind }
+import ../rules/season { replay }
 
 // The start of each shift of an aimless game.
 fn shifts_of(number: Int, kind: GameKind) -> List<Season> {
   var season = patch.lay_out(number, kind), shifts = List<Season>()
   for move in if kind == :week { aimless_week(number) } else { aimless_expedition(number) } {
     was = copy season
-    season = journal.replay(season, [move])
+    season = season.after(move)
     if season.shift > was.shift { shifts.push(was) }
   }
 
@@ -54,7 +54,7 @@ test "every find in sight has a flag in the picture that no other flag covers, a
 }
 
 fn after_idling(number: Int, shifts: Int) -> Season {
-  journal.replay(patch.lay_out(number), idle_week(shifts))
+  replay(patch.lay_out(number), idle_week(shifts))
 }
 
 test "only the flags that have to move do, and the knife's is pinned to its blade" {
