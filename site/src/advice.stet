@@ -1,5 +1,6 @@
 // A line of coaching, which walks a new player through their first rescue.
 import ./rules/catalog { Kind }
+import ./rules/dispatch
 import ./rules/museum
 import ./rules/outlook
 import ./rules/season { Season }
@@ -51,7 +52,7 @@ fn first_morning(season: Season) -> Text {
 
 // On some patches the pit would draw in a stream, which takes the first find as it comes free.
 fn is_safe_to_dig(season: Season) -> Bool {
-  digging = outlook.send(season, :digger, season.finds[0]) else return false
+  digging = dispatch.send(season, :digger, season.finds[0]) else return false
   first_to_wash_away(season.after(digging)) is none
 }
 

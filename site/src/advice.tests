@@ -6,7 +6,7 @@ import ./rules/samples { idle_expedition }
 test "the advice doesn't ask for a find to be dug into the river" {
   season = patch.lay_out(7)
   var dug = copy season
-  dug.play(outlook.send(season, :digger, season.finds[0]) else panic("no digger will go"))
+  dug.play(dispatch.send(season, :digger, season.finds[0]) else panic("no digger will go"))
   expect outlook.forecast(dug).finds[0].fate == :lost(:swept_away)
   expect tip(season).starts_with("Photograph a find")
 }
@@ -19,7 +19,7 @@ fn dig_if_advised(edit season: Season) {
   if not tip(season).contains("press Dig") { return }
   promises_to_free = tip(season).contains("press Dig to free")
   expect promises_to_free == (season.schedule == :week)
-  season.play(outlook.send(season, :digger, season.finds[0]) else panic("no digger will go"))
+  season.play(dispatch.send(season, :digger, season.finds[0]) else panic("no digger will go"))
   later = outlook.forecast(season)
   expect later.finds[0].fate is none and not later.finds[0].has_moved()
   if promises_to_free { expect later.lift_refusal(0) is none }
@@ -32,7 +32,9 @@ fn follow_advice(start: Season, shaded: Int) {
   expect tip(season).starts_with("Photograph a find")
   season.play(:photograph(0))
   expect tip(season).contains("press Shade")
-  season.play(outlook.send(season, :blanket, season.finds[shaded]) else panic("no blanket will go"))
+  season.play(
+    dispatch.send(season, :blanket, season.finds[shaded]) else panic("no blanket will go")
+  )
 
   // The blanket may have made it safe to dig.
   dig_if_advised(edit season)

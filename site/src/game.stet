@@ -3,6 +3,7 @@ import storage
 import widgets/dialog
 import widgets/toasts
 import ./hand
+import ./rules/dispatch
 import ./rules/journal { Journal, PatchNumber, Reading }
 import ./rules/museum
 import ./rules/kit { Tool }
@@ -141,7 +142,7 @@ pub fn undo() {
 
 // Sends a spare blanket or digger to a find, or else says why none will go.
 pub fn send(tool: Tool, index: Int) {
-  if outlook.send(@season, tool, @season.finds[index]) is some(move) {
+  if dispatch.send(@season, tool, @season.finds[index]) is some(move) {
     drawback = words.drawback(@season, @season.finds[index], move)
     if play(move) and drawback is some(warning) { toasts.show(warning) }
   } else {

@@ -1,5 +1,6 @@
 // What the field notebook says about the finds and the game.
 import ./rules/catalog { Owner }
+import ./rules/dispatch
 import ./rules/find { Find, Loss }
 import ./rules/journal { Damage }
 import ./rules/kit { Piece, Tool }
@@ -94,15 +95,15 @@ pub fn ordinal(year: Int) -> Str { ["First", "Second", "Third"][year] }
 
 pub fn duty(season: Season, piece: Piece) -> Text {
   if not season.kit.plots.has(piece) { return "in camp" }
-  if outlook.tended_by(season, piece) is some(index) { return "on find {index + 1}" }
-  if outlook.guarded_by(season, piece) is some(index) { return "guards find {index + 1}" }
+  if dispatch.tended_by(season, piece) is some(index) { return "on find {index + 1}" }
+  if dispatch.guarded_by(season, piece) is some(index) { return "guards find {index + 1}" }
   "on no find"
 }
 
 pub fn why_not_sent(season: Season, tool: Tool, found: Find) -> Text {
   if season.has_left(tool) { return refusal(:diggers_gone) }
   if found.fate is not none { return refusal(:gone) }
-  if outlook.best_plot(season, tool, found) is not none {
+  if dispatch.best_plot(season, tool, found) is not none {
     return "Every {tool.name} is busy. Drag over the one that you can spare."
   }
 
@@ -115,7 +116,7 @@ pub fn why_not_sent(season: Season, tool: Tool, found: Find) -> Text {
 pub fn drawback(season: Season, found: Find, move: Move) -> Text? {
   :place(piece, plot) = move else return none
   if piece.tool != :blanket { return none }
-  index = try outlook.stopped_dig(season, found, plot)
+  index = try dispatch.stopped_dig(season, found, plot)
   "That stops digging on find {index + 1}."
 }
 

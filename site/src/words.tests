@@ -39,7 +39,7 @@ test "Shade says so when the only plot that covers a find stops its neighbor's d
   var season = on_level_ice([lying(:rope, 4, 1, [10, 10]), lying(:ladle, 4, 0, [0, 0])])
   season.play(:place(:ingrid, Plot { column: 4, row: 1 }))
   move = Move.place(:blanket_a, Plot { column: 4, row: 0 })
-  expect outlook.send(season, :blanket, season.finds[1]) == move
+  expect dispatch.send(season, :blanket, season.finds[1]) == move
   expect drawback(season, season.finds[1], move) == "That stops digging on find 1."
   expect drawback(season, season.finds[1], :place(:tomas, Plot { column: 4, row: 0 })) is none
 }
@@ -52,7 +52,7 @@ test "Shade names the first find whose digging it stops, but never one that's ou
     lying(:knife, 3, 1, [10, 10]),
   ])
   season.play(:place(:ingrid, Plot { column: 4, row: 0 }))
-  move = outlook.send(season, :blanket, season.finds[0]) else panic("no blanket will go")
+  move = dispatch.send(season, :blanket, season.finds[0]) else panic("no blanket will go")
   expect drawback(season, season.finds[0], move) == "That stops digging on find {number}."
 }
 

@@ -1,4 +1,4 @@
-// The terms in which season.stet and outlook.stet make their claims. None of this runs. It avoids
+// The terms in which season.stet and dispatch.stet make their claims. None of this runs. It avoids
 // the code's helpers, such as `is_free`, so that one slip can't change both a rule and its check.
 // Those that it does call, `Plot.covers` and `thaw.outlet`, have claims of their own.
 import ./find { Find, Part }

@@ -1,3 +1,4 @@
+import ./dispatch
 import ./museum
 import ./outlook
 import ./kit { Piece }
@@ -35,10 +36,10 @@ fn played(number: Int, uses_kit: Bool) -> Season {
 }
 
 fn tend(edit season: Season, index: Int) {
-  digging = outlook.send(season, :digger, season.finds[index])
+  digging = dispatch.send(season, :digger, season.finds[index])
   attempt(
     edit season,
-    if digging is none { outlook.send(season, :blanket, season.finds[index]) } else { digging },
+    if digging is none { dispatch.send(season, :blanket, season.finds[index]) } else { digging },
   )
 }
 

@@ -3,6 +3,7 @@ import icons { Icon }
 import ../commands
 import ../game
 import ../hand
+import ../rules/dispatch
 import ../rules/find { Find }
 import ../rules/outlook
 import ../words
@@ -34,13 +35,13 @@ view FindPage(index: Int) {
     <p class="state">"{words.state(game.season, @found)}, {words.record(@found)}."</p>
     <div class="jobs">
       <button
-        class.unready={outlook.send(game.season, :blanket, @found) is none}
+        class.unready={dispatch.send(game.season, :blanket, @found) is none}
         on.click={commands.run(:shade)}
       >
         <Icon name={icons.umbrella}/>"Shade"
       </button>
       <button
-        class.unready={outlook.send(game.season, :digger, @found) is none}
+        class.unready={dispatch.send(game.season, :digger, @found) is none}
         on.click={commands.run(:dig)}
       >
         <Icon name={icons.pickaxe}/>"Dig"
