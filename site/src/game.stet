@@ -4,11 +4,12 @@ import widgets/dialog
 import widgets/toasts
 import ./hand
 import ./rules/dispatch
-import ./rules/journal { Journal, PatchNumber, Reading }
+import ./rules/journal { Journal, PatchNumber }
 import ./rules/museum
 import ./rules/kit { Tool }
 import ./rules/outlook
 import ./rules/patch
+import ./rules/recovery { Reading }
 import ./rules/schedule { GameKind }
 import ./rules/season { Move, Season, replay }
 import ./words
@@ -64,7 +65,7 @@ fn keep(take changed: Journal) -> ignorable Bool {
 }
 
 // The slot reads all of a save or none of it, so this goes to the text.
-fn read_save() -> Reading { journal.read_save(Storage.get(:local, save_key)) }
+fn read_save() -> Reading { recovery.read_save(Storage.get(:local, save_key)) }
 
 // Takes up whatever has been saved elsewhere, and returns false if nothing has.
 fn catch_up() -> ignorable Bool {

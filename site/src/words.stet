@@ -2,10 +2,10 @@
 import ./rules/catalog { Owner }
 import ./rules/dispatch
 import ./rules/find { Find, Loss }
-import ./rules/journal { Damage }
 import ./rules/kit { Piece, Tool }
 import ./rules/museum { Group }
 import ./rules/outlook { Threat, stage }
+import ./rules/recovery { Damage }
 import ./rules/season { Move, Refusal, Season }
 
 // A find has no name until some of it has come out of the ice.
@@ -83,10 +83,10 @@ pub fn damage_report(damage: Damage) -> Text {
   game = damage.kind.map(kind => kind.name) else "game"
   fresh = if damage.kind == :week { "a new one" } else { "a new week" }
   match damage.lost_scores {
-    :neither => "Your saved {game} couldn't be read, so this is {fresh}. Your best scores are kept."
+    :nothing => "Your saved {game} couldn't be read, so this is {fresh}. Your best scores are kept."
     :weeks => "Your saved {game} and your best week scores are lost to damage, so this is a new week. Your best expedition scores are kept."
     :expeditions => "Your saved {game} and your best expedition scores are lost to damage, so this is a new week. Your best week scores are kept."
-    :both => "Neither your saved {game} nor your best scores could be read, so both are lost."
+    :everything => "Neither your saved {game} nor your best scores could be read, so both are lost."
   }
 }
 

@@ -78,12 +78,12 @@ test "a group's caption names its finds by rising number, whatever order they we
 
 test "a damaged save's report names the game and the scores that were lost" {
   report = [
-    Damage { kind: :expedition, lost_scores: :neither },
-    Damage { kind: none, lost_scores: :neither },
+    Damage { kind: :expedition, lost_scores: :nothing },
+    Damage { kind: none, lost_scores: :nothing },
     Damage { kind: :expedition, lost_scores: :weeks },
     Damage { kind: :week, lost_scores: :expeditions },
-    Damage { kind: :expedition, lost_scores: :both },
-    Damage { kind: :week, lost_scores: :both },
+    Damage { kind: :expedition, lost_scores: :everything },
+    Damage { kind: :week, lost_scores: :everything },
   ].map(damage_report)
   expect report == [
     "Your saved expedition couldn't be read, so this is a new week. Your best scores are kept.",

@@ -21,52 +21,6 @@ pub data Journal {
 
 pub Journal is Json
 
-// A damaged save always loses its game, whose `kind` is none if even that can't be read.
-pub data Damage { kind: GameKind?, lost_scores: LostScores }
-pub type LostScores = neither | weeks | expeditions | both
-
-pub data Reading { log: Journal = Journal {}, damage: Damage? = none }
-
-// The parts of a Journal that are worth having without the rest.
-data WeekScores is Json { best_scores: Map<Int, Int> }
-data ExpeditionScores is Json { best_expeditions: Map<Int, Int> }
-data SavedKind is Json { kind: GameKind }
-
-// A save from before expeditions has neither of these.
-data NewerFields is Json { kind: json.RawJson? = none, best_expeditions: json.RawJson? = none }
-
-// Makes what it can of the browser's text, which is none on a first visit.
-pub fn read_save(saved_text: Str?) -> Reading {
-  text = saved_text else return Reading {}
-  if json.try_decode<Journal>(text) is some(log) { return Reading { log } }
-  weeks = json.try_decode<WeekScores>(text)?.best_scores
-  expeditions = json.try_decode<ExpeditionScores>(text)?.best_expeditions
-  damage = if predates_expeditions(text) {
-    Damage { kind: :week, lost_scores: if weeks is none { :both } else { :neither } }
-  } else {
-    Damage {
-      kind: json.try_decode<SavedKind>(text)?.kind,
-      lost_scores: lost_scores(weeks is not none, expeditions is not none),
-    }
-  }
-
-  Reading {
-    log: Journal { best_scores: weeks else Map(), best_expeditions: expeditions else Map() },
-    damage,
-  }
-}
-
-fn predates_expeditions(text: Str) -> Bool {
-  json.try_decode<NewerFields>(text) is some(NewerFields { kind: none, best_expeditions: none })
-}
-
-table lost_scores(has_weeks: Bool, has_expeditions: Bool) -> LostScores {
-  true  | true  => :neither
-  false | true  => :weeks
-  true  | false => :expeditions
-  false | false => :both
-}
-
 // Neither a shift nor a winter that has ended can be taken back.
 pub fn Journal.can_undo(self) -> Bool {
   @moves.last() is some(move) and move is not :end_shift | :return_next_summer
