@@ -6,7 +6,7 @@ import ../playing {
 }
 import ../rules/grid { Plot }
 import ../rules/patch
-import ../rules/samples { idle_expedition }
+import ../rules/samples { idle_expedition, idle_week }
 import ../rules/season { Move, Season }
 import ../scene/camera
 
@@ -158,4 +158,63 @@ test "a second finger doesn't disturb a drag, and a touch that's cut short place
   expect duty_of(tab, :blanket_a) == "in camp" and not is_holding(tab) and tab.is_disabled("Undo")
   tab.tap("Move Blanket A")
   expect is_holding(tab)
+}
+
+test "a press on a button is a click until it has moved more than 16 pixels" {
+  set_time_limit(120s)
+  (tab, distance) = (open_game(), each(16.0, 17.0))
+  press(tab, :mouse, :blanket_a)
+  slide(tab, :mouse, "Move Blanket A", 25.0 + distance, 20.0)
+  expect is_holding(tab) == (distance > 16.0)
+  tab.pointer_up()
+  expect is_holding(tab) == (distance <= 16.0)
+}
+
+test "a press on the slope becomes a drag once it has moved more than 12 of the picture's units" {
+  set_time_limit(120s)
+  tab = open_game(save: week_on(11, [:place(:blanket_a, over_mitten)]))
+  playing.point(tab, 300.0, 200.0)
+  tab.pointer_down()
+  for (x, is_drag) in [(311.0, false), (313.0, true)] {
+    playing.point(tab, x, 200.0)
+    expect is_holding(tab) == is_drag
+  }
+}
+
+test "a drag that's canceled doesn't turn into a click when it's let go on its button" {
+  set_time_limit(120s)
+  tab = open_game()
+  press(tab, :mouse, :blanket_a)
+  playing.point(tab, 300.0, 200.0)
+  if each(true, false) { tab.press("escape") } else { tab.store(:local, "journal", week_on(4, [])) }
+  slide(tab, :mouse, "Move Blanket A", 25.0, 20.0)
+  tab.pointer_up()
+  expect not is_holding(tab)
+}
+
+test "a digger who has left is refused at the press, and that empties the hand" {
+  set_time_limit(120s)
+  tab = open_game(save: expedition_on(11, idle_expedition(6)))
+  tab.press("1")
+  press(tab, :mouse, :tomas)
+  expect tab.is_visible("The diggers have gone home.") and not is_holding(tab)
+
+  // The click that ends the press mustn't be refused too.
+  tab.press("1")
+  tab.pointer_up()
+  expect is_holding(tab) and tab.count(css(".toast")) == 1
+}
+
+test "a finger that's on a button as the week ends doesn't deaden it for the next" {
+  set_time_limit(120s)
+  tab = open_game(save: week_on(11, idle_week(13)))
+  tab.press("e")
+  press(tab, :finger, :blanket_a)
+  test_tabs.wait(2s)
+  tab.finger_up()
+  tab.click("Try this patch again")
+  press(tab, :mouse, :blanket_a)
+  slide_to_plot(tab, :mouse, over_mitten, patch.lay_out(11))
+  tab.pointer_up()
+  expect duty_of(tab, :blanket_a) == "on find 2"
 }
