@@ -17,7 +17,7 @@ pub type Order =
   | nudge(Int, Int)
   | put_down
   | send_to_camp
-  | let_go
+  | cancel
 
 pub const anytime: List<Command<Order>> = [
   Command { id: :next_find, label: "Select the next find", keys: "n" },
@@ -42,7 +42,7 @@ const while_holding: List<Command<Order>> = [
   Command { id: :nudge(0, 1), label: "Move it downhill", keys: "down" },
   Command { id: :put_down, label: "Put it down", keys: "enter" },
   Command { id: :send_to_camp, label: "Send it to camp", keys: "backspace" },
-  Command { id: :let_go, label: "Leave it where it was", keys: "escape" },
+  Command { id: :cancel, label: "Leave it where it was", keys: "escape" },
 ]
 
 var listener = shortcuts.Listener()
@@ -62,7 +62,7 @@ pub fn run(order: Order) {
     :nudge(across, down) => return hand.nudge(across, down)
     :put_down => hand.put_down()
     :send_to_camp => hand.send_to_camp()
-    :let_go => {}
+    :cancel => {}
     :next_find => game.select_next()
     :shade => if game.selected is some(index) { game.send(:blanket, index) }
     :dig => if game.selected is some(index) { game.send(:digger, index) }
@@ -75,5 +75,5 @@ pub fn run(order: Order) {
   }
 
   // A piece that was only being tried out goes back to where it was.
-  hand.let_go()
+  hand.cancel()
 }

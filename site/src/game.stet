@@ -80,7 +80,7 @@ fn catch_up() -> ignorable Bool {
 // Nothing that was under way in one game or summer carries over to another.
 fn drop_unfinished_work() {
   end_shift.stop()
-  hand.let_go()
+  hand.cancel()
   @picked = none
   @news = []
   @before = none

@@ -7,6 +7,7 @@ import ./playing {
 import ./rules/patch
 import ./rules/samples { idle_expedition, idle_week }
 import ./rules/season { Move, replay }
+import ./scene/camera { Point }
 import ./words
 
 with test_tabs

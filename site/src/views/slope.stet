@@ -1,8 +1,8 @@
 // The canvas that shows the slope.
 import browser
-import page
 import ../game
 import ../hand
+import ../presses
 import ../rules/thaw { Thaw }
 import ../scene/camera { Point }
 import ../scene/layout { Flag, Zoom }
@@ -48,16 +48,6 @@ fn animate(canvas: HTMLCanvasElement) {
   }
 }
 
-fn point_of(x: F64, y: F64, shown_width: F64) -> Point {
-  Point { x: x * camera.width / shown_width, y: y * camera.width / shown_width }
-}
-
-// The point of the picture that's under a pointer, for an event that another element has heard.
-pub fn point_under(event: PointerEvent) -> Point {
-  box = page.rect("#slope") else panic("the slope isn't on the page")
-  point_of(event.client_x - box.x, event.client_y - box.y, box.width)
-}
-
 pub view Slope() {
   var pointer = Point { x: 0.0, y: 0.0 }
 
@@ -70,19 +60,15 @@ pub view Slope() {
     class.over-find={picking.find_at(@pointer, game.season, @flags) is not none}
     class.over-piece={picking.piece_at(@pointer, game.season) is not none}
     class.holding={hand.held is not none}
-    on.pointerdown={
-      if event.button == 0 {
-        hand.start_press(event.id, point_of(event.x, event.y, event.width))
-      }
-    }
+    on.pointerdown={presses.start_on_slope(event)}
     on.pointermove={
-      @pointer = point_of(event.x, event.y, event.width)
-      hand.follow(event.id, @pointer)
+      @pointer = presses.point_on_slope(event)
+      presses.move_on_slope(event)
     }
-    on.pointerup={hand.end_press(event.id, point_of(event.x, event.y, event.width), @flags)}
-    on.pointerleave={hand.leave_slope()}
-    on.pointercancel={hand.let_go()}
-    on.contextmenu={hand.let_go()}
+    on.pointerup={presses.end_on_slope(event, @flags)}
+    on.pointerleave={presses.leave_slope()}
+    on.pointercancel={presses.cancel_on_slope()}
+    on.contextmenu={presses.cancel_on_slope()}
     on.mount={await animate(element)}
   ></canvas>
 }

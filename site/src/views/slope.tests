@@ -7,6 +7,7 @@ import ../playing {
 import ../rules/grid { Plot }
 import ../rules/outlook
 import ../rules/samples { aimless_week, idle_week }
+import ../scene/layout
 
 with test_tabs
 
