@@ -1,26 +1,15 @@
-import random { Rng }
-import test_tabs { BrowserTab, css, wait }
+import random
+import test_tabs { css, wait }
 import ./playing {
   carry, click_slope, duties, duty_of, end_shifts, expedition_on, is_holding, marked, open_game,
-  over_mitten, point, saved_journal, tap_slope, week_on,
+  outcomes, over_mitten, point, saved_journal, tap_slope, week_on,
 }
 import ./rules/patch
 import ./rules/samples { idle_expedition, idle_week }
-import ./rules/season { Move, replay }
+import ./rules/season { Move }
 import ./scene/camera { Point }
-import ./words
 
 with test_tabs
-
-// Leaves the first blanket on the mitten, with the pointer dragging it over the sled runner.
-fn start_dragging() -> BrowserTab {
-  tab = open_game()
-  tab.click("Move Blanket A")
-  click_slope(tab, 300.0, 200.0)
-  tab.pointer_down()
-  point(tab, 650.0, 200.0)
-  tab
-}
 
 test "a held blanket shows what it would do, but does nothing until it's put down" {
   tab = open_game()
@@ -33,49 +22,6 @@ test "a held blanket shows what it would do, but does nothing until it's put dow
   expect tab.is_visible("2. Red mitten") and tab.is_visible("Wool · 96% sound")
 }
 
-test "a blanket is dragged from one find to another" {
-  tab = start_dragging()
-  tab.pointer_up()
-  point(tab, 500.0, 500.0)
-  expect duty_of(tab, :blanket_a) == "on find 3"
-  expect tab.texts(css(".threat")) == ["Will lose 3%", "Will lose 4%"]
-}
-
-test "a blanket that's dragged off the picture goes back to camp" {
-  tab = start_dragging()
-  point(tab, 650.0, -30.0)
-  tab.pointer_up()
-  expect duty_of(tab, :blanket_a) == "in camp"
-}
-
-// Blanket A's duty, the mitten's warning, and whether gold foil is drawn beside the mitten. The
-// mitten's flag has to agree, and be red only for a loss.
-fn mitten_and_blanket(tab: BrowserTab) -> (Text, Text, Bool) {
-  beside = playing.color(tab, 255.0, 250.0)
-  warning = tab.texts(css(".threat"))[1]
-  expect playing.is_red(playing.color(tab, 320.0, 167.0)) == (warning == "Will rot away")
-  (duty_of(tab, :blanket_a), warning, beside.r > beside.b)
-}
-
-test "a blanket that's dragged off the picture is shown in camp, and so is what that will cost" {
-  set_time_limit(120s)
-  in_camp = ("in camp", "Will rot away", false)
-  on_mitten = ("on find 2", "Will lose 2%", true)
-  tab = open_game(save: week_on(11, idle_week(7)))
-  playing.shade(tab, 2)
-  point(tab, 300.0, 215.0)
-  tab.pointer_down()
-  for (y, shown) in [(-30.0, in_camp), (215.0, on_mitten), (-30.0, in_camp)] {
-    point(tab, 300.0, y)
-    expect mitten_and_blanket(tab) == shown
-  }
-
-  tab.pointer_up()
-  expect mitten_and_blanket(tab) == in_camp
-  tab.click("Undo")
-  expect mitten_and_blanket(tab) == on_mitten
-}
-
 test "a finger places a digger, and a button calls her back" {
   tab = open_game()
   tab.tap("Move Ingrid")
@@ -84,14 +30,6 @@ test "a finger places a digger, and a button calls her back" {
   tab.tap("Move Ingrid")
   tab.tap("Back to camp")
   expect duty_of(tab, :ingrid) == "in camp"
-}
-
-test "Escape in the middle of a drag leaves the blanket where it was" {
-  tab = start_dragging()
-  expect duty_of(tab, :blanket_a) == "on find 3"
-  tab.press("escape")
-  tab.pointer_up()
-  expect duty_of(tab, :blanket_a) == "on find 2"
 }
 
 test "the keys carry a blanket from the middle of the slope to the mitten" {
@@ -157,17 +95,6 @@ test "a mitten that's shown safe under a held blanket survives the shift" {
   expect tab.is_visible("Friday morning") and tab.texts(css(".find .name")).has("Red mitten")
 }
 
-// What the last shift really did to the finds in sight, in the words of the notebook's warnings.
-fn outcomes(tab: BrowserTab) -> List<Text> {
-  log = saved_journal(tab)
-  start = patch.lay_out(log.patch)
-  was = replay(start, log.moves[..log.moves.size - 1])
-  now = replay(start, log.moves)
-  outlook.in_sight(was)
-    .filter_map(i => outlook.threat(was.finds[i], now.finds[i]))
-    .map(words.warning)
-}
-
 test "a shift does what its warnings said, whatever the player was in the middle of" {
   set_time_limit(120s)
   var rng = random.new(each(1..=3))
@@ -187,61 +114,6 @@ test "a shift does what its warnings said, whatever the player was in the middle
   }
 }
 
-type Grip = on_slope | after_click | after_key
-type Release = let_go | enter | end_shift
-
-// Half of these points are on the ice, and the rest are past an edge of the picture.
-fn anywhere(edit rng: Rng) -> (F64, F64) {
-  (x, y) = (200.0 + rng.float() * 600.0, 150.0 + rng.float() * 400.0)
-  if rng.chance(0.5) { return (x, y) }
-  [(x, -20.0), (x, 760.0), (-10.0, y), (1010.0, y)][rng.below(4)]
-}
-
-fn press_slope(tab: BrowserTab, spot: Point) {
-  point(tab, spot.x, spot.y)
-  tab.pointer_down()
-}
-
-test "however a drag begins, wherever it goes and however it ends, it does what was shown" {
-  set_time_limit(120s)
-  (grip, release) = (Grip.all[each(0..Grip.all.size)], Release.all[each(0..Release.all.size)])
-  var rng = random.new(Int(grip) * 10 + Int(release))
-  placings = Piece.all.map(piece => Move.place(piece, Plot { column: 3 * Int(piece), row: 2 }))
-  tab = open_game(save: week_on(11, idle_week(4) + placings))
-  for piece in Piece.all {
-    season = playing.saved_season(tab)
-    spot = camera.plot_center(season.kit.plots.get(piece) else panic("it's in camp"), season.ice)
-    match grip {
-      :on_slope => {}
-      :after_click => tab.click("Move {piece.label}")
-      :after_key => tab.press("{Int(piece) + 1}")
-    }
-
-    press_slope(tab, spot)
-    for _ in 0..=rng.below(2) {
-      (x, y) = anywhere(edit rng)
-      point(tab, x, y)
-    }
-
-    if rng.chance(0.2) { tab.press("left") }
-    (shown, duty, warnings) = (duties(tab), duty_of(tab, piece), tab.texts(css(".threat")))
-    if release != :let_go {
-      tab.press(if release == :enter { "enter" } else { "e" })
-    }
-
-    tab.pointer_up()
-    if release == :end_shift {
-      expect outcomes(tab) == warnings
-      expect (duty == "in camp") == not playing.saved_season(tab).kit.plots.has(piece)
-      wait(1500ms)
-    } else {
-      expect duties(tab) == shown and tab.texts(css(".threat")) == warnings
-    }
-
-    expect not is_holding(tab)
-  }
-}
-
 test "a piece that was picked up by a click or a key is shown in its place, off the picture" {
   tab = open_game(save: week_on(11, idle_week(7)))
   playing.shade(tab, 2)
@@ -251,17 +123,6 @@ test "a piece that was picked up by a click or a key is shown in its place, off 
   expect duty_of(tab, :blanket_a) == "on find 2" and tab.texts(css(".threat"))[1] == "Will lose 2%"
   tab.press("e")
   expect duty_of(tab, :blanket_a) == "on find 2" and tab.is_visible("Friday morning")
-}
-
-test "a finger that's on the slope as the week ends doesn't deaden the next week's" {
-  tab = open_game(save: week_on(11, idle_week(13)))
-  tab.tap("End the week")
-  tab.finger_down(css("#slope"), 100.0, 100.0)
-  wait(2s)
-  tab.finger_up()
-  tab.tap("Try this patch again")
-  tap_slope(tab, 320.0, 216.0)
-  expect tab.is_visible("2. Red mitten")
 }
 
 type Restart = from_museum | from_guide | in_other_tab

@@ -8,8 +8,10 @@ import test_tabs { BrowserTab, TestColor, css, open_blank_tab, wait }
 import ./rules/grid { Plot }
 import ./rules/journal { Journal, PatchNumber }
 import ./rules/kit { Piece }
+import ./rules/outlook
 import ./rules/patch
 import ./rules/season { Move, Season, replay }
+import ./words
 
 pub const over_mitten = Plot { column: 3, row: 1 }
 
@@ -45,6 +47,17 @@ pub fn saved_journal(tab: BrowserTab) -> Journal {
 pub fn saved_season(tab: BrowserTab) -> Season {
   log = saved_journal(tab)
   replay(patch.lay_out(log.patch, log.kind), log.moves)
+}
+
+// What the last shift really did to the finds in sight, in the words of the notebook's warnings.
+pub fn outcomes(tab: BrowserTab) -> List<Text> {
+  log = saved_journal(tab)
+  start = patch.lay_out(log.patch)
+  was = replay(start, log.moves[..log.moves.size - 1])
+  now = replay(start, log.moves)
+  outlook.in_sight(was)
+    .filter_map(i => outlook.threat(was.finds[i], now.finds[i]))
+    .map(words.warning)
 }
 
 pub fn end_shifts(tab: BrowserTab, count: Int) {
