@@ -18,7 +18,7 @@ pub fn for_now(season: Season) -> Text? {
   if season.shift == 0 { return first_morning(season) }
   if season.hours > 0 and museum.saved(season.finds).is_empty() {
     if season.finds.first_where(found => outlook.stage(season, found) == :free) is some(found) {
-      return "Select the {found.kind.label.lower_ascii()} and lift it, before the sun or a stream takes it."
+      return "Select the {found.kind.noun()} and lift it, before the sun or a stream takes it."
     }
   }
 
@@ -31,7 +31,7 @@ pub fn for_now(season: Season) -> Text? {
 
 fn first_morning(season: Season) -> Text {
   if first_to_wash_away(season) is some(kind) {
-    "A stream will take the {kind.label.lower_ascii()}. Move a blanket or a digger, and watch its flag."
+    "A stream will take the {kind.noun()}. Move a blanket or a digger, and watch its flag."
   } else if season.kit.plots_of(:digger).is_empty() and is_safe_to_dig(season) {
     // An expedition's first morning can be too cool for one digger to free all of a long find.
     (time, aim) = if season.schedule == :week {
@@ -40,7 +40,7 @@ fn first_morning(season: Season) -> Text {
       ("three short summers", "start on")
     }
 
-    "You have {time} to save what you can. The {season.finds[0].kind.label.lower_ascii()} is nearly out, so press Dig to {aim} the rest of it."
+    "You have {time} to save what you can. The {season.finds[0].kind.noun()} is nearly out, so press Dig to {aim} the rest of it."
   } else if not season.finds.any(found => found.is_recorded()) {
     "Photograph a find where it lies. That's the only way to prove what belonged together."
   } else if season.kit.plots_of(:blanket).is_empty() {

@@ -1,11 +1,12 @@
 // What the field notebook says about the finds and the game.
-import ./rules/catalog { Owner }
+import ./rules/catalog { Kind, Owner }
 import ./rules/dispatch
 import ./rules/find { Find, Loss }
 import ./rules/kit { Piece, Tool }
 import ./rules/museum { Group }
 import ./rules/outlook { Threat, stage }
 import ./rules/recovery { Damage }
+import ./rules/schedule { GameKind }
 import ./rules/season { Move, Refusal, Season }
 
 // A find has no name until some of it has come out of the ice.
@@ -33,8 +34,18 @@ pub fn caption(found: Find) -> Text {
   "{found.kind.label} · {found.condition()}% · +{museum.points_for(found)}"
 }
 
+// What became of a find that's no longer on the slope, in this kind of game.
+pub fn fate(found: Find, kind: GameKind) -> Text {
+  match found.fate else panic("the find is still on the slope") {
+    :saved => caption(found)
+    :lost(loss) => loss_report(found.kind, loss)
+    :buried if kind == :expedition => "The {found.kind.noun()} stays in the ice."
+    :buried => "The {found.kind.noun()} waits for another summer."
+  }
+}
+
 pub fn group_caption(group: Group) -> Text {
-  names = group.finds.map(found => found.kind.label.lower_ascii())
+  names = group.finds.map(found => found.kind.noun())
   "The {listed(names, article: "the ")} belong together: +{group.points()}"
 }
 
@@ -47,7 +58,9 @@ pub table hunch(owner: Owner) -> Str {
   :dairymaid => "A dairymaid's?"
 }
 
-pub table how_lost(loss: Loss) -> Str {
+fn loss_report(kind: Kind, loss: Loss) -> Text { "The {kind.noun()} {how_lost(loss)}." }
+
+table how_lost(loss: Loss) -> Str {
   :rotted     => "rotted away"
   :swept_away => "was swept into the river"
   :left_out   => "was left loose in the storm"
@@ -126,15 +139,15 @@ pub fn wide_shot_report(subjects: [Int]) -> Text {
 
 // What happened to the finds in one shift, with the losses first.
 pub fn news(before: Season, after: Season) -> List<Text> {
-  var losses = List<Text>(), others = List<Text>(), scattered = List<Text>()
+  var losses = List<Text>(), others = List<Text>(), scattered = List<Kind>()
   for i, was in before.finds {
     now = after.finds[i]
-    subject = "The {now.kind.label.lower_ascii()}"
+    subject = "The {now.kind.noun()}"
     if was.fate is not none { continue }
     if now.fate == :lost(:left_out) and after.schedule != :week {
-      scattered.push(now.kind.label.lower_ascii())
+      scattered.push(now.kind)
     } else if now.fate is some(:lost(loss)) {
-      losses.push("{subject} {how_lost(loss)}.")
+      losses.push(loss_report(now.kind, loss))
     } else if now.place() != was.place() {
       others.push("{subject} washed downhill.")
     } else if now.is_free(after.ice) and not was.is_free(before.ice) {
@@ -148,10 +161,9 @@ pub fn news(before: Season, after: Season) -> List<Text> {
 }
 
 // An expedition goes on after a storm, so all that it took shares a sentence, to fit a phone.
-fn storm_report(names: [Text]) -> List<Text> {
-  last = names.last() else return []
-  if names.size == 1 { return ["The {last} {how_lost(:left_out)}."] }
-  ["The {listed(names, article: "the ")} were left loose in the storm."]
+fn storm_report(kinds: [Kind]) -> List<Text> {
+  if kinds.size < 2 { return kinds.map(kind => loss_report(kind, :left_out)) }
+  ["The {listed(kinds.map(kind => kind.noun()), article: "the ")} were left loose in the storm."]
 }
 
 // Gives "a, b and c", with the article before all but the first.

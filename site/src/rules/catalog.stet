@@ -28,3 +28,6 @@ pub table Kind  | label: Str      | owner: Owner | material: Material | length: 
   knife         | "Knife"         | :dairymaid   | :iron              | 2            | 30
   band          | "Woven band"    | :dairymaid   | :wool              | 3            | 60
 }
+
+// What it's called in the middle of a sentence.
+pub fn Kind.noun(self) -> Text { @label.lower_ascii() }

@@ -64,10 +64,9 @@ li { margin: 0 }
 }
 
 .placard { max-width: 22rem; padding: 9px 14px; background: #faf5e8; box-shadow: 0 2px 6px #0007; font-size: .85rem; text-align: center }
-h2 { font: 600 1.12rem var(--font-heading); margin-bottom: 3px }
+.gallery :global(h2) { font: 600 1.12rem var(--font-heading); margin-bottom: 3px }
 .bonus { margin-top: 3px; color: #a3251a; font-weight: 600 }
 
-.absent { display: grid; grid-template-columns: repeat(auto-fit, minmax(18rem, 1fr)); gap: 20px }
-.absent h2 { padding-bottom: 6px; border-bottom: 1px solid #ffffff22 }
-.absent li { display: flex; align-items: center; gap: 12px; color: var(--muted-foreground) }
-.ghost { --part: 36px; flex: none; display: grid; place-items: center; width: 144px; filter: grayscale(.7) brightness(1.4) }
+.absent { --part: 36px; --row-gap: 12px; display: grid; grid-template-columns: repeat(auto-fit, minmax(18rem, 1fr)); gap: 20px }
+.absent :global(h2) { padding-bottom: 6px; border-bottom: 1px solid #ffffff22 }
+.absent :global(li) { color: var(--muted-foreground) }

@@ -4,6 +4,7 @@ import ../rules/catalog { Owner }
 import ../rules/find { Find }
 import ../rules/museum { Group }
 import ../words
+import ./fates { Fates }
 import ./portrait { Portrait }
 
 table title(owner: Owner) -> Str {
@@ -60,8 +61,8 @@ pub view Gallery() {
     </header>
     <Case finds={@finds}/>
     <div class="absent">
-      <Absent heading="Lost" finds={museum.lost(@finds)} if_none="Nothing was lost."/>
-      <Absent
+      <Fates heading="Lost" finds={museum.lost(@finds)} if_none="Nothing was lost."/>
+      <Fates
         heading="Buried by the first snow"
         finds={museum.buried(@finds)}
         if_none="The ice kept nothing back."
@@ -123,25 +124,4 @@ view Exhibits(finds: List<Find>, is_grouped: Bool) {
       </li>
     }
   </ul>
-}
-
-view Absent(heading: Str, finds: List<Find>, if_none: Str) {
-  <section aria-label={heading}>
-    <h2>{heading}</h2>
-    if finds.is_empty() { <p class="muted">{if_none}</p> }
-    <ul>
-      for found in finds key found.kind {
-        <li>
-          <span class="ghost"><Portrait found={found}/></span>
-          if found.fate is some(:lost(loss)) {
-            "The {found.kind.label.lower_ascii()} {words.how_lost(loss)}."
-          } else if @is_expedition {
-            "The {found.kind.label.lower_ascii()} stays in the ice."
-          } else {
-            "The {found.kind.label.lower_ascii()} waits for another summer."
-          }
-        </li>
-      }
-    </ul>
-  </section>
 }

@@ -13,21 +13,15 @@
 header { grid-column: 1 / -1; display: flex; align-items: center; justify-content: space-between; gap: 8px }
 .eyebrow { font-size: .75rem; letter-spacing: .14em; text-transform: uppercase; color: var(--frost) }
 h1 { font-size: 1.9rem; font-weight: 500; outline: none }
-h2 { margin-bottom: 4px; font: 600 1.12rem var(--font-heading); color: var(--frost) }
+aside :global(h2) { margin-bottom: 4px; font: 600 1.12rem var(--font-heading); color: var(--frost) }
 
 canvas { display: block; width: 100%; aspect-ratio: 1000 / 740; border-radius: 12px }
 
-aside { display: grid; grid-template-columns: minmax(0, 1fr); gap: 16px }
+aside { --part: 26px; --row-gap: 10px; display: grid; grid-template-columns: minmax(0, 1fr); gap: 16px }
 .total { color: var(--muted-foreground) }
 .score { font: 500 2.6rem/1 var(--font-heading); color: var(--frost) }
 .next { display: grid; grid-template-columns: minmax(0, 1fr); gap: 6px; padding: 10px 12px 12px; border-radius: 10px; background: var(--panel) }
 .next button { min-height: 2.8rem; font-size: 1.05rem; font-weight: 600 }
-
-ul { margin: 0; padding: 0; list-style: none }
-li { display: flex; align-items: center; gap: 10px; margin: 0 }
-.picture { --part: 26px; flex: none; display: grid; place-items: center; width: 104px }
-.bonus { color: var(--gold) }
-.gone { filter: grayscale(.7) brightness(1.4) }
 
 @media (max-width: 860px) {
   .winter { grid-template-columns: minmax(0, 1fr); padding: 8px 8px 24px }

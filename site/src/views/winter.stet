@@ -2,7 +2,6 @@
 import browser
 import icons { Icon }
 import ../game
-import ../rules/find { Find }
 import ../rules/museum
 import ../rules/season { Season }
 import ../scene/camera
@@ -10,8 +9,8 @@ import ../scene/scene
 import ../scene/snow
 import ../words
 import ./calendar { Calendar }
+import ./fates { Fates }
 import ./guide { Guide }
-import ./portrait { Portrait }
 
 const sharpness = 1.6
 
@@ -73,35 +72,13 @@ pub view Winter() {
         <Calendar year={@next_year}/>
         <button class="primary" on.click={game.return_next_summer()}>"Return next summer"</button>
       </section>
-      <Settled
+      <Fates
         heading="Saved so far"
         finds={museum.saved(@finds)}
         if_none="Nothing has been lifted yet."
       />
-      <Settled heading="Lost so far" finds={museum.lost(@finds)} if_none="Nothing has been lost."/>
+      <Fates heading="Lost so far" finds={museum.lost(@finds)} if_none="Nothing has been lost."/>
     </aside>
     if @shows_guide { <Guide on.close={@shows_guide = false}/> }
   </main>
-}
-
-view Settled(heading: Str, finds: List<Find>, if_none: Str) {
-  <section aria-label={heading}>
-    <h2>{heading}</h2>
-    if finds.is_empty() { <p class="muted">{if_none}</p> }
-    <ul>
-      for found in finds key found.kind {
-        <li>
-          <span class="picture" class.gone={found.fate != :saved}><Portrait found={found}/></span>
-          if found.fate is some(:lost(loss)) {
-            "The {found.kind.label.lower_ascii()} {words.how_lost(loss)}."
-          } else {
-            {words.caption(found)}
-          }
-        </li>
-      }
-    </ul>
-    for group in museum.groups(finds) {
-      <p class="bonus">{words.group_caption(group)}</p>
-    }
-  </section>
 }
