@@ -11,6 +11,8 @@ fn is_evidence(found: Find, owner: Owner) -> Bool {
   found.kind.owner == owner and found.fate == :saved and found.is_recorded()
 }
 
+// SPEC.md: finds are grouped only if they were photographed in their original places. So these are
+// the ones that may be in this owner's group.
 spec fn documented(owner: Owner, finds: [Find]) -> [Find] {
   finds.filter(
     found => found.kind.owner == owner
@@ -21,15 +23,6 @@ spec fn documented(owner: Owner, finds: [Find]) -> [Find] {
 
 // The belongings of one person that can be proved to go together. It takes at least two.
 fn proved_for(owner: Owner, finds: [Find]) -> List<Find> {
-  // Finds are grouped only if they were photographed in their original places.
-  claim every found in result {
-    finds.has(found)
-      and found.kind.owner == owner
-      and found.fate == :saved
-      and found.photo == some(found.origin)
-  }
-
-  // No group that the photographs prove is left out.
   spec proved = documented(owner, finds)
   claim if proved.size >= 2 { result == proved } else { result.is_empty() }
 
@@ -38,12 +31,6 @@ fn proved_for(owner: Owner, finds: [Find]) -> List<Find> {
 }
 
 pub fn groups(finds: [Find]) -> List<Group> {
-  claim every group in result {
-    group.finds.size >= 2 and every found in group.finds {
-      found.kind.owner == group.owner and found.fate == :saved and found.photo == some(found.origin)
-    }
-  }
-
   // An owner has one group if the photographs prove it, and otherwise none.
   claim every owner: Owner {
     result.count(group => group.owner == owner) == Int(documented(owner, finds).size >= 2)

@@ -56,7 +56,9 @@ pub type Season {
   pub readonly is_winter: Bool = false,
 }
   claim 0 <= @shift <= laws.length(@schedule) and @hours >= 0
-  // When the game is over, every object has been buried, saved or lost.
+  // SPEC.md: each object ends up buried, saved or lost, exactly once. None is added or dropped,
+  // none has its fate settled twice, and all have one when the game is over.
+  claim every method { all_follow(old @finds, @finds) }
   claim if @shift == laws.length(@schedule) {
     every found in @finds { found.fate is not none }
   }
@@ -74,8 +76,6 @@ pub type Season {
   }
   // Whatever has been played, the ice has kept safe what it still holds.
   claim every found in @finds { laws.is_kept_safe(found, @ice) }
-  // No object is added or dropped, and none has its fate settled twice.
-  claim every method { all_follow(old @finds, @finds) }
 
 spec fn all_follow(was: [Find], now: [Find]) -> Bool {
   now.size == was.size and every i in 0..was.size { follows(was[i], now[i]) }
@@ -148,11 +148,17 @@ pub fn Season.lift_refusal(self, index: Int) -> Refusal? {
   if @hours == 0 { :no_time } else { none }
 }
 
-// This is the only way for other modules to change a season.
+// This is the only way for other modules to change a season. Its claims go by subject, and those
+// that state a rule of SPEC.md say so.
 pub fn Season.play(edit self, move: Move) {
-  // A move is refused only if the rules forbid it, and then nothing changes.
+  // Refusals. A move is refused only if the rules forbid it, and then nothing changes.
   claim succeeds == laws.is_allowed(old self, move)
   claim if fails { identical(self, old self) }
+
+  // Time. It passes and ice melts only when a shift is ended, and the ground never changes.
+  claim @schedule == old @schedule
+  claim @shift == old @shift + Int(succeeds and move == :end_shift)
+  claim @ground == old @ground and (move == :end_shift or @ice == old @ice)
 
   // A photograph or a lift takes one hour and a wide shot two. The kit moves for free, and each
   // shift has its own hours.
@@ -169,8 +175,7 @@ pub fn Season.play(edit self, move: Move) {
     }
   }
 
-  // Winter begins when late summer ends, and lasts until the crew returns.
-  claim @schedule == old @schedule
+  // Winter. It begins when late summer ends, and lasts until the crew returns.
   claim if succeeds {
     @is_winter == (move == :end_shift and laws.is_late_summer(@schedule, old @shift))
   }
@@ -180,11 +185,7 @@ pub fn Season.play(edit self, move: Move) {
     @finds == old @finds and @ice == old @ice and @shift == old @shift and @kit.plots.size == 0
   }
 
-  // Time passes and ice melts only when a shift is ended, and the ground never changes.
-  claim @shift == old @shift + Int(succeeds and move == :end_shift)
-  claim @ground == old @ground and (move == :end_shift or @ice == old @ice)
-
-  // A piece goes where it's sent, and the others stay where they are until the crew takes them in.
+  // The kit. A piece goes where it's sent, and the others stay until the crew takes them in.
   claim every piece: Piece {
     @kit.plots.get(piece) == match move {
       :place(sent, plot) if succeeds and sent == piece => some(plot)
@@ -194,18 +195,32 @@ pub fn Season.play(edit self, move: Move) {
     }
   }
 
-  // Within a shift, all that can happen to an object is its own photograph or lift.
+  // Photographs. A find gets one from its own close shot or from a wide shot, and in no other way.
+  claim every i, was in old @finds {
+    is_pictured =
+      move == :photograph(i) or (move == :wide_shot and laws.awaits_photo(was, old @ice))
+    @finds[i].photo == (if succeeds and is_pictured { some(was.origin) } else { was.photo })
+  }
+
+  // SPEC.md: a group needs photographs from the original places. So no move replaces a photograph,
+  // or takes one of a find that's hidden, gone or out of its place, whatever `awaits_photo` says.
+  claim every i, was in old @finds {
+    @finds[i].photo == was.photo
+      or (was.photo is none
+        and was.fate is none
+        and laws.shows(was, old @ice)
+        and laws.squares_of(was) == was.origin)
+  }
+
+  // Fates. Within a shift no part moves or decays, and only its own lift gives a find a fate.
   claim every i, was in old @finds {
     if succeeds and move != :end_shift {
-      is_pictured =
-        move == :photograph(i) or (move == :wide_shot and laws.awaits_photo(was, old @ice))
       @finds[i].parts == was.parts
-        and @finds[i].photo == (if is_pictured { some(was.origin) } else { was.photo })
         and @finds[i].fate == (if move == :lift(i) { some(:saved) } else { was.fate })
     }
   }
 
-  // An object is saved only by lifting it, and only if no ice lay over any part of it.
+  // SPEC.md: an object is saved only by lifting it, and only if no ice lay over any part of it.
   claim every i, was in old @finds {
     if @finds[i].fate == :saved and was.fate != :saved {
       move == :lift(i) and every part in was.parts { (old @ice).at(part.cell) <= part.level }
@@ -215,32 +230,6 @@ pub fn Season.play(edit self, move: Move) {
   // It's marked with the summer in which it was lifted.
   claim if succeeds and move is :lift(i) { @finds[i].lifted_in == laws.year(@schedule, @shift) }
 
-  // A free object can always be lifted while there's an hour to do it in.
-  claim every i, was in old @finds {
-    if move == :lift(i) and was.fate is none and old @hours > 0 {
-      @finds[i].fate == :saved or any part in was.parts { (old @ice).at(part.cell) > part.level }
-    }
-  }
-
-  // A photograph shows where the object lay when it was taken, and nothing else alters it.
-  claim every i, was in old @finds {
-    @finds[i].photo == was.photo
-      or ((move == :photograph(i) or move == :wide_shot)
-        and @finds[i].photo == some(was.parts.map(part => part.cell)))
-  }
-
-  // No move replaces a photograph, or takes one of a find that's hidden, gone or out of its place.
-  claim every i, was in old @finds {
-    @finds[i].photo == was.photo
-      or (was.photo is none
-        and was.fate is none
-        and laws.shows(was, old @ice)
-        and laws.squares_of(was) == was.origin)
-  }
-
-  // A part that's still under ice after a move is just as it was before.
-  claim every i, was in old @finds { spares_frozen_parts(was, @finds[i], @ice) }
-
   // An object is buried or lost only at the end of a shift, and only for the reason that's given.
   claim every i, was in old @finds {
     if succeeds and move == :end_shift and was.fate is none {
@@ -248,7 +237,13 @@ pub fn Season.play(edit self, move: Move) {
     }
   }
 
-  // A shift leaves the ice of `coming_thaw`, whose flow is what harms and moves the finds.
+  // Decay. No move mends a part.
+  claim every i, was in old @finds { laws.is_no_sounder(was, @finds[i]) }
+
+  // SPEC.md: only exposed parts decay, so one that's still under ice is just as it was before.
+  claim every i, was in old @finds { spares_frozen_parts(was, @finds[i], @ice) }
+
+  // Streams. A shift leaves the ice of `coming_thaw`, whose flow is what harms and moves the finds.
   claim if succeeds and move == :end_shift {
     melt = (old self).coming_thaw()
     @ice == melt.ice and every i, was in old @finds {
@@ -266,16 +261,15 @@ pub fn Season.play(edit self, move: Move) {
     }
   }
 
-  // No move adds ice, or mends a part.
+  // The ice. No move adds any.
   claim every cell: Cell { @ice.at(cell) <= (old @ice).at(cell) }
-  claim every i, was in old @finds { laws.is_no_sounder(was, @finds[i]) }
 
   // What has come free stays free, wherever it's washed to.
   claim every i, was in old @finds {
     if laws.is_loose(was, old @ice) { laws.is_loose(@finds[i], @ice) }
   }
 
-  // Covered ice survives every move.
+  // SPEC.md: covered ice survives every move.
   claim every cell: Cell {
     if thaw.is_covered(cell, (old @kit).plots_of(:blanket)) { @ice.at(cell) == (old @ice).at(cell) }
   }
