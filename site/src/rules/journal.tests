@@ -2,7 +2,7 @@
 // weather, the catalog, the melting or the refusals turns it into a different game.
 //
 // The figures here record what the first version did. If one no longer matches, players' saves have
-// changed their meaning, so don't just paste in the new one. See "Saved games" in README.md.
+// changed their meaning, so don't just paste in the new one. See "Old saves" in README.md.
 import fnv
 import ./catalog { Kind, Material }
 import ./find { Fate }

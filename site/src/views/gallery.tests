@@ -16,12 +16,15 @@ test "a week with nothing lifted ends in an empty case, and the next patch start
   expect tab.is_visible("Monday morning") and tab.is_visible("1. Sled crossbar")
 }
 
+// This is the first rescue in README.md.
 test "a single photographed find fills a drawer, and has no owner" {
   set_time_limit(120s)
   tab = open_game()
   for key in ["d", "p", "e"] { tab.press(key) }
   test_tabs.wait(2s)
+  expect tab.is_visible("The left sandal came free.")
   tab.press("l")
+  expect tab.is_visible("Saved, photographed in place.")
   end_shifts(tab, 13)
   expect tab.is_visible("A drawer in the storeroom") and tab.texts(css(".score")) == ["49"]
   expect tab.texts(css(".tally")) == ["1 saved · 13 lost · 1 buried"]
